@@ -1,0 +1,73 @@
+// A quoted bond as the curve sees it: a price, and what it pays on each day after settlement.
+// All its amounts are for 100 of face value.
+import time
+import ./schedule { Convention, Day }
+import ./solver { Term }
+
+pub const face = 100.0
+
+// `day` counts from settlement.
+pub data Flow { day: Int, amount: F64 }
+
+pub type Bond {
+  pub readonly id: Int,
+  pub readonly maturity_day: Int,
+  pub readonly flows: List<Flow>,
+  pub readonly clean_price: F64,
+  pub readonly accrued: F64,
+  coupons_per_year: F64,
+  // How much of the current coupon period is still to run, from 0 to 1.
+  period_left: F64,
+}
+  claim @maturity_day > 0
+  claim every flow in @flows { 0 < flow.day <= @maturity_day }
+
+pub data Quote { id: Int, maturity: Day, coupon_percent: F64, clean_price: F64 }
+
+// Interest accrues by actual days over the actual days in the period.
+pub fn Bond.new(quote: Quote, settlement: Day, convention: Convention) -> Bond {
+  require settlement < quote.maturity
+
+  claim result.id == quote.id and identical(result.clean_price, quote.clean_price)
+  claim result.maturity_day == time.days_between(settlement, quote.maturity)
+
+  days = schedule.coupon_dates(settlement, quote.maturity, convention)
+    .map(date => time.days_between(settlement, date))
+  (maturity_day, next_day, last_paid_day) = (days[0], days[days.size - 2], days[days.size - 1])
+  period = F64(next_day - last_paid_day)
+  coupon = quote.coupon_percent / convention.frequency.per_year()
+
+  Bond {
+    id: quote.id,
+    maturity_day,
+    flows: days[..days.size - 1].reversed()
+      .map(day => Flow { day, amount: if day == maturity_day { face + coupon } else { coupon } }),
+    clean_price: quote.clean_price,
+    accrued: coupon * F64(-last_paid_day) / period,
+    coupons_per_year: convention.frequency.per_year(),
+    period_left: F64(next_day) / period,
+  }
+}
+
+// What a buyer pays.
+pub fn Bond.dirty_price(self) -> F64 { @clean_price + @accrued }
+
+// The yield to maturity, compounded as often as the coupons are paid.
+pub fn Bond.yield_to_maturity(self) -> F64? {
+  rate = try solver.rate_for_value(@terms_in_periods(), @dirty_price())
+  rate.expm1() * @coupons_per_year
+}
+
+// The same bond, at the price that it would have if its yield rose by `shift`.
+pub fn Bond.with_yield_moved(self, shift: F64) -> Bond? {
+  rate = (((try @yield_to_maturity()) + shift) / @coupons_per_year).log1p()
+  dirty_price = solver.value_at_rate(@terms_in_periods(), rate)
+  if not dirty_price.is_finite() { return none }
+  @with_price(dirty_price - @accrued)
+}
+
+pub fn Bond.with_price(self, clean_price: F64) -> Bond { Bond { ..self, clean_price } }
+
+fn Bond.terms_in_periods(self) -> List<Term> {
+  List.filled_by(@flows.size, i => Term { wait: @period_left + F64(i), amount: @flows[i].amount })
+}

@@ -1,0 +1,34 @@
+import ./samples { day, quoted }
+
+test "a bond pays half its coupon twice a year, and its face with the last" {
+  bond = quoted("2028-02-15", 5.0, 101.0)
+  expect bond.flows.map(flow => (flow.day, flow.amount)) == [(31, 2.5), (212, 2.5), (396, 102.5)]
+
+  // 153 of the 184 days from 15 August to 15 February have gone.
+  expect bond.accrued.is_near(2.5 * 153.0 / 184.0, 1e-14)
+  expect bond.dirty_price().is_near(103.078804348, 1e-9)
+}
+
+test "a coupon that's paid on the settlement date goes to the seller" {
+  bond = quoted("2027-07-15", 4.0, 100.0)
+  expect bond.flows == [Flow { day: 181, amount: 102.0 }] and bond.accrued == 0.0
+}
+
+test "a bond at par on a coupon date yields its coupon" (frequency: schedule.Frequency) {
+  quote = Quote { id: 0, maturity: day("2037-01-15"), coupon_percent: 4.0, clean_price: 100.0 }
+  bond = Bond(quote, day("2027-01-15"), Convention { frequency })
+  expect (bond.yield_to_maturity() else 0.0).is_near(0.04, 1e-12)
+}
+
+test "between coupons, the yield compounds over the part of the period that's left" {
+  // At 6%, with 31 of the period's 184 days to run and one more period after that.
+  dirty_price = (2.5 + 102.5 / 1.03) / (1.03).pow(31.0 / 184.0)
+  bond = quoted("2027-08-15", 5.0, dirty_price - 2.5 * 153.0 / 184.0)
+  expect (bond.yield_to_maturity() else 0.0).is_near(0.06, 1e-12)
+}
+
+test "moving the yield moves the price the other way" {
+  bond = quoted("2028-01-15", 4.0, 100.0)
+  moved = bond.with_yield_moved(0.02) else panic("6% is a yield")
+  expect moved.clean_price.is_near(2.0 / 1.03 + 102.0 / (1.03 * 1.03), 1e-11)
+}
