@@ -1,0 +1,156 @@
+// The interest curve, which is built one maturity at a time.
+//
+// Between one maturity and the next, the forward rate is flat, and after the last it stays as it
+// was. Rates are continuously compounded over years of 365 days, and days count from settlement.
+import ./bond { Bond, Flow }
+import ./solver { Term }
+
+part curve_proofs
+
+// Prices are shown to four places, so this is far inside what anyone can see.
+pub const price_tolerance = 1e-9
+
+// The stretch of the curve that one bond decides: from the maturity before it up to its own.
+pub data Segment { bond: Bond, start_day: Int, start_log_discount: F64, forward: F64 }
+
+pub type Curve { pub readonly segments: List<Segment> = [] }
+  claim are_joined(@segments)
+  // The whole curve reprices every bond that's in it, and not just the one that was added last.
+  claim every segment in @segments { reprices(@segments, segment.bond) }
+
+pub fn years(days: Int) -> F64 { F64(days) / 365.0 }
+
+pub fn Segment.end_day(self) -> Int { @bond.maturity_day }
+
+fn Segment.log_discount(self, day: Int) -> F64 {
+  @start_log_discount - @forward * (years(day) - years(@start_day))
+}
+
+// Works from the shortest bond to the longest. A bond is left out if no rate gives its price, or if
+// one that's listed before it has taken its maturity.
+pub fn Curve.new(bonds: [Bond]) -> Curve {
+  claim every segment in result.segments {
+    any bond in bonds { identical(bond, segment.bond) }
+  }
+
+  var segments = List<Segment>(), day = 0
+  while next_maturity(bonds, day) is some(next) {
+    invariant are_joined(segments) and end_day(segments) <= day
+    invariant every segment in segments { reprices(segments, segment.bond) }
+    invariant every segment in segments {
+      any bond in bonds { identical(bond, segment.bond) }
+    }
+
+    day = next
+    if first_fit(segments, maturing_on(bonds, day)) is some(segment) {
+      proof extending_keeps_prices(segments, segment)
+      segments.push(segment)
+    }
+  }
+
+  Curve { segments }
+}
+
+// What 1 that's paid on `day` is worth at settlement.
+pub fn Curve.discount(self, day: Int) -> F64 { log_discount(@segments, day).exp() }
+
+// The one rate, from settlement to `day`, that gives its discount factor.
+pub fn Curve.zero_rate(self, day: Int) -> F64 {
+  if day <= 0 { @forward_rate(day) } else { -log_discount(@segments, day) / years(day) }
+}
+
+pub fn Curve.forward_rate(self, day: Int) -> F64 {
+  position = @position_on(day) else return 0.0
+  @segments[position].forward
+}
+
+pub fn Curve.value(self, flows: [Flow]) -> F64 { value(@segments, flows) }
+
+pub fn Curve.clean_price(self, bond: Bond) -> F64 { @value(bond.flows) - bond.accrued }
+
+// The last maturity, or 0 if there's none.
+pub fn Curve.end_day(self) -> Int { end_day(@segments) }
+
+// Which segment gives the rate on `day`. It's none only if the curve is empty.
+pub fn Curve.position_on(self, day: Int) -> Size? { position_on(@segments, day) }
+
+// Which segment the bond with this id decides, if it's in the curve.
+pub fn Curve.position_of(self, bond_id: Int) -> Size? {
+  @segments.find_where(segment => segment.bond.id == bond_id)
+}
+
+pub fn Curve.bonds(self) -> List<Bond> { @segments.map(segment => segment.bond) }
+
+fn next_maturity(bonds: [Bond], day: Int) -> Int? {
+  bonds.map(bond => bond.maturity_day).filter(maturity => maturity > day).min()
+}
+
+fn maturing_on(bonds: [Bond], day: Int) -> List<Bond> {
+  bonds.filter(bond => bond.maturity_day == day)
+}
+
+// The solver only proposes a rate. It's kept if the longer curve does reprice the bond.
+fn first_fit(segments: [Segment], bonds: [Bond]) -> Segment? {
+  claim if result is some(segment) {
+    segment.start_day == end_day(segments)
+      and reprices(segments + [segment], segment.bond)
+      and any bond in bonds { identical(bond, segment.bond) }
+  }
+
+  for bond in bonds {
+    segment = proposed_segment(segments, bond) else continue
+    if reprices(segments + [segment], bond) { return segment }
+  }
+
+  none
+}
+
+// The curve so far values the bond's early coupons. The new rate makes the rest of its payments
+// worth the rest of its price.
+fn proposed_segment(segments: [Segment], bond: Bond) -> Segment? {
+  claim if result is some(segment) {
+    segment.start_day == end_day(segments) and identical(segment.bond, bond)
+  }
+
+  start_day = end_day(segments)
+  start_log_discount = log_discount(segments, start_day)
+  known = value(segments, bond.flows.filter(flow => flow.day <= start_day))
+  later = bond.flows
+    .filter(flow => flow.day > start_day)
+    .map(flow => Term { wait: years(flow.day) - years(start_day), amount: flow.amount })
+  forward =
+    try solver.rate_for_value(later, (bond.dirty_price() - known) / start_log_discount.exp())
+  Segment { bond, start_day, start_log_discount, forward }
+}
+
+pub fn reprices(segments: [Segment], bond: Bond) -> Bool {
+  (value(segments, bond.flows) - bond.accrued - bond.clean_price).abs() <= price_tolerance
+}
+
+fn value(segments: [Segment], flows: [Flow]) -> F64 {
+  flows.map(flow => flow_value(segments, flow)).sum()
+}
+
+fn flow_value(segments: [Segment], flow: Flow) -> F64 {
+  flow.amount * log_discount(segments, flow.day).exp()
+}
+
+fn log_discount(segments: [Segment], day: Int) -> F64 {
+  position = position_on(segments, day) else return 0.0
+  segments[position].log_discount(day)
+}
+
+fn position_on(segments: [Segment], day: Int) -> Size? {
+  if segments.is_empty() { return none }
+  segments.find_where(segment => day <= segment.end_day()) else (segments.size - 1)
+}
+
+fn end_day(segments: [Segment]) -> Int { segments.last()?.end_day() else 0 }
+
+// Each segment begins where the one before it ends, and has some length.
+pub spec fn are_joined(segments: [Segment]) -> Bool {
+  every i, segment in segments {
+    segment.start_day == (if i == 0 { 0 } else { segments[i - 1].end_day() })
+      and segment.start_day < segment.end_day()
+  }
+}
