@@ -29,6 +29,7 @@ fn Segment.log_discount(self, day: Int) -> F64 {
 // Works from the shortest bond to the longest. A bond is left out if no rate gives its price, or if
 // one that's listed before it has taken its maturity.
 pub fn Curve.new(bonds: [Bond]) -> Curve {
+  claim identical(result.segments, built_through(bonds, Int.max_value()))
   claim every segment in result.segments {
     any bond in bonds { identical(bond, segment.bond) }
   }
@@ -36,11 +37,13 @@ pub fn Curve.new(bonds: [Bond]) -> Curve {
   var segments = List<Segment>(), day = 0
   while next_maturity(bonds, day) is some(next) {
     invariant are_joined(segments) and end_day(segments) <= day
+    invariant day >= 0 and identical(segments, built_through(bonds, day))
     invariant every segment in segments { reprices(segments, segment.bond) }
     invariant every segment in segments {
       any bond in bonds { identical(bond, segment.bond) }
     }
 
+    proof nothing_is_added_between(bonds, day, next - 1)
     day = next
     if first_fit(segments, maturing_on(bonds, day)) is some(segment) {
       proof extending_keeps_prices(segments, segment)
@@ -48,7 +51,35 @@ pub fn Curve.new(bonds: [Bond]) -> Curve {
     }
   }
 
+  proof nothing_is_added_between(bonds, day, Int.max_value())
   Curve { segments }
+}
+
+// If two lists differ only in bonds that mature after `maturity`, where the curve of one has a
+// bond, their curves are the same up to there, to the last bit. That covers a long bond's new
+// price, coupon or date, and adding or removing one.
+pub proof fn long_bonds_leave_the_short_end(
+  before: [Bond],
+  after: [Bond],
+  maturity: Int,
+  day: Int,
+) {
+  require identical(
+    before.filter(bond => bond.maturity_day <= maturity),
+    after.filter(bond => bond.maturity_day <= maturity),
+  )
+  require any segment in Curve(before).segments { segment.end_day() == maturity }
+  require day <= maturity
+
+  claim identical(Curve(after).discount(day), Curve(before).discount(day))
+  claim identical(Curve(after).zero_rate(day), Curve(before).zero_rate(day))
+  claim identical(Curve(after).forward_rate(day), Curve(before).forward_rate(day))
+
+  same_bonds_build_the_same(before, after, maturity, maturity)
+  building_only_appends(before, maturity, Int.max_value())
+  building_only_appends(after, maturity, Int.max_value())
+  extending_keeps_discounts(built_through(before, maturity), Curve(before).segments, day)
+  extending_keeps_discounts(built_through(before, maturity), Curve(after).segments, day)
 }
 
 // What 1 that's paid on `day` is worth at settlement.
@@ -82,6 +113,11 @@ pub fn Curve.position_of(self, bond_id: Int) -> Size? {
 pub fn Curve.bonds(self) -> List<Bond> { @segments.map(segment => segment.bond) }
 
 fn next_maturity(bonds: [Bond], day: Int) -> Int? {
+  claim if result is some(next) { next > day }
+  claim every bond in bonds {
+    bond.maturity_day <= day or (result is some(next) and next <= bond.maturity_day)
+  }
+
   bonds.map(bond => bond.maturity_day).filter(maturity => maturity > day).min()
 }
 
@@ -153,4 +189,16 @@ pub spec fn are_joined(segments: [Segment]) -> Bool {
     segment.start_day == (if i == 0 { 0 } else { segments[i - 1].end_day() })
       and segment.start_day < segment.end_day()
   }
+}
+
+// The segments of the bonds that mature by `day`, found by visiting every day in turn.
+pub spec fn built_through(bonds: [Bond], day: Int) -> [Segment] {
+  require day <= Int.max_value()
+  decreases day
+
+  if day <= 0 { return [] }
+  shorter = built_through(bonds, day - 1)
+  if shorter.size > Size.max_items() { return shorter }
+  added = first_fit(shorter, maturing_on(bonds, day)) else return shorter
+  shorter + [added]
 }

@@ -59,3 +59,15 @@ test "a whole market is fitted, whatever order it's typed in" {
 test "no bonds make an empty curve" {
   expect Curve([]).end_day() == 0 and Curve([]).position_on(5) is none
 }
+
+test "a new price for one bond moves the curve only after the maturity before it" {
+  changed = each(1..9)
+  var bonds = smooth_market()
+  before = Curve(bonds)
+  bonds[changed] = bonds[changed].with_price(bonds[changed].clean_price - 0.5)
+  after = Curve(bonds)
+  preceding = bonds[changed - 1].maturity_day
+
+  for day in 0..=preceding { expect after.discount(day) == before.discount(day) }
+  expect after.discount(preceding + 1) < before.discount(preceding + 1)
+}

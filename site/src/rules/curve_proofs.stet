@@ -33,3 +33,48 @@ proof fn extending_keeps_prices(segments: [Segment], added: Segment) {
     extending_keeps_value(segments, segments + [added], segment.bond.flows)
   }
 }
+
+proof fn nothing_is_added_between(bonds: [Bond], from: Int, to: Int) {
+  require 0 <= from <= to <= Int.max_value()
+  require every bond in bonds { not (from < bond.maturity_day <= to) }
+
+  claim identical(built_through(bonds, to), built_through(bonds, from))
+
+  if from < to { nothing_is_added_between(bonds, from, to - 1) }
+}
+
+proof fn building_only_appends(bonds: [Bond], from: Int, to: Int) {
+  require 0 <= from <= to <= Int.max_value()
+
+  spec (short, long) = (built_through(bonds, from), built_through(bonds, to))
+
+  claim short.size <= long.size and identical(short, long[..short.size])
+  claim every i in short.size..long.size { long[i].end_day() > from }
+
+  if from < to { building_only_appends(bonds, from, to - 1) }
+}
+
+proof fn same_bonds_build_the_same(a: [Bond], b: [Bond], limit: Int, day: Int) {
+  require 0 <= day <= limit <= Int.max_value()
+  require identical(
+    a.filter(bond => bond.maturity_day <= limit),
+    b.filter(bond => bond.maturity_day <= limit),
+  )
+
+  claim identical(built_through(a, day), built_through(b, day))
+
+  if day > 0 {
+    same_bonds_build_the_same(a, b, limit, day - 1)
+    longer_bonds_are_passed_over(a, limit, day)
+    longer_bonds_are_passed_over(b, limit, day)
+  }
+}
+
+proof fn longer_bonds_are_passed_over(bonds: [Bond], limit: Int, day: Int) {
+  require day <= limit
+
+  claim identical(
+    bonds.filter(bond => bond.maturity_day == day),
+    bonds.filter(bond => bond.maturity_day <= limit).filter(bond => bond.maturity_day == day),
+  )
+}
