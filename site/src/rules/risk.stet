@@ -1,0 +1,57 @@
+// How the value of some payments follows each bond's quote.
+import ./bond { Flow }
+import ./curve { Curve }
+
+// The curve is pinned by the logarithm of the discount factor at each maturity, and an exposure is
+// how fast a value moves with one of those. A bond has none to the maturities after its own.
+pub type Risk { curve: Curve, bond_exposures: List<List<F64>> }
+
+pub fn Risk.new(curve: Curve) -> Risk {
+  Risk {
+    curve,
+    bond_exposures: curve.segments.map(segment => exposures(curve, segment.bond.flows)),
+  }
+}
+
+// For each bond in the curve, how much the value of `flows` rises when that bond's price rises by 1
+// and the others stay put. The same number is how many hundreds of that bond's face value move just
+// as the flows do, so selling that many offsets them.
+//
+// Only the longest bond can match an exposure to the last maturity. Its coupons then add to the
+// earlier ones, which is why this works back from the end.
+pub fn Risk.sensitivities(self, flows: [Flow]) -> List<F64> {
+  var unmatched = exposures(@curve, flows)
+  var found = List.filled(unmatched.size, 0.0)
+  for position, own in reverse @bond_exposures {
+    if unmatched[position] == 0.0 { continue }
+    found[position] = unmatched[position] / own[position]
+    for earlier in 0..position { unmatched[earlier] -= found[position] * own[earlier] }
+  }
+
+  found
+}
+
+// A payment's exposure is shared between the two ends of its segment, by how near it is to each.
+fn exposures(curve: Curve, flows: [Flow]) -> List<F64> {
+  var found = List.filled(curve.segments.size, 0.0)
+  for flow in flows {
+    position = curve.position_on(flow.day) else continue
+    segment = curve.segments[position]
+    along = F64(flow.day - segment.start_day) / F64(segment.end_day() - segment.start_day)
+    value = flow.amount * curve.discount(flow.day)
+    found[position] += along * value
+    if position > 0 { found[position - 1] += (1.0 - along) * value }
+  }
+
+  found
+}
+
+// The position of the largest sensitivity, whichever its sign, or none if they're all zero.
+pub fn main_driver(sensitivities: [F64]) -> Size? {
+  var driver: Size? = none, largest = 0.0
+  for position, sensitivity in sensitivities {
+    if sensitivity.abs() > largest { (driver, largest) = (position, sensitivity.abs()) }
+  }
+
+  driver
+}
