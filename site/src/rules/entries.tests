@@ -1,0 +1,53 @@
+fn price(typed: Str) -> Text { Price.read(typed)?.text() else "refused" }
+fn coupon(typed: Str) -> Text { Coupon.read(typed)?.text() else "refused" }
+fn amount(typed: Str) -> Text { Amount.read(typed)?.text() else "refused" }
+
+test price {
+  " 99.520 " => "99.52"
+  "100"      => "100"
+  "99-16"    => "99.5"
+  "99-16+"   => "99.515625"
+  "101-031"  => "101.09765625"
+  "99-32"    => "refused"
+  "99-5"     => "refused"
+  "99-168"   => "refused"
+  "99-é"     => "refused"
+  "99,5"     => "refused"
+  "-99"      => "refused"
+  "0"        => "refused"
+  "9952"     => "refused"
+}
+
+test coupon {
+  "4.25"   => "4.25"
+  "4.25 %" => "4.25"
+  "0"      => "0"
+  "4 3/8%" => "4.375"
+  "7/8"    => "0.875"
+  "43/8"   => "refused"
+  "4 1/0"  => "refused"
+  "-1"     => "refused"
+  "425"    => "refused"
+}
+
+test amount {
+  "1,250,000.50" => "1250000.5"
+  "2.5m"         => "2500000"
+  "-300K"        => "-300000"
+  "−1.234567 bn" => "-1234567000"
+  "(4,000)"      => "-4000"
+  "(-4)"         => "refused"
+  "1,5"          => "refused"
+  "1.000,50"     => "refused"
+  "0.001"        => "refused"
+  "1001bn"       => "refused"
+  "m"            => "refused"
+}
+
+test "what's saved reads back the same" (a: Price, b: Coupon, c: Amount) {
+  expect Price.read("{a}") == a and Coupon.read("{b}") == b and Amount.read("{c}") == c
+}
+
+test "any text is either read or refused" (text: Text) {
+  expect [price(text), coupon(text), amount(text)].all(read => not read.is_empty())
+}
