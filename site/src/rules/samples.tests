@@ -1,7 +1,9 @@
 // Values that several of the rules' tests share.
 import time
 import ./bond { Bond, Quote }
+import ./entries { Coupon, Price }
 import ./schedule { Convention, Day }
+import ./sheet { BondRow }
 
 pub fn day(text: Str) -> Day {
   date = time.Date.parse(text) else panic("{text} isn't a date")
@@ -57,4 +59,13 @@ pub fn smooth_market() -> List<Bond> {
       t => (-0.05 * t + 0.1 * (1.0 - (-t / 5.0).exp())).exp(),
     ),
   )
+}
+
+// A row of the bond grid as it's typed, where "" leaves a cell empty.
+pub fn bond_row(maturity: Str, coupon: Str, price: Str) -> BondRow {
+  BondRow {
+    maturity: if maturity.is_empty() { none } else { day(maturity) },
+    coupon: Coupon.read(coupon),
+    price: Price.read(price),
+  }
 }

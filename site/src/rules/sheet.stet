@@ -1,0 +1,56 @@
+// Everything that the trader has typed. A row may be half filled, and is known by its position.
+import json { Json }
+import ./entries { Amount, Coupon, Price }
+import ./schedule { Convention, Day }
+
+pub data BondRow {
+  is_included: Bool = true,
+  maturity: Day? = none,
+  coupon: Coupon? = none,
+  price: Price? = none,
+}
+
+pub data PaymentRow { label: Text = "", date: Day? = none, amount: Amount? = none }
+
+pub type KinkLimit = Int where 1 <= it <= 1000
+
+pub data Sheet {
+  settlement: Day,
+  convention: Convention = Convention {},
+  kink_limit_bp: KinkLimit = 50,
+  bonds: List<BondRow> = [],
+  payments: List<PaymentRow> = [],
+}
+
+pub Sheet is Json
+
+pub fn BondRow.is_blank(self) -> Bool { @maturity is none and @coupon is none and @price is none }
+
+pub fn PaymentRow.is_blank(self) -> Bool { @label.is_blank() and @date is none and @amount is none }
+
+// A position past the end adds rows, and blank rows at the end are dropped.
+pub fn Sheet.put_bond(edit self, position: Size, row: BondRow) {
+  while @bonds.size <= position { @bonds.push(BondRow {}) }
+  @bonds[position] = row
+  while @bonds.last()?.is_blank() else false { @bonds.pop() }
+}
+
+pub fn Sheet.put_payment(edit self, position: Size, row: PaymentRow) {
+  while @payments.size <= position { @payments.push(PaymentRow {}) }
+  @payments[position] = row
+  while @payments.last()?.is_blank() else false { @payments.pop() }
+}
+
+pub fn Sheet.remove_bond(edit self, position: Size) {
+  if position < @bonds.size { @bonds.remove(position) }
+}
+
+pub fn Sheet.remove_payment(edit self, position: Size) {
+  if position < @payments.size { @payments.remove(position) }
+}
+
+// The sort is stable, so of two bonds with one maturity, the same one stays in the curve.
+pub fn Sheet.sort_bonds(edit self) {
+  @bonds.retain(row => not row.is_blank())
+  @bonds.sort_by(row => row.maturity?.day_number() else Int.max_value())
+}

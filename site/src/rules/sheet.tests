@@ -1,0 +1,22 @@
+import ./samples { bond_row, day }
+
+test "rows are added as they're typed in, and go when the last is emptied" {
+  var sheet = Sheet { settlement: day("2027-01-15") }
+  sheet.put_bond(2, bond_row("", "4", ""))
+  expect sheet.bonds == [BondRow {}, BondRow {}, bond_row("", "4", "")]
+  sheet.put_bond(2, BondRow {})
+  expect sheet.bonds == []
+}
+
+test "sorting keeps ties in order, drops blank rows and puts undated ones last" {
+  (undated, long) = (bond_row("", "1", ""), bond_row("2030-01-15", "2", "99"))
+  (first, second) = (bond_row("2028-01-15", "9", "99"), bond_row("2028-01-15", "3", "98"))
+  var sheet = Sheet { settlement: day("2027-01-15") }
+  sheet.bonds = [undated, long, first, BondRow {}, second]
+  sheet.sort_bonds()
+  expect sheet.bonds == [first, second, long, undated]
+}
+
+test "a sheet reads back as it was saved" (sheet: Sheet) {
+  expect json.try_decode<Sheet>(json.encode(sheet)) == sheet
+}
