@@ -1,5 +1,9 @@
-import test_tabs { css, open_tab }
+import test_tabs { open_tab }
+import ./desk { bonds, column }
 
-test "the page has its title" with test_tabs {
-  expect open_tab("/").texts(css("h1")) == ["Interest Curve Worksheet"]
+with test_tabs
+
+test "a first visit shows the example, with every bond repriced to its quote" {
+  tab = open_tab("/")
+  expect column(tab, bonds, 4).size == 13 and column(tab, bonds, 7) == column(tab, bonds, 4)
 }

@@ -1,4 +1,3 @@
-import ./bond { Bond }
 import ./samples { DrawnBonds, bonds_of, priced_by, smooth_market }
 
 const half_percent = 0.005

@@ -49,10 +49,8 @@ pub fn standing_of(sheet: Sheet, built: Curve, position: Int) -> Standing {
   if not row.is_included { return :unticked }
   if built.position_of(position) is not none { return :in_curve }
 
-  rival = built.segments.first_where(segment => segment.end_day() == bond.maturity_day)
-  if rival is some(segment) and segment.bond.id < position {
-    :same_maturity(segment.bond.id)
-  } else {
-    :no_rate
-  }
+  rival = built.segments
+    .find_where(segment => segment.end_day() == bond.maturity_day)
+    .map(at => built.segments[at].bond.id)
+  if rival is some(other) and other < position { :same_maturity(other) } else { :no_rate }
 }

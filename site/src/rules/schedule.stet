@@ -2,7 +2,7 @@
 import time { Date }
 
 // The range catches a year that's mistyped or only half typed, and has room for a century bond.
-pub type Day = Date where 1950 <= it.year <= 2199, "must be a date from 1950 to 2199"
+pub type Day = Date where 1900 <= it.year <= 2199, "must be a date from 1900 to 2199"
 
 pub table Frequency | months: Int | label: Str {
   annual            | 12          | "Once a year"

@@ -30,5 +30,5 @@ test "a coupon that falls on the settlement date begins the period" {
 }
 
 test "the longest bond allowed has all its coupons" {
-  expect coupon_dates(day("1950-01-01"), day("2199-12-31"), Convention {}).size == 501
+  expect coupon_dates(day("1900-01-01"), day("2199-12-31"), Convention {}).size == 601
 }

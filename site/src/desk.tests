@@ -1,0 +1,64 @@
+// A small worksheet for the page tests, and the steps that they share. The figures that the tests
+// expect of it were worked out apart from this code, by bisection and by moving each price in turn.
+import json
+import test_tabs { BrowserTab, css, open_blank_tab }
+import ./rules/samples { bond_row, day }
+import ./rules/sheet { Sheet }
+
+pub const bonds = "#quotes"
+
+pub fn empty_sheet() -> Sheet { Sheet { settlement: day("2027-01-15") } }
+
+pub fn desk_sheet() -> Sheet {
+  var sheet = empty_sheet()
+  sheet.bonds = [
+    bond_row("2027-07-15", "0", "98"),
+    bond_row("2028-01-15", "6", "101.85"),
+    bond_row("2029-08-31", "4", "99-16+"),
+    bond_row("2032-02-15", "4.5", "100.75"),
+    bond_row("2037-02-15", "3", "87.5"),
+  ]
+  sheet
+}
+
+pub fn open_sheet(sheet: Sheet) -> BrowserTab {
+  tab = open_blank_tab()
+  tab.store(:local, "worksheet", json.encode(sheet))
+  tab.visit("/")
+  tab
+}
+
+// Rows and columns count from 1, and the header isn't a row.
+pub fn cell(grid: Str, row: Int, column: Int) -> Text {
+  css("{grid} tr[aria-rowindex='{row + 1}'] td:nth-child({column})")
+}
+
+pub fn rows(tab: BrowserTab, table: Str) -> List<Text> {
+  tab.texts(css("{table} tbody tr[aria-rowindex]"))
+}
+
+pub fn column(tab: BrowserTab, table: Str, number: Int) -> List<Text> {
+  tab.texts(css("{table} tbody tr[aria-rowindex] td:nth-child({number})"))
+}
+
+// Presses the keys one by one, wherever the focus is. A tab is Tab, and a new line is Enter.
+pub fn key_in(tab: BrowserTab, keys: Str) {
+  for key in keys.chars {
+    tab.press(match key {
+      '\t' => "tab"
+      '\n' => "enter"
+      ' ' => "space"
+      else => "{key}"
+    })
+  }
+}
+
+pub fn enter(tab: BrowserTab, target: Str, text: Str) {
+  tab.click(target)
+  key_in(tab, "{text}\n")
+}
+
+pub fn paste_at(tab: BrowserTab, grid: Str, row: Int, column: Int, text: Str) {
+  tab.click(cell(grid, row, column))
+  tab.paste(css("{grid} table"), text)
+}

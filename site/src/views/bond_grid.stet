@@ -1,0 +1,161 @@
+// The grid in which bonds are quoted, with what the curve makes of each beside it.
+import fields
+import extra/data_table
+import extra/data_table/grid
+import ../figures
+import ../rules/curve { Curve }
+import ../rules/entries { Coupon, Price }
+import ../rules/quotes { Standing }
+import ../rules/schedule { Day }
+import ../rules/sheet { BondRow, Sheet }
+import ../worksheet
+import ./entry_grid { EntryGrid, LongPaste, RemoveButton, column, worked_column }
+
+// A row as the grid has it. What's worked out is text, so that it's copied as it's shown.
+data Line {
+  position: Size,
+  is_included: Bool,
+  maturity: Day?,
+  coupon: Coupon?,
+  price: Price?,
+  discount: Text = "",
+  forward: Text = "",
+  repriced: Text = "",
+  status: Text = "",
+}
+
+Line is fields.Fields
+
+fn Line.row(self) -> BondRow {
+  BondRow { is_included: @is_included, maturity: @maturity, coupon: @coupon, price: @price }
+}
+
+fn line_at(sheet: Sheet, curve: Curve, position: Size) -> Line {
+  row = sheet.bonds.get(position) else BondRow {}
+  (maturity, coupon, price) = (row.maturity, row.coupon, row.price)
+  var line = Line { position, is_included: row.is_included, maturity, coupon, price }
+  line.status = status(quotes.standing_of(sheet, curve, position))
+  bond = quotes.bond_at(sheet, position) else return line
+  if curve.segments.is_empty() { return line }
+
+  line.repriced = figures.price(curve.clean_price(bond))
+  if curve.position_of(position) is not none {
+    line.discount = figures.discount(curve.discount(bond.maturity_day))
+    line.forward = figures.rate(curve.forward_rate(bond.maturity_day))
+  }
+
+  line
+}
+
+table status(standing: Standing) -> Str {
+  :blank            => ""
+  :unfinished       => "Unfinished"
+  :matured          => "Matured"
+  :unticked         => "Left out"
+  :same_maturity(_) => "Same date"
+  :no_rate          => "No rate fits"
+  :in_curve         => "In curve"
+}
+
+table tone(status: Str) -> Literal {
+  "In curve"     => "success"
+  "Same date"    => "warning"
+  "No rate fits" => "danger"
+  else           => "muted"
+}
+
+const use_column = 0
+const maturity_column = 1
+const price_column = 3
+const remove_column = 8
+
+live columns = [
+  column("is_included", "Use", 48),
+  column("maturity", "Maturity", 112),
+  column("coupon", "Coupon", 76, numeric: true),
+  column("price", "Price", 88, numeric: true),
+  worked_column("discount", "Discount", 88),
+  worked_column("forward", "Forward", 80),
+  worked_column("repriced", "Repriced", 88),
+  worked_column("status", "Status", 108, numeric: false),
+  data_table.actions_column("Remove", width: 48),
+]
+
+var spare_rows = 1
+
+live lines = List.filled_by(worksheet.sheet.bonds.size + @spare_rows, position => {
+  line_at(worksheet.sheet, worksheet.curve, position)
+})
+
+live table = data_table.table(@lines, line => "{line.position}", @columns, is_paged: false)
+
+live cursor = grid.cursor(
+  @table,
+  can_edit: (_, field) => field is "maturity" | "coupon" | "price",
+  on.edit: worksheet.put_bonds(value.map(change => (change.after.position, change.after.row()))),
+  on.open: press_control(value),
+)
+
+// The checkbox and the button aren't stops for the Tab key, so Enter on their cells works them.
+fn press_control(line: Line) {
+  column = @cursor.cell?.column else return
+  if column == use_column { worksheet.set_included(line.position, not line.is_included) }
+  if column == remove_column { worksheet.remove_bond(line.position) }
+}
+
+fn paste_with_room(paste: LongPaste) {
+  @spare_rows += paste.missing_rows
+  @cursor.paste(paste.event)
+  @spare_rows = 1
+}
+
+pub view BondGrid() {
+  <EntryGrid
+    table={@table}
+    cursor={@cursor}
+    label="Bond quotes"
+    first_entry={maturity_column}
+    last_entry={price_column}
+    on.long_paste={paste_with_room(value)}
+  >
+    view cell(line, field) { <Cell line={line} field={field}/> }
+  </EntryGrid>
+}
+
+view Cell(line: Line, field: Str) {
+  is_spare = line.position >= worksheet.sheet.bonds.size
+
+  match field {
+    "is_included" => if not line.row().is_blank() { <UseBox line={line}/> }
+    "maturity" => if line.maturity is some(maturity) {
+      "{figures.date(maturity)}"
+    } else if is_spare {
+      <span class="prompt">"Add a bond"</span>
+    }
+    "coupon" => if line.coupon is some(coupon) { "{figures.rate(F64(coupon.percent) / 100.0)}" }
+    "price" => if line.price is some(price) { "{figures.price(F64(price.points))}" }
+    "discount" => "{line.discount}"
+    "forward" => "{line.forward}"
+    "repriced" => "{line.repriced}"
+    "status" => if not line.status.is_empty() {
+      <span class="status {tone(line.status)}">{line.status}</span>
+    }
+    else => if not is_spare {
+      <RemoveButton
+        label="Remove the {figures.bond_name(line.row())}"
+        on.remove={worksheet.remove_bond(line.position)}
+      />
+    }
+  }
+}
+
+view UseBox(line: Line) {
+  <input
+    type="checkbox"
+    tabindex="-1"
+    aria-label="Use the {figures.bond_name(line.row())}"
+    checked={line.is_included}
+    on.change={worksheet.set_included(line.position, checked)}
+    on.dblclick={event.stop_propagation()}
+  />
+}

@@ -1,0 +1,90 @@
+// What the two grids share: Stet's grid, made to grow as rows are typed or pasted into it.
+import fields
+import icons { Icon }
+import extra/data_table { Column, Width }
+import extra/data_table/cells { Cell }
+import extra/data_table/clipboard_text
+import extra/data_table/grid
+
+// Rows stay in the order that they were typed, so that none moves from under the cursor.
+pub fn column(field: Str, label: Str, width: Width, numeric: Bool = false) -> Column {
+  data_table.column(
+    field,
+    label,
+    sortable: false,
+    width: width,
+    numeric: numeric,
+    cell_class: "typed",
+  )
+}
+
+pub fn worked_column(field: Str, label: Str, width: Width, numeric: Bool = true) -> Column {
+  Column { ..column(field, label, width, numeric: numeric), cell_class: "worked" }
+}
+
+// A paste that the grid has turned down because it runs off the end. The grid's owner can add the
+// rows that are missing, and hand the event to its cursor again.
+pub data LongPaste { event: TextEvent, missing_rows: Int }
+
+// The columns from `first_entry` to `last_entry` are the ones that are typed in. The table has to
+// end with a blank row.
+pub view EntryGrid<T: fields.Fields + Owned + Copy>(
+  table: data_table.table<T>,
+  cursor: grid.cursor<T>,
+  label: Str,
+  first_entry: Size,
+  last_entry: Size,
+  on.long_paste: LongPaste,
+  cell: view(T, Text),
+) {
+  fn check_paste(event: TextEvent) {
+    top = cursor.block?.top else return
+    missing_rows = top + clipboard_text.read(event.text).size - cursor.lines.size
+    if missing_rows > 0 and not event.in_text_field {
+      on.long_paste(LongPaste { event, missing_rows })
+    }
+  }
+
+  // After an entry, Tab off the last typed column, or Enter into the blank row, starts a new line.
+  fn press_in_editor(event: KeyEvent) {
+    cursor.press_in_editor(event)
+    at = cursor.cell else return
+    if event.shift or cursor.editing is not none { return }
+    is_on_last_line = at.line + 1 == cursor.lines.size
+    if event.key == "Tab" and at.column > last_entry and not is_on_last_line {
+      cursor.go_to(Cell { line: at.line + 1, column: first_entry })
+    } else if event.key == "Enter" and at.column == last_entry and is_on_last_line {
+      cursor.go_to(Cell { line: at.line, column: first_entry })
+    }
+  }
+
+  <div class="entry-grid" on.paste={check_paste(event)}>
+    <grid.Grid table={table} cursor={cursor} label={label} cell={cell} class="scroller">
+      view editor(editing) {
+        <input
+          id={cursor.editor_id}
+          aria-label={editing.column.label}
+          aria-invalid={editing.problem is not none}
+          autocomplete="off"
+          value={editing.text}
+          on.input={cursor.set_text(value)}
+          on.keydown={press_in_editor(event)}
+          on.blur={_ = cursor.keep()}
+        />
+      }
+    </grid.Grid>
+  </div>
+}
+
+// The next row slides under the pointer, so the second click of a double click mustn't remove it.
+pub view RemoveButton(label: Str, on.remove) {
+  <button
+    class="ghost icon small remove"
+    tabindex="-1"
+    aria-label={label}
+    on.click={if event.click_count <= 1 { on.remove() }}
+    on.dblclick={event.stop_propagation()}
+  >
+    <Icon name={icons.x}/>
+  </button>
+}

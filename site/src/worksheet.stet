@@ -1,0 +1,35 @@
+// The page's state: the sheet that's saved in the browser, and what's worked out from it.
+import locale
+import storage
+import time
+import ./rules/example
+import ./rules/quotes
+import ./rules/schedule { Day }
+import ./rules/sheet { BondRow, Sheet }
+
+var first_sheet = example.example_sheet(today())
+
+live store = storage.slot("worksheet", @first_sheet)
+
+pub live sheet = @store.value
+pub live curve = quotes.curve_of(@sheet)
+
+fn today() -> Day {
+  date = locale.local_date(Clock.now()) else time.date(Clock.now())
+  Day.of(date) else time.Date { year: 2027, month: 1, day: 15 }
+}
+
+fn change(make_change: pure fn(edit Sheet)) { @store.change(it => make_change(edit it)) }
+
+pub fn put_bonds(rows: [(Size, BondRow)]) {
+  change(it => for (position, row) in rows { it.put_bond(position, row) })
+}
+
+pub fn set_included(position: Size, is_included: Bool) {
+  row = @sheet.bonds.get(position) else return
+  put_bonds([(position, BondRow { ..row, is_included })])
+}
+
+pub fn remove_bond(position: Size) { change(it => it.remove_bond(position)) }
+
+pub fn sort_bonds() { change(it => it.sort_bonds()) }
