@@ -8,9 +8,11 @@
   --paper: light-dark(#f4f1ea, #131615);
   /* As on a finance spreadsheet, what's typed is blue and what's worked out is black. */
   --typed: light-dark(#1a4fc4, #93b8ff);
+  --forward: light-dark(#0b7a75, #4fd1c5);
+  --zero: light-dark(#3b3a52, #d5d3ea);
 }
 
-body { background: var(--paper) }
+html, body { background: var(--paper) }
 
 /* The frame */
 
@@ -38,6 +40,10 @@ main {
   gap: 1rem;
 }
 
+@media (min-width: 76rem) {
+  main { grid-template-columns: 47.75rem minmax(0, 1fr) }
+}
+
 .panel {
   display: flex;
   flex-direction: column;
@@ -57,7 +63,8 @@ main {
 }
 
 .panel hgroup { flex: 1 1 14rem }
-.panel h2 { margin: 0; font-size: 1.15rem }
+.panel h2 { margin: 0; font-family: var(--font-heading); font-size: 1.2rem }
+.panel > .empty { flex: 1; display: grid; place-content: center; min-height: 8rem }
 .panel hgroup p { margin: 0.1rem 0 0; color: var(--muted-foreground); font-size: 0.82rem }
 
 /* The grids */
@@ -66,3 +73,7 @@ main {
 .entry-grid td.typed { color: var(--typed); cursor: cell }
 .entry-grid .prompt { color: var(--muted-foreground); font-style: italic }
 .entry-grid .remove { color: var(--muted-foreground) }
+.entry-grid :is(th, td) { padding-inline: 0.5rem }
+.entry-grid td { padding-block: 0; height: 2rem }
+.panel :is(thead, tr) { --row-background: var(--card) }
+.panel th { background: var(--card) }

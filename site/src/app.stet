@@ -1,5 +1,6 @@
 import icons { Icon }
 import ./views/bond_grid { BondGrid }
+import ./views/chart { Chart }
 import ./worksheet
 
 view Page() {
@@ -9,6 +10,7 @@ view Page() {
     </header>
     <main>
       <Quotes/>
+      <CurvePanel/>
     </main>
   </div>
 }
@@ -25,5 +27,21 @@ view Quotes() {
       </button>
     </header>
     <BondGrid/>
+  </section>
+}
+
+view CurvePanel() {
+  <section id="curve" class="panel" aria-labelledby="curve-title">
+    <header>
+      <hgroup>
+        <h2 id="curve-title">"The curve"</h2>
+        <p>"Each step is the rate implied between two maturities."</p>
+      </hgroup>
+    </header>
+    if worksheet.curve.segments.is_empty() {
+      <p class="empty">"Give one bond a maturity, a coupon and a price, and the curve begins."</p>
+    } else {
+      <Chart/>
+    }
   </section>
 }

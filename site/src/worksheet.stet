@@ -2,6 +2,8 @@
 import locale
 import storage
 import time
+import ./figures
+import ./rules/curve { Curve }
 import ./rules/example
 import ./rules/quotes
 import ./rules/schedule { Day }
@@ -14,12 +16,23 @@ live store = storage.slot("worksheet", @first_sheet)
 pub live sheet = @store.value
 pub live curve = quotes.curve_of(@sheet)
 
+// The curve as it was before the last change that moved it.
+pub var earlier_curve: Curve? = none
+
+pub fn bond_name(position: Int) -> Text {
+  figures.bond_name(@sheet.bonds.get(position) else BondRow {})
+}
+
 fn today() -> Day {
   date = locale.local_date(Clock.now()) else time.date(Clock.now())
   Day.of(date) else time.Date { year: 2027, month: 1, day: 15 }
 }
 
-fn change(make_change: pure fn(edit Sheet)) { @store.change(it => make_change(edit it)) }
+fn change(make_change: pure fn(edit Sheet)) {
+  before = copy @curve
+  @store.change(it => make_change(edit it))
+  if not @curve.has_same_rates(before) { @earlier_curve = before }
+}
 
 pub fn put_bonds(rows: [(Size, BondRow)]) {
   change(it => for (position, row) in rows { it.put_bond(position, row) })

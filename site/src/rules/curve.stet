@@ -112,6 +112,11 @@ pub fn Curve.position_of(self, bond_id: Int) -> Size? {
 
 pub fn Curve.bonds(self) -> List<Bond> { @segments.map(segment => segment.bond) }
 
+pub fn Curve.has_same_rates(self, other: Curve) -> Bool {
+  @segments.map(segment => (segment.end_day(), segment.forward))
+    == other.segments.map(segment => (segment.end_day(), segment.forward))
+}
+
 fn next_maturity(bonds: [Bond], day: Int) -> Int? {
   claim if result is some(next) { next > day }
   claim every bond in bonds {

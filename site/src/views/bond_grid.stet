@@ -1,6 +1,7 @@
 // The grid in which bonds are quoted, with what the curve makes of each beside it.
 import fields
 import extra/data_table
+import extra/data_table/cells
 import extra/data_table/grid
 import ../figures
 import ../rules/curve { Curve }
@@ -72,12 +73,12 @@ const remove_column = 8
 live columns = [
   column("is_included", "Use", 48),
   column("maturity", "Maturity", 112),
-  column("coupon", "Coupon", 76, numeric: true),
+  column("coupon", "Coupon", 72, numeric: true),
   column("price", "Price", 88, numeric: true),
   worked_column("discount", "Discount", 88),
   worked_column("forward", "Forward", 80),
   worked_column("repriced", "Repriced", 88),
-  worked_column("status", "Status", 108, numeric: false),
+  worked_column("status", "Status", 104, numeric: false),
   data_table.actions_column("Remove", width: 48),
 ]
 
@@ -95,6 +96,14 @@ live cursor = grid.cursor(
   on.edit: worksheet.put_bonds(value.map(change => (change.after.position, change.after.row()))),
   on.open: press_control(value),
 )
+
+pub live selected_row: Int = @cursor.cell?.line else 0
+
+// Puts the cursor on a bond's price.
+pub fn select(position: Int) {
+  line = Size.of(position) else return
+  @cursor.go_to(cells.Cell { line, column: price_column })
+}
 
 // The checkbox and the button aren't stops for the Tab key, so Enter on their cells works them.
 fn press_control(line: Line) {

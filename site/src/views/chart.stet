@@ -1,0 +1,74 @@
+// The picture of the curve. Everything in it is placed in percent, so it fits any width while its
+// words keep their size.
+import ../figures
+import ../plot { Frame }
+import ../rules/curve { Curve, Segment }
+import ../worksheet
+import ./bond_grid
+
+pub view Chart() {
+  live curve = worksheet.curve
+  live frame = Frame.around(@curve, 0)
+
+  <ul class="legend">
+    <li class="forward">"Forward rate"</li>
+    <li class="zero">"Zero rate"</li>
+    if worksheet.earlier_curve is not none { <li class="earlier">"Before your last change"</li> }
+  </ul>
+  <div class="chart">
+    <svg
+      role="img"
+      aria-label="Forward and zero rates by date. The bond grid has the same rates as numbers."
+      on.click={select_bond_on(@curve, @frame.day_at(event.x / event.width))}
+    >
+      <Axes frame={@frame}/>
+      for segment in @curve.segments key segment.bond.id {
+        if segment.bond.id == bond_grid.selected_row { <Band frame={@frame} segment={segment}/> }
+      }
+      <Lines frame={@frame} curve={@curve}/>
+      for segment in @curve.segments key segment.bond.id {
+        <Node frame={@frame} curve={@curve} segment={segment}/>
+      }
+    </svg>
+  </div>
+}
+
+fn select_bond_on(curve: Curve, day: Int) {
+  position = curve.position_on(day) else return
+  bond_grid.select(curve.segments[position].bond.id)
+}
+
+view Axes(frame: Frame) {
+  for i, tick in frame.rate_ticks() key i {
+    <line class="rule" x1="0" x2="100%" y1="{tick.at}%" y2="{tick.at}%"/>
+    <text class="rate-tick" x="-8" y="{tick.at}%" dy="4">{tick.label}</text>
+  }
+  for i, tick in frame.time_ticks() key i {
+    <text class="time-tick" x="{tick.at}%" y="100%" dy="18">{tick.label}</text>
+  }
+}
+
+// Shades the stretch that the bond under the grid's cursor decides.
+view Band(frame: Frame, segment: Segment) {
+  (left, right) = (frame.x(segment.start_day), frame.x(segment.end_day()))
+
+  <rect class="selected-band" x="{left}%" width="{(right - left).round_to(2)}%" height="100%"/>
+}
+
+view Lines(frame: Frame, curve: Curve) {
+  <svg viewBox="0 0 100 100" preserveAspectRatio="none">
+    if worksheet.earlier_curve is some(earlier) {
+      <path class="earlier" d={frame.forward_path(earlier)}/>
+    }
+    <path class="zero" d={frame.zero_path(curve)}/>
+    <path class="forward" d={frame.forward_path(curve)}/>
+  </svg>
+}
+
+view Node(frame: Frame, curve: Curve, segment: Segment) {
+  (day, rate) = (segment.end_day(), curve.zero_rate(segment.end_day()))
+
+  <circle class="node" cx="{frame.x(day)}%" cy="{frame.y(rate)}%" r="3.5">
+    <title>"{worksheet.bond_name(segment.bond.id)}: zero rate {figures.rate(rate)}"</title>
+  </circle>
+}
