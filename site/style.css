@@ -77,3 +77,4 @@ main {
 .entry-grid td { padding-block: 0; height: 2rem }
 .panel :is(thead, tr) { --row-background: var(--card) }
 .panel th { background: var(--card) }
+.panel tr:has(.doubtful) { --row-background: var(--warning-soft) }

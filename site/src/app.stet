@@ -1,6 +1,7 @@
 import icons { Icon }
 import ./views/bond_grid { BondGrid }
 import ./views/chart { Chart }
+import ./views/doubts { Doubts }
 import ./worksheet
 
 view Page() {
@@ -27,6 +28,7 @@ view Quotes() {
       </button>
     </header>
     <BondGrid/>
+    <Doubts/>
   </section>
 }
 

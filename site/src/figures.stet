@@ -25,6 +25,8 @@ expect price(99.03125 - 1e-9) == price(99.03125) and price(99.03125 + 1e-9) == p
 
 pub fn rate(fraction: F64) -> Text { "{number(fraction * 100.0, 3)}%" }
 
+pub fn basis_points(fraction: F64) -> Text { "{number(fraction * 10_000.0, 0)} bp" }
+
 pub fn discount(factor: F64) -> Text { number(factor, 6) }
 
 pub fn date(day: Date) -> Text { "{day.day} {month_and_year(day)}" }

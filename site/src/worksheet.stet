@@ -5,6 +5,7 @@ import time
 import ./figures
 import ./rules/curve { Curve }
 import ./rules/example
+import ./rules/kinks
 import ./rules/quotes
 import ./rules/schedule { Day }
 import ./rules/sheet { BondRow, Sheet }
@@ -15,6 +16,7 @@ live store = storage.slot("worksheet", @first_sheet)
 
 pub live sheet = @store.value
 pub live curve = quotes.curve_of(@sheet)
+pub live doubts = kinks.find_doubts(@curve, F64(@sheet.kink_limit_bp) / 10_000.0)
 
 // The curve as it was before the last change that moved it.
 pub var earlier_curve: Curve? = none

@@ -6,6 +6,7 @@ import extra/data_table/grid
 import ../figures
 import ../rules/curve { Curve }
 import ../rules/entries { Coupon, Price }
+import ../rules/kinks { Doubt }
 import ../rules/quotes { Standing }
 import ../rules/schedule { Day }
 import ../rules/sheet { BondRow, Sheet }
@@ -31,11 +32,12 @@ fn Line.row(self) -> BondRow {
   BondRow { is_included: @is_included, maturity: @maturity, coupon: @coupon, price: @price }
 }
 
-fn line_at(sheet: Sheet, curve: Curve, position: Size) -> Line {
+fn line_at(sheet: Sheet, curve: Curve, doubts: [Doubt], position: Size) -> Line {
   row = sheet.bonds.get(position) else BondRow {}
   (maturity, coupon, price) = (row.maturity, row.coupon, row.price)
   var line = Line { position, is_included: row.is_included, maturity, coupon, price }
-  line.status = status(quotes.standing_of(sheet, curve, position))
+  is_doubted = doubts.any(doubt => doubt.bond_id == position)
+  line.status = status(quotes.standing_of(sheet, curve, position), is_doubted)
   bond = quotes.bond_at(sheet, position) else return line
   if curve.segments.is_empty() { return line }
 
@@ -48,18 +50,20 @@ fn line_at(sheet: Sheet, curve: Curve, position: Size) -> Line {
   line
 }
 
-table status(standing: Standing) -> Str {
-  :blank            => ""
-  :unfinished       => "Unfinished"
-  :matured          => "Matured"
-  :unticked         => "Left out"
-  :same_maturity(_) => "Same date"
-  :no_rate          => "No rate fits"
-  :in_curve         => "In curve"
+table status(standing: Standing, is_doubted: Bool) -> Str {
+  :blank            | _     => ""
+  :unfinished       | _     => "Unfinished"
+  :matured          | _     => "Matured"
+  :unticked         | _     => "Left out"
+  :same_maturity(_) | _     => "Same date"
+  :no_rate          | _     => "No rate fits"
+  :in_curve         | true  => "Doubtful"
+  :in_curve         | false => "In curve"
 }
 
 table tone(status: Str) -> Literal {
   "In curve"     => "success"
+  "Doubtful"     => "warning doubtful"
   "Same date"    => "warning"
   "No rate fits" => "danger"
   else           => "muted"
@@ -85,7 +89,7 @@ live columns = [
 var spare_rows = 1
 
 live lines = List.filled_by(worksheet.sheet.bonds.size + @spare_rows, position => {
-  line_at(worksheet.sheet, worksheet.curve, position)
+  line_at(worksheet.sheet, worksheet.curve, worksheet.doubts, position)
 })
 
 live table = data_table.table(@lines, line => "{line.position}", @columns, is_paged: false)
@@ -103,6 +107,11 @@ pub live selected_row: Int = @cursor.cell?.line else 0
 pub fn select(position: Int) {
   line = Size.of(position) else return
   @cursor.go_to(cells.Cell { line, column: price_column })
+}
+
+pub fn focus_on(position: Int) {
+  select(position)
+  Window.focus("{@cursor.id}")
 }
 
 // The checkbox and the button aren't stops for the Tab key, so Enter on their cells works them.

@@ -29,6 +29,9 @@ pub view Chart() {
       for segment in @curve.segments key segment.bond.id {
         <Node frame={@frame} curve={@curve} segment={segment}/>
       }
+      for rank, doubt in worksheet.doubts key doubt.bond_id {
+        <Flag frame={@frame} curve={@curve} bond_id={doubt.bond_id} is_named={rank == 0}/>
+      }
     </svg>
   </div>
 }
@@ -71,4 +74,19 @@ view Node(frame: Frame, curve: Curve, segment: Segment) {
   <circle class="node" cx="{frame.x(day)}%" cy="{frame.y(rate)}%" r="3.5">
     <title>"{worksheet.bond_name(segment.bond.id)}: zero rate {figures.rate(rate)}"</title>
   </circle>
+}
+
+// Marks a doubtful bond's maturity. Only the sharpest is named, since more names would overlap.
+view Flag(frame: Frame, curve: Curve, bond_id: Int, is_named: Bool) {
+  position = curve.position_of(bond_id) else return
+  day = curve.segments[position].end_day()
+  (x, y) = (frame.x(day), frame.y(curve.zero_rate(day)))
+
+  <line class="flagpole" x1="{x}%" x2="{x}%" y1="0" y2="{y}%"/>
+  <circle class="flagged" cx="{x}%" cy="{y}%" r="5.5"/>
+  if is_named {
+    <text class="flag" class.leftward={x > 55.0} x="{x}%" dx={if x > 55.0 { -6 } else { 6 }} y="14">
+      "{worksheet.bond_name(bond_id)}?"
+    </text>
+  }
 }
