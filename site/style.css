@@ -42,6 +42,7 @@ main {
 
 @media (min-width: 76rem) {
   main { grid-template-columns: 47.75rem minmax(0, 1fr) }
+  #working { grid-column: 1 / -1 }
 }
 
 .panel {

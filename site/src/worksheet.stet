@@ -25,6 +25,11 @@ pub fn bond_name(position: Int) -> Text {
   figures.bond_name(@sheet.bonds.get(position) else BondRow {})
 }
 
+// The date that's `day` days after settlement.
+pub fn date_text(day: Int) -> Text {
+  figures.date(@sheet.settlement.plus_days(day) else panic("days are within a few centuries"))
+}
+
 fn today() -> Day {
   date = locale.local_date(Clock.now()) else time.date(Clock.now())
   Day.of(date) else time.Date { year: 2027, month: 1, day: 15 }

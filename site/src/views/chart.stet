@@ -5,10 +5,11 @@ import ../plot { Frame }
 import ../rules/curve { Curve, Segment }
 import ../worksheet
 import ./bond_grid
+import ./replay
 
 pub view Chart() {
-  live curve = worksheet.curve
-  live frame = Frame.around(@curve, 0)
+  live curve = replay.curve
+  live frame = Frame.around(worksheet.curve, 0)
 
   <ul class="legend">
     <li class="forward">"Forward rate"</li>
@@ -19,11 +20,11 @@ pub view Chart() {
     <svg
       role="img"
       aria-label="Forward and zero rates by date. The bond grid has the same rates as numbers."
-      on.click={select_bond_on(@curve, @frame.day_at(event.x / event.width))}
+      on.click={select_bond_on(@frame.day_at(event.x / event.width))}
     >
       <Axes frame={@frame}/>
       for segment in @curve.segments key segment.bond.id {
-        if segment.bond.id == bond_grid.selected_row { <Band frame={@frame} segment={segment}/> }
+        if segment.bond.id == replay.row { <Band frame={@frame} segment={segment}/> }
       }
       <Lines frame={@frame} curve={@curve}/>
       for segment in @curve.segments key segment.bond.id {
@@ -36,9 +37,10 @@ pub view Chart() {
   </div>
 }
 
-fn select_bond_on(curve: Curve, day: Int) {
-  position = curve.position_on(day) else return
-  bond_grid.select(curve.segments[position].bond.id)
+fn select_bond_on(day: Int) {
+  replay.stop()
+  position = worksheet.curve.position_on(day) else return
+  bond_grid.select(worksheet.curve.segments[position].bond.id)
 }
 
 view Axes(frame: Frame) {
@@ -60,7 +62,7 @@ view Band(frame: Frame, segment: Segment) {
 
 view Lines(frame: Frame, curve: Curve) {
   <svg viewBox="0 0 100 100" preserveAspectRatio="none">
-    if worksheet.earlier_curve is some(earlier) {
+    if not replay.is_playing and worksheet.earlier_curve is some(earlier) {
       <path class="earlier" d={frame.forward_path(earlier)}/>
     }
     <path class="zero" d={frame.zero_path(curve)}/>
