@@ -9,6 +9,7 @@
   /* As on a finance spreadsheet, what's typed is blue and what's worked out is black. */
   --typed: light-dark(#1a4fc4, #93b8ff);
   --forward: light-dark(#0b7a75, #4fd1c5);
+  --loss: light-dark(#c2492d, #f59a7f);
   --zero: light-dark(#3b3a52, #d5d3ea);
 }
 
@@ -42,7 +43,7 @@ main {
 
 @media (min-width: 76rem) {
   main { grid-template-columns: 47.75rem minmax(0, 1fr) }
-  #working { grid-column: 1 / -1 }
+  #working, #offsets { grid-column: 1 / -1 }
 }
 
 .panel {
@@ -68,14 +69,16 @@ main {
 .panel > .empty { flex: 1; display: grid; place-content: center; min-height: 8rem }
 .panel hgroup p { margin: 0.1rem 0 0; color: var(--muted-foreground); font-size: 0.82rem }
 
+.footnote { margin: 0; color: var(--muted-foreground); font-size: 0.8rem }
+
 /* The grids */
 
-.entry-grid .scroller { max-height: 34rem }
+.scroller { max-height: 34rem }
 .entry-grid td.typed { color: var(--typed); cursor: cell }
 .entry-grid .prompt { color: var(--muted-foreground); font-style: italic }
 .entry-grid .remove { color: var(--muted-foreground) }
 .entry-grid :is(th, td) { padding-inline: 0.5rem }
-.entry-grid td { padding-block: 0; height: 2rem }
+.scroller td { padding-block: 0; height: 2rem }
 .panel :is(thead, tr) { --row-background: var(--card) }
 .panel th { background: var(--card) }
 .panel tr:has(.doubtful) { --row-background: var(--warning-soft) }

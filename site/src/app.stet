@@ -2,8 +2,11 @@ import icons { Icon }
 import ./views/bond_grid { BondGrid }
 import ./views/chart { Chart }
 import ./views/doubts { Doubts }
+import ./views/offset_table { OffsetPanel }
 import ./views/panel { Panel }
+import ./views/payment_grid { PaymentGrid }
 import ./views/replay { ReplayButton }
+import ./views/summary { Summary }
 import ./views/working { Working }
 import ./worksheet
 
@@ -16,6 +19,9 @@ view Page() {
       <QuotesPanel/>
       <CurvePanel/>
       <Working/>
+      <PaymentsPanel/>
+      <Summary/>
+      <OffsetPanel/>
     </main>
   </div>
 }
@@ -44,5 +50,15 @@ view CurvePanel() {
     } else {
       <Chart/>
     }
+  </Panel>
+}
+
+view PaymentsPanel() {
+  <Panel
+    id="payments"
+    title="Expected payments"
+    hint="What the desk receives is positive, and what it pays is negative, as 250k or -1.5m."
+  >
+    <PaymentGrid/>
   </Panel>
 }

@@ -2,10 +2,11 @@
 // expect of it were worked out apart from this code, by bisection and by moving each price in turn.
 import json
 import test_tabs { BrowserTab, css, open_blank_tab }
-import ./rules/samples { bond_row, day }
+import ./rules/samples { bond_row, day, payment_row }
 import ./rules/sheet { Sheet }
 
 pub const bonds = "#quotes"
+pub const expected = "#payments"
 
 pub fn empty_sheet() -> Sheet { Sheet { settlement: day("2027-01-15") } }
 
@@ -17,6 +18,11 @@ pub fn desk_sheet() -> Sheet {
     bond_row("2029-08-31", "4", "99-16+"),
     bond_row("2032-02-15", "4.5", "100.75"),
     bond_row("2037-02-15", "3", "87.5"),
+  ]
+  sheet.payments = [
+    payment_row("Loan", "2028-01-15", "1,030,000"),
+    payment_row("Buyback", "2031-06-30", "-2.5m"),
+    payment_row("Lease", "2040-01-01", "500k"),
   ]
   sheet
 }

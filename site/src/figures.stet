@@ -23,6 +23,18 @@ pub fn price(value: F64) -> Text { number(value.round_to(8), 4) }
 
 expect price(99.03125 - 1e-9) == price(99.03125) and price(99.03125 + 1e-9) == price(99.03125)
 
+pub fn money(value: F64) -> Text { number(value, 2) }
+
+// A change in money, with a plus if it's up.
+pub fn gain(value: F64) -> Text {
+  if value >= 0.005 { "+{money(value)}" } else { money(value) }
+}
+
+pub fn trade(face_amount: F64) -> Text {
+  if face_amount == 0.0 { return "None" }
+  "{if face_amount > 0.0 { "Buy" } else { "Sell" }} {number(face_amount.abs(), 0)}"
+}
+
 pub fn rate(fraction: F64) -> Text { "{number(fraction * 100.0, 3)}%" }
 
 pub fn basis_points(fraction: F64) -> Text { "{number(fraction * 10_000.0, 0)} bp" }

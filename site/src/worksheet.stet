@@ -3,12 +3,16 @@ import locale
 import storage
 import time
 import ./figures
+import ./rules/bond { Flow }
 import ./rules/curve { Curve }
 import ./rules/example
 import ./rules/kinks
+import ./rules/offsets { offsets_for }
+import ./rules/payments
 import ./rules/quotes
+import ./rules/risk { Risk, main_driver }
 import ./rules/schedule { Day }
-import ./rules/sheet { BondRow, Sheet }
+import ./rules/sheet { BondRow, PaymentRow, Sheet }
 
 var first_sheet = example.example_sheet(today())
 
@@ -16,6 +20,9 @@ live store = storage.slot("worksheet", @first_sheet)
 
 pub live sheet = @store.value
 pub live curve = quotes.curve_of(@sheet)
+pub live risk = Risk(@curve)
+pub live flows = payments.flows_of(@sheet, @curve)
+pub live offsets = offsets_for(@risk, @flows)
 pub live doubts = kinks.find_doubts(@curve, F64(@sheet.kink_limit_bp) / 10_000.0)
 
 // The curve as it was before the last change that moved it.
@@ -23,6 +30,12 @@ pub var earlier_curve: Curve? = none
 
 pub fn bond_name(position: Int) -> Text {
   figures.bond_name(@sheet.bonds.get(position) else BondRow {})
+}
+
+// The name of the bond whose price moves the value of `flow` most.
+pub fn driver_name(flow: Flow) -> Text? {
+  position = try main_driver(@risk.sensitivities([flow]))
+  bond_name(@curve.segments[position].bond.id)
 }
 
 // The date that's `day` days after settlement.
@@ -53,3 +66,9 @@ pub fn set_included(position: Size, is_included: Bool) {
 pub fn remove_bond(position: Size) { change(it => it.remove_bond(position)) }
 
 pub fn sort_bonds() { change(it => it.sort_bonds()) }
+
+pub fn put_payments(rows: [(Size, PaymentRow)]) {
+  change(it => for (position, row) in rows { it.put_payment(position, row) })
+}
+
+pub fn remove_payment(position: Size) { change(it => it.remove_payment(position)) }

@@ -4,7 +4,7 @@ import ./curve { Curve }
 
 // The curve is pinned by the logarithm of the discount factor at each maturity, and an exposure is
 // how fast a value moves with one of those. A bond has none to the maturities after its own.
-pub type Risk { curve: Curve, bond_exposures: List<List<F64>> }
+pub type Risk { pub readonly curve: Curve, bond_exposures: List<List<F64>> }
 
 pub fn Risk.new(curve: Curve) -> Risk {
   Risk {

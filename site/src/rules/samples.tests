@@ -1,9 +1,9 @@
 // Values that several of the rules' tests share.
 import time
 import ./bond { Bond, Quote }
-import ./entries { Coupon, Price }
+import ./entries { Amount, Coupon, Price }
 import ./schedule { Convention, Day }
-import ./sheet { BondRow }
+import ./sheet { BondRow, PaymentRow }
 
 pub fn day(text: Str) -> Day {
   date = time.Date.parse(text) else panic("{text} isn't a date")
@@ -67,5 +67,13 @@ pub fn bond_row(maturity: Str, coupon: Str, price: Str) -> BondRow {
     maturity: if maturity.is_empty() { none } else { day(maturity) },
     coupon: Coupon.read(coupon),
     price: Price.read(price),
+  }
+}
+
+pub fn payment_row(label: Str, date: Str, amount: Str) -> PaymentRow {
+  PaymentRow {
+    label,
+    date: if date.is_empty() { none } else { day(date) },
+    amount: Amount.read(amount),
   }
 }

@@ -12,6 +12,7 @@ import ../rules/schedule { Day }
 import ../rules/sheet { BondRow, Sheet }
 import ../worksheet
 import ./entry_grid { EntryGrid, LongPaste, RemoveButton, column, worked_column }
+import ./scrolling
 
 // A row as the grid has it. What's worked out is text, so that it's copied as it's shown.
 data Line {
@@ -103,14 +104,20 @@ live cursor = grid.cursor(
 
 pub live selected_row: Int = @cursor.cell?.line else 0
 
-// Puts the cursor on a bond's price.
+// Moves the cursor to a bond from elsewhere on the page, which stays where it is.
 pub fn select(position: Int) {
+  scrolling.mark()
+  go_to_price(position)
+  scrolling.return_to_mark()
+}
+
+fn go_to_price(position: Int) {
   line = Size.of(position) else return
   @cursor.go_to(cells.Cell { line, column: price_column })
 }
 
 pub fn focus_on(position: Int) {
-  select(position)
+  go_to_price(position)
   Window.focus("{@cursor.id}")
 }
 

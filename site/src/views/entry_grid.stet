@@ -5,6 +5,7 @@ import extra/data_table { Column, Width }
 import extra/data_table/cells { Cell }
 import extra/data_table/clipboard_text
 import extra/data_table/grid
+import ./scrolling
 
 // Rows stay in the order that they were typed, so that none moves from under the cursor.
 pub fn column(field: Str, label: Str, width: Width, numeric: Bool = false) -> Column {
@@ -58,7 +59,12 @@ pub view EntryGrid<T: fields.Fields + Owned + Copy>(
     }
   }
 
-  <div class="entry-grid" on.paste={check_paste(event)}>
+  <div
+    class="entry-grid"
+    on.paste={check_paste(event)}
+    on.pointerdown={scrolling.mark()}
+    on.mousedown={scrolling.return_to_mark()}
+  >
     <grid.Grid table={table} cursor={cursor} label={label} cell={cell} class="scroller">
       view editor(editing) {
         <input

@@ -1,0 +1,37 @@
+// Which of the desk's payments the curve can value, and what they're worth.
+import time
+import ./bond { Flow }
+import ./curve { Curve }
+import ./schedule { Day }
+import ./sheet { PaymentRow, Sheet }
+
+pub type Outlook = blank | unfinished | past | no_curve | out_of_reach | due(Flow)
+
+// A payment on the settlement date is worth its amount, and an earlier one has already been made.
+pub fn outlook_of(row: PaymentRow, settlement: Day, curve: Curve) -> Outlook {
+  if row.is_blank() { return :blank }
+  (some(date), some(amount)) = (row.date, row.amount) else return :unfinished
+  day = time.days_between(settlement, date)
+  if day < 0 { return :past }
+  if curve.segments.is_empty() { return :no_curve }
+  if not can_reach(curve, day) { return :out_of_reach }
+  :due(Flow { day, amount: F64(amount.money) })
+}
+
+// A wild last rate, carried on for decades, can grow 1 into a number that means nothing.
+pub fn can_reach(curve: Curve, day: Int) -> Bool {
+  day <= curve.end_day() or curve.discount(day) <= 1000.0
+}
+
+pub fn flow_of(row: PaymentRow, settlement: Day, curve: Curve) -> Flow? {
+  if outlook_of(row, settlement, curve) is :due(flow) { flow } else { none }
+}
+
+pub fn flows_of(sheet: Sheet, curve: Curve) -> List<Flow> {
+  sheet.payments.filter_map(row => flow_of(row, sheet.settlement, curve))
+}
+
+// Each payment is rounded to the cent, so that a column of them adds up to its total.
+pub fn worth(curve: Curve, flows: [Flow]) -> F64 {
+  flows.sum(flow => curve.value([flow]).round_to(2))
+}

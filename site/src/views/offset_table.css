@@ -1,0 +1,20 @@
+.scope { margin: 0; font-weight: 600 }
+.track { position: relative; height: 1rem }
+
+.track::before {
+  content: "";
+  position: absolute;
+  inset: -0.5rem auto -0.5rem 50%;
+  border-left: 1px solid var(--input);
+}
+
+.bar {
+  position: absolute;
+  inset-block: 0;
+  left: 50%;
+  border-radius: 0 3px 3px 0;
+  background: var(--forward);
+  transition: width 200ms;
+}
+
+.bar.loss { left: auto; right: 50%; border-radius: 3px 0 0 3px; background: var(--loss) }

@@ -1,0 +1,104 @@
+// The payments' sensitivity to each quote, and the trade in that bond which offsets it.
+import fields
+import extra/data_table
+import ../figures
+import ../rules/offsets { Offset, offsets_for }
+import ../worksheet
+import ./panel { Panel }
+import ./payment_grid
+
+// `share` is the sensitivity over the largest one, from -1 to 1.
+data Line {
+  bond: Text,
+  per_point: Text,
+  share: F64,
+  per_basis_point: Text,
+  trade: Text,
+  proceeds: Text,
+}
+
+Line is fields.Fields
+
+fn lines_of(offsets: [Offset]) -> List<Line> {
+  var largest = 0.0
+  for offset in offsets { largest = max(largest, offset.per_point.abs()) }
+
+  offsets.map(offset => Line {
+    bond: worksheet.bond_name(offset.bond.id),
+    per_point: figures.gain(offset.per_point),
+    share: if largest > 0.0 { offset.per_point / largest } else { 0.0 },
+    per_basis_point: figures.gain(offset.per_basis_point),
+    trade: figures.trade(offset.face_amount),
+    proceeds: figures.gain(offset.proceeds()),
+  })
+}
+
+pub view OffsetPanel() {
+  var is_for_one = false
+
+  <Panel
+    id="offsets"
+    title="Which quotes matter, and what offsets them"
+    hint="Each row moves one quote and holds the rest. Its trade gains what the payments lose."
+  >
+    view buttons() {
+      <div class="segmented" role="group" aria-label="Payments to offset">
+        <button aria-pressed={not @is_for_one} on.click={@is_for_one = false}>
+          "All payments"
+        </button>
+        <button aria-pressed={@is_for_one} on.click={@is_for_one = true}>"Selected payment"</button>
+      </div>
+    }
+    if not @is_for_one {
+      if worksheet.flows.is_empty() {
+        <p class="empty">"Once a payment has a value, its sensitivity to each quote shows here."</p>
+      } else {
+        <OffsetTable offsets={worksheet.offsets}/>
+      }
+    } else if payment_grid.selected_flow is some(flow) {
+      <p class="scope">"For {figures.money(flow.amount)} on {worksheet.date_text(flow.day)}"</p>
+      <OffsetTable offsets={offsets_for(worksheet.risk, [flow])}/>
+    } else {
+      <p class="empty">"In the payments grid, choose a payment that has a value."</p>
+    }
+  </Panel>
+}
+
+view OffsetTable(offsets: [Offset]) {
+  live columns = [
+    data_table.column("bond", "Bond", sortable: false),
+    data_table.column("per_point", "If its price rises 1", sortable: false, numeric: true),
+    data_table.column(
+      "share",
+      "Loss or gain",
+      sortable: false,
+      width: 360,
+      cell_class: "bars wide-only",
+    ),
+    data_table.column("per_basis_point", "If its yield rises 1 bp", sortable: false, numeric: true),
+    data_table.column("trade", "Offset, in face value", sortable: false, numeric: true),
+    data_table.column("proceeds", "Cash from the trade", sortable: false, numeric: true),
+  ]
+  live table = data_table.table(lines_of(offsets), line => line.bond, @columns, is_paged: false)
+
+  <data_table.Table table={@table} label="Sensitivities and offsets" class="scroller">
+    view cell(line, field) {
+      match field {
+        "share" => <Bar share={line.share}/>
+        "trade" => <strong>{line.trade}</strong>
+        else => "{@table.cell_text(line, field)}"
+      }
+    }
+  </data_table.Table>
+}
+
+// It grows from the middle: to the right for a gain, and to the left for a loss.
+view Bar(share: F64) {
+  <div class="track" aria-hidden="true">
+    <div
+      class="bar"
+      class.loss={share < 0.0}
+      style.width="{(share.abs() * 50.0).round_to(1)}%"
+    ></div>
+  </div>
+}

@@ -1,0 +1,38 @@
+import test_tabs { css }
+import ../desk { cell, column, desk_sheet, empty_sheet, expected, open_sheet, rows }
+
+with test_tabs
+
+test "each quote has the payments' sensitivity to it, and the trade that offsets that" {
+  tab = open_sheet(desk_sheet())
+  expect rows(tab, "#offsets") == [
+    "0% 15 Jul 2027 +121.63 −0.58 Sell 12,163 +11,919.74",
+    "6% 15 Jan 2028 +10,907.16 −107.28 Sell 1,090,716 +1,110,894.25",
+    "4% 31 Aug 2029 −4,245.82 +104.09 Buy 424,582 −428,952.80",
+    "4.5% 15 Feb 2032 −20,379.27 +925.02 Buy 2,037,927 −2,091,339.52",
+    "3% 15 Feb 2037 +6,305.42 −467.15 Sell 630,542 +559,588.89",
+  ]
+
+  // The largest is a loss, and fills its half of the track.
+  expect tab.count(css(".bar.loss")) == 2
+  expect tab.attribute(css("#offsets tr[aria-rowindex='5'] .bar.loss"), "style") == "width: 50%;"
+  expect tab.attribute(css("#offsets tr[aria-rowindex='3'] .bar"), "style") == "width: 26.8%;"
+}
+
+test "the table can follow the payment under the cursor" {
+  tab = open_sheet(desk_sheet())
+  tab.click("Selected payment")
+  expect column(tab, "#offsets", 5) == ["Buy 30,000", "Sell 1,000,000", "None", "None", "None"]
+
+  tab.click(cell(expected, 2, 1))
+  expect tab.is_visible("For −2,500,000.00 on 30 Jun 2031")
+  expect column(tab, "#offsets", 2) == ["+455.33", "+979.46", "−4,095.96", "−17,896.50", "0.00"]
+
+  tab.click(cell(expected, 4, 1))
+  expect tab.is_visible("In the payments grid, choose a payment that has a value.")
+}
+
+test "with no payments, there's nothing to offset" {
+  expect open_sheet(empty_sheet())
+    .is_visible("Once a payment has a value, its sensitivity to each quote shows here.")
+}

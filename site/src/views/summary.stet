@@ -1,0 +1,48 @@
+// What all the payments are worth, and how they and their offsets fare when yields move.
+import ../figures
+import ../rules/offsets { try_yield_shift }
+import ../rules/payments
+import ../worksheet
+import ./panel { Panel }
+
+pub view Summary() {
+  valued = worksheet.flows.size
+  unvalued = worksheet.sheet.payments.count(row => not row.is_blank()) - valued
+  left_out = if unvalued > 0 { ", leaving out {unvalued} with no value" } else { "" }
+
+  <Panel
+    id="summary"
+    title="Worth today"
+    hint="{valued.with_noun("payment", "payments")} valued at {worksheet.date_text(0)}{left_out}."
+  >
+    if valued == 0 {
+      <p class="empty">"Once a payment has a value, the total shows here."</p>
+    } else {
+      <p class="total">{figures.money(payments.worth(worksheet.curve, worksheet.flows))}</p>
+      <WhatIf/>
+    }
+  </Panel>
+}
+
+view WhatIf() {
+  var shift_bp = 25
+  live shift = F64(@shift_bp) / 10_000.0
+  live trial = try_yield_shift(worksheet.curve, worksheet.flows, worksheet.offsets, @shift)
+
+  <label>
+    "If every bond's yield {if @shift_bp < 0 { "falls" } else { "rises" }} {@shift_bp.abs()} bp"
+    <input type="range" min="-200" max="200" step="5" value={edit @shift_bp}/>
+  </label>
+  if @trial is some(trial) {
+    <dl>
+      <div><dt>"The payments"</dt><dd>{figures.gain(trial.payments)}</dd></div>
+      <div><dt>"The trades that offset them"</dt><dd>{figures.gain(trial.offsets)}</dd></div>
+      <div class="net">
+        <dt>"Together"</dt>
+        <dd>{figures.gain(trial.payments.round_to(2) + trial.offsets.round_to(2))}</dd>
+      </div>
+    </dl>
+  } else {
+    <p class="muted">"No curve fits the prices that those yields give."</p>
+  }
+}

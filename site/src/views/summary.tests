@@ -1,0 +1,19 @@
+import test_tabs { css }
+import ../desk { desk_sheet, expected, open_sheet, paste_at }
+
+with test_tabs
+
+test "the total is of the payments that have a value, and says how many haven't" {
+  tab = open_sheet(desk_sheet())
+  paste_at(tab, expected, 4, 1, "Old\t2026-01-01\t5m")
+  expect tab.texts(css(".total")) == ["−801,435.91"]
+  expect tab.is_visible("3 payments valued at 15 Jan 2027, leaving out 1 with no value.")
+}
+
+test "when yields move either way, the offsets cancel nearly all of the change" {
+  tab = open_sheet(desk_sheet())
+  expect tab.texts(css("#summary dd")) == ["+11,363.66", "−11,338.14", "+25.52"]
+  tab.type("If every bond's yield rises 25 bp", "-50")
+  expect tab.is_visible("If every bond's yield falls 50 bp")
+  expect tab.texts(css("#summary dd")) == ["−22,649.38", "+22,757.99", "+108.61"]
+}
