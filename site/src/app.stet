@@ -5,6 +5,7 @@ import ./views/doubts { Doubts }
 import ./views/offset_table { OffsetPanel }
 import ./views/panel { Panel }
 import ./views/payment_grid { PaymentGrid }
+import ./views/probe { Probe }
 import ./views/replay { ReplayButton }
 import ./views/summary { Summary }
 import ./views/working { Working }
@@ -49,6 +50,7 @@ view CurvePanel() {
       <p class="empty">"Give one bond a maturity, a coupon and a price, and the curve begins."</p>
     } else {
       <Chart/>
+      <Probe/>
     }
   </Panel>
 }

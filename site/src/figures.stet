@@ -25,10 +25,12 @@ expect price(99.03125 - 1e-9) == price(99.03125) and price(99.03125 + 1e-9) == p
 
 pub fn money(value: F64) -> Text { number(value, 2) }
 
-// A change in money, with a plus if it's up.
-pub fn gain(value: F64) -> Text {
-  if value >= 0.005 { "+{money(value)}" } else { money(value) }
+// A change, with a plus if it's up by enough to show.
+pub fn signed(change: F64, places: Int) -> Text {
+  "{if change.round_to(places) > 0.0 { "+" } else { "" }}{number(change, places)}"
 }
+
+pub fn gain(change: F64) -> Text { signed(change, 2) }
 
 pub fn trade(face_amount: F64) -> Text {
   if face_amount == 0.0 { return "None" }

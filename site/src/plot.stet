@@ -11,7 +11,7 @@ pub data Tick { at: F64, label: Text }
 const least_margin = 0.001
 
 // Fits every rate of the curve. Its zero rates are averages of its forward rates, so they fit too.
-pub fn Frame.around(curve: Curve, last_day: Int) -> Frame {
+pub fn Frame.around(curve: Curve) -> Frame {
   var lowest = curve.forward_rate(0), highest = curve.forward_rate(0)
   for segment in curve.segments {
     (lowest, highest) = (min(lowest, segment.forward), max(highest, segment.forward))
@@ -20,7 +20,7 @@ pub fn Frame.around(curve: Curve, last_day: Int) -> Frame {
   margin = max(least_margin, (highest - lowest) * 0.04)
   step = round_step((highest - lowest + 2.0 * margin) / 6.0)
   Frame {
-    last_day: max(1, max(last_day, curve.end_day())),
+    last_day: max(1, curve.end_day()),
     low: ((lowest - margin) / step).floor() * step,
     high: ((highest + margin) / step).ceil() * step,
     step,

@@ -10,7 +10,7 @@ import ./rules/kinks
 import ./rules/offsets { offsets_for }
 import ./rules/payments
 import ./rules/quotes
-import ./rules/risk { Risk, main_driver }
+import ./rules/risk { Risk, main_drivers }
 import ./rules/schedule { Day }
 import ./rules/sheet { BondRow, PaymentRow, Sheet }
 
@@ -34,14 +34,16 @@ pub fn bond_name(position: Int) -> Text {
 
 // The name of the bond whose price moves the value of `flow` most.
 pub fn driver_name(flow: Flow) -> Text? {
-  position = try main_driver(@risk.sensitivities([flow]))
+  position = try main_drivers(@risk.sensitivities([flow]), 1).first()
   bond_name(@curve.segments[position].bond.id)
 }
 
 // The date that's `day` days after settlement.
-pub fn date_text(day: Int) -> Text {
-  figures.date(@sheet.settlement.plus_days(day) else panic("days are within a few centuries"))
+pub fn date_on(day: Int) -> time.Date {
+  @sheet.settlement.plus_days(day) else panic("every day was counted from a date")
 }
+
+pub fn date_text(day: Int) -> Text { figures.date(date_on(day)) }
 
 fn today() -> Day {
   date = locale.local_date(Clock.now()) else time.date(Clock.now())

@@ -46,12 +46,12 @@ fn exposures(curve: Curve, flows: [Flow]) -> List<F64> {
   found
 }
 
-// The position of the largest sensitivity, whichever its sign, or none if they're all zero.
-pub fn main_driver(sensitivities: [F64]) -> Size? {
-  var driver: Size? = none, largest = 0.0
-  for position, sensitivity in sensitivities {
-    if sensitivity.abs() > largest { (driver, largest) = (position, sensitivity.abs()) }
-  }
-
-  driver
+// The positions of up to `count` sensitivities that aren't zero, the largest first whichever its
+// sign.
+pub fn main_drivers(sensitivities: [F64], count: Size) -> List<Int> {
+  var positions = List.filled_by(sensitivities.size, position => position)
+  positions.retain(position => sensitivities[position] != 0.0)
+  positions.sort_by(position => (-sensitivities[position].abs()).ordered_bits())
+  positions.truncate(min(count, positions.size))
+  positions
 }

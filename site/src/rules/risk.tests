@@ -43,8 +43,8 @@ test "a payment doesn't depend on a bond whose segment starts after it" (payment
   }
 }
 
-test main_driver {
-  [0.5, -2.0, 1.0] => 1
-  [0.0, 0.0]       => none
-  []               => none
+test main_drivers {
+  [0.5, -2.0, 1.0], 2 => [1, 2]
+  [0.0, 0.1], 3       => [1]
+  [], 1               => []
 }

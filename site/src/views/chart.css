@@ -25,6 +25,9 @@ path.zero { stroke: var(--zero); stroke-width: 1.5 }
 path.earlier { stroke: var(--muted-foreground); stroke-width: 1.5; stroke-dasharray: 2 3 }
 .node { fill: var(--card); stroke: var(--zero); stroke-width: 1.5 }
 
+.probe-line { stroke: var(--typed); opacity: 0.6 }
+.probe-dot { fill: var(--typed) }
+
 .flagpole { stroke: var(--warning-mark); stroke-dasharray: 3 3 }
 .flagged { fill: var(--warning-mark); stroke: var(--card); stroke-width: 1.5 }
 .flag { fill: var(--warning); font-weight: 600; paint-order: stroke; stroke: var(--card); stroke-width: 3 }

@@ -5,11 +5,12 @@ import ../plot { Frame }
 import ../rules/curve { Curve, Segment }
 import ../worksheet
 import ./bond_grid
+import ./probe
 import ./replay
 
 pub view Chart() {
   live curve = replay.curve
-  live frame = Frame.around(worksheet.curve, 0)
+  live frame = Frame.around(worksheet.curve)
 
   <ul class="legend">
     <li class="forward">"Forward rate"</li>
@@ -18,8 +19,15 @@ pub view Chart() {
   </ul>
   <div class="chart">
     <svg
-      role="img"
-      aria-label="Forward and zero rates by date. The bond grid has the same rates as numbers."
+      role="slider"
+      tabindex="0"
+      aria-label="Date on the curve"
+      aria-valuemin="0"
+      aria-valuemax={@frame.last_day}
+      aria-valuenow={probe.day}
+      aria-valuetext={worksheet.date_text(probe.day)}
+      on.keydown={step_to_maturity(event)}
+      on.pointermove={probe.move_to(@frame.day_at(event.x / event.width))}
       on.click={select_bond_on(@frame.day_at(event.x / event.width))}
     >
       <Axes frame={@frame}/>
@@ -30,6 +38,9 @@ pub view Chart() {
       for segment in @curve.segments key segment.bond.id {
         <Node frame={@frame} curve={@curve} segment={segment}/>
       }
+      if 0 <= probe.day <= @curve.end_day() {
+        <Crosshair frame={@frame} curve={@curve} day={probe.day}/>
+      }
       for rank, doubt in worksheet.doubts key doubt.bond_id {
         <Flag frame={@frame} curve={@curve} bond_id={doubt.bond_id} is_named={rank == 0}/>
       }
@@ -39,8 +50,21 @@ pub view Chart() {
 
 fn select_bond_on(day: Int) {
   replay.stop()
+  probe.move_to(day)
   position = worksheet.curve.position_on(day) else return
   bond_grid.select(worksheet.curve.segments[position].bond.id)
+}
+
+fn step_to_maturity(event: KeyEvent) {
+  maturities = worksheet.curve.segments.map(segment => segment.end_day())
+  target = match event.key {
+    "ArrowLeft" => maturities.last_where(day => day < probe.day)
+    "ArrowRight" => maturities.first_where(day => day > probe.day)
+    else => return
+  }
+
+  event.prevent_default()
+  if target is some(day) { select_bond_on(day) }
 }
 
 view Axes(frame: Frame) {
@@ -76,6 +100,14 @@ view Node(frame: Frame, curve: Curve, segment: Segment) {
   <circle class="node" cx="{frame.x(day)}%" cy="{frame.y(rate)}%" r="3.5">
     <title>"{worksheet.bond_name(segment.bond.id)}: zero rate {figures.rate(rate)}"</title>
   </circle>
+}
+
+view Crosshair(frame: Frame, curve: Curve, day: Int) {
+  x = frame.x(day)
+
+  <line class="probe-line" x1="{x}%" x2="{x}%" y1="0" y2="100%"/>
+  <circle class="probe-dot" cx="{x}%" cy="{frame.y(curve.zero_rate(day))}%" r="3.5"/>
+  <circle class="probe-dot" cx="{x}%" cy="{frame.y(curve.forward_rate(day))}%" r="3.5"/>
 }
 
 // Marks a doubtful bond's maturity. Only the sharpest is named, since more names would overlap.

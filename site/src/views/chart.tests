@@ -15,7 +15,7 @@ test "the steps are the forward rates, and the dots are the zero rates" {
     == ["3.80%", "4.00%", "4.20%", "4.40%", "4.60%", "4.80%", "5.00%"]
   expect path(tab, "forward") == desk_steps
   expect path(tab, "zero").contains("L51.02 71.28") and path(tab, "zero").ends_with("L100 39.34")
-  expect tab.attribute(css(".node:last-of-type"), "cy") == "39.34%"
+  expect tab.attribute(css(".node[cx='100%']"), "cy") == "39.34%"
 }
 
 test "a change leaves the old steps behind it, and they part at the preceding maturity" {
