@@ -35,6 +35,10 @@ html, body { background: var(--paper) }
 h1 { display: flex; align-items: center; gap: 0.5rem; margin: 0 auto 0 0; font-size: 1.4rem }
 h1 svg { color: var(--primary-text) }
 
+.masthead .row { --gap: 0.25rem }
+.settlement { display: flex; align-items: center; gap: 0.5rem }
+.settlement input { width: 9.25rem; color: var(--typed) }
+
 main {
   display: grid;
   grid-template-columns: minmax(0, 1fr);

@@ -7,6 +7,7 @@ import ./views/panel { Panel }
 import ./views/payment_grid { PaymentGrid }
 import ./views/probe { Probe }
 import ./views/replay { ReplayButton }
+import ./views/settings { Conventions, Settlement }
 import ./views/summary { Summary }
 import ./views/working { Working }
 import ./worksheet
@@ -15,6 +16,7 @@ view Page() {
   <div class="page">
     <header class="masthead">
       <h1><Icon name={icons.chart_spline}/>"Interest Curve Worksheet"</h1>
+      <div class="row"><Settlement/><Conventions/></div>
     </header>
     <main>
       <QuotesPanel/>

@@ -11,8 +11,8 @@ import ./rules/offsets { offsets_for }
 import ./rules/payments
 import ./rules/quotes
 import ./rules/risk { Risk, main_drivers }
-import ./rules/schedule { Day }
-import ./rules/sheet { BondRow, PaymentRow, Sheet }
+import ./rules/schedule { Convention, Day }
+import ./rules/sheet { BondRow, KinkLimit, PaymentRow, Sheet }
 
 var first_sheet = example.example_sheet(today())
 
@@ -45,15 +45,19 @@ pub fn date_on(day: Int) -> time.Date {
 
 pub fn date_text(day: Int) -> Text { figures.date(date_on(day)) }
 
-fn today() -> Day {
+pub fn today() -> Day {
   date = locale.local_date(Clock.now()) else time.date(Clock.now())
   Day.of(date) else time.Date { year: 2027, month: 1, day: 15 }
 }
 
 fn change(make_change: pure fn(edit Sheet)) {
-  before = copy @curve
+  (before, settlement) = (copy @curve, @sheet.settlement)
   @store.change(it => make_change(edit it))
-  if not @curve.has_same_rates(before) { @earlier_curve = before }
+  if @sheet.settlement != settlement {
+    @earlier_curve = none
+  } else if not @curve.has_same_rates(before) {
+    @earlier_curve = before
+  }
 }
 
 pub fn put_bonds(rows: [(Size, BondRow)]) {
@@ -74,3 +78,9 @@ pub fn put_payments(rows: [(Size, PaymentRow)]) {
 }
 
 pub fn remove_payment(position: Size) { change(it => it.remove_payment(position)) }
+
+pub fn set_settlement(settlement: Day) { change(it => it.settlement = settlement) }
+
+pub fn set_convention(convention: Convention) { change(it => it.convention = convention) }
+
+pub fn set_kink_limit(limit: KinkLimit) { change(it => it.kink_limit_bp = limit) }

@@ -31,20 +31,23 @@ pub fn PaymentRow.is_blank(self) -> Bool { @label.is_blank() and @date is none a
 // A position past the end adds rows, and blank rows at the end are dropped.
 pub fn Sheet.put_bond(edit self, position: Size, row: BondRow) {
   while @bonds.size <= position { @bonds.push(BondRow {}) }
-  @bonds[position] = BondRow { ..row, maturity: row.maturity.map(day => @in_this_century(day)) }
+  maturity = @date_meant(row.maturity, @bonds[position].maturity)
+  @bonds[position] = BondRow { ..row, maturity }
   while @bonds.last()?.is_blank() else false { @bonds.pop() }
 }
 
 pub fn Sheet.put_payment(edit self, position: Size, row: PaymentRow) {
   while @payments.size <= position { @payments.push(PaymentRow {}) }
-  @payments[position] = PaymentRow { ..row, date: row.date.map(day => @in_this_century(day)) }
+  date = @date_meant(row.date, @payments[position].date)
+  @payments[position] = PaymentRow { ..row, date }
   while @payments.last()?.is_blank() else false { @payments.pop() }
 }
 
-// The grid reads 2/15/56 as a date in 1956. Nobody values what was paid that long ago, so a date
-// that's over fifty years before settlement is taken to mean a century later.
-fn Sheet.in_this_century(self, day: Day) -> Day {
-  if day.year >= @settlement.year - 50 { return day }
+// The grid reads 2/15/56 as a date in 1956. Nobody values what was paid that long ago, so a new
+// date that's over fifty years before settlement is taken to mean a century later.
+fn Sheet.date_meant(self, entered: Day?, former: Day?) -> Day? {
+  day = try entered
+  if entered == former or day.year >= @settlement.year - 50 { return day }
   later = day.plus_months(1200) else return day
   Day.of(later) else day
 }
