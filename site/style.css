@@ -28,14 +28,14 @@ html, body { background: var(--paper) }
   display: flex;
   flex-wrap: wrap;
   align-items: center;
-  gap: 0.5rem 1.5rem;
+  gap: 0.5rem 1rem;
   padding-block: 0.8rem;
 }
 
-h1 { display: flex; align-items: center; gap: 0.5rem; margin: 0 auto 0 0; font-size: 1.4rem }
+h1 { display: flex; align-items: center; gap: 0.5rem; margin: 0; font-size: 1.4rem }
 h1 svg { color: var(--primary-text) }
 
-.masthead .row { --gap: 0.25rem }
+.masthead .row { --gap: 0.25rem; margin-inline-start: auto }
 .settlement { display: flex; align-items: center; gap: 0.5rem }
 .settlement input { width: 9.25rem; color: var(--typed) }
 

@@ -1,6 +1,9 @@
 import icons { Icon }
+import widgets/toasts
+import widgets/tooltips
 import ./views/bond_grid { BondGrid }
 import ./views/chart { Chart }
+import ./views/commands { Commands }
 import ./views/doubts { Doubts }
 import ./views/offset_table { OffsetPanel }
 import ./views/panel { Panel }
@@ -13,10 +16,11 @@ import ./views/working { Working }
 import ./worksheet
 
 view Page() {
-  <div class="page">
+  <div class="page" on.keydown={commands.press(event)}>
     <header class="masthead">
       <h1><Icon name={icons.chart_spline}/>"Interest Curve Worksheet"</h1>
-      <div class="row"><Settlement/><Conventions/></div>
+      if worksheet.is_example { <span class="badge">"Example with made-up quotes"</span> }
+      <div class="row"><Settlement/><Conventions/><Commands/></div>
     </header>
     <main>
       <QuotesPanel/>
@@ -26,6 +30,8 @@ view Page() {
       <Summary/>
       <OffsetPanel/>
     </main>
+    <toasts.ToastList/>
+    <tooltips.Tooltips/>
   </div>
 }
 

@@ -2,6 +2,7 @@
 import locale
 import storage
 import time
+import extra/undo { History }
 import ./figures
 import ./rules/bond { Flow }
 import ./rules/curve { Curve }
@@ -15,8 +16,9 @@ import ./rules/schedule { Convention, Day }
 import ./rules/sheet { BondRow, KinkLimit, PaymentRow, Sheet }
 
 var first_sheet = example.example_sheet(today())
+var history = History<Sheet>.new(max_steps: 200)
 
-live store = storage.slot("worksheet", @first_sheet)
+live store = storage.slot("worksheet", @first_sheet, on.outside_change: forget_the_past())
 
 pub live sheet = @store.value
 pub live curve = quotes.curve_of(@sheet)
@@ -24,6 +26,10 @@ pub live risk = Risk(@curve)
 pub live flows = payments.flows_of(@sheet, @curve)
 pub live offsets = offsets_for(@risk, @flows)
 pub live doubts = kinks.find_doubts(@curve, F64(@sheet.kink_limit_bp) / 10_000.0)
+
+pub live is_example = @sheet == @first_sheet
+pub live can_undo = @history.can_undo()
+pub live can_redo = @history.can_redo()
 
 // The curve as it was before the last change that moved it.
 pub var earlier_curve: Curve? = none
@@ -51,13 +57,51 @@ pub fn today() -> Day {
 }
 
 fn change(make_change: pure fn(edit Sheet)) {
-  (before, settlement) = (copy @curve, @sheet.settlement)
+  (sheet_before, curve_before) = (copy @sheet, copy @curve)
   @store.change(it => make_change(edit it))
-  if @sheet.settlement != settlement {
+  if @sheet != sheet_before { @history.record(sheet_before) }
+  keep_earlier_curve(curve_before, sheet_before.settlement)
+}
+
+// A curve that counted its days from another date can't be drawn behind this one.
+fn keep_earlier_curve(before: Curve, settlement: Day) {
+  if @sheet.settlement != settlement or before.segments.is_empty() {
     @earlier_curve = none
   } else if not @curve.has_same_rates(before) {
     @earlier_curve = before
   }
+}
+
+pub fn undo() {
+  var earlier = copy @sheet
+  if @history.undo(edit earlier) { restore(earlier) }
+}
+
+pub fn redo() {
+  var later = copy @sheet
+  if @history.redo(edit later) { restore(later) }
+}
+
+fn restore(version: Sheet) {
+  (settlement, curve_before) = (@sheet.settlement, copy @curve)
+  @store.set(version)
+  keep_earlier_curve(curve_before, settlement)
+}
+
+// After another tab has changed the sheet, Undo here would erase that work.
+fn forget_the_past() {
+  @history.clear()
+  @earlier_curve = none
+}
+
+pub fn start_blank() {
+  settlement = today()
+  change(it => it = Sheet { ..it, settlement, bonds: [], payments: [] })
+}
+
+pub fn load_example() {
+  sample = copy @first_sheet
+  change(it => it = sample)
 }
 
 pub fn put_bonds(rows: [(Size, BondRow)]) {

@@ -1,0 +1,62 @@
+// Undo, redo, and what can be done to the whole sheet.
+import icons { Icon }
+import widgets/menus
+import widgets/shortcuts
+import widgets/toasts
+import ../worksheet
+
+type Command = undo | redo
+
+const commands = [
+  shortcuts.Command { id: Command.undo, label: "Undo", keys: "mod+z" },
+  shortcuts.Command { id: Command.redo, label: "Redo", keys: "mod+shift+z" },
+  shortcuts.Command { id: Command.redo, label: "Redo", keys: "mod+y" },
+]
+
+var listener = shortcuts.Listener()
+
+// In a field, these keys belong to the text that's being typed.
+pub fn press(event: KeyEvent) {
+  if event.in_text_field { return }
+  command = @listener.press(event, commands) else return
+  match command {
+    :undo => worksheet.undo()
+    :redo => worksheet.redo()
+  }
+}
+
+fn start_blank() {
+  worksheet.start_blank()
+  toasts.show("The sheet is blank. Undo brings back what was there.")
+}
+
+fn load_example() {
+  worksheet.load_example()
+  toasts.show("This is the example. Undo brings back what was there.")
+}
+
+pub view Commands() {
+  <button
+    class="ghost icon"
+    aria-label="Undo"
+    data-tip="Undo"
+    disabled={not worksheet.can_undo}
+    on.click={worksheet.undo()}
+  >
+    <Icon name={icons.undo_2}/>
+  </button>
+  <button
+    class="ghost icon"
+    aria-label="Redo"
+    data-tip="Redo"
+    disabled={not worksheet.can_redo}
+    on.click={worksheet.redo()}
+  >
+    <Icon name={icons.redo_2}/>
+  </button>
+  <menus.Menu>
+    view label() { "Sheet"<Icon name={icons.chevron_down}/> }
+    <menus.MenuItem on.click={start_blank()}>"Start a blank sheet"</menus.MenuItem>
+    <menus.MenuItem on.click={load_example()}>"Load the example"</menus.MenuItem>
+  </menus.Menu>
+}

@@ -1,0 +1,63 @@
+import test_tabs { css, open_tab }
+import ../desk {
+  bonds, cell, column, desk_sheet, enter, expected, key_in, open_sheet, paste_at, rows,
+}
+
+with test_tabs
+
+test "a paste and a removal are each undone and redone as one step" {
+  tab = open_sheet(desk_sheet())
+  before = rows(tab, bonds)
+  expect tab.is_disabled("Undo") and tab.is_disabled("Redo")
+  paste_at(tab, bonds, 6, 2, "2040-01-15\t4\t92\n2045-01-15\t4\t90")
+  pasted = rows(tab, bonds)
+  tab.click("Remove the 6% 15 Jan 2028")
+
+  tab.click("Undo")
+  expect rows(tab, bonds) == pasted
+  tab.press("ctrl+z")
+  expect rows(tab, bonds) == before and tab.is_disabled("Undo")
+  tab.press("ctrl+shift+z")
+  tab.reload()
+  expect rows(tab, bonds) == pasted
+}
+
+test "a change that changes nothing isn't a step" {
+  tab = open_sheet(desk_sheet())
+  tab.click("Sort by maturity")
+  expect tab.is_disabled("Undo")
+}
+
+test "the undo key leaves the sheet alone while a cell is being typed in" {
+  tab = open_sheet(desk_sheet())
+  enter(tab, cell(bonds, 1, 4), "97")
+  key_in(tab, "10")
+  tab.press("ctrl+z")
+  expect tab.texts(cell(bonds, 1, 4)) == ["97.0000"]
+}
+
+test "a blank sheet, or the example, can be undone" {
+  tab = open_sheet(desk_sheet())
+  before = rows(tab, bonds)
+  tab.click("Sheet")
+  tab.click("Start a blank sheet")
+  expect rows(tab, bonds) == ["Add a bond"] and rows(tab, expected) == ["Add a payment"]
+
+  tab.click("Sheet")
+  tab.click("Load the example")
+  expect tab.is_visible("Example with made-up quotes") and tab.count(css(".doubt")) == 1
+  for _ in 0..2 { tab.click("Undo") }
+  expect rows(tab, bonds) == before and not tab.is_visible("Example with made-up quotes")
+}
+
+test "two tabs share the sheet, and neither can undo the other's work" {
+  first = open_sheet(desk_sheet())
+  second = open_tab("/")
+  enter(first, cell(bonds, 1, 4), "97")
+  enter(second, cell(bonds, 2, 4), "101")
+
+  expect column(first, bonds, 4)[..2] == ["97.0000", "101.0000"]
+  expect first.is_disabled("Undo")
+  second.click("Undo")
+  expect column(first, bonds, 4)[..2] == ["97.0000", "101.8500"]
+}
