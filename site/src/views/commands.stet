@@ -1,8 +1,10 @@
 // Undo, redo, and what can be done to the whole sheet.
+import browser
 import icons { Icon }
 import widgets/menus
 import widgets/shortcuts
 import widgets/toasts
+import ../report
 import ../worksheet
 
 type Command = undo | redo
@@ -35,6 +37,11 @@ fn load_example() {
   toasts.show("This is the example. Undo brings back what was there.")
 }
 
+fn download() {
+  sheet = worksheet.sheet
+  Files.download(File([report.as_csv(sheet)], "curve-{sheet.settlement}.csv"))
+}
+
 pub view Commands() {
   <button
     class="ghost icon"
@@ -58,5 +65,6 @@ pub view Commands() {
     view label() { "Sheet"<Icon name={icons.chevron_down}/> }
     <menus.MenuItem on.click={start_blank()}>"Start a blank sheet"</menus.MenuItem>
     <menus.MenuItem on.click={load_example()}>"Load the example"</menus.MenuItem>
+    <menus.MenuItem on.click={download()}>"Download as CSV"</menus.MenuItem>
   </menus.Menu>
 }

@@ -61,3 +61,33 @@ test "two tabs share the sheet, and neither can undo the other's work" {
   second.click("Undo")
   expect column(first, bonds, 4)[..2] == ["97.0000", "101.8500"]
 }
+
+test "the download has the curve, the payments and the offsets, and no formula" {
+  var sheet = desk_sheet()
+  sheet.bonds.truncate(3)
+  sheet.bonds[2].is_included = false
+  sheet.payments.truncate(1)
+  sheet.payments[0].label = "=Loan"
+  tab = open_sheet(sheet)
+  tab.click("Sheet")
+  tab.click("Download as CSV")
+
+  [file] = tab.downloads() else panic("there's one file")
+  expect file.name == "curve-2027-01-15.csv"
+  expect file.body.starts_with("\u{feff}")
+  expect file.text().replace("\"", "").lines() == [
+    "Settlement,2027-01-15",
+    "",
+    "Maturity,Coupon %,Price,Discount,Zero %,Forward %",
+    "2027-07-15,0,98,0.98000000,4.0740,4.0740",
+    "2028-01-15,6,101.85,0.96029126,4.0519,4.0301",
+    "2029-08-31,4,99.515625,,,",
+    "",
+    "Payment,Date,Amount,Worth today",
+    "'=Loan,2028-01-15,1030000,989100.00",
+    "",
+    "Bond,If its price rises 1,If its yield rises 1 bp,Face value to buy",
+    "0% 15 Jul 2027,-300.00,1.44,30000",
+    "6% 15 Jan 2028,10000.00,-98.36,-1000000",
+  ]
+}

@@ -1,0 +1,74 @@
+// The worksheet as a CSV file, for a spreadsheet: the bonds, the payments and the offsets in turn.
+import csv
+import ./figures
+import ./rules/curve { Curve }
+import ./rules/offsets { offsets_for }
+import ./rules/payments
+import ./rules/quotes
+import ./rules/risk { Risk }
+import ./rules/sheet { Sheet }
+
+type Rows = List<List<Text>>
+
+pub fn as_csv(sheet: Sheet) -> Text {
+  curve = quotes.curve_of(sheet)
+  var out = csv.Writer.for_people(',')
+  out.write_row(["Settlement", "{sheet.settlement}"])
+  for block in [bond_rows(sheet, curve), payment_rows(sheet, curve), offset_rows(sheet, curve)] {
+    out.write_row([""])
+    for row in block { out.write_row(row) }
+  }
+
+  // Without the byte-order mark, Excel misreads accents in a payment's name.
+  "\u{feff}{out.take_text()}"
+}
+
+fn bond_rows(sheet: Sheet, curve: Curve) -> Rows {
+  var rows: Rows = [["Maturity", "Coupon %", "Price", "Discount", "Zero %", "Forward %"]]
+  for position, row in sheet.bonds {
+    var cells: List<Text> = [cell(row.maturity), cell(row.coupon), cell(row.price), "", "", ""]
+    if curve.position_of(position) is some(step) {
+      day = curve.segments[step].end_day()
+      cells[3] = plain(curve.discount(day), 8)
+      cells[4] = plain(100.0 * curve.zero_rate(day), 4)
+      cells[5] = plain(100.0 * curve.forward_rate(day), 4)
+    }
+
+    rows.push(cells)
+  }
+
+  rows
+}
+
+fn payment_rows(sheet: Sheet, curve: Curve) -> Rows {
+  var rows: Rows = [["Payment", "Date", "Amount", "Worth today"]]
+  for row in sheet.payments {
+    worth = payments.flow_of(row, sheet.settlement, curve)
+      .map(flow => plain(payments.worth(curve, [flow]), 2))
+    rows.push([row.label, cell(row.date), cell(row.amount), cell(worth)])
+  }
+
+  rows
+}
+
+fn offset_rows(sheet: Sheet, curve: Curve) -> Rows {
+  var rows: Rows = [
+    ["Bond", "If its price rises 1", "If its yield rises 1 bp", "Face value to buy"],
+  ]
+  for offset in offsets_for(Risk(curve), payments.flows_of(sheet, curve)) {
+    name = figures.bond_name(sheet.bonds[offset.bond.id])
+    (per_point, per_basis_point) = (plain(offset.per_point, 2), plain(offset.per_basis_point, 2))
+    rows.push([name, per_point, per_basis_point, plain(offset.face_amount, 0)])
+  }
+
+  rows
+}
+
+fn cell<T: Shown>(value: T?) -> Text {
+  if value is some(held) { "{held}" } else { "" }
+}
+
+// A spreadsheet reads neither the page's long minus nor, in every language, its commas.
+fn plain(value: F64, places: Int) -> Text {
+  figures.number(value, places).replace(",", "").replace("−", "-")
+}
