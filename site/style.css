@@ -5,7 +5,7 @@
 :root {
   --radius: 6px;
   --font-heading: "Iowan Old Style", "Palatino Linotype", Charter, Georgia, serif;
-  --paper: light-dark(#f4f1ea, #131615);
+  --paper: light-dark(#f4f1ea, #121110);
   /* As on a finance spreadsheet, what's typed is blue and what's worked out is black. */
   --typed: light-dark(#1a4fc4, #93b8ff);
   --forward: light-dark(#0b7a75, #4fd1c5);
@@ -75,6 +75,23 @@ main {
 
 .footnote { margin: 0; color: var(--muted-foreground); font-size: 0.8rem }
 
+.method {
+  display: grid;
+  grid-template-columns: repeat(auto-fit, minmax(16rem, 1fr));
+  gap: 0.5rem 2rem;
+  padding: 1.25rem 1rem 0;
+  color: var(--muted-foreground);
+  font-size: 0.8rem;
+}
+
+.method p { margin: 0 }
+
+@media (max-width: 40rem) {
+  .page { padding-inline: 0.5rem }
+  .panel { padding-inline: 0.75rem }
+  .masthead .row { margin-inline-start: 0 }
+}
+
 /* The grids */
 
 .scroller { max-height: 34rem }
@@ -82,7 +99,12 @@ main {
 .entry-grid .prompt { color: var(--muted-foreground); font-style: italic }
 .entry-grid .remove { color: var(--muted-foreground) }
 .entry-grid :is(th, td) { padding-inline: 0.5rem }
-.scroller td { padding-block: 0; height: 2rem }
+.entry-grid td { padding-block: 0; height: 2rem }
 .panel :is(thead, tr) { --row-background: var(--card) }
 .panel th { background: var(--card) }
 .panel tr:has(.doubtful) { --row-background: var(--warning-soft) }
+
+@media (min-width: 48rem) {
+  #offsets td { padding-block: 0; height: 2rem }
+  #offsets th:nth-child(3) { text-align: center }
+}

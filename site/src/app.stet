@@ -30,6 +30,7 @@ view Page() {
       <Summary/>
       <OffsetPanel/>
     </main>
+    <Method/>
     <toasts.ToastList/>
     <tooltips.Tooltips/>
   </div>
@@ -71,4 +72,25 @@ view PaymentsPanel() {
   >
     <PaymentGrid/>
   </Panel>
+}
+
+view Method() {
+  <footer class="method">
+    <p>
+      <strong>"The curve. "</strong>
+      "The forward rate is flat between maturities, and the zero rate is its average from"
+      " settlement. Both are continuously compounded over years of 365 days. The chart's time axis"
+      " is stretched at the short end."
+    </p>
+    <p>
+      <strong>"The bonds. "</strong>
+      "Coupon dates are counted back from maturity, and aren't moved for weekends or holidays."
+      " Interest accrues by actual days in the period. A basis point (bp) is 0.01%."
+    </p>
+    <p>
+      <strong>"Your sheet. "</strong>
+      "It's saved in this browser and sent nowhere. The offsets hold for small moves in the quotes,"
+      " and leave out the cost of trading and funding."
+    </p>
+  </footer>
 }

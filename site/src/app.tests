@@ -1,9 +1,56 @@
-import test_tabs { open_tab }
-import ./desk { bonds, column }
+import test_tabs { css, open_blank_tab, open_tab }
+import ./desk { bonds, cell, column, desk_sheet, enter, open_sheet, paste_at }
 
 with test_tabs
 
 test "a first visit shows the example, with every bond repriced to its quote" {
   tab = open_tab("/")
   expect column(tab, bonds, 4).size == 13 and column(tab, bonds, 7) == column(tab, bonds, 4)
+}
+
+test "the example opens on its doubtful quote, and mending that clears the doubt" {
+  tab = open_tab("/")
+  expect tab.is_visible("Step 7 of 12: the 4.25% 30 Apr 2031")
+  enter(tab, cell(bonds, 7, 4), "101.9")
+  expect tab.is_visible("No kink in the forward rates is over 50 bp.")
+}
+
+test "saved text that can't be read gives the example" {
+  tab = open_blank_tab()
+  tab.store(:local, "worksheet", `{"settlement":"2027-01-15","bonds":[{"price":"-4"}]}`)
+  tab.visit("/")
+  expect tab.is_visible("Example with made-up quotes")
+}
+
+test "the page fits a phone, and a price can be changed by touch" {
+  tab = open_blank_tab()
+  tab.add_touch_screen()
+  tab.resize(390, 800)
+  tab.visit("/")
+  expect not tab.overflows_horizontally(css("html"))
+
+  tab.tap(cell(bonds, 1, 4))
+  tab.type(css("#quotes input[aria-label='Price']"), "99")
+  tab.press("enter")
+  expect column(tab, bonds, 5)[0] == "0.990000"
+}
+
+test "the wildest quotes that can be typed leave every panel standing" {
+  pasted = each(
+    "2027-01-16\t0\t999.9\n2027-01-17\t0\t0.00000001\n2027-01-18\t100\t999",
+    "2199-12-31\t100\t0.00000001\n2199-12-30\t0\t999\n2027-01-16\t100\t0.001",
+    "2027-01-16\t0\t0.00000001",
+  )
+  var sheet = desk_sheet()
+  sheet.bonds = []
+  tab = open_sheet(sheet)
+  paste_at(tab, bonds, 1, 2, pasted)
+
+  expect tab.count(css(".panel")) == 6 and tab.count(css(".node")) > 0
+  expect not tab.screen().contains("NaN") and not tab.screen().contains("Infinity")
+}
+
+test "clicking and typing at random breaks nothing" {
+  set_time_limit(120s)
+  open_tab("/").run_random_steps(50)
 }

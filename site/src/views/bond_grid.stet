@@ -121,6 +121,11 @@ pub fn focus_on(position: Int) {
   Window.focus("{@cursor.id}")
 }
 
+pub fn focus_on_first_cell() {
+  @cursor.go_to(cells.Cell { line: 0, column: maturity_column })
+  Window.focus("{@cursor.id}")
+}
+
 // The checkbox and the button aren't stops for the Tab key, so Enter on their cells works them.
 fn press_control(line: Line) {
   column = @cursor.cell?.column else return
@@ -135,6 +140,9 @@ fn paste_with_room(paste: LongPaste) {
 }
 
 pub view BondGrid() {
+  // The quote that most needs a look is the one to open on.
+  task open_on_sharpest_kink { select(worksheet.doubts.first()?.bond_id else 0) }
+
   <EntryGrid
     table={@table}
     cursor={@cursor}

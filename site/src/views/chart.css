@@ -2,7 +2,7 @@
   position: relative;
   flex: 1;
   min-height: 15rem;
-  margin: 0.25rem 0.75rem 1.4rem 3.2rem;
+  margin: 0.75rem 0.75rem 1.4rem 3.2rem;
 }
 
 .chart > svg {
@@ -30,7 +30,7 @@ path.earlier { stroke: var(--muted-foreground); stroke-width: 1.5; stroke-dashar
 
 .flagpole { stroke: var(--warning-mark); stroke-dasharray: 3 3 }
 .flagged { fill: var(--warning-mark); stroke: var(--card); stroke-width: 1.5 }
-.flag { fill: var(--warning); font-weight: 600; paint-order: stroke; stroke: var(--card); stroke-width: 3 }
+.flag { fill: var(--warning); font-weight: 600 }
 .flag.leftward { text-anchor: end }
 
 .legend {

@@ -15,7 +15,7 @@ pub view Chart() {
   <ul class="legend">
     <li class="forward">"Forward rate"</li>
     <li class="zero">"Zero rate"</li>
-    if worksheet.earlier_curve is not none { <li class="earlier">"Before your last change"</li> }
+    if worksheet.earlier_curve is not none { <li class="earlier">"Before it last moved"</li> }
   </ul>
   <div class="chart">
     <svg
@@ -119,7 +119,7 @@ view Flag(frame: Frame, curve: Curve, bond_id: Int, is_named: Bool) {
   <line class="flagpole" x1="{x}%" x2="{x}%" y1="0" y2="{y}%"/>
   <circle class="flagged" cx="{x}%" cy="{y}%" r="5.5"/>
   if is_named {
-    <text class="flag" class.leftward={x > 55.0} x="{x}%" dx={if x > 55.0 { -6 } else { 6 }} y="14">
+    <text class="flag" class.leftward={x > 55.0} x="{x}%" dx={if x > 55.0 { -6 } else { 6 }} y="-6">
       "{worksheet.bond_name(bond_id)}?"
     </text>
   }

@@ -6,6 +6,7 @@ import widgets/shortcuts
 import widgets/toasts
 import ../report
 import ../worksheet
+import ./bond_grid
 
 type Command = undo | redo
 
@@ -29,6 +30,7 @@ pub fn press(event: KeyEvent) {
 
 fn start_blank() {
   worksheet.start_blank()
+  bond_grid.focus_on_first_cell()
   toasts.show("The sheet is blank. Undo brings back what was there.")
 }
 

@@ -42,11 +42,13 @@ test "a blank sheet, or the example, can be undone" {
   tab.click("Sheet")
   tab.click("Start a blank sheet")
   expect rows(tab, bonds) == ["Add a bond"] and rows(tab, expected) == ["Add a payment"]
+  key_in(tab, "2030-01-15\n")
+  expect rows(tab, bonds)[0] == "15 Jan 2030 Unfinished"
 
   tab.click("Sheet")
   tab.click("Load the example")
   expect tab.is_visible("Example with made-up quotes") and tab.count(css(".doubt")) == 1
-  for _ in 0..2 { tab.click("Undo") }
+  for _ in 0..3 { tab.click("Undo") }
   expect rows(tab, bonds) == before and not tab.is_visible("Example with made-up quotes")
 }
 

@@ -16,7 +16,7 @@ pub view Doubts() {
     } else if worksheet.doubts.is_empty() and worksheet.curve.segments.size >= 3 {
       <p class="all-clear">
         <Icon name={icons.circle_check}/>
-        "No forward rate stands more than {limit} bp clear of its neighbors."
+        "No kink in the forward rates is over {limit} bp."
       </p>
     }
   </div>
@@ -30,8 +30,8 @@ view Warning(doubt: Doubt) {
     <Icon name={icons.triangle_alert}/>
     <p>
       <strong>"The {name} puts a {figures.basis_points(doubt.kink)} kink in the curve."</strong>
-      " It's quoted at {figures.number(bond.clean_price, 2)}, and the other bonds suggest about"
-      " {figures.number(doubt.fair_price, 2)}."
+      " It's quoted at {figures.number(bond.clean_price, 3)}, and the other bonds suggest about"
+      " {figures.number(doubt.fair_price, 3)}."
     </p>
     <button
       class="small"

@@ -3,7 +3,7 @@ import ../desk { bonds, cell, column, desk_sheet, enter, key_in, open_sheet }
 
 with test_tabs
 
-const all_clear = "No forward rate stands more than 50 bp clear of its neighbors."
+const all_clear = "No kink in the forward rates is over 50 bp."
 
 // The third forward rate goes up to 5.539%, between neighbors of 4.030% and 3.486%.
 fn open_with_typo() -> BrowserTab {
@@ -17,7 +17,7 @@ test "a mistyped price is pointed out in the list, the grid and the chart" {
   tab = open_with_typo()
   expect tab.texts(css("#doubts p")) == [
     "The 4% 31 Aug 2029 puts a 151 bp kink in the curve."
-      + " It's quoted at 97.50, and the other bonds suggest about 99.29.",
+      + " It's quoted at 97.500, and the other bonds suggest about 99.293.",
   ]
   expect column(tab, bonds, 8) == ["In curve", "In curve", "Doubtful", "In curve", "In curve", ""]
   expect tab.texts(css(".flag")) == ["4% 31 Aug 2029?"]

@@ -38,6 +38,14 @@ pub view EntryGrid<T: fields.Fields + Owned + Copy>(
   on.long_paste: LongPaste,
   cell: view(T, Text),
 ) {
+  // A phone has no keys to begin an edit with, so there a tap does it.
+  var is_touch = false
+
+  fn note_press(event: PointerEvent) {
+    @is_touch = event.touch
+    scrolling.mark()
+  }
+
   fn check_paste(event: TextEvent) {
     top = cursor.block?.top else return
     missing_rows = top + clipboard_text.read(event.text).size - cursor.lines.size
@@ -62,7 +70,9 @@ pub view EntryGrid<T: fields.Fields + Owned + Copy>(
   <div
     class="entry-grid"
     on.paste={check_paste(event)}
-    on.pointerdown={scrolling.mark()}
+    role="presentation"
+    on.pointerdown={note_press(event)}
+    on.click={if @is_touch and cursor.editing is none { _ = cursor.begin() }}
     on.mousedown={scrolling.return_to_mark()}
   >
     <grid.Grid table={table} cursor={cursor} label={label} cell={cell} class="scroller">

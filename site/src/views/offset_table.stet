@@ -10,6 +10,7 @@ import ./payment_grid
 // `share` is the sensitivity over the largest one, from -1 to 1.
 data Line {
   bond: Text,
+  is_doubted: Bool,
   per_point: Text,
   share: F64,
   per_basis_point: Text,
@@ -25,6 +26,7 @@ fn lines_of(offsets: [Offset]) -> List<Line> {
 
   offsets.map(offset => Line {
     bond: worksheet.bond_name(offset.bond.id),
+    is_doubted: worksheet.doubts.any(doubt => doubt.bond_id == offset.bond.id),
     per_point: figures.gain(offset.per_point),
     share: if largest > 0.0 { offset.per_point / largest } else { 0.0 },
     per_basis_point: figures.gain(offset.per_basis_point),
@@ -66,14 +68,14 @@ pub view OffsetPanel() {
 
 view OffsetTable(offsets: [Offset]) {
   live columns = [
-    data_table.column("bond", "Bond", sortable: false),
+    data_table.column("bond", "Bond", sortable: false, width: 240),
     data_table.column("per_point", "If its price rises 1", sortable: false, numeric: true),
     data_table.column(
       "share",
       "Loss or gain",
       sortable: false,
-      width: 360,
-      cell_class: "bars wide-only",
+      width: 320,
+      cell_class: "wide-only",
     ),
     data_table.column("per_basis_point", "If its yield rises 1 bp", sortable: false, numeric: true),
     data_table.column("trade", "Offset, in face value", sortable: false, numeric: true),
@@ -84,6 +86,10 @@ view OffsetTable(offsets: [Offset]) {
   <data_table.Table table={@table} label="Sensitivities and offsets" class="scroller">
     view cell(line, field) {
       match field {
+        "bond" => {
+          "{line.bond} "
+          if line.is_doubted { <span class="badge warning doubtful">"Doubtful"</span> }
+        }
         "share" => <Bar share={line.share}/>
         "trade" => <strong>{line.trade}</strong>
         else => "{@table.cell_text(line, field)}"

@@ -1,5 +1,5 @@
 import test_tabs { css }
-import ../desk { cell, column, desk_sheet, empty_sheet, expected, open_sheet, rows }
+import ../desk { bonds, cell, column, desk_sheet, empty_sheet, enter, expected, open_sheet, rows }
 
 with test_tabs
 
@@ -30,6 +30,13 @@ test "the table can follow the payment under the cursor" {
 
   tab.click(cell(expected, 4, 1))
   expect tab.is_visible("In the payments grid, choose a payment that has a value.")
+}
+
+test "a trade in a doubtful bond is marked" {
+  tab = open_sheet(desk_sheet())
+  enter(tab, cell(bonds, 3, 4), "97.5")
+  expect column(tab, "#offsets", 1).filter(name => name.ends_with("Doubtful"))
+    == ["4% 31 Aug 2029 Doubtful"]
 }
 
 test "with no payments, there's nothing to offset" {

@@ -51,5 +51,5 @@ test "a kink of 151 bp is doubted by a limit of 100, and not by one of 200" {
   tab.type("Doubt a quote at a kink over", "100 bp")
   expect tab.count(css(".doubt")) == 1
   tab.type("Doubt a quote at a kink over", "200 bp")
-  expect tab.is_visible("No forward rate stands more than 200 bp clear of its neighbors.")
+  expect tab.is_visible("No kink in the forward rates is over 200 bp.")
 }
