@@ -31,6 +31,13 @@ pub fn Bond.new(quote: Quote, settlement: Day, convention: Convention) -> Bond {
   claim result.id == quote.id and identical(result.clean_price, quote.clean_price)
   claim result.maturity_day == time.days_between(settlement, quote.maturity)
 
+  // It pays on each of its coupon dates after settlement, the earliest first, and on no other day.
+  spec dates = schedule.coupon_dates(settlement, quote.maturity, convention)
+  claim result.flows.size == dates.size - 1
+  claim every i, flow in result.flows {
+    flow.day == time.days_between(settlement, dates[dates.size - 2 - i])
+  }
+
   days = schedule.coupon_dates(settlement, quote.maturity, convention)
     .map(date => time.days_between(settlement, date))
   (maturity_day, next_day, last_paid_day) = (days[0], days[days.size - 2], days[days.size - 1])

@@ -1,7 +1,10 @@
 // From the rows of the bond grid to the curve, and back to what became of each row.
+import time
 import ./bond { Bond, Quote }
 import ./curve { Curve }
-import ./sheet { Sheet }
+import ./sheet { BondRow, Sheet }
+
+part quotes_proofs
 
 // `same_maturity` has the position of the row that's in the curve instead.
 pub type Standing =
@@ -32,8 +35,12 @@ pub fn bond_at(sheet: Sheet, position: Int) -> Bond? {
 pub fn curve_of(sheet: Sheet) -> Curve { Curve(ticked_bonds(sheet)) }
 
 fn ticked_bonds(sheet: Sheet) -> List<Bond> {
+  claim identical(result, ticked_above(sheet, sheet.bonds.size))
+
   var bonds = List<Bond>()
   for position, row in sheet.bonds {
+    invariant identical(bonds, ticked_above(sheet, position))
+
     if row.is_included and bond_at(sheet, position) is some(bond) { bonds.push(bond) }
   }
 
@@ -53,4 +60,55 @@ pub fn standing_of(sheet: Sheet, built: Curve, position: Int) -> Standing {
     .find_where(segment => segment.end_day() == bond.maturity_day)
     .map(at => built.segments[at].bond.id)
   if rival is some(other) and other < position { :same_maturity(other) } else { :no_rate }
+}
+
+// A row that's said to be in the curve is ticked, and the curve gives back the price in it to five
+// more places than the page shows.
+pub proof fn included_rows_are_repriced(sheet: Sheet, position: Int) {
+  require standing_of(sheet, curve_of(sheet), position) is :in_curve
+
+  claim sheet.bonds.get(position) is some(row) and row.is_included
+  claim sheet.bonds[position].price is some(price)
+    and bond_at(sheet, position) is some(bond)
+    and (curve_of(sheet).clean_price(bond) - F64(price.points)).abs() <= 1e-9
+
+  ticked_bonds_are_their_rows(sheet, sheet.bonds.size)
+}
+
+// Take any bond of the curve, which matures on day `preceding`. Whatever is done to a row that
+// matures later both before and after the change, the curve up to that day stays as it was.
+pub proof fn a_long_row_leaves_the_short_end(
+  before: Sheet,
+  after: Sheet,
+  changed: Int,
+  preceding: Int,
+  day: Int,
+) {
+  require differ_only_in_row(before, after, changed)
+  require matures_after(before, changed, preceding), matures_after(after, changed, preceding)
+  require any segment in curve_of(before).segments { segment.end_day() == preceding }
+  require day <= preceding
+
+  claim identical(curve_of(after).discount(day), curve_of(before).discount(day))
+  claim identical(curve_of(after).zero_rate(day), curve_of(before).zero_rate(day))
+  claim identical(curve_of(after).forward_rate(day), curve_of(before).forward_rate(day))
+
+  short_bonds_are_the_same(before, after, changed, preceding, before.bonds.size)
+  curve.long_bonds_leave_the_short_end(ticked_bonds(before), ticked_bonds(after), preceding, day)
+}
+
+pub spec fn differ_only_in_row(a: Sheet, b: Sheet, changed: Int) -> Bool {
+  a.settlement == b.settlement
+    and a.convention == b.convention
+    and a.bonds.size == b.bonds.size
+    and every i in 0..a.bonds.size { i == changed or a.bonds[i] == b.bonds[i] }
+}
+
+// A row that has no maturity counts too.
+pub spec fn matures_after(sheet: Sheet, position: Int, day: Int) -> Bool {
+  if sheet.bonds.get(position) is some(row) and row.maturity is some(maturity) {
+    time.days_between(sheet.settlement, maturity) > day
+  } else {
+    true
+  }
 }
