@@ -38,6 +38,8 @@ pub fn Curve.new(bonds: [Bond]) -> Curve {
   while next_maturity(bonds, day) is some(next) {
     invariant are_joined(segments) and end_day(segments) <= day
     invariant day >= 0 and identical(segments, built_through(bonds, day))
+
+    // A new segment starts after the last payment of every earlier bond, so their prices stand.
     invariant every segment in segments { reprices(segments, segment.bond) }
     invariant every segment in segments {
       any bond in bonds { identical(bond, segment.bond) }

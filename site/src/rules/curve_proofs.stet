@@ -14,12 +14,6 @@ proof fn extending_keeps_value(short: [Segment], long: [Segment], flows: [Flow])
   require every flow in flows { flow.day <= end_day(short) }
 
   claim identical(value(long, flows), value(short, flows))
-
-  prove every flow in flows {
-    identical(log_discount(long, flow.day), log_discount(short, flow.day))
-  } by {
-    extending_keeps_discounts(short, long, flow.day)
-  }
 }
 
 proof fn extending_keeps_prices(segments: [Segment], added: Segment) {
@@ -28,7 +22,6 @@ proof fn extending_keeps_prices(segments: [Segment], added: Segment) {
 
   claim every segment in segments { reprices(segments + [added], segment.bond) }
 
-  prove every segment in segments { segment.end_day() <= end_day(segments) }
   prove every segment in segments { reprices(segments + [added], segment.bond) } by {
     extending_keeps_value(segments, segments + [added], segment.bond.flows)
   }

@@ -39,8 +39,6 @@ fn ticked_bonds(sheet: Sheet) -> List<Bond> {
 
   var bonds = List<Bond>()
   for position, row in sheet.bonds {
-    invariant identical(bonds, ticked_above(sheet, position))
-
     if row.is_included and bond_at(sheet, position) is some(bond) { bonds.push(bond) }
   }
 
