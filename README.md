@@ -1,3 +1,84 @@
 # Interest Curve Worksheet
 
-A web page, written in Stet, that builds an interest curve from bond prices. SPEC.md has the brief.
+A web page that builds an interest curve from government bond prices, one maturity at a time, and
+shows which quote drives the value of any future payment. It has no server, and keeps the sheet in
+the browser. It's written in Stet, whose pages are experimental, and has been tried only in Chromium.
+
+    stet run --watch    # serves it at http://127.0.0.1:8080
+    stet test           # the page tests need Chromium
+    stet prove
+    stet release        # writes the site to site/dist
+
+## Using it
+
+It opens on made-up quotes, one of them mistyped. **Sheet** starts a blank one or downloads a CSV,
+and Ctrl+Z undoes any change until the page is reloaded.
+
+1. **Type or paste bonds:** maturity, coupon (`4.25` or `4 1/4`) and clean price (`99.52` or
+   `99-16+`). Each row gets its discount factor and forward rate, and its arithmetic shows below.
+2. **Look for kinks.** A doubtful quote is named, with the price that the others suggest. Retype it
+   or leave it out, and the old curve stays behind as a dotted line.
+3. **Point at the chart, or enter a date,** to see what 100 paid then is worth, and which quotes
+   decide that.
+4. **Enter the desk's payments** (`250k`, `-1.5m`) for their value, their sensitivity to each quote,
+   and the face value of each bond to buy or sell against them. A slider tries those trades out.
+
+## Choices where the brief is silent
+
+- The forward rate is flat between maturities, and carries on after the last, where values get a
+  star. Rates are continuously compounded, Actual/365. Interest accrues Actual/Actual.
+- All the bonds pay once, twice or four times a year. There are no holidays, ex-dividend periods or
+  odd first coupons. A coupon on the settlement date goes to the seller.
+- A 30 April bond pays on 30 October. **Conventions** has the US Treasury's rule, which makes it the
+  31st.
+- A ticked bond is included unless it's unfinished or has matured, no rate gives its price, or a row
+  above has taken its maturity. Its status says which. A doubtful bond stays in until it's unticked.
+- A kink is a forward rate that lies more than 50 bp (or a limit that you choose) outside the range
+  of its neighbors. The quote that's blamed is the one without which the curve is smoothest. That's
+  a good guess and no more. It takes three bonds, and names five at most.
+- A payment on the settlement date is worth its amount, and an earlier one isn't counted.
+- "Today" in a value means the settlement date, which stays as it was saved until it's changed.
+- Dates run from 1900 to 2199. One that's typed over fifty years before settlement is moved on a
+  century, so that `2/15/56` is in 2056.
+
+## The rules that it keeps
+
+The proofs are about the code in site/src/rules, with its floating-point arithmetic as it runs.
+They cover the calls that return, and that nothing panics is only tested.
+
+**The finished curve reprices every included bond.** It's proved that for every row that's in the
+curve, the finished curve gives back the typed price to within 0.000000001. The page shows four
+places. The solver isn't proved: its answer is checked on every call, and the proof is that longer
+bonds then can't disturb it. That the solver finds a rate whenever there is one, so that no good
+bond is left out, is only tested. So are the coupon amounts, accrued interest and discounting that
+the price is made from.
+
+**Changing a long bond never moves the curve before the preceding maturity.** Take any bond in the
+curve, and change a row that matures after it, both before and after the change. It's proved that
+every discount factor, zero rate and forward rate up to that bond's maturity stays the same to the
+last bit. The same is proved for adding or removing longer bonds, of the list that the curve is
+built from.
+
+**Coupon dates are counted back from maturity and never drift.** It's proved that each date is a
+whole number of periods before maturity, on the maturity's day of the month, or on the last day of a
+month that's too short or under the month-end rule. None after settlement is skipped, and a bond's
+payments fall on just those dates.
+
+**Only tested:** yields, kinks, the payments' values, sensitivities and offsets, reading what's
+typed, saving, undo, the CSV, and all that the page draws. Sensitivities are compared with moving
+each price and building the curve again. Page tests read back the grids, the chart and the totals,
+against figures that were worked out by a separate program.
+
+## The code
+
+| In site/src | |
+|-|-|
+| rules/ | The mathematics and the sheet's types, with no state or views. Start at curve.stet |
+| worksheet.stet | The saved sheet, undo, and what's worked out from it |
+| views/ | The page's parts, each with its tests and styles |
+| plot.stet, figures.stet, report.stet | The chart's geometry, the writing of numbers, and the CSV |
+
+The tables are extra/data_table and its grid, and undo, menus, toasts, tooltips and shortcuts are
+Stet's too. The grid has a cell editor of our own, so that Tab and Enter can start a new row. Stet
+has no part for charts, so that's plain SVG. extra/panes was left out, since the bond grid has a
+fixed width and the chart takes the rest, and widgets/dialog, since undo takes the place of asking.
