@@ -83,3 +83,14 @@ test "a double click on a row's button removes just that row" {
   tab.double_click("Remove the 6% 15 Jan 2028")
   expect desk.column(tab, bonds, 3) == ["0.000%", "4.000%", "4.500%", "3.000%", ""]
 }
+
+test "a refused entry doesn't land on another bond when the rows move under it" {
+  var sheet = desk_sheet()
+  sheet.bonds.reverse()
+  tab = open_sheet(sheet)
+  enter(tab, cell(bonds, 1, 4), "8x")
+  tab.click("Sort by maturity")
+
+  expect tab.count(css("input[aria-label='Price']")) == 0
+  expect rows(tab, bonds) == rows(open_sheet(desk_sheet()), bonds)
+}

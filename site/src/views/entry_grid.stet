@@ -29,7 +29,7 @@ pub data LongPaste { event: TextEvent, missing_rows: Int }
 
 // The columns from `first_entry` to `last_entry` are the ones that are typed in. The table has to
 // end with a blank row.
-pub view EntryGrid<T: fields.Fields + Owned + Copy>(
+pub view EntryGrid<T: fields.Fields + Owned + Copy + Equal>(
   table: data_table.table<T>,
   cursor: grid.cursor<T>,
   label: Str,
@@ -40,6 +40,14 @@ pub view EntryGrid<T: fields.Fields + Owned + Copy>(
 ) {
   // A phone has no keys to begin an edit with, so there a tap does it.
   var is_touch = false
+
+  // An entry that was refused stays open. If its row is then sorted, removed or changed from
+  // elsewhere, keeping the entry would write the old row over whatever is now in its place.
+  task drop_stale_entry {
+    restart on table.records
+
+    if cursor.editing is some(editing) and not table.records.has(editing.record) { cursor.cancel() }
+  }
 
   fn note_press(event: PointerEvent) {
     @is_touch = event.touch
