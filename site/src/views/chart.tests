@@ -34,6 +34,7 @@ test "a click on a step goes to its bond, whose stretch is shaded" {
   tab.pointer_down()
   tab.pointer_up()
   expect tab.attribute(css(".selected-band"), "x") == "51.02%"
+  expect tab.attribute(css(".selected-band"), "width") == "19.98%"
   expect tab.attribute(cell(bonds, 4, 4), "aria-selected") == "true"
 }
 

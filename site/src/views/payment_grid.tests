@@ -48,3 +48,19 @@ test "with no bonds, a payment isn't given a value" {
   sheet.payments = desk_sheet().payments
   expect rows(open_sheet(sheet), expected)[0] == "Loan 15 Jan 2028 1,030,000.00 No curve yet"
 }
+
+test "a payment on the last maturity isn't past the curve" {
+  tab = open_sheet(desk_sheet())
+  enter(tab, cell(expected, 3, 2), "2037-02-15")
+  expect tab.count(css(".footnote")) == 0
+}
+
+test "Enter removes a payment from its button's cell, and from no other" {
+  tab = open_sheet(desk_sheet())
+  tab.click(cell(expected, 2, 5))
+  tab.press("enter")
+  expect rows(tab, expected).size == 4
+  tab.press("right")
+  tab.press("enter")
+  expect desk.column(tab, expected, 1) == ["Loan", "Lease", "Add a payment"]
+}

@@ -12,6 +12,12 @@ test "any date has its value, its rates and the three quotes that drive it most"
   expect tab.is_visible("Zero rate 4.272%, forward rate 4.454%.")
   expect drivers(tab)
     == ["4.5% 15 Feb 2032 +0.7159", "4% 31 Aug 2029 +0.1638", "6% 15 Jan 2028 −0.0392"]
+  expect tab.count(css("li:nth-child(3) .pull.loss")) == 1 and tab.count(css(".pull.loss")) == 1
+  expect tab.attribute(css("li:nth-child(2) .pull"), "style") == "width: 22.9%;"
+
+  // The chart's dots are on the zero rate and the forward rate.
+  expect tab.count(css(".probe-dot[cy='60.71%'], .probe-dot[cy='45.53%']")) == 2
+  expect tab.count(css(".probe-dot[cy='45.53%']")) == 1
 }
 
 test "a date before settlement or after the last bond says so" {
