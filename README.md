@@ -12,7 +12,7 @@ the browser. It's written in Stet, whose pages are experimental, and has been tr
 ## Using it
 
 It opens on made-up quotes, one of them mistyped. **Sheet** starts a blank one or downloads a CSV,
-and Ctrl+Z undoes any change until the page is reloaded.
+and Ctrl+Z undoes the last 200 changes, until the page is reloaded.
 
 1. **Type or paste bonds:** maturity, coupon (`4.25` or `4 1/4`) and clean price (`99.52` or
    `99-16+`). Each row gets its discount factor and forward rate, and its arithmetic shows below.
