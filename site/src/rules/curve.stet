@@ -161,8 +161,8 @@ fn proposed_segment(segments: [Segment], bond: Bond) -> Segment? {
   later = bond.flows
     .filter(flow => flow.day > start_day)
     .map(flow => Term { wait: years(flow.day) - years(start_day), amount: flow.amount })
-  forward =
-    try solver.rate_for_value(later, (bond.dirty_price() - known) / start_log_discount.exp())
+  log_value_at_start = (bond.dirty_price() - known).ln() - start_log_discount
+  forward = try solver.rate_for_log_value(later, log_value_at_start)
   Segment { bond, start_day, start_log_discount, forward }
 }
 

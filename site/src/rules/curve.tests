@@ -71,3 +71,13 @@ test "a new price for one bond moves the curve only after the maturity before it
   for day in 0..=preceding { expect after.discount(day) == before.discount(day) }
   expect after.discount(preceding + 1) < before.discount(preceding + 1)
 }
+
+test "a bond is fitted even after one whose discount factor is all but zero" {
+  curve = Curve([
+    quoted("2027-06-29", 0.0, 65.75, id: 0),
+    quoted("2029-06-30", 0.125, 0.01, id: 1),
+    quoted("2029-07-29", 0.0, 0.01, id: 2),
+  ])
+  expect ids(curve) == [0, 1, 2]
+  expect curve.discount(curve.segments[1].end_day()) < F64.smallest_normal()
+}

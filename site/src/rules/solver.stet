@@ -11,21 +11,36 @@ pub fn value_at_rate(terms: [Term], rate: F64) -> F64 {
 
 // Returns a continuously compounded rate, or none if there's no such rate. No amount may be
 // negative.
-//
+pub fn rate_for_value(terms: [Term], value: F64) -> F64? { rate_for_log_value(terms, value.ln()) }
+
 // This is Newton's method on the logarithm of the value. That's convex and nearly straight, so it
-// closes in from any start in a few rounds, for negative rates too.
-pub fn rate_for_value(terms: [Term], value: F64) -> F64? {
+// closes in from any start in a few rounds, for negative rates too. Each round doubles the digits
+// that are right, so the one after a small miss is as exact as a float can be.
+pub fn rate_for_log_value(terms: [Term], log_value: F64) -> F64? {
+  paying = terms.filter(term => term.amount > 0.0)
   var rate = 0.0
   for _ in 0..max_rounds {
-    reached = value_at_rate(terms, rate)
-    slope = terms.sum(term => term.wait * term.amount * (-rate * term.wait).exp())
-    miss = (reached / value).ln()
-    rate += miss * reached / slope
+    (log_reached, mean_wait) = log_value_and_mean_wait(paying, rate)
+    miss = log_reached - log_value
+    rate += miss / mean_wait
     if not rate.is_finite() { return none }
-    if miss.abs() < 1e-13 { return rate }
+    if miss.abs() < 1e-10 { return rate }
   }
 
   none
+}
+
+// The largest growth is taken out before adding up, so that even an absurd rate doesn't overflow.
+fn log_value_and_mean_wait(terms: [Term], rate: F64) -> (F64, F64) {
+  var largest = -F64.infinity(), total = 0.0, weighted_waits = 0.0
+  for term in terms { largest = max(largest, -rate * term.wait) }
+  for term in terms {
+    scaled = term.amount * (-rate * term.wait - largest).exp()
+    total += scaled
+    weighted_waits += scaled * term.wait
+  }
+
+  (largest + total.ln(), weighted_waits / total)
 }
 
 test "a single payment's rate is the logarithm of its growth" {
