@@ -18,3 +18,4 @@
 }
 
 .bar.loss { left: auto; right: 50%; border-radius: 3px 0 0 3px; background: var(--loss) }
+.doubtful { margin-inline-start: 0.4rem; font-size: 0.78rem }

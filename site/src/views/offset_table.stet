@@ -88,7 +88,7 @@ view OffsetTable(offsets: [Offset]) {
       match field {
         "bond" => {
           "{line.bond} "
-          if line.is_doubted { <span class="badge warning doubtful">"Doubtful"</span> }
+          if line.is_doubted { <span class="warning doubtful">"Doubtful"</span> }
         }
         "share" => <Bar share={line.share}/>
         "trade" => <strong>{line.trade}</strong>

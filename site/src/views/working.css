@@ -23,4 +23,5 @@ dd { margin: 0; font-size: 1.25rem; font-weight: 600 }
 
 details { margin: 0; padding: 0; border: 0; font-size: 0.85rem }
 summary { width: fit-content; padding: 0 }
-.schedule { max-width: 44rem; max-height: 22rem }
+.schedule { max-width: 44rem; max-height: 26rem }
+.schedule :global(td) { padding-block: 0; height: 1.9rem }
