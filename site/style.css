@@ -35,7 +35,7 @@ html, body { background: var(--paper) }
 h1 { display: flex; align-items: center; gap: 0.5rem; margin: 0; font-size: 1.4rem }
 h1 svg { color: var(--primary-text) }
 
-.masthead .row { --gap: 0.25rem; margin-inline-start: auto }
+.masthead .row { --gap: 0.25rem; flex-basis: 100%; margin-inline-start: auto }
 .settlement { display: flex; align-items: center; gap: 0.5rem }
 .settlement input { width: 9.25rem; color: var(--typed) }
 
@@ -48,6 +48,8 @@ main {
 @media (min-width: 76rem) {
   main { grid-template-columns: 47.75rem minmax(0, 1fr) }
   #working, #offsets { grid-column: 1 / -1 }
+  #offsets th:nth-child(3) { text-align: center }
+  .masthead .row { flex-basis: auto }
 }
 
 .panel {
@@ -89,7 +91,6 @@ main {
 @media (max-width: 40rem) {
   .page { padding-inline: 0.5rem }
   .panel { padding-inline: 0.75rem }
-  .masthead .row { margin-inline-start: 0 }
 }
 
 /* The grids */
@@ -106,5 +107,4 @@ main {
 
 @media (min-width: 48rem) {
   #offsets td { padding-block: 0; height: 2rem }
-  #offsets th:nth-child(3) { text-align: center }
 }

@@ -1,5 +1,6 @@
 // The payments' sensitivity to each quote, and the trade in that bond which offsets it.
 import fields
+import viewport
 import extra/data_table
 import ../figures
 import ../rules/offsets { Offset, offsets_for }
@@ -66,20 +67,27 @@ pub view OffsetPanel() {
   </Panel>
 }
 
+fn figure_column(field: Str, label: Str) -> data_table.Column {
+  data_table.column(field, label, sortable: false, width: 160, numeric: true)
+}
+
 view OffsetTable(offsets: [Offset]) {
+  // The bars take the room that the numbers leave, and go before any number would be cut off.
+  live is_wide = viewport.width >= 1216
+  live bar_width: data_table.Width = viewport.width.clamp(1216, 1600) - 960
   live columns = [
-    data_table.column("bond", "Bond", sortable: false, width: 240),
-    data_table.column("per_point", "If its price rises 1", sortable: false, numeric: true),
+    data_table.column("bond", "Bond", sortable: false, width: 216),
+    figure_column("per_point", "If its price rises 1"),
     data_table.column(
       "share",
       "Loss or gain",
       sortable: false,
-      width: 320,
-      cell_class: "wide-only",
+      hidden: not @is_wide,
+      width: @bar_width,
     ),
-    data_table.column("per_basis_point", "If its yield rises 1 bp", sortable: false, numeric: true),
-    data_table.column("trade", "Offset, in face value", sortable: false, numeric: true),
-    data_table.column("proceeds", "Cash from the trade", sortable: false, numeric: true),
+    figure_column("per_basis_point", "If its yield rises 1 bp"),
+    figure_column("trade", "Offset, in face value"),
+    figure_column("proceeds", "Cash from the trade"),
   ]
   live table = data_table.table(lines_of(offsets), line => line.bond, @columns, is_paged: false)
 

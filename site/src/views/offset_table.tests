@@ -43,3 +43,9 @@ test "with no payments, there's nothing to offset" {
   expect open_sheet(empty_sheet())
     .is_visible("Once a payment has a value, its sensitivity to each quote shows here.")
 }
+
+test "no number is cut off in a narrow window" {
+  tab = open_sheet(desk_sheet())
+  tab.resize(each(1024, 1216), 768)
+  expect not tab.overflows_horizontally(css("#offsets .scroller"))
+}
