@@ -1,5 +1,5 @@
 import test_tabs { BrowserTab, css }
-import ../desk { bonds, desk_sheet, empty_sheet, expected, open_sheet, paste_at, rows }
+import ../desk { bonds, cell, desk_sheet, empty_sheet, expected, open_sheet, paste_at, rows }
 
 with test_tabs
 
@@ -51,4 +51,101 @@ test "a refused paste of payments names its wrong cell" {
   tab = open_sheet(desk_sheet())
   paste_at(tab, expected, 4, 1, "Fee\t2030-01-15\t250k\nFine\t2031-02-15\t1,5")
   expect news(tab, expected) == refusal(2, "1,5", "Amount", amount_reason)
+}
+
+// The texts that a column takes, and those that it refuses. One that isn't typed in refuses none.
+data Texts { label: Text, good: List<Text> = ["n/a"], bad: List<Text> = [], reason: Text = "" }
+
+fn date_texts(label: Str) -> Texts {
+  Texts {
+    label,
+    good: ["2030-01-15", "15 Jan 2031", "2/15/56"],
+    bad: ["2031-02-30", "soon", "1850-01-15"],
+  }
+}
+
+fn columns_of(table: Str) -> List<Texts> {
+  if table == expected {
+    return [
+      Texts { label: "Payment" },
+      date_texts("Date"),
+      Texts { label: "Amount", good: ["250k", "(4,000)"], bad: ["1,5"], reason: amount_reason },
+      Texts { label: "Worth today" },
+      Texts { label: "Driven by" },
+    ]
+  }
+
+  [
+    Texts { label: "Use" },
+    date_texts("Maturity"),
+    Texts { label: "Coupon", good: ["4 1/4", "0"], bad: ["x", "425"], reason: coupon_reason },
+    Texts { label: "Price", good: ["99-16+", "\u{a0}98"], bad: ["n/a", "0"], reason: price_reason },
+    Texts { label: "Discount" },
+  ]
+}
+
+type Filling = good | empty | bad
+data DrawnCell { filling: Filling, choice: Int where 0 <= it <= 2 }
+type DrawnLine = List<DrawnCell> where it.size <= 3
+
+// It lands on a row that's filled in or on the blank one, and may run past the end.
+data DrawnPaste {
+  is_payments: Bool,
+  row: Int where 1 <= it <= 4,
+  column: Int where 1 <= it <= 3,
+  lines: List<DrawnLine> where 1 <= it.size <= 5,
+  has_carriage_returns: Bool,
+}
+
+type DrawnPastes = List<DrawnPaste> where 3 <= it.size <= 4
+
+// Returns the text to paste, and the refusal that each of its bad cells would get.
+fn DrawnPaste.written(self, columns: [Texts]) -> (Text, List<Text>) {
+  var pasted = "", refusals = List<Text>()
+  for index, line in @lines {
+    var texts = List<Text>()
+    for offset, drawn in line {
+      under = columns[@column - 1 + offset]
+      is_bad = drawn.filling is :bad and not under.bad.is_empty()
+      choices = if is_bad { under.bad } else { under.good }
+      text = if drawn.filling is :empty { "" } else { choices[drawn.choice % choices.size] }
+      if is_bad {
+        refusals.push(refusal(index + 1, text, under.label, under.reason))
+      }
+
+      texts.push(text)
+    }
+
+    pasted.add(texts.join("\t") + if @has_carriage_returns { "\r\n" } else { "\n" })
+  }
+
+  (pasted, refusals)
+}
+
+test "a paste is taken, or else names its first bad cell and changes nothing" (
+  pastes: DrawnPastes,
+) {
+  set_time_limit(120s)
+  var sheet = desk_sheet()
+  sheet.bonds.truncate(3)
+  tab = open_sheet(sheet)
+  saved = tab.stored(:local, "worksheet")
+
+  for paste in pastes {
+    table = if paste.is_payments { expected } else { bonds }
+    (pasted, refusals) = paste.written(columns_of(table))
+
+    // A click in the first column would untick a bond.
+    tab.click(cell(table, paste.row, paste.column + 1))
+    tab.press("left")
+    tab.paste(css("{table} table"), pasted)
+
+    if refusals.first() is some(first) {
+      expect news(tab, table).starts_with(first)
+      expect tab.stored(:local, "worksheet") == saved and tab.is_disabled("Undo")
+    } else {
+      expect news(tab, table).starts_with("Changed")
+      if tab.is_enabled("Undo") { tab.click("Undo") }
+    }
+  }
 }
