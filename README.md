@@ -40,6 +40,10 @@ and Ctrl+Z undoes the last 200 changes, until the page is reloaded.
 - "Today" in a value means the settlement date, which stays as it was saved until it's changed.
 - Dates run from 1900 to 2199. One that's typed over fifty years before settlement is moved on a
   century, so that `2/15/56` is in 2056.
+- A paste is taken whole or not at all. A refusal gives the line, the text (up to 40 characters),
+  the column and the reason for the first cell that can't be read. Lines count from the top of the
+  paste, empty ones too, and a line break inside a spreadsheet's cell doesn't begin one. A paste
+  that runs off the grid's right edge is told only that it doesn't fit.
 
 ## The rules that it keeps
 
@@ -67,7 +71,8 @@ payments fall on just those dates.
 **Only tested:** yields, kinks, the payments' values, sensitivities and offsets, reading what's
 typed, saving, undo, the CSV, and all that the page draws. Sensitivities are compared with moving
 each price and building the curve again. Page tests read back the grids, the chart and the totals,
-against figures that were worked out by a separate program.
+against figures that were worked out by a separate program. Generated pastes into both grids test
+that a refusal names the first bad cell, changes nothing and leaves nothing to undo.
 
 ## The code
 
@@ -79,6 +84,7 @@ against figures that were worked out by a separate program.
 | plot.stet, figures.stet, report.stet | The chart's geometry, the writing of numbers, and the CSV |
 
 The tables are extra/data_table and its grid, and undo, menus, toasts, tooltips and shortcuts are
-Stet's too. The grid has a cell editor of our own, so that Tab and Enter can start a new row. Stet
-has no part for charts, so that's plain SVG. extra/panes was left out, since the bond grid has a
-fixed width and the chart takes the rest, and widgets/dialog, since undo takes the place of asking.
+Stet's too. The grid has a cell editor of our own, so that Tab and Enter can start a new row, and a
+status line of our own, so that a refusal can say more. Stet has no part for charts, so that's plain
+SVG. extra/panes was left out, since the bond grid has a fixed width and the chart takes the rest,
+and widgets/dialog, since undo takes the place of asking.

@@ -98,6 +98,9 @@ main {
 .scroller { max-height: 34rem }
 .entry-grid td.typed { color: var(--typed); cursor: cell }
 .entry-grid .prompt { color: var(--muted-foreground); font-style: italic }
+/* The grid's own line gives way to ours (views/grid_news.stet). */
+.entry-grid .grid-news:not(.reworded) { display: none }
+.entry-grid .reworded { overflow-wrap: anywhere }
 .entry-grid .remove { color: var(--muted-foreground) }
 .entry-grid :is(th, td) { padding-inline: 0.5rem }
 .entry-grid td { padding-block: 0; height: 2rem }

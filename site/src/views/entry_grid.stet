@@ -5,6 +5,7 @@ import extra/data_table { Column, Width }
 import extra/data_table/cells { Cell }
 import extra/data_table/clipboard_text
 import extra/data_table/grid
+import ./grid_news { grid_news }
 import ./scrolling
 
 // Rows stay in the order that they were typed, so that none moves from under the cursor.
@@ -41,6 +42,8 @@ pub view EntryGrid<T: fields.Fields + Owned + Copy + Equal>(
   // A phone has no keys to begin an edit with, so there a tap does it.
   var is_touch = false
 
+  live news = grid_news(table, cursor)
+
   // An entry that was refused stays open. If its row is then sorted, removed or changed from
   // elsewhere, keeping the entry would write the old row over whatever is now in its place.
   task drop_stale_entry {
@@ -55,11 +58,11 @@ pub view EntryGrid<T: fields.Fields + Owned + Copy + Equal>(
   }
 
   fn check_paste(event: TextEvent) {
+    if event.in_text_field { return }
     top = cursor.block?.top else return
     missing_rows = top + clipboard_text.read(event.text).size - cursor.lines.size
-    if missing_rows > 0 and not event.in_text_field {
-      on.long_paste(LongPaste { event, missing_rows })
-    }
+    if missing_rows > 0 { on.long_paste(LongPaste { event, missing_rows }) }
+    @news.explain_paste(event.text)
   }
 
   // After an entry, Tab off the last typed column, or Enter into the blank row, starts a new line.
@@ -97,6 +100,7 @@ pub view EntryGrid<T: fields.Fields + Owned + Copy + Equal>(
         />
       }
     </grid.Grid>
+    <p class="grid-news reworded" role="status">{@news.shown}</p>
   </div>
 }
 

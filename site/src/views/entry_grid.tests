@@ -1,5 +1,7 @@
 import test_tabs { BrowserTab, css }
-import ../desk { bonds, cell, desk_sheet, empty_sheet, expected, open_sheet, paste_at, rows }
+import ../desk {
+  bonds, cell, desk_sheet, empty_sheet, expected, key_in, open_sheet, paste_at, rows,
+}
 
 with test_tabs
 
@@ -51,6 +53,48 @@ test "a refused paste of payments names its wrong cell" {
   tab = open_sheet(desk_sheet())
   paste_at(tab, expected, 4, 1, "Fee\t2030-01-15\t250k\nFine\t2031-02-15\t1,5")
   expect news(tab, expected) == refusal(2, "1,5", "Amount", amount_reason)
+}
+
+test "one value that's pasted over a block is refused under the first column that won't take it" {
+  tab = open_sheet(desk_sheet())
+  tab.click(cell(bonds, 3, 4))
+  for key in ["shift+left", "shift+up"] { tab.press(key) }
+  tab.paste(css("{bonds} table"), "0")
+  expect news(tab, bonds) == refusal(1, "0", "Price", price_reason)
+  tab.paste(css("{bonds} table"), "x")
+  expect news(tab, bonds) == refusal(1, "x", "Coupon", coupon_reason)
+}
+
+test "a line break inside a spreadsheet's cell doesn't begin a line" {
+  tab = open_sheet(desk_sheet())
+  paste_at(tab, expected, 4, 1, "\"Fee\nin two parts\"\t\t1\nFine\t\tx")
+  expect news(tab, expected) == refusal(2, "x", "Amount", amount_reason)
+}
+
+test "a text is cut short after 40 characters, and still fits a phone" {
+  tab = open_sheet(desk_sheet())
+  tab.resize(390, 800)
+  forty = "Ŵ".repeat(40)
+  paste_at(tab, bonds, 1, 4, "  {forty} ")
+  expect news(tab, bonds) == refusal(1, forty, "Price", price_reason)
+  paste_at(tab, bonds, 2, 4, "{forty}é")
+  expect news(tab, bonds) == refusal(1, "{forty}…", "Price", price_reason)
+  expect not tab.overflows_horizontally(css("html"))
+}
+
+test "a paste that's too wide for the grid says that it doesn't fit" {
+  tab = open_sheet(desk_sheet())
+  paste_at(tab, expected, 1, 3, "x\t2\t3\t4\t5")
+  expect news(tab, expected) == "Nothing was pasted, since it doesn't fit here."
+}
+
+test "after a refusal the cursor is where it was, and the next entry clears the message" {
+  tab = open_sheet(desk_sheet())
+  paste_at(tab, bonds, 2, 3, "6\t101\n4\tx")
+  tab.paste(css("{bonds} table"), "")
+  expect news(tab, bonds) == refusal(2, "x", "Price", price_reason)
+  key_in(tab, "5\n")
+  expect news(tab, bonds) == "" and tab.texts(cell(bonds, 2, 3)) == ["5.000%"]
 }
 
 // The texts that a column takes, and those that it refuses. One that isn't typed in refuses none.

@@ -1,0 +1,64 @@
+// What's said under a grid. That's the grid's own news, with its refusals put in better words.
+import fields
+import extra/data_table
+import extra/data_table/cells { Cell }
+import extra/data_table/clipboard_text
+import extra/data_table/grid
+
+// How the grid's news begins when a cell of a paste can't be read. It gives no other sign of that.
+const refused = "Nothing was changed."
+
+const max_quoted_chars = 40
+
+// The table has to end with a blank row.
+pub helper grid_news<T: fields.Fields + Owned + Copy>(
+  table: data_table.table<T>,
+  cursor: grid.cursor<T>,
+) {
+  var paste_refusal = ""
+
+  pub live shown: Text = if cursor.news.starts_with(refused) { @paste_refusal } else { cursor.news }
+
+  // The grid doesn't say which cell it refused, and has its own way of reading dates. So each text
+  // is tried in a second grid of one blank row, which is never drawn and whose edits go nowhere.
+  live trial_table = data_table.table(
+    table.records[table.records.size - 1..],
+    _ => "blank",
+    table.visible_columns,
+  )
+  live trial = grid.cursor(@trial_table, can_edit: (row, field) => cursor.is_editable(row, field))
+
+  // Why a column doesn't take a text, or none if it does.
+  fn reason_against(text: Str, column: Size) -> Text? {
+    @trial.go_to(Cell { line: 0, column })
+    @trial.paste(TextEvent { text: clipboard_text.write([[text]]) })
+    refusal = try @trial.news.strip_prefix(refused)
+    refusal.cut_text("{table.visible_columns[column].label}: ").1
+  }
+
+  // To be called once the grid has had the paste.
+  pub fn explain_paste(pasted: Str) {
+    block = cursor.block else return
+    if not cursor.news.starts_with(refused) { return }
+    values = clipboard_text.read(pasted)
+    line_numbers: List<Size> = List.filled_by(values.size, index => index + 1)
+    (room, width) = (table.visible_columns.size - block.left, block.right - block.left + 1)
+    lines = cells.paste(values, line_numbers, room, 1, width) else return
+
+    for line in lines {
+      for offset, text in line.texts {
+        reason = reason_against(text, block.left + offset) else continue
+        label = table.visible_columns[block.left + offset].label
+        @paste_refusal =
+          "{refused} Line {line.row} of the paste has {quoted(text)} under {label}: {reason}"
+        return
+      }
+    }
+  }
+}
+
+fn quoted(text: Str) -> Text {
+  whole = text.trim()
+  start = whole.first_chars(max_quoted_chars)
+  "\"{start}{if start == whole { "" } else { "…" }}\""
+}
