@@ -1,12 +1,13 @@
 import test_tabs { BrowserTab, css }
 import ../desk {
-  bonds, cell, desk_sheet, empty_sheet, expected, key_in, open_sheet, paste_at, rows,
+  bonds, cell, desk_sheet, empty_sheet, enter, expected, key_in, open_sheet, paste_at, rows,
 }
 
 with test_tabs
 
 const price_reason = "must be a price above 0 and under 1000, such as 99.52 or 99-16+"
 const coupon_reason = "must be a percentage from 0 to 100, such as 4.25 or 4 1/4"
+const date_reason = "must be a date from 1900 to 2199, such as 2031-02-15"
 const amount_reason = "must be an amount up to a trillion, such as 250,000 or -1.5m"
 
 // What's said under a grid.
@@ -95,6 +96,31 @@ test "after a refusal the cursor is where it was, and the next entry clears the 
   expect news(tab, bonds) == refusal(2, "x", "Price", price_reason)
   key_in(tab, "5\n")
   expect news(tab, bonds) == "" and tab.texts(cell(bonds, 2, 3)) == ["5.000%"]
+}
+
+test "a pasted heading is refused with a date that would work" {
+  tab = open_sheet(empty_sheet())
+  paste_at(tab, bonds, 1, 2, "Maturity\tCoupon\tPrice\n2027-07-15\t0\t98")
+  expect news(tab, bonds) == refusal(1, "Maturity", "Maturity", date_reason)
+}
+
+test "a pasted payment on a day that doesn't exist is refused with a date that would work" {
+  var sheet = desk_sheet()
+  sheet.payments.truncate(2)
+  tab = open_sheet(sheet)
+  paste_at(tab, expected, 3, 1, "Lease\t2030-01-15\t250k\nBuyback\t2031-02-30\t-1m")
+  expect news(tab, expected) == refusal(2, "2031-02-30", "Date", date_reason)
+  expect desk.column(tab, expected, 1) == ["Loan", "Buyback", "Add a payment"]
+}
+
+test "a typed date that can't be read stays open, and is told a date that would work" {
+  tab = open_sheet(desk_sheet())
+  paste_at(tab, bonds, 1, 4, "n/a")
+  enter(tab, cell(bonds, 1, 2), "2031-02-30")
+  expect news(tab, bonds) == "Maturity: {date_reason}"
+  expect tab.value(css("{bonds} input[aria-label='Maturity']")) == "2031-02-30"
+  tab.press("escape")
+  expect news(tab, bonds) == ""
 }
 
 // The texts that a column takes, and those that it refuses. One that isn't typed in refuses none.
