@@ -219,3 +219,32 @@ test "a paste is taken, or else names its first bad cell and changes nothing" (
     }
   }
 }
+
+test "whatever a column refuses, typed or pasted, its reason gives a form that it takes" {
+  set_time_limit(120s)
+  (table, is_typed) = (each(bonds, expected), each(true, false))
+  tab = open_sheet(desk_sheet())
+
+  for index, under in columns_of(table) {
+    for bad in under.bad {
+      put(tab, table, index + 1, bad, is_typed)
+      said = news(tab, table)
+      expect said.contains("{under.label}: ") and said.contains(", such as ")
+      tab.press("escape")
+
+      for form in (said.cut_text(", such as ").1 else "").split_text(" or ") {
+        put(tab, table, index + 1, form, is_typed)
+        expect tab.is_enabled("Undo")
+        tab.click("Undo")
+      }
+    }
+  }
+}
+
+fn put(tab: BrowserTab, table: Str, column: Int, text: Str, is_typed: Bool) {
+  if is_typed {
+    enter(tab, cell(table, 1, column), text)
+  } else {
+    paste_at(tab, table, 1, column, text)
+  }
+}
