@@ -44,6 +44,8 @@ and Ctrl+Z undoes the last 200 changes, until the page is reloaded.
   the column and the reason for the first cell that can't be read. Lines count from the top of the
   paste, empty ones too, and a line break inside a spreadsheet's cell doesn't begin one. A paste
   that runs off the grid's right edge is told only that it doesn't fit.
+- In both grids, the reason that an entry is refused gives a form that works, such as `2031-02-15`
+  for a date.
 
 ## The rules that it keeps
 

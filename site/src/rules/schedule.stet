@@ -4,6 +4,9 @@ import time { Date }
 // The range catches a year that's mistyped or only half typed, and has room for a century bond.
 pub type Day = Date where 1900 <= it.year <= 2199, "must be a date from 1900 to 2199"
 
+// What's said of any text that isn't a Day.
+pub const day_misfit = "must be a date from 1900 to 2199, such as 2031-02-15"
+
 pub table Frequency | months: Int | label: Str {
   annual            | 12          | "Once a year"
   semiannual        | 6           | "Twice a year"

@@ -131,6 +131,7 @@ fn date_texts(label: Str) -> Texts {
     label,
     good: ["2030-01-15", "15 Jan 2031", "2/15/56"],
     bad: ["2031-02-30", "soon", "1850-01-15"],
+    reason: date_reason,
   }
 }
 
@@ -211,7 +212,7 @@ test "a paste is taken, or else names its first bad cell and changes nothing" (
     tab.paste(css("{table} table"), pasted)
 
     if refusals.first() is some(first) {
-      expect news(tab, table).starts_with(first)
+      expect news(tab, table) == first
       expect tab.stored(:local, "worksheet") == saved and tab.is_disabled("Undo")
     } else {
       expect news(tab, table).starts_with("Changed")

@@ -1,9 +1,10 @@
 // What's said under a grid. That's the grid's own news, with its refusals put in better words.
 import fields
-import extra/data_table
+import extra/data_table { Column }
 import extra/data_table/cells { Cell }
 import extra/data_table/clipboard_text
 import extra/data_table/grid
+import ../rules/schedule { day_misfit }
 
 // How the grid's news begins when a cell of a paste can't be read. It gives no other sign of that.
 const refused = "Nothing was changed."
@@ -17,7 +18,21 @@ pub helper grid_news<T: fields.Fields + Owned + Copy>(
 ) {
   var paste_refusal = ""
 
-  pub live shown: Text = if cursor.news.starts_with(refused) { @paste_refusal } else { cursor.news }
+  pub live shown: Text = if cursor.news.starts_with(refused) {
+    @paste_refusal
+  } else if cursor.editing is some(editing) and editing.problem is some(problem) {
+    complaint(editing.column, problem)
+  } else {
+    cursor.news
+  }
+
+  // A column's label and the reason, out of what the grid said. For a date, the grid's own reason
+  // gives no form that works.
+  fn complaint(column: Column, said: Str) -> Text {
+    is_date = fields.blank<T>.any(field => field.name == column.field and field.kind is :date)
+    reason = if is_date { day_misfit } else { said.cut_text("{column.label}: ").1 else said }
+    "{column.label}: {reason}"
+  }
 
   // The grid doesn't say which cell it refused, and has its own way of reading dates. So each text
   // is tried in a second grid of one blank row, which is never drawn and whose edits go nowhere.
@@ -29,11 +44,10 @@ pub helper grid_news<T: fields.Fields + Owned + Copy>(
   live trial = grid.cursor(@trial_table, can_edit: (row, field) => cursor.is_editable(row, field))
 
   // Why a column doesn't take a text, or none if it does.
-  fn reason_against(text: Str, column: Size) -> Text? {
+  fn complaint_about(text: Str, column: Size) -> Text? {
     @trial.go_to(Cell { line: 0, column })
     @trial.paste(TextEvent { text: clipboard_text.write([[text]]) })
-    refusal = try @trial.news.strip_prefix(refused)
-    refusal.cut_text("{table.visible_columns[column].label}: ").1
+    complaint(table.visible_columns[column], try @trial.news.strip_prefix(refused))
   }
 
   // To be called once the grid has had the paste.
@@ -47,10 +61,8 @@ pub helper grid_news<T: fields.Fields + Owned + Copy>(
 
     for line in lines {
       for offset, text in line.texts {
-        reason = reason_against(text, block.left + offset) else continue
-        label = table.visible_columns[block.left + offset].label
-        @paste_refusal =
-          "{refused} Line {line.row} of the paste has {quoted(text)} under {label}: {reason}"
+        why = complaint_about(text, block.left + offset) else continue
+        @paste_refusal = "{refused} Line {line.row} of the paste has {quoted(text)} under {why}"
         return
       }
     }
