@@ -36,11 +36,9 @@ pub helper grid_news<T: fields.Fields + Owned + Copy>(
 
   // The grid doesn't say which cell it refused, and has its own way of reading dates. So each text
   // is tried in a second grid of one blank row, which is never drawn and whose edits go nowhere.
-  live trial_table = data_table.table(
-    table.records[table.records.size - 1..],
-    _ => "blank",
-    table.visible_columns,
-  )
+  live trial_table =
+    data_table.table(table.records[table.records.size - 1..], _ => "blank", table.visible_columns)
+
   live trial = grid.cursor(@trial_table, can_edit: (row, field) => cursor.is_editable(row, field))
 
   // Why a column doesn't take a text, or none if it does.
