@@ -28,21 +28,27 @@ pub data Quote { id: Int, maturity: Day, coupon_percent: F64, clean_price: F64 }
 pub fn Bond.new(quote: Quote, settlement: Day, convention: Convention) -> Bond {
   require settlement < quote.maturity
 
-  claim result.id == quote.id and identical(result.clean_price, quote.clean_price)
-  claim result.maturity_day == time.days_between(settlement, quote.maturity)
+  claim has_terms(result, quote, settlement, convention)
 
-  // It pays on each of its coupon dates after settlement, the earliest first, and on no other day.
+  // A buyer never pays for more interest than the next payment brings, nor any on a coupon date.
+  spec is_typable = 0.0 <= quote.coupon_percent <= 100.0
   spec dates = schedule.coupon_dates(settlement, quote.maturity, convention)
-  claim result.flows.size == dates.size - 1
-  claim every i, flow in result.flows {
-    flow.day == time.days_between(settlement, dates[dates.size - 2 - i])
-  }
+  claim if is_typable { 0.0 <= result.accrued <= result.flows[0].amount + 1e-12 }
+  claim if is_typable and dates.has(settlement) { result.accrued == 0.0 }
 
   days = schedule.coupon_dates(settlement, quote.maturity, convention)
     .map(date => time.days_between(settlement, date))
   (maturity_day, next_day, last_paid_day) = (days[0], days[days.size - 2], days[days.size - 1])
   period = F64(next_day - last_paid_day)
   coupon = quote.coupon_percent / convention.frequency.per_year()
+
+  prove -400 <= last_paid_day <= 0 and 0 < next_day <= 400
+  prove 1.0 <= convention.frequency.per_year() <= 4.0
+  prove if is_typable { 0.0 <= coupon <= 101.0 }
+  prove 0.0 <= F64(-last_paid_day) <= period - 1.0
+  prove 1.0 <= period <= 800.0
+  prove if is_typable { 0.0 <= coupon * F64(-last_paid_day) / period }
+  prove if is_typable { coupon * F64(-last_paid_day) / period <= coupon + 1e-12 }
 
   Bond {
     id: quote.id,
@@ -54,6 +60,28 @@ pub fn Bond.new(quote: Quote, settlement: Day, convention: Convention) -> Bond {
     coupons_per_year: convention.frequency.per_year(),
     period_left: F64(next_day) / period,
   }
+}
+
+// Whether `bond` is the one that's quoted: its price, all that it pays, and its accrued interest.
+pub spec fn has_terms(bond: Bond, quote: Quote, settlement: Day, convention: Convention) -> Bool {
+  require settlement < quote.maturity
+
+  dates = schedule.coupon_dates(settlement, quote.maturity, convention)
+  [.., next, last_paid] = dates else return false
+  coupon = quote.coupon_percent / F64(schedule.payments_a_year(convention.frequency))
+  days_accrued = F64(time.days_between(last_paid, settlement))
+
+  bond.id == quote.id
+    and identical(bond.clean_price, quote.clean_price)
+    and bond.maturity_day == time.days_between(settlement, quote.maturity)
+    and identical(bond.accrued, coupon * days_accrued / F64(time.days_between(last_paid, next)))
+    // It pays on each coupon date after settlement, the earliest first, and on no other day. Only
+    // the last payment repays the 100.
+    and bond.flows.size == dates.size - 1
+    and every i, flow in bond.flows {
+      flow.day == time.days_between(settlement, dates[dates.size - 2 - i])
+        and identical(flow.amount, if i == bond.flows.size - 1 { 100.0 + coupon } else { coupon })
+    }
 }
 
 // What a buyer pays.

@@ -97,7 +97,11 @@ pub fn Curve.forward_rate(self, day: Int) -> F64 {
   @segments[position].forward
 }
 
-pub fn Curve.value(self, flows: [Flow]) -> F64 { value(@segments, flows) }
+pub fn Curve.value(self, flows: [Flow]) -> F64 {
+  claim identical(result, flows.map(flow => flow.amount * @discount(flow.day)).sum())
+
+  value(@segments, flows)
+}
 
 pub fn Curve.clean_price(self, bond: Bond) -> F64 { @value(bond.flows) - bond.accrued }
 

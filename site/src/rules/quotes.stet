@@ -1,6 +1,6 @@
 // From the rows of the bond grid to the curve, and back to what became of each row.
 import time
-import ./bond { Bond, Quote }
+import ./bond { Bond, Quote, has_terms }
 import ./curve { Curve }
 import ./sheet { BondRow, Sheet }
 
@@ -18,6 +18,12 @@ pub type Standing =
 
 // The bond in a row, if the row is filled in and the bond is still to mature. Its id is `position`.
 pub fn bond_at(sheet: Sheet, position: Int) -> Bond? {
+  claim match (result, typed_quote(sheet, position)) {
+    (some(made), some(typed)) => has_terms(made, typed, sheet.settlement, sheet.convention)
+    (none, none) => true
+    else => false
+  }
+
   row = try sheet.bonds.get(position)
   (maturity, coupon, price) = (try row.maturity, try row.coupon, try row.price)
   if maturity <= sheet.settlement { return none }
@@ -30,6 +36,20 @@ pub fn bond_at(sheet: Sheet, position: Int) -> Bond? {
   }
 
   Bond(quote, sheet.settlement, sheet.convention)
+}
+
+// What a row says, if it has all three entries and matures after settlement.
+pub spec fn typed_quote(sheet: Sheet, position: Int) -> Quote? {
+  match sheet.bonds.get(position) {
+    some(BondRow { maturity: some(maturity), coupon: some(coupon), price: some(price), .. })
+      if maturity > sheet.settlement => Quote {
+        id: position,
+        maturity,
+        coupon_percent: F64(coupon.percent),
+        clean_price: F64(price.points),
+      }
+    else => none
+  }
 }
 
 pub fn curve_of(sheet: Sheet) -> Curve { Curve(ticked_bonds(sheet)) }
@@ -60,15 +80,21 @@ pub fn standing_of(sheet: Sheet, built: Curve, position: Int) -> Standing {
   if rival is some(other) and other < position { :same_maturity(other) } else { :no_rate }
 }
 
-// A row that's said to be in the curve is ticked, and the curve gives back the price in it to five
-// more places than the page shows.
+// A row that's said to be in the curve is ticked. What its typed coupon and maturity pay, valued at
+// the curve's discount factors, gives back its typed price to five more places than the page shows.
 pub proof fn included_rows_are_repriced(sheet: Sheet, position: Int) {
   require standing_of(sheet, curve_of(sheet), position) is :in_curve
+
+  spec built = curve_of(sheet)
 
   claim sheet.bonds.get(position) is some(row) and row.is_included
   claim sheet.bonds[position].price is some(price)
     and bond_at(sheet, position) is some(bond)
-    and (curve_of(sheet).clean_price(bond) - F64(price.points)).abs() <= 1e-9
+    and (built.clean_price(bond) - F64(price.points)).abs() <= 1e-9
+  claim typed_quote(sheet, position) is some(typed)
+    and bond_at(sheet, position) is some(bond)
+    and has_terms(bond, typed, sheet.settlement, sheet.convention)
+    and (built.value(bond.flows) - bond.accrued - typed.clean_price).abs() <= 1e-9
 
   ticked_bonds_are_their_rows(sheet, sheet.bonds.size)
 }

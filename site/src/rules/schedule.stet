@@ -13,7 +13,21 @@ pub table Frequency | months: Int | label: Str {
   quarterly         | 3           | "Four times a year"
 }
 
-pub fn Frequency.per_year(self) -> F64 { 12.0 / F64(@months) }
+pub fn Frequency.per_year(self) -> F64 {
+  claim identical(result, F64(payments_a_year(self)))
+
+  F64(12 / @months)
+}
+
+claim every frequency: Frequency { frequency.months * payments_a_year(frequency) == 12 }
+
+pub spec fn payments_a_year(frequency: Frequency) -> Int {
+  match frequency {
+    :annual => 1
+    :semiannual => 2
+    :quarterly => 4
+  }
+}
 
 // How a government's bonds pay. With `keeps_month_end`, a bond that matures on the last day of a
 // month pays on the last day of every month, as US Treasury notes do.
