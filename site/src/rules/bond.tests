@@ -1,3 +1,5 @@
+import ./markets { fair_market, owed_by, wild_sheet }
+import ./quotes { bond_at }
 import ./samples { day, quoted }
 
 test "a bond pays half its coupon twice a year, and its face with the last" {
@@ -31,4 +33,28 @@ test "moving the yield moves the price the other way" {
   bond = quoted("2028-01-15", 4.0, 100.0)
   moved = bond.with_yield_moved(0.02) else panic("6% is a yield")
   expect moved.clean_price.is_near(2.0 / 1.03 + 102.0 / (1.03 * 1.03), 1e-11)
+}
+
+test "a typed row pays and accrues what a walk through the calendar finds" (seed: u64) {
+  sheet = wild_sheet(seed)
+  for position, row in sheet.bonds {
+    bond = bond_at(sheet, position) else continue
+    owed = owed_by(sheet, row)
+    expect bond.flows.map(flow => flow.day) == owed.flows.map(flow => flow.day)
+    expect bond.accrued.is_near(owed.accrued, 1e-12)
+    for i, flow in bond.flows { expect flow.amount.is_near(owed.flows[i].amount, 1e-12) }
+  }
+}
+
+test "a yield gives its bond's price, and a moved yield gives the moved price" (seed: u64) {
+  (sheet, shift) = (fair_market(seed).sheet, each(-0.02, 0.0001))
+  for position, row in sheet.bonds {
+    (bond, owed) = (bond_at(sheet, position) else panic("it's filled in"), owed_by(sheet, row))
+    yield = bond.yield_to_maturity() else panic("a good bond has a yield")
+    moved = bond.with_yield_moved(shift) else panic("that's a yield too")
+
+    expect owed.price_at_yield(yield).is_near(bond.clean_price, 1e-8)
+    expect owed.price_at_yield(yield + shift).is_near(moved.clean_price, 1e-7)
+    expect moved.flows == bond.flows and moved.accrued == bond.accrued and moved.id == position
+  }
 }

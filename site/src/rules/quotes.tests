@@ -1,3 +1,4 @@
+import ./markets { fair_market, owed_by, wild_sheet }
 import ./samples { bond_row, day }
 import ./sheet { BondRow }
 
@@ -20,4 +21,65 @@ test "each row is in the curve, or has its reason not to be" {
     :in_curve, :blank, :unfinished, :matured, :unticked, :same_maturity(0), :no_rate, :in_curve,
     :blank,
   ]
+}
+
+test "every good bond is used, and they give back the curve that they were priced off" (seed: u64) {
+  market = fair_market(seed)
+  built = curve_of(market.sheet)
+  for position, _ in market.sheet.bonds {
+    expect standing_of(market.sheet, built, position) == :in_curve
+  }
+
+  // A price has eight places, and its rounding is passed on from bond to bond.
+  for i in 1..market.knots.size {
+    (from, to) = (market.knots[i - 1].day, market.knots[i].day)
+    for day in [from, from + 1, (2 * from + to) / 3, (from + 2 * to) / 3, to] {
+      expect built.discount(day).is_near(market.discount(day), 1e-6)
+    }
+  }
+}
+
+test "the rates that are shown are those of the discount factors" (seed: u64) {
+  built = curve_of(fair_market(seed).sheet)
+  expect built.discount(0) == 1.0
+  for segment in built.segments {
+    (from, to) = (segment.start_day, segment.end_day())
+    for day in [from + 1, (from + to) / 2 + 1, to, to + 1] {
+      fall = (built.discount(day - 1) / built.discount(day)).ln()
+      expect built.forward_rate(day).is_near(365.0 * fall, 1e-9)
+      expect built.zero_rate(day).is_near(-365.0 * built.discount(day).ln() / F64(day), 1e-9)
+    }
+  }
+}
+
+// It's the model that says here what each bond pays.
+fn expect_standings_are_true(sheet: Sheet) {
+  built = curve_of(sheet)
+  for position, row in sheet.bonds {
+    standing = standing_of(sheet, built, position)
+    (some(_), some(price)) = (row.coupon, row.price) else continue
+    if not row.is_included { continue }
+
+    owed = owed_by(sheet, row)
+    dirty_price = F64(price.points) + owed.accrued
+    rival = List.filled_by(position, above => above).first_where(above => {
+      sheet.bonds[above].maturity == row.maturity and built.position_of(above) is not none
+    })
+
+    if rival is some(above) {
+      expect standing == :same_maturity(above)
+    } else if standing == :in_curve {
+      worth = owed.flows.sum(flow => flow.amount * built.discount(flow.day))
+      expect worth.is_near(dirty_price, 2e-9)
+    } else {
+      // No rate is left to find if the shorter bonds already value its coupons at its whole price.
+      known = built.segments.last_where(segment => segment.end_day() < owed.maturity_day())
+      early = owed.flows.filter(flow => flow.day <= (known?.end_day() else 0))
+      expect standing == :no_rate and built.value(early) >= dirty_price - 1e-9
+    }
+  }
+}
+
+test "whatever is typed, a bond is repriced, or its date is taken, or it has no rate" (seed: u64) {
+  expect_standings_are_true(wild_sheet(seed))
 }
