@@ -11,7 +11,13 @@ part curve_proofs
 pub const price_tolerance = 1e-9
 
 // The stretch of the curve that one bond decides: from the maturity before it up to its own.
-pub data Segment { bond: Bond, start_day: Int, start_log_discount: F64, forward: F64 }
+pub data Segment {
+  bond: Bond,
+  start_day: Int,
+  start_log_discount: F64,
+  end_log_discount: F64,
+  forward: F64,
+}
 
 pub type Curve { pub readonly segments: List<Segment> = [] }
   claim are_joined(@segments)
@@ -22,8 +28,14 @@ pub fn years(days: Int) -> F64 { F64(days) / 365.0 }
 
 pub fn Segment.end_day(self) -> Int { @bond.maturity_day }
 
+// This measures from the nearer end. After an absurd quote, the other may be so far down that the
+// climb from it would lose the digits that a price needs.
 fn Segment.log_discount(self, day: Int) -> F64 {
-  @start_log_discount - @forward * (years(day) - years(@start_day))
+  if F64(day) <= (F64(@start_day) + F64(@end_day())) / 2.0 {
+    @start_log_discount - @forward * (years(day) - years(@start_day))
+  } else {
+    @end_log_discount - @forward * (years(day) - years(@end_day()))
+  }
 }
 
 // Works from the shortest bond to the longest. A bond is left out if no rate gives its price, or if
@@ -162,12 +174,23 @@ fn proposed_segment(segments: [Segment], bond: Bond) -> Segment? {
   start_day = end_day(segments)
   start_log_discount = log_discount(segments, start_day)
   known = value(segments, bond.flows.filter(flow => flow.day <= start_day))
-  later = bond.flows
-    .filter(flow => flow.day > start_day)
-    .map(flow => Term { wait: years(flow.day) - years(start_day), amount: flow.amount })
-  log_value_at_start = (bond.dirty_price() - known).ln() - start_log_discount
-  forward = try solver.rate_for_log_value(later, log_value_at_start)
-  Segment { bond, start_day, start_log_discount, forward }
+  later = bond.flows.filter(flow => flow.day > start_day)
+  log_left = (bond.dirty_price() - known).ln()
+  forward =
+    try solver.rate_for_log_value(terms_from(start_day, later), log_left - start_log_discount)
+
+  // Where the discount factor climbs, the price gives its end more exactly than the rate does.
+  end_log_discount = if forward < 0.0 {
+    log_left - solver.value_at_rate(terms_from(bond.maturity_day, later), forward).ln()
+  } else {
+    start_log_discount - forward * (years(bond.maturity_day) - years(start_day))
+  }
+
+  Segment { bond, start_day, start_log_discount, end_log_discount, forward }
+}
+
+fn terms_from(day: Int, flows: [Flow]) -> List<Term> {
+  flows.map(flow => Term { wait: years(flow.day) - years(day), amount: flow.amount })
 }
 
 pub fn reprices(segments: [Segment], bond: Bond) -> Bool {

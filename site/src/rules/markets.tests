@@ -24,7 +24,12 @@ pub fn Owed.price_at_yield(self, yield: F64) -> F64 {
 // Walks forward through the calendar, where the real code counts back.
 pub fn owed_by(sheet: Sheet, row: BondRow) -> Owed {
   (some(maturity), some(coupon)) = (row.maturity, row.coupon) else panic("the row is filled in")
-  months_apart = match sheet.convention.frequency { :annual => 12; :semiannual => 6; :quarterly => 3 }
+  months_apart = match sheet.convention.frequency {
+    :annual => 12
+    :semiannual => 6
+    :quarterly => 3
+  }
+
   is_pinned = sheet.convention.keeps_month_end and maturity.plus_days(1)?.day == 1
   amount = F64(coupon.percent) * F64(months_apart) / 12.0
 
@@ -43,7 +48,12 @@ pub fn owed_by(sheet: Sheet, row: BondRow) -> Owed {
   }
 
   period_gone = F64(-last_paid) / F64(flows[0].day - last_paid)
-  Owed { flows, accrued: amount * period_gone, period_gone, periods_a_year: 12.0 / F64(months_apart) }
+  Owed {
+    flows,
+    accrued: amount * period_gone,
+    period_gone,
+    periods_a_year: 12.0 / F64(months_apart),
+  }
 }
 
 // That day of the month, or the last if the month is too short.

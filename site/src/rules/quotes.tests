@@ -83,3 +83,20 @@ fn expect_standings_are_true(sheet: Sheet) {
 test "whatever is typed, a bond is repriced, or its date is taken, or it has no rate" (seed: u64) {
   expect_standings_are_true(wild_sheet(seed))
 }
+
+// The second bond's price needs a rate of 200,000%, which then runs for 170 years. The third has to
+// climb all the way back, and used to be told that no rate fits.
+test "a good bond is fitted even after an absurd one" {
+  bonds: List<BondRow> = [
+    bond_row("2027-07-15", "0", "98"),
+    bond_row("2197-01-16", "8", each("0.03", "0.0214")),
+    bond_row(each("2197-01-17", "2199-01-15"), each("0", "5"), each("80", "95", "900")),
+  ]
+  sheet = Sheet { settlement: day("2027-01-15"), bonds }
+  expect curve_of(sheet).segments.size == 3
+  expect_standings_are_true(sheet)
+}
+
+test "the wild sheets that once lost a bond keep it" {
+  expect_standings_are_true(wild_sheet(each(37445, 82937, 147842, 200794, 316601, 340526, 791238)))
+}

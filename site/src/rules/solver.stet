@@ -24,7 +24,9 @@ pub fn rate_for_log_value(terms: [Term], log_value: F64) -> F64? {
     miss = log_reached - log_value
     rate += miss / mean_wait
     if not rate.is_finite() { return none }
-    if miss.abs() < 1e-10 { return rate }
+
+    // The floats around a vast logarithm are more than 1e-10 apart.
+    if miss.abs() < 1e-10 + 1e-15 * log_value.abs() { return rate }
   }
 
   none
