@@ -28,6 +28,8 @@ pub data Quote { id: Int, maturity: Day, coupon_percent: F64, clean_price: F64 }
 pub fn Bond.new(quote: Quote, settlement: Day, convention: Convention) -> Bond {
   require settlement < quote.maturity
 
+  claim never panics
+  claim terminates
   claim has_terms(result, quote, settlement, convention)
 
   // A buyer never pays for more interest than the next payment brings, nor any on a coupon date.

@@ -69,6 +69,35 @@ pub fn Curve.new(bonds: [Bond]) -> Curve {
   Curve { segments }
 }
 
+// No good bond is left out. If a bond can be fitted after the shorter ones, then its maturity goes
+// to it or to one that's listed before it.
+pub proof fn good_bonds_are_used(bonds: [Bond], position: Int) {
+  require 0 <= position < bonds.size
+  require Curve(bonds).has_rate_for(bonds[position])
+
+  claim any segment in Curve(bonds).segments {
+    segment.end_day() == bonds[position].maturity_day
+      and any earlier in 0..=position { identical(segment.bond, bonds[earlier]) }
+  }
+
+  spec day = bonds[position].maturity_day
+  shorter_segments_are_built_first(bonds, day - 1, Int.max_value())
+  a_good_bond_takes_its_day(bonds, position)
+  building_only_appends(bonds, day, Int.max_value())
+}
+
+// The segments run from the shortest bond to the longest, and no two end on one day.
+pub proof fn maturities_differ(curve: Curve) {
+  claim every later, segment in curve.segments {
+    every earlier in 0..later { curve.segments[earlier].end_day() < segment.end_day() }
+  }
+}
+
+// Whether the solver finds a rate that gives the bond's price, after the segments that end earlier.
+pub spec fn Curve.has_rate_for(self, bond: Bond) -> Bool {
+  fitted(@segments.filter(segment => segment.end_day() <= bond.maturity_day - 1), bond) is not none
+}
+
 // If two lists differ only in bonds that mature after `maturity`, where the curve of one has a
 // bond, their curves are the same up to there, to the last bit. That covers a long bond's new
 // price, coupon or date, and adding or removing one.
@@ -148,7 +177,6 @@ fn maturing_on(bonds: [Bond], day: Int) -> List<Bond> {
   bonds.filter(bond => bond.maturity_day == day)
 }
 
-// The solver only proposes a rate. It's kept if the longer curve does reprice the bond.
 fn first_fit(segments: [Segment], bonds: [Bond]) -> Segment? {
   claim if result is some(segment) {
     segment.start_day == end_day(segments)
@@ -156,12 +184,23 @@ fn first_fit(segments: [Segment], bonds: [Bond]) -> Segment? {
       and any bond in bonds { identical(bond, segment.bond) }
   }
 
+  claim identical(result, first_that_fits(segments, bonds))
+
   for bond in bonds {
-    segment = proposed_segment(segments, bond) else continue
-    if reprices(segments + [segment], bond) { return segment }
+    if fitted(segments, bond) is some(segment) { return segment }
   }
 
   none
+}
+
+// The solver only proposes a rate. It's kept if the longer curve does reprice the bond.
+pub fn fitted(segments: [Segment], bond: Bond) -> Segment? {
+  claim if result is some(segment) {
+    segment.start_day == end_day(segments) and identical(segment.bond, bond)
+  }
+
+  segment = try proposed_segment(segments, bond)
+  if reprices(segments + [segment], bond) { segment } else { none }
 }
 
 // The curve so far values the bond's early coupons. The new rate makes the rest of its payments
@@ -233,6 +272,16 @@ pub spec fn built_through(bonds: [Bond], day: Int) -> [Segment] {
   if day <= 0 { return [] }
   shorter = built_through(bonds, day - 1)
   if shorter.size > Size.max_items() { return shorter }
-  added = first_fit(shorter, maturing_on(bonds, day)) else return shorter
+  added = first_that_fits(shorter, maturing_on(bonds, day)) else return shorter
   shorter + [added]
+}
+
+pub spec fn first_that_fits(segments: [Segment], bonds: [Bond]) -> Segment? {
+  require segments.size <= Size.max_items()
+
+  claim if result is some(segment) {
+    segment.start_day == end_day(segments) and any bond in bonds { identical(bond, segment.bond) }
+  }
+
+  fitted(segments, try bonds.first_where(bond => fitted(segments, bond) is not none))
 }

@@ -71,3 +71,40 @@ proof fn longer_bonds_are_passed_over(bonds: [Bond], limit: Int, day: Int) {
     bonds.filter(bond => bond.maturity_day <= limit).filter(bond => bond.maturity_day == day),
   )
 }
+
+proof fn segments_end_by(bonds: [Bond], day: Int) {
+  require 0 <= day <= Int.max_value()
+
+  claim every segment in built_through(bonds, day) { segment.end_day() <= day }
+
+  if day > 0 { segments_end_by(bonds, day - 1) }
+}
+
+proof fn shorter_segments_are_built_first(bonds: [Bond], from: Int, to: Int) {
+  require 0 <= from <= to <= Int.max_value()
+
+  claim identical(
+    built_through(bonds, to).filter(segment => segment.end_day() <= from),
+    built_through(bonds, from),
+  )
+
+  if from < to {
+    shorter_segments_are_built_first(bonds, from, to - 1)
+  } else {
+    segments_end_by(bonds, from)
+  }
+}
+
+proof fn a_good_bond_takes_its_day(bonds: [Bond], position: Int) {
+  require 0 <= position < bonds.size
+
+  spec day = bonds[position].maturity_day
+  spec shorter = built_through(bonds, day - 1)
+
+  require shorter.size <= Size.max_items()
+  require fitted(shorter, bonds[position]) is not none
+
+  claim built_through(bonds, day).last() is some(segment)
+    and segment.end_day() == day
+    and any earlier in 0..=position { identical(segment.bond, bonds[earlier]) }
+}

@@ -67,6 +67,14 @@ fn ticked_bonds(sheet: Sheet) -> List<Bond> {
 
 // `built` is the sheet's own curve.
 pub fn standing_of(sheet: Sheet, built: Curve, position: Int) -> Standing {
+  spec typed = sheet.bonds.get(position) else BondRow {}
+  spec entries = [typed.maturity is not none, typed.coupon is not none, typed.price is not none]
+
+  claim (result is :blank) == not entries.has(true)
+  claim (result is :matured) == (typed.maturity is some(date) and date <= sheet.settlement)
+  claim if result is :unfinished { entries.has(false) }
+  claim if result is :unticked { not typed.is_included }
+
   row = sheet.bonds.get(position) else return :blank
   if row.is_blank() { return :blank }
   if row.maturity is some(maturity) and maturity <= sheet.settlement { return :matured }
@@ -97,6 +105,34 @@ pub proof fn included_rows_are_repriced(sheet: Sheet, position: Int) {
     and (built.value(bond.flows) - bond.accrued - typed.clean_price).abs() <= 1e-9
 
   ticked_bonds_are_their_rows(sheet, sheet.bonds.size)
+}
+
+// A ticked row that's filled in and still to mature is in the curve, unless a row above it is there
+// with the same maturity, or the solver finds no rate for it. Its standing says which.
+pub proof fn good_rows_are_included(sheet: Sheet, position: Int) {
+  require typed_quote(sheet, position) is not none and sheet.bonds[position].is_included
+
+  spec built = curve_of(sheet)
+
+  claim match standing_of(sheet, built, position) {
+    :in_curve => true
+    :same_maturity(other) => 0 <= other < position
+      and standing_of(sheet, built, other) is :in_curve
+      and sheet.bonds[other].maturity == sheet.bonds[position].maturity
+    :no_rate => bond_at(sheet, position) is some(bond) and not built.has_rate_for(bond)
+    else => false
+  }
+
+  ticked_bonds_are_their_rows(sheet, sheet.bonds.size)
+  ticked_bonds_keep_their_order(sheet, position + 1, sheet.bonds.size)
+  ticked_bonds_are_their_rows(sheet, position + 1)
+  spec at = ticked_above(sheet, position).size
+  prove identical(bond_at(sheet, position), some(ticked_bonds(sheet)[at]))
+  if built.has_rate_for(ticked_bonds(sheet)[at]) {
+    curve.good_bonds_are_used(ticked_bonds(sheet), at)
+  }
+
+  curve.maturities_differ(built)
 }
 
 // Take any bond of the curve, which matures on day `preceding`. Whatever is done to a row that

@@ -24,8 +24,21 @@ proof fn ticked_bonds_are_their_rows(sheet: Sheet, count: Int) {
   require 0 <= count <= sheet.bonds.size
 
   claim every bond in ticked_above(sheet, count) { identical(bond_at(sheet, bond.id), some(bond)) }
+  claim every bond in ticked_above(sheet, count) {
+    0 <= bond.id < count and sheet.bonds[bond.id].is_included
+  }
 
   if count > 0 { ticked_bonds_are_their_rows(sheet, count - 1) }
+}
+
+proof fn ticked_bonds_keep_their_order(sheet: Sheet, few: Int, many: Int) {
+  require 0 <= few <= many <= sheet.bonds.size
+
+  spec (short, long) = (ticked_above(sheet, few), ticked_above(sheet, many))
+
+  claim short.size <= long.size and identical(short, long[..short.size])
+
+  if few < many { ticked_bonds_keep_their_order(sheet, few, many - 1) }
 }
 
 proof fn short_bonds_are_the_same(a: Sheet, b: Sheet, changed: Int, limit: Int, count: Int) {

@@ -38,6 +38,8 @@ pub data Convention { frequency: Frequency = :semiannual, keeps_month_end: Bool 
 pub fn coupon_dates(settlement: Day, maturity: Day, convention: Convention) -> List<Date> {
   require settlement < maturity
 
+  claim never panics
+  claim terminates
   claim result.size >= 2 and result[0] == maturity
   claim every periods, date in result { is_counted_back(date, maturity, periods, convention) }
   claim every periods, date in result { (date > settlement) == (periods < result.size - 1) }
@@ -49,6 +51,8 @@ pub fn coupon_dates(settlement: Day, maturity: Day, convention: Convention) -> L
 
   var dates: List<Date> = [maturity]
   while dates[dates.size - 1] > settlement {
+    decreases 4000 - dates.size
+
     dates.push(months_before(maturity, dates.size * convention.frequency.months, convention))
   }
 
