@@ -19,7 +19,7 @@ pub type Bond {
   // How much of the current coupon period is still to run, from 0 to 1.
   period_left: F64,
 }
-  claim @maturity_day > 0
+  claim 0 < @maturity_day <= 7_000_000
   claim every flow in @flows { 0 < flow.day <= @maturity_day }
 
 pub data Quote { id: Int, maturity: Day, coupon_percent: F64, clean_price: F64 }
@@ -85,6 +85,9 @@ pub spec fn has_terms(bond: Bond, quote: Quote, settlement: Day, convention: Con
         and identical(flow.amount, if i == bond.flows.size - 1 { 100.0 + coupon } else { coupon })
     }
 }
+
+// The bond apart from its id, which changes whenever a row above it is added or removed.
+pub spec fn Bond.unnumbered(self) -> Bond { Bond { ..self, id: 0 } }
 
 // What a buyer pays.
 pub fn Bond.dirty_price(self) -> F64 { @clean_price + @accrued }

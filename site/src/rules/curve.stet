@@ -98,19 +98,19 @@ pub spec fn Curve.has_rate_for(self, bond: Bond) -> Bool {
   fitted(@segments.filter(segment => segment.end_day() <= bond.maturity_day - 1), bond) is not none
 }
 
-// If two lists differ only in bonds that mature after `maturity`, where the curve of one has a
+// If two lists have the same bonds for each day up to `maturity`, where the curve of one has a
 // bond, their curves are the same up to there, to the last bit. That covers a long bond's new
-// price, coupon or date, and adding or removing one.
+// price, coupon or date, and adding or removing one, whatever that does to the others' ids.
 pub proof fn long_bonds_leave_the_short_end(
   before: [Bond],
   after: [Bond],
   maturity: Int,
   day: Int,
 ) {
-  require identical(
-    before.filter(bond => bond.maturity_day <= maturity),
-    after.filter(bond => bond.maturity_day <= maturity),
-  )
+  require every short in 1..=maturity {
+    identical(quoted_for(before, short), quoted_for(after, short))
+  }
+
   require any segment in Curve(before).segments { segment.end_day() == maturity }
   require day <= maturity
 
@@ -118,11 +118,17 @@ pub proof fn long_bonds_leave_the_short_end(
   claim identical(Curve(after).zero_rate(day), Curve(before).zero_rate(day))
   claim identical(Curve(after).forward_rate(day), Curve(before).forward_rate(day))
 
-  same_bonds_build_the_same(before, after, maturity, maturity)
+  same_bonds_build_the_same(before, after, maturity)
+  ids_change_no_rate(built_through(before, maturity), built_through(after, maturity), day)
   building_only_appends(before, maturity, Int.max_value())
   building_only_appends(after, maturity, Int.max_value())
   extending_keeps_discounts(built_through(before, maturity), Curve(before).segments, day)
-  extending_keeps_discounts(built_through(before, maturity), Curve(after).segments, day)
+  extending_keeps_discounts(built_through(after, maturity), Curve(after).segments, day)
+}
+
+// The bonds that mature on `day`, in the order that they're listed, apart from their ids.
+pub spec fn quoted_for(bonds: [Bond], day: Int) -> [Bond] {
+  bonds.filter(bond => bond.maturity_day == day).map(bond => bond.unnumbered())
 }
 
 // What 1 that's paid on `day` is worth at settlement.
@@ -195,6 +201,8 @@ fn first_fit(segments: [Segment], bonds: [Bond]) -> Segment? {
 
 // The solver only proposes a rate. It's kept if the longer curve does reprice the bond.
 pub fn fitted(segments: [Segment], bond: Bond) -> Segment? {
+  claim terminates
+  claim never panics
   claim if result is some(segment) {
     segment.start_day == end_day(segments) and identical(segment.bond, bond)
   }

@@ -47,29 +47,92 @@ proof fn building_only_appends(bonds: [Bond], from: Int, to: Int) {
   if from < to { building_only_appends(bonds, from, to - 1) }
 }
 
-proof fn same_bonds_build_the_same(a: [Bond], b: [Bond], limit: Int, day: Int) {
-  require 0 <= day <= limit <= Int.max_value()
-  require identical(
-    a.filter(bond => bond.maturity_day <= limit),
-    b.filter(bond => bond.maturity_day <= limit),
-  )
+spec fn unnumbered(segment: Segment) -> Segment {
+  Segment { ..segment, bond: segment.bond.unnumbered() }
+}
 
-  claim identical(built_through(a, day), built_through(b, day))
+spec fn differ_only_in_ids(a: [Segment], b: [Segment]) -> Bool {
+  a.size == b.size and every i in 0..a.size { identical(unnumbered(a[i]), unnumbered(b[i])) }
+}
 
-  if day > 0 {
-    same_bonds_build_the_same(a, b, limit, day - 1)
-    longer_bonds_are_passed_over(a, limit, day)
-    longer_bonds_are_passed_over(b, limit, day)
+spec fn are_alike(a: Segment?, b: Segment?) -> Bool {
+  match (a, b) {
+    (some(one), some(other)) => identical(unnumbered(one), unnumbered(other))
+    (none, none) => true
+    else => false
   }
 }
 
-proof fn longer_bonds_are_passed_over(bonds: [Bond], limit: Int, day: Int) {
-  require day <= limit
+proof fn ids_change_no_rate(a: [Segment], b: [Segment], day: Int) {
+  require differ_only_in_ids(a, b)
 
-  claim identical(
-    bonds.filter(bond => bond.maturity_day == day),
-    bonds.filter(bond => bond.maturity_day <= limit).filter(bond => bond.maturity_day == day),
-  )
+  claim end_day(a) == end_day(b) and position_on(a, day) == position_on(b, day)
+  claim identical(log_discount(a, day), log_discount(b, day))
+}
+
+proof fn ids_change_no_value(a: [Segment], b: [Segment], flows: [Flow]) {
+  require differ_only_in_ids(a, b)
+
+  claim identical(value(a, flows), value(b, flows))
+
+  prove every flow in flows { identical(flow_value(a, flow), flow_value(b, flow)) } by {
+    ids_change_no_rate(a, b, flow.day)
+  }
+
+  map_same(flows, flow => flow_value(a, flow), flow => flow_value(b, flow))
+}
+
+proof fn ids_change_no_proposal(a: [Segment], b: [Segment], one: Bond, other: Bond) {
+  require differ_only_in_ids(a, b), identical(one.unnumbered(), other.unnumbered())
+
+  claim are_alike(proposed_segment(a, one), proposed_segment(b, other))
+
+  ids_change_no_rate(a, b, end_day(a))
+  ids_change_no_value(a, b, one.flows.filter(flow => flow.day <= end_day(a)))
+}
+
+proof fn ids_change_no_fit(a: [Segment], b: [Segment], one: Bond, other: Bond) {
+  require a.size < Size.max_items()
+  require differ_only_in_ids(a, b), identical(one.unnumbered(), other.unnumbered())
+
+  claim are_alike(fitted(a, one), fitted(b, other))
+
+  ids_change_no_proposal(a, b, one, other)
+  if proposed_segment(a, one) is some(x) and proposed_segment(b, other) is some(y) {
+    ids_change_no_value(a + [x], b + [y], one.flows)
+  }
+}
+
+proof fn ids_change_no_choice(a: [Segment], b: [Segment], ones: [Bond], others: [Bond]) {
+  require a.size < Size.max_items(), differ_only_in_ids(a, b)
+  require identical(ones.map(bond => bond.unnumbered()), others.map(bond => bond.unnumbered()))
+
+  claim are_alike(first_that_fits(a, ones), first_that_fits(b, others))
+
+  map_is(ones, bond => bond.unnumbered())
+  map_is(others, bond => bond.unnumbered())
+  prove every i in 0..ones.size { are_alike(fitted(a, ones[i]), fitted(b, others[i])) } by {
+    ids_change_no_fit(a, b, ones[i], others[i])
+  }
+}
+
+proof fn same_bonds_build_the_same(a: [Bond], b: [Bond], day: Int) {
+  require 0 <= day <= 7_000_000
+  require every short in 1..=day { identical(quoted_for(a, short), quoted_for(b, short)) }
+
+  claim built_through(a, day).size <= day
+  claim differ_only_in_ids(built_through(a, day), built_through(b, day))
+
+  if day > 0 {
+    same_bonds_build_the_same(a, b, day - 1)
+    prove identical(quoted_for(a, day), quoted_for(b, day))
+    ids_change_no_choice(
+      built_through(a, day - 1),
+      built_through(b, day - 1),
+      maturing_on(a, day),
+      maturing_on(b, day),
+    )
+  }
 }
 
 proof fn segments_end_by(bonds: [Bond], day: Int) {

@@ -1,8 +1,8 @@
 // From the rows of the bond grid to the curve, and back to what became of each row.
-import time
 import ./bond { Bond, Quote, has_terms }
-import ./curve { Curve }
-import ./sheet { BondRow, Sheet }
+import ./curve { Curve, quoted_for }
+import ./schedule { Convention, Day }
+import ./sheet { BondRow, Sheet, agree_through }
 
 part quotes_proofs
 
@@ -135,8 +135,31 @@ pub proof fn good_rows_are_included(sheet: Sheet, position: Int) {
   curve.maturities_differ(built)
 }
 
-// Take any bond of the curve, which matures on day `preceding`. Whatever is done to a row that
-// matures later both before and after the change, the curve up to that day stays as it was.
+// Take any bond of the curve, which matures on day `preceding`. The curve up to that day depends
+// only on the ticked rows that mature by then, whatever their numbers. Sheet's methods claim that
+// editing, adding or removing a longer row keeps those.
+pub proof fn long_rows_leave_the_short_end(before: Sheet, after: Sheet, preceding: Int, day: Int) {
+  require agree_through(before, after, preceding)
+  require any segment in curve_of(before).segments { segment.end_day() == preceding }
+  require day <= preceding
+
+  claim identical(curve_of(after).discount(day), curve_of(before).discount(day))
+  claim identical(curve_of(after).zero_rate(day), curve_of(before).zero_rate(day))
+  claim identical(curve_of(after).forward_rate(day), curve_of(before).forward_rate(day))
+
+  prove every short in 1..=preceding {
+    identical(quoted_for(ticked_bonds(before), short), quoted_for(ticked_bonds(after), short))
+  } by {
+    bonds_of_a_day_are_its_rows(before, short, before.bonds.size)
+    bonds_of_a_day_are_its_rows(after, short, after.bonds.size)
+    prove identical(before.ticked_for(short), after.ticked_for(short))
+  }
+
+  curve.long_bonds_leave_the_short_end(ticked_bonds(before), ticked_bonds(after), preceding, day)
+}
+
+// So whatever is done to a row that matures later both before and after the change, the curve up to
+// that day stays as it was.
 pub proof fn a_long_row_leaves_the_short_end(
   before: Sheet,
   after: Sheet,
@@ -145,7 +168,7 @@ pub proof fn a_long_row_leaves_the_short_end(
   day: Int,
 ) {
   require differ_only_in_row(before, after, changed)
-  require matures_after(before, changed, preceding), matures_after(after, changed, preceding)
+  require before.matures_after(changed, preceding), after.matures_after(changed, preceding)
   require any segment in curve_of(before).segments { segment.end_day() == preceding }
   require day <= preceding
 
@@ -153,8 +176,13 @@ pub proof fn a_long_row_leaves_the_short_end(
   claim identical(curve_of(after).zero_rate(day), curve_of(before).zero_rate(day))
   claim identical(curve_of(after).forward_rate(day), curve_of(before).forward_rate(day))
 
-  short_bonds_are_the_same(before, after, changed, preceding, before.bonds.size)
-  curve.long_bonds_leave_the_short_end(ticked_bonds(before), ticked_bonds(after), preceding, day)
+  prove every short in 1..=preceding {
+    identical(before.ticked_for(short), after.ticked_for(short))
+  } by {
+    short_rows_are_the_same(before, after, changed, short, before.bonds.size)
+  }
+
+  long_rows_leave_the_short_end(before, after, preceding, day)
 }
 
 pub spec fn differ_only_in_row(a: Sheet, b: Sheet, changed: Int) -> Bool {
@@ -162,13 +190,4 @@ pub spec fn differ_only_in_row(a: Sheet, b: Sheet, changed: Int) -> Bool {
     and a.convention == b.convention
     and a.bonds.size == b.bonds.size
     and every i in 0..a.bonds.size { i == changed or a.bonds[i] == b.bonds[i] }
-}
-
-// A row that has no maturity counts too.
-pub spec fn matures_after(sheet: Sheet, position: Int, day: Int) -> Bool {
-  if sheet.bonds.get(position) is some(row) and row.maturity is some(maturity) {
-    time.days_between(sheet.settlement, maturity) > day
-  } else {
-    true
-  }
 }

@@ -100,3 +100,27 @@ test "a good bond is fitted even after an absurd one" {
 test "the wild sheets that once lost a bond keep it" {
   expect_standings_are_true(wild_sheet(each(37445, 82937, 147842, 200794, 316601, 340526, 791238)))
 }
+
+test "sorting the rows never moves the curve, even where bonds share a date" (seed: u64) {
+  var sheet = wild_sheet(seed)
+  before = curve_of(sheet)
+  sheet.sort_bonds()
+  expect curve_of(sheet).has_same_rates(before)
+}
+
+test "removing a long bond renumbers the rows below it, and moves only the long end" {
+  var sheet = Sheet { settlement: day("2027-01-15") }
+  sheet.bonds = [
+    bond_row("2037-02-15", "3", "87.5"),
+    bond_row("2028-01-15", "6", "101.85"),
+    bond_row("2028-01-15", "0", "95"),
+    bond_row("2027-07-15", "0", "98"),
+  ]
+  before = curve_of(sheet)
+  sheet.remove_bond(0)
+  after = curve_of(sheet)
+
+  expect after.bonds().map(bond => bond.id) == [2, 0]
+  for days in 0..=365 { expect after.discount(days) == before.discount(days) }
+  expect after.discount(366) != before.discount(366)
+}

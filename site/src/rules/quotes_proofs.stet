@@ -41,14 +41,63 @@ proof fn ticked_bonds_keep_their_order(sheet: Sheet, few: Int, many: Int) {
   if few < many { ticked_bonds_keep_their_order(sheet, few, many - 1) }
 }
 
-proof fn short_bonds_are_the_same(a: Sheet, b: Sheet, changed: Int, limit: Int, count: Int) {
-  require differ_only_in_row(a, b, changed), 0 <= count <= a.bonds.size
-  require matures_after(a, changed, limit), matures_after(b, changed, limit)
+// The bond in a row, with no id, or nothing if the row has no bond.
+spec fn bond_in(row: BondRow, settlement: Day, convention: Convention) -> [Bond] {
+  (some(maturity), some(coupon), some(price)) = (row.maturity, row.coupon, row.price) else return []
+  if maturity <= settlement { return [] }
+  quote = Quote {
+    id: 0,
+    maturity,
+    coupon_percent: F64(coupon.percent),
+    clean_price: F64(price.points),
+  }
+
+  [Bond(quote, settlement, convention)]
+}
+
+spec fn bonds_in(rows: [BondRow], settlement: Day, convention: Convention) -> [Bond] {
+  rows.flat_map(row => bond_in(row, settlement, convention))
+}
+
+proof fn a_row_has_one_day(sheet: Sheet, position: Int, day: Int) {
+  require 0 <= position < sheet.bonds.size
+
+  spec row = sheet.bonds[position]
 
   claim identical(
-    ticked_above(a, count).filter(bond => bond.maturity_day <= limit),
-    ticked_above(b, count).filter(bond => bond.maturity_day <= limit),
+    quoted_for(ticked_at(sheet, position), day),
+    if row.is_ticked_for(sheet.settlement, day) {
+      bond_in(row, sheet.settlement, sheet.convention)
+    } else {
+      []
+    },
+  )
+}
+
+proof fn bonds_of_a_day_are_its_rows(sheet: Sheet, day: Int, count: Int) {
+  require 0 <= count <= sheet.bonds.size
+
+  spec rows = sheet.bonds[..count].filter(row => row.is_ticked_for(sheet.settlement, day))
+
+  claim identical(
+    quoted_for(ticked_above(sheet, count), day),
+    bonds_in(rows, sheet.settlement, sheet.convention),
   )
 
-  if count > 0 { short_bonds_are_the_same(a, b, changed, limit, count - 1) }
+  if count > 0 {
+    bonds_of_a_day_are_its_rows(sheet, day, count - 1)
+    a_row_has_one_day(sheet, count - 1, day)
+  }
+}
+
+proof fn short_rows_are_the_same(a: Sheet, b: Sheet, changed: Int, day: Int, count: Int) {
+  require differ_only_in_row(a, b, changed), 0 <= count <= a.bonds.size
+  require a.matures_after(changed, day), b.matures_after(changed, day)
+
+  claim identical(
+    a.bonds[..count].filter(row => row.is_ticked_for(a.settlement, day)),
+    b.bonds[..count].filter(row => row.is_ticked_for(b.settlement, day)),
+  )
+
+  if count > 0 { short_rows_are_the_same(a, b, changed, day, count - 1) }
 }

@@ -1,5 +1,6 @@
 // Everything that the trader has typed. A row may be half filled, and is known by its position.
 import json { Json }
+import time
 import ./entries { Amount, Coupon, Price }
 import ./schedule { Convention, Day }
 
@@ -30,6 +31,12 @@ pub fn PaymentRow.is_blank(self) -> Bool { @label.is_blank() and @date is none a
 
 // A position past the end adds rows, and blank rows at the end are dropped.
 pub fn Sheet.put_bond(edit self, position: Size, row: BondRow) {
+  claim every day: Int {
+    if (old self).matures_after(position, day) and row.matures_after(@settlement, day) {
+      agree_through(old self, self, day)
+    }
+  }
+
   while @bonds.size <= position { @bonds.push(BondRow {}) }
   maturity = @date_meant(row.maturity, @bonds[position].maturity)
   @bonds[position] = BondRow { ..row, maturity }
@@ -53,6 +60,10 @@ fn Sheet.date_meant(self, entered: Day?, former: Day?) -> Day? {
 }
 
 pub fn Sheet.remove_bond(edit self, position: Size) {
+  claim every day: Int {
+    if (old self).matures_after(position, day) { agree_through(old self, self, day) }
+  }
+
   if position < @bonds.size { @bonds.remove(position) }
 }
 
@@ -64,4 +75,30 @@ pub fn Sheet.remove_payment(edit self, position: Size) {
 pub fn Sheet.sort_bonds(edit self) {
   @bonds.retain(row => not row.is_blank())
   @bonds.sort_by(row => row.maturity?.day_number() else Int.max_value())
+}
+
+// Whether two sheets have the same ticked bonds up to `day` days after settlement, in whatever
+// rows. Their curves are then the same up to there (quotes.long_rows_leave_the_short_end).
+pub spec fn agree_through(a: Sheet, b: Sheet, day: Int) -> Bool {
+  a.settlement == b.settlement
+    and a.convention == b.convention
+    and every short in 1..=day { identical(a.ticked_for(short), b.ticked_for(short)) }
+}
+
+// The ticked rows that mature on `day`, from the top down.
+pub spec fn Sheet.ticked_for(self, day: Int) -> [BondRow] {
+  @bonds.filter(row => row.is_ticked_for(@settlement, day))
+}
+
+pub spec fn BondRow.is_ticked_for(self, settlement: Day, day: Int) -> Bool {
+  @is_included and @maturity is some(maturity) and time.days_between(settlement, maturity) == day
+}
+
+// A row that has no maturity counts too, and so does one that's past the end.
+pub spec fn Sheet.matures_after(self, position: Int, day: Int) -> Bool {
+  if @bonds.get(position) is some(row) { row.matures_after(@settlement, day) }
+}
+
+pub spec fn BondRow.matures_after(self, settlement: Day, day: Int) -> Bool {
+  if @maturity is some(maturity) { time.days_between(settlement, maturity) > day }
 }
