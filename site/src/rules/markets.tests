@@ -75,6 +75,10 @@ pub fn Market.discount(self, day: Int) -> F64 {
   ((1.0 - along) * from.log_discount + along * to.log_discount).exp()
 }
 
+pub fn Market.value(self, flows: [Flow]) -> F64 {
+  flows.sum(flow => flow.amount * @discount(flow.day))
+}
+
 // Up to twelve good bonds in any order, of up to a century. Each maturity has a forward rate of its
 // own, from -1% to 12%.
 pub fn fair_market(seed: u64) -> Market {
@@ -87,13 +91,29 @@ pub fn fair_market(seed: u64) -> Market {
     fall = (0.13 * rng.float() - 0.01) * F64(owed.maturity_day() - last.day) / 365.0
     market.knots.push(Knot { day: owed.maturity_day(), log_discount: last.log_discount - fall })
 
-    price = owed.flows.sum(flow => flow.amount * market.discount(flow.day)) - owed.accrued
+    price = market.value(owed.flows) - owed.accrued
     row.price = Price.read(price.to_fixed(8))
     if row.price is none { market.knots.pop() } else { market.sheet.bonds.push(row) }
   }
 
   rng.shuffle(edit market.sheet.bonds)
   market
+}
+
+// Up to six payments, in and out. Some fall on a maturity or beside one, and some after the last.
+pub fn payments_for(market: Market, seed: u64) -> List<Flow> {
+  var rng = random.stream(seed, 1)
+  List.filled_by(rng.between(1, 6), _ => {
+    at = rng.between(1, market.knots.size - 1)
+    (from, to) = (market.knots[at - 1].day, market.knots[at].day)
+    day = match rng.below(4) {
+      0 => to + rng.between(-1, 1)
+      1 if at == market.knots.size - 1 => to + rng.below(2 * (to - from))
+      else => rng.between(from, to)
+    }
+
+    Flow { day, amount: F64(rng.between(-5_000, 5_000) * 1000) }
+  })
 }
 
 // Any bonds that can be typed, at prices that have nothing to do with each other.

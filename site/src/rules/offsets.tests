@@ -1,3 +1,5 @@
+import ./markets { fair_market, owed_by, payments_for }
+import ./quotes { curve_of }
 import ./samples { quoted, smooth_market }
 
 const expected: List<Flow> = [
@@ -32,4 +34,66 @@ test "the sensitivities to each yield add up to a shift in all of them" {
   expect trial.payments < -3000.0
   expect offsets.sum(offset => offset.per_basis_point).is_near(trial.payments, 0.5)
   expect trial.offsets.is_near(-trial.payments, 0.5)
+}
+
+// The model values everything here, so this doesn't rest on the real curve or its exposures.
+test "in any fair market, the trades cancel a move in any one discount factor" (seed: u64) {
+  market = fair_market(seed)
+  flows = payments_for(market, seed)
+  offsets = offsets_for(Risk(curve_of(market.sheet)), flows)
+  var held = copy flows
+  for offset in offsets {
+    for flow in owed_by(market.sheet, market.sheet.bonds[offset.bond.id]).flows {
+      held.push(Flow { day: flow.day, amount: flow.amount * offset.face_amount / 100.0 })
+    }
+  }
+
+  // Each trade is rounded to a whole unit of face value, and each price to eight places.
+  slack = 20.0 + 1e-6 * offsets.sum(offset => offset.face_amount.abs())
+  for knot in 1..market.knots.size {
+    var up = copy market, down = copy market
+    up.knots[knot].log_discount += 1e-5
+    down.knots[knot].log_discount -= 1e-5
+    expect ((up.value(held) - down.value(held)) / 2e-5).is_near(0.0, slack)
+  }
+}
+
+test "in any fair market, a trade's figures are those of the bond in its row" (seed: u64) {
+  market = fair_market(seed)
+  offsets = offsets_for(Risk(curve_of(market.sheet)), payments_for(market, seed))
+  expect offsets.map(offset => offset.bond.maturity_day) == market.knots[1..].map(knot => knot.day)
+
+  for offset in offsets {
+    owed = owed_by(market.sheet, market.sheet.bonds[offset.bond.id])
+    price = market.value(owed.flows) - owed.accrued
+    yield = offset.bond.yield_to_maturity() else panic("a good bond has a yield")
+    price_change = owed.price_at_yield(yield + 0.0001) - price
+    tolerance = 1e-7 * (offset.per_point.abs() + 1.0)
+
+    expect offset.per_basis_point.is_near(offset.per_point * price_change, tolerance)
+    expect offset.face_amount.is_near(-100.0 * offset.per_point, 0.5)
+    expect offset.proceeds()
+      .is_near(-offset.face_amount * (price + owed.accrued) / 100.0, tolerance)
+  }
+}
+
+test "in any fair market, a trial is what retyping every price at its new yield does" (seed: u64) {
+  (market, shift) = (fair_market(seed), each(-0.02, 0.0025))
+  (curve, flows) = (curve_of(market.sheet), payments_for(market, seed))
+  offsets = offsets_for(Risk(curve), flows)
+  var retyped = List<Bond>(), gain = 0.0
+  for offset in offsets {
+    yield = offset.bond.yield_to_maturity() else panic("a good bond has a yield")
+    price = owed_by(market.sheet, market.sheet.bonds[offset.bond.id]).price_at_yield(yield + shift)
+    retyped.push(offset.bond.with_price(price))
+    gain += offset.face_amount * (price - offset.bond.clean_price) / 100.0
+  }
+
+  (moved, trial) = (Curve(retyped), try_yield_shift(curve, flows, offsets, shift))
+  expect (trial is none) == (moved.segments.size < retyped.size)
+  if trial is some(found) {
+    change = moved.value(flows) - curve.value(flows)
+    expect found.payments.is_near(change, 0.01 + 1e-6 * change.abs())
+    expect found.offsets.is_near(gain, 0.01)
+  }
 }

@@ -1,3 +1,6 @@
+import ./markets { fair_market, payments_for, wild_sheet }
+import ./payments { can_reach }
+import ./quotes { curve_of }
 import ./samples { quoted, smooth_market }
 
 data Payment { day: Int where 0 <= it <= 13_000, amount: Int where -1000 <= it <= 1000 }
@@ -25,6 +28,35 @@ test "each sensitivity is what moving that one price does" (payments: List<Payme
     rise = value_with_price_moved(flows, position, 0.001)
       - value_with_price_moved(flows, position, -0.001)
     expect sensitivity.is_near(rise / 0.002, 1e-4)
+  }
+}
+
+test "in any fair market, each sensitivity is what moving that one price does" (seed: u64) {
+  market = fair_market(seed)
+  (curve, flows) = (curve_of(market.sheet), payments_for(market, seed))
+  found = Risk(curve).sensitivities(flows)
+  scale = found.sum(sensitivity => sensitivity.abs()) + flows.sum(flow => flow.amount.abs()) / 100.0
+
+  // The move has to be small beside the least that any bond's 100 is worth.
+  var move = 1e-3
+  for segment in curve.segments { move = min(move, 1e-3 * curve.discount(segment.end_day())) }
+
+  for position, bond in curve.bonds() {
+    var up = curve.bonds(), down = curve.bonds()
+    up[position] = bond.with_price(bond.clean_price + move)
+    down[position] = bond.with_price(bond.clean_price - move)
+    rise = Curve(up).value(flows) - Curve(down).value(flows)
+    expect found[position].is_near(rise / (2.0 * move), 1e-4 * scale)
+  }
+}
+
+test "however wild the quotes, a payment that has a value has sensitivities" (seed: u64) {
+  risk = Risk(curve_of(wild_sheet(seed)))
+  for segment in risk.curve.segments {
+    for day in [segment.start_day + 1, segment.end_day(), segment.end_day() + 100] {
+      if not can_reach(risk.curve, day) { continue }
+      expect risk.sensitivities([Flow { day, amount: 1e12 }]).all(found => found.is_finite())
+    }
   }
 }
 
