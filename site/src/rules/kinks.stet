@@ -14,6 +14,9 @@ pub const max_doubts = 5
 
 // Lists the doubtful quotes, from the sharpest kink down to the last that's over `limit`.
 pub fn find_doubts(curve: Curve, limit: F64) -> List<Doubt> {
+  claim result.size <= 5 and every doubt in result { not (doubt.kink <= limit) }
+  claim if curve.segments.size < 3 { result.is_empty() }
+
   var trusted = curve, blamed = List<(Segment, F64)>()
   while blamed.size < max_doubts {
     (position, kink) = sharpest_kink(trusted.segments) else break

@@ -9,6 +9,21 @@ pub type Outlook = blank | unfinished | past | no_curve | out_of_reach | due(Flo
 
 // A payment on the settlement date is worth its amount, and an earlier one has already been made.
 pub fn outlook_of(row: PaymentRow, settlement: Day, curve: Curve) -> Outlook {
+  // What's valued is the typed amount, on the typed date.
+  claim if result is :due(flow) {
+    (row.date, row.amount) is (some(date), some(amount))
+      and date >= settlement
+      and flow.day == time.days_between(settlement, date)
+      and identical(flow.amount, F64(amount.money))
+  }
+
+  // No payment that the curve covers goes unvalued.
+  claim if (row.date, row.amount) is (some(date), some(_))
+      and not curve.segments.is_empty()
+      and 0 <= time.days_between(settlement, date) <= curve.end_day() {
+    result is :due(_)
+  }
+
   if row.is_blank() { return :blank }
   (some(date), some(amount)) = (row.date, row.amount) else return :unfinished
   day = time.days_between(settlement, date)

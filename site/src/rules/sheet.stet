@@ -31,6 +31,19 @@ pub fn PaymentRow.is_blank(self) -> Bool { @label.is_blank() and @date is none a
 
 // A position past the end adds rows, and blank rows at the end are dropped.
 pub fn Sheet.put_bond(edit self, position: Size, row: BondRow) {
+  // The row is kept as it's typed, and no other is touched.
+  spec maturity_meant = (old self).date_meant(row.maturity, (old @bonds).get(position)?.maturity)
+  claim if not row.is_blank() {
+    @bonds.get(position) == BondRow { ..row, maturity: maturity_meant }
+  }
+
+  claim every i, other in old @bonds { i == position or other.is_blank() or @bonds.get(i) == other }
+  claim every i, other in @bonds {
+    i == position or other.is_blank() or (old @bonds).get(i) == other
+  }
+
+  claim identical(self, Sheet { ..old self, bonds: @bonds })
+
   claim every day: Int {
     if (old self).matures_after(position, day) and row.matures_after(@settlement, day) {
       agree_through(old self, self, day)
@@ -44,6 +57,21 @@ pub fn Sheet.put_bond(edit self, position: Size, row: BondRow) {
 }
 
 pub fn Sheet.put_payment(edit self, position: Size, row: PaymentRow) {
+  spec date_meant = (old self).date_meant(row.date, (old @payments).get(position)?.date)
+  claim if not row.is_blank() {
+    @payments.get(position) == PaymentRow { ..row, date: date_meant }
+  }
+
+  claim every i, other in old @payments {
+    i == position or other.is_blank() or @payments.get(i) == other
+  }
+
+  claim every i, other in @payments {
+    i == position or other.is_blank() or (old @payments).get(i) == other
+  }
+
+  claim identical(self, Sheet { ..old self, payments: @payments })
+
   while @payments.size <= position { @payments.push(PaymentRow {}) }
   date = @date_meant(row.date, @payments[position].date)
   @payments[position] = PaymentRow { ..row, date }
@@ -53,6 +81,15 @@ pub fn Sheet.put_payment(edit self, position: Size, row: PaymentRow) {
 // The grid reads 2/15/56 as a date in 1956. Nobody values what was paid that long ago, so a new
 // date that's over fifty years before settlement is taken to mean a century later.
 fn Sheet.date_meant(self, entered: Day?, former: Day?) -> Day? {
+  claim (result is none) == (entered is none)
+  claim if entered is some(day) and (entered == former or day.year >= @settlement.year - 50) {
+    result == entered
+  }
+
+  claim if (entered, result) is (some(day), some(meant)) and meant != day {
+    meant.year == day.year + 100 and meant.month == day.month
+  }
+
   day = try entered
   if entered == former or day.year >= @settlement.year - 50 { return day }
   later = day.plus_months(1200) else return day
@@ -60,6 +97,10 @@ fn Sheet.date_meant(self, entered: Day?, former: Day?) -> Day? {
 }
 
 pub fn Sheet.remove_bond(edit self, position: Size) {
+  claim if position < old @bonds.size {
+    @bonds == old @bonds[..position] + old @bonds[position + 1..]
+  }
+
   claim every day: Int {
     if (old self).matures_after(position, day) { agree_through(old self, self, day) }
   }
@@ -73,6 +114,8 @@ pub fn Sheet.remove_payment(edit self, position: Size) {
 
 // The sort is stable, so of two bonds with one maturity, the same one stays in the curve.
 pub fn Sheet.sort_bonds(edit self) {
+  claim is_permutation(@bonds, old @bonds.filter(row => not row.is_blank()))
+
   @bonds.retain(row => not row.is_blank())
   @bonds.sort_by(row => row.maturity?.day_number() else Int.max_value())
 }
