@@ -13,26 +13,34 @@ test price {
   "99-168"   => "refused"
   "99-é"     => "refused"
   "99,5"     => "refused"
+  "999.99"   => "999.99"
+  "1000"     => "refused"
   "-99"      => "refused"
   "0"        => "refused"
   "9952"     => "refused"
 }
 
 test coupon {
-  "4.25"   => "4.25"
-  "4.25 %" => "4.25"
-  "0"      => "0"
-  "4 3/8%" => "4.375"
-  "7/8"    => "0.875"
-  "43/8"   => "refused"
-  "4 1/0"  => "refused"
-  "-1"     => "refused"
-  "425"    => "refused"
+  "4.25"    => "4.25"
+  "4.25 %"  => "4.25"
+  "0"       => "0"
+  "4 3/8%"  => "4.375"
+  "7/8"     => "0.875"
+  "4 1/4"   => "4.25"
+  "2 1/2"   => "2.5"
+  "1 31/32" => "1.96875"
+  "1/2 4"   => "refused"
+  "43/8"    => "refused"
+  "4 1/0"   => "refused"
+  "-1"      => "refused"
+  "425"     => "refused"
 }
 
 test amount {
   "1,250,000.50" => "1250000.5"
   "2.5m"         => "2500000"
+  "2.5mm"        => "2500000"
+  "1.5b"         => "1500000000"
   "-300K"        => "-300000"
   "−1.234567 bn" => "-1234567000"
   "(4,000)"      => "-4000"

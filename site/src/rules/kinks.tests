@@ -1,4 +1,5 @@
-import ./samples { DrawnBonds, bonds_of, priced_by, smooth_market }
+import ./bond { Bond }
+import ./samples { DrawnBonds, bonds_of, day, priced_by, quoted, smooth_market }
 
 const half_percent = 0.005
 
@@ -47,6 +48,39 @@ test "a doubt has the size of the kink, and about the price that was meant" {
 
 test "two bonds are too few to doubt" {
   expect doubted(Curve(misquoted([(1, -9.0)]).bonds()[..2])) == []
+}
+
+// Bonds with no coupon, one for each pair of a maturity and the forward rate that leads up to it.
+fn with_forwards(steps: [(Int, F64)]) -> Curve {
+  var bonds = List<Bond>(), price = 100.0, reached = 0
+  for id, (days, forward) in steps {
+    price *= (-forward * F64(days - reached) / 365.0).exp()
+    reached = days
+    maturity = day("2027-01-15").plus_days(days) else panic("it's in range")
+    bonds.push(quoted("{maturity}", 0.0, price, id: id))
+  }
+
+  Curve(bonds)
+}
+
+test "three bonds are enough to doubt" {
+  expect doubted(with_forwards([(365, 0.04), (730, 0.06), (1095, 0.02)])).size == 1
+}
+
+test "a last rate is judged by the line through the middles of the two before it" {
+  // The middles are days 100, 400 and 1000, so the line reaches 6% at the last.
+  curve = with_forwards([(200, 0.03), (600, 0.04), (1400, 0.07)])
+  expect kink_at(curve.segments, 2).is_near(0.01, 1e-12)
+}
+
+test "of seven wrong quotes, the five with the sharpest kinks are named" {
+  var bonds = with_forwards(List.filled_by(30, i => (365 * (i + 1), 0.04))).bonds()
+  for wrong in 1..=7 {
+    id = 4 * wrong - 1
+    bonds[id] = bonds[id].with_price(bonds[id].clean_price * (1.0 - 0.01 * F64(wrong)))
+  }
+
+  expect doubted(Curve(bonds)) == [27, 23, 19, 15, 11]
 }
 
 test "whatever the quotes, each doubt is about a different bond of the curve" (drawn: DrawnBonds) {

@@ -43,6 +43,15 @@ pub fn flow_of(row: PaymentRow, settlement: Day, curve: Curve) -> Flow? {
 }
 
 pub fn flows_of(sheet: Sheet, curve: Curve) -> List<Flow> {
+  // Each payment that's due is there once, from the top down, and nothing else is.
+  claim identical(
+    result,
+    sheet.payments.flat_map(row => match outlook_of(row, sheet.settlement, curve) {
+      :due(flow) => [flow]
+      else => []
+    }),
+  )
+
   sheet.payments.filter_map(row => flow_of(row, sheet.settlement, curve))
 }
 

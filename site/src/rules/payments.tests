@@ -18,6 +18,22 @@ test "a wild rate isn't carried on until it overflows" {
   expect outlook("2057-01-15", "5", curve) == :out_of_reach
 }
 
+test "a rate is carried on until it has grown 1 into 1000" {
+  // Money doubles each year that it's put off, so ten years make 1024.
+  curve = Curve([quoted("2028-01-15", 0.0, 200.0)])
+  expect outlook("2036-12-15", "5", curve) is :due(_)
+  expect outlook("2037-01-15", "5", curve) == :out_of_reach
+}
+
+test "a row with any one entry is unfinished, and not blank" {
+  row = each(
+    payment_row("Fee", "", ""),
+    payment_row("", "2028-01-15", ""),
+    payment_row("", "", "5"),
+  )
+  expect outlook_of(row, day("2027-01-15"), Curve([])) == :unfinished
+}
+
 test "the total is the sum of the rounded values" {
   curve = Curve([quoted("2028-01-15", 0.0, 96.4)])
   expect worth(curve, List.filled(3, Flow { day: 365, amount: 1.0 })).to_fixed(2) == "2.88"

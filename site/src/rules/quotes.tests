@@ -41,7 +41,7 @@ test "every good bond is used, and they give back the curve that they were price
 
 test "the rates that are shown are those of the discount factors" (seed: u64) {
   built = curve_of(fair_market(seed).sheet)
-  expect built.discount(0) == 1.0
+  expect built.discount(0) == 1.0 and built.zero_rate(0) == built.forward_rate(1)
   for segment in built.segments {
     (from, to) = (segment.start_day, segment.end_day())
     for day in [from + 1, (from + to) / 2 + 1, to, to + 1] {
@@ -89,7 +89,7 @@ test "whatever is typed, a bond is repriced, or its date is taken, or it has no 
 test "a good bond is fitted even after an absurd one" {
   bonds: List<BondRow> = [
     bond_row("2027-07-15", "0", "98"),
-    bond_row("2197-01-16", "8", each("0.03", "0.0214")),
+    bond_row("2197-01-16", "8", each("0.03", "0.0214", "0.0213")),
     bond_row(each("2197-01-17", "2199-01-15"), each("0", "5"), each("80", "95", "900")),
   ]
   sheet = Sheet { settlement: day("2027-01-15"), bonds }
@@ -123,4 +123,18 @@ test "removing a long bond renumbers the rows below it, and moves only the long 
   expect after.bonds().map(bond => bond.id) == [2, 0]
   for days in 0..=365 { expect after.discount(days) == before.discount(days) }
   expect after.discount(366) != before.discount(366)
+}
+
+test "a market of 360 bonds, one for each month, is used in full" {
+  var sheet = Sheet { settlement: day("2027-01-15") }
+  for month in 1..=360 {
+    maturity = day("2027-01-31").plus_months(month) else panic("it's in range")
+    owed = owed_by(sheet, bond_row("{maturity}", "4.25", ""))
+    value = owed.flows.sum(flow => flow.amount * (-0.04 * F64(flow.day) / 365.0).exp())
+    sheet.bonds.push(bond_row("{maturity}", "4.25", (value - owed.accrued).to_fixed(8)))
+  }
+
+  built = curve_of(sheet)
+  expect built.segments.size == 360
+  expect built.segments.all(segment => segment.forward.is_near(0.04, 1e-7))
 }

@@ -82,12 +82,14 @@ pub fn Sheet.put_payment(edit self, position: Size, row: PaymentRow) {
 // date that's over fifty years before settlement is taken to mean a century later.
 fn Sheet.date_meant(self, entered: Day?, former: Day?) -> Day? {
   claim (result is none) == (entered is none)
-  claim if entered is some(day) and (entered == former or day.year >= @settlement.year - 50) {
-    result == entered
-  }
-
-  claim if (entered, result) is (some(day), some(meant)) and meant != day {
-    meant.year == day.year + 100 and meant.month == day.month
+  claim if (entered, result) is (some(day), some(meant)) {
+    if entered != former and @settlement.year - day.year > 50 and day.year < 2100 {
+      meant.year == day.year + 100
+        and meant.month == day.month
+        and meant.day == min(day.day, time.days_in_month(meant.year, meant.month))
+    } else {
+      meant == day
+    }
   }
 
   day = try entered
@@ -109,6 +111,10 @@ pub fn Sheet.remove_bond(edit self, position: Size) {
 }
 
 pub fn Sheet.remove_payment(edit self, position: Size) {
+  claim if position < old @payments.size {
+    @payments == old @payments[..position] + old @payments[position + 1..]
+  }
+
   if position < @payments.size { @payments.remove(position) }
 }
 

@@ -1,4 +1,4 @@
-import ./samples { bond_row, day }
+import ./samples { bond_row, day, payment_row }
 
 test "rows are added as they're typed in, and go when the last is emptied" {
   var sheet = Sheet { settlement: day("2027-01-15") }
@@ -6,6 +6,14 @@ test "rows are added as they're typed in, and go when the last is emptied" {
   expect sheet.bonds == [BondRow {}, BondRow {}, bond_row("", "4", "")]
   sheet.put_bond(2, BondRow {})
   expect sheet.bonds == []
+}
+
+test "payments are added and dropped in the same way" {
+  var sheet = Sheet { settlement: day("2027-01-15") }
+  sheet.put_payment(1, payment_row("", "", "5"))
+  expect sheet.payments == [PaymentRow {}, payment_row("", "", "5")]
+  sheet.put_payment(1, PaymentRow {})
+  expect sheet.payments == []
 }
 
 test "sorting keeps ties in order, drops blank rows and puts undated ones last" {
