@@ -1,5 +1,7 @@
-import test_tabs { css, open_blank_tab, open_tab }
-import ./desk { bonds, cell, column, desk_sheet, enter, open_sheet, paste_at }
+import test_tabs { BrowserTab, css, open_blank_tab, open_tab }
+import ./desk { bonds, cell, column, desk_sheet, enter, expected, open_sheet, paste_at, rows }
+import ./rules/samples { bond_row }
+import ./rules/sheet { BondRow }
 
 with test_tabs
 
@@ -13,6 +15,24 @@ test "the example opens on its doubtful quote, and mending that clears the doubt
   expect tab.is_visible("Step 7 of 12: the 4.25% 30 Apr 2031")
   enter(tab, cell(bonds, 7, 4), "101.9")
   expect tab.is_visible("No kink in the forward rates is over 50 bp.")
+}
+
+// All that names a bond outside its own grid, and is in order of maturity.
+fn what_names_bonds(tab: BrowserTab) -> List<Text> {
+  rows(tab, expected) + rows(tab, "#offsets") + tab.texts(css("#probe li, #doubts p, .flag"))
+}
+
+test "each figure is put down to the right bond when the rows aren't in the curve's order" {
+  var sheet = desk_sheet()
+  sheet.bonds[2] = bond_row("2029-08-31", "4", "97.5")
+  in_order = what_names_bonds(open_sheet(sheet))
+  expect in_order.has("4% 31 Aug 2029?")
+
+  unticked = BondRow { ..bond_row("2030-05-15", "7", "108"), is_included: false }
+  sheet.bonds = [unticked, BondRow {}] + sheet.bonds.reversed()
+  tab = open_sheet(sheet)
+  expect what_names_bonds(tab) == in_order
+  expect column(tab, bonds, 8)[2..7] == ["In curve", "In curve", "Doubtful", "In curve", "In curve"]
 }
 
 test "saved text that can't be read gives the example" {

@@ -84,6 +84,17 @@ test "a double click on a row's button removes just that row" {
   expect desk.column(tab, bonds, 3) == ["0.000%", "4.000%", "4.500%", "3.000%", ""]
 }
 
+test "removing or adding a long bond leaves the shorter ones' figures, wherever its row is" {
+  var sheet = desk_sheet()
+  sheet.bonds.reverse()
+  tab = open_sheet(sheet)
+  before = rows(tab, bonds)
+  tab.click("Remove the 4.5% 15 Feb 2032")
+  expect rows(tab, bonds)[1..] == before[2..] and rows(tab, bonds)[0] != before[0]
+  paste_at(tab, bonds, 5, 2, "2031-02-15\t9\t110")
+  expect rows(tab, bonds)[1..4] == before[2..5]
+}
+
 test "a refused entry doesn't land on another bond when the rows move under it" {
   var sheet = desk_sheet()
   sheet.bonds.reverse()

@@ -22,6 +22,22 @@ test "a paste and a removal are each undone and redone as one step" {
   expect rows(tab, bonds) == pasted
 }
 
+test "undo goes back 200 changes, and no further" {
+  set_time_limit(5m)
+  var sheet = desk_sheet()
+  sheet.bonds.truncate(1)
+  sheet.payments = []
+  tab = open_sheet(sheet)
+
+  // Enter on the first cell ticks and unticks its bond.
+  tab.click(cell(bonds, 1, 2))
+  tab.press("left")
+  for _ in 0..201 { tab.press("enter") }
+  for _ in 0..199 { tab.press("ctrl+z") }
+  tab.click("Undo")
+  expect tab.is_disabled("Undo") and not tab.is_checked("Use the 0% 15 Jul 2027")
+}
+
 test "a change that changes nothing isn't a step" {
   tab = open_sheet(desk_sheet())
   tab.click("Sort by maturity")
