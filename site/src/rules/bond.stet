@@ -19,6 +19,7 @@ pub type Bond {
   // How much of the current coupon period is still to run, from 0 to 1.
   period_left: F64,
 }
+  // No two dates are further apart than this, so a curve's list of segments is never full.
   claim 0 < @maturity_day <= 7_000_000
   claim every flow in @flows { 0 < flow.day <= @maturity_day }
 
@@ -44,6 +45,7 @@ pub fn Bond.new(quote: Quote, settlement: Day, convention: Convention) -> Bond {
   period = F64(next_day - last_paid_day)
   coupon = quote.coupon_percent / convention.frequency.per_year()
 
+  // These ranges let the prover follow the rounding of the accrued interest.
   prove -400 <= last_paid_day <= 0 and 0 < next_day <= 400
   prove 1.0 <= convention.frequency.per_year() <= 4.0
   prove if is_typable { 0.0 <= coupon <= 101.0 }

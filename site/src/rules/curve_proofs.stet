@@ -1,4 +1,5 @@
-// Why adding a longer bond leaves the curve before it as it was.
+// Why adding a longer bond leaves the curve before it as it was, why the bonds' ids make no
+// difference to it, and why no bond is passed over.
 part of curve
 
 proof fn extending_keeps_discounts(short: [Segment], long: [Segment], day: Int) {
@@ -75,11 +76,7 @@ proof fn ids_change_no_value(a: [Segment], b: [Segment], flows: [Flow]) {
 
   claim identical(value(a, flows), value(b, flows))
 
-  prove every flow in flows { identical(flow_value(a, flow), flow_value(b, flow)) } by {
-    ids_change_no_rate(a, b, flow.day)
-  }
-
-  map_same(flows, flow => flow_value(a, flow), flow => flow_value(b, flow))
+  prove every flow in flows { identical(flow_value(a, flow), flow_value(b, flow)) }
 }
 
 proof fn ids_change_no_proposal(a: [Segment], b: [Segment], one: Bond, other: Bond) {
@@ -125,7 +122,6 @@ proof fn same_bonds_build_the_same(a: [Bond], b: [Bond], day: Int) {
 
   if day > 0 {
     same_bonds_build_the_same(a, b, day - 1)
-    prove identical(quoted_for(a, day), quoted_for(b, day))
     ids_change_no_choice(
       built_through(a, day - 1),
       built_through(b, day - 1),
@@ -133,14 +129,6 @@ proof fn same_bonds_build_the_same(a: [Bond], b: [Bond], day: Int) {
       maturing_on(b, day),
     )
   }
-}
-
-proof fn segments_end_by(bonds: [Bond], day: Int) {
-  require 0 <= day <= Int.max_value()
-
-  claim every segment in built_through(bonds, day) { segment.end_day() <= day }
-
-  if day > 0 { segments_end_by(bonds, day - 1) }
 }
 
 proof fn shorter_segments_are_built_first(bonds: [Bond], from: Int, to: Int) {
@@ -151,11 +139,7 @@ proof fn shorter_segments_are_built_first(bonds: [Bond], from: Int, to: Int) {
     built_through(bonds, from),
   )
 
-  if from < to {
-    shorter_segments_are_built_first(bonds, from, to - 1)
-  } else {
-    segments_end_by(bonds, from)
-  }
+  if from < to { shorter_segments_are_built_first(bonds, from, to - 1) }
 }
 
 proof fn a_good_bond_takes_its_day(bonds: [Bond], position: Int) {

@@ -152,7 +152,6 @@ pub proof fn long_rows_leave_the_short_end(before: Sheet, after: Sheet, precedin
   } by {
     bonds_of_a_day_are_its_rows(before, short, before.bonds.size)
     bonds_of_a_day_are_its_rows(after, short, after.bonds.size)
-    prove identical(before.ticked_for(short), after.ticked_for(short))
   }
 
   curve.long_bonds_leave_the_short_end(ticked_bonds(before), ticked_bonds(after), preceding, day)

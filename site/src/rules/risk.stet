@@ -32,7 +32,6 @@ pub fn Risk.sensitivities(self, flows: [Flow]) -> List<F64> {
   var unmatched = exposures(@curve, flows)
   var found = List.filled(unmatched.size, 0.0)
   for position, own in reverse @bond_exposures {
-    invariant unmatched.size == found.size == @curve.segments.size
     invariant every later in 1..found.size {
       if are_due_by(flows, @curve.segments[later - 1].end_day()) {
         unmatched[later] == 0.0 and found[later] == 0.0
