@@ -31,10 +31,12 @@ pub fn Segment.end_day(self) -> Int { @bond.maturity_day }
 // This measures from the nearer end. After an absurd quote, the other may be so far down that the
 // climb from it would lose the digits that a price needs.
 fn Segment.log_discount(self, day: Int) -> F64 {
-  if F64(day) <= (F64(@start_day) + F64(@end_day())) / 2.0 {
-    @start_log_discount - @forward * (years(day) - years(@start_day))
+  time = years(day)
+  (since, until) = (time - years(@start_day), years(@end_day()) - time)
+  if since <= until {
+    @start_log_discount - @forward * since
   } else {
-    @end_log_discount - @forward * (years(day) - years(@end_day()))
+    @end_log_discount + @forward * until
   }
 }
 
