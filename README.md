@@ -50,31 +50,59 @@ and Ctrl+Z undoes the last 200 changes, until the page is reloaded.
 ## The rules that it keeps
 
 The proofs are about the code in site/src/rules, with its floating-point arithmetic as it runs.
-They cover the calls that return, and that nothing panics is only tested.
+They cover the calls that return. Making a bond and fitting one are proved to end without a panic,
+and for the rest that's only tested. No proof reaches the page, or the reading of typed text: they
+start from the values in a row.
 
 **The finished curve reprices every included bond.** It's proved that for every row that's in the
-curve, the finished curve gives back the typed price to within 0.000000001. The page shows four
-places. The solver isn't proved: its answer is checked on every call, and the proof is that longer
-bonds then can't disturb it. That the solver finds a rate whenever there is one, so that no good
-bond is left out, is only tested. So are the coupon amounts, accrued interest and discounting that
-the price is made from.
+curve, its payments at the curve's discount factors, less accrued interest, give back the typed
+price to within 0.000000001. The page shows four places. The solver isn't proved: its answer is
+checked on every call, and the proof is that longer bonds then can't disturb it.
+
+**A bond is what its row says.** It's proved that each coupon is the typed one over the number of
+payments a year, that 100 comes with the last, and that interest accrues by actual days over the
+days in the period, all by the sheet's settlement date and conventions. Accrued interest is never
+negative, is zero on a coupon date, and doesn't exceed the next payment by more than rounding.
+
+**A good bond isn't left out.** It's proved that a ticked row that's filled in and still to mature
+is in the curve, unless a row above it is there with the same maturity, or the step that fits one
+bond after the shorter ones finds no rate. Its standing, which the Status column puts in words, says
+which. That the step finds a rate whenever there is one is only tested.
 
 **Changing a long bond never moves the curve before the preceding maturity.** Take any bond in the
-curve, and change a row that matures after it, both before and after the change. It's proved that
-every discount factor, zero rate and forward rate up to that bond's maturity stays the same to the
-last bit. The same is proved for adding or removing longer bonds, of the list that the curve is
-built from.
+curve, and add, remove or change a row that matures after it (both before and after the change),
+wherever that row is in the grid. It's proved that every discount factor, zero rate and forward rate
+up to that bond's maturity stays the same to the last bit. That sorting the rows moves nothing is
+only tested.
 
 **Coupon dates are counted back from maturity and never drift.** It's proved that each date is a
 whole number of periods before maturity, on the maturity's day of the month, or on the last day of a
 month that's too short or under the month-end rule. None after settlement is skipped, and a bond's
 payments fall on just those dates.
 
-**Only tested:** yields, kinks, the payments' values, sensitivities and offsets, reading what's
-typed, saving, undo, the CSV, and all that the page draws. Sensitivities are compared with moving
-each price and building the curve again. Page tests read back the grids, the chart and the totals,
-against figures that were worked out by a separate program. Generated pastes into both grids test
-that a refusal names the first bad cell, changes nothing and leaves nothing to undo.
+**Also proved:**
+
+- An edit keeps the row as it's entered, apart from the century rule above, and touches no other row
+  that has an entry. Removing a row removes just that one, and sorting drops only blank ones.
+- Once there's a curve, each payment with an amount and a date from settlement to the last maturity
+  is counted once, at that amount and date. None before settlement is counted.
+- Payments have no sensitivity to a bond if they all fall by the maturity before it.
+
+**Only tested:** the curve's shape between and after maturities, and that its rates agree with its
+discount factors. So are yields, kinks, the rounding and adding up of the payments' values, the size
+of each sensitivity and offset, reading what's typed, saving, undo, the CSV, and all that the page
+draws.
+
+- Drawn sheets (rules/markets.tests) have up to twelve bonds, every convention, and settlement dates
+  from 1900 to 2198. A plain model, which shares no arithmetic with the code, says what they pay.
+- *Fair* sheets are priced off a known curve, with bonds of up to a century. Every bond has to be
+  used, and that curve has to come back. Sensitivities are compared with moving each price and
+  building the curve again, and the model values the payments together with their offsets.
+- *Wild* sheets have any price, coupon and later maturity that can be typed. A bond may be told that
+  no rate fits only if the shorter bonds already value its coupons at its whole price.
+- Page tests read back the grids, the chart and the totals, against figures that were worked out by
+  a separate program. Generated pastes into both grids test that a refusal names the first bad cell,
+  changes nothing and leaves nothing to undo.
 
 ## The code
 
