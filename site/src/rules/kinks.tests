@@ -68,8 +68,8 @@ test "three bonds are enough to doubt" {
 }
 
 test "a last rate is judged by the line through the middles of the two before it" {
-  // The middles are days 100, 400 and 1000, so the line reaches 6% at the last.
-  curve = with_forwards([(200, 0.03), (600, 0.04), (1400, 0.07)])
+  // The middles are days 100, 400 and 700, so the line reaches 5% at the last.
+  curve = with_forwards([(200, 0.03), (600, 0.04), (800, 0.06)])
   expect kink_at(curve.segments, 2).is_near(0.01, 1e-12)
 }
 
