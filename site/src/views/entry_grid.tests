@@ -123,6 +123,34 @@ test "a typed date that can't be read stays open, and is told a date that would 
   expect news(tab, bonds) == ""
 }
 
+test "a list of bonds with years of two digits is taken, however long they are" {
+  tab = open_sheet(empty_sheet())
+  paste_at(tab, bonds, 1, 2, "2/15/31\t4\t99\n2/15/46\t4\t93\n15-Feb-56\t4\t88")
+  expect desk.column(tab, bonds, 2) == ["15 Feb 2031", "15 Feb 2046", "15 Feb 2056", "Add a bond"]
+  enter(tab, cell(bonds, 1, 2), "8/15/40")
+  expect tab.texts(cell(bonds, 1, 2)) == ["15 Aug 2040"]
+}
+
+test "a payment that was made long ago isn't moved on a century and counted" {
+  tab = open_sheet(desk_sheet())
+  paste_at(tab, expected, 4, 1, "Old\t1970-01-01\t5m")
+  expect rows(tab, expected)[3] == "Old 1 Jan 1970 5,000,000.00 Before settlement"
+  expect tab.texts(css(".total")) == ["−801,435.91"]
+}
+
+test "a date with no year is refused, so Feb-28 and a coupon aren't taken for days of this year" {
+  tab = open_sheet(desk_sheet())
+  before = rows(tab, bonds)
+  paste_at(tab, bonds, 1, 2, "Feb-28")
+  expect news(tab, bonds) == refusal(1, "Feb-28", "Maturity", date_reason)
+
+  // This lands one column too far to the left.
+  tab.press("left")
+  tab.paste(css("{bonds} table"), "2031-02-15\t4.25\t99.52")
+  expect news(tab, bonds) == refusal(1, "4.25", "Maturity", date_reason)
+  expect rows(tab, bonds) == before
+}
+
 // The texts that a column takes, and those that it refuses. One that isn't typed in refuses none.
 data Texts { label: Text, good: List<Text> = ["n/a"], bad: List<Text> = [], reason: Text = "" }
 
