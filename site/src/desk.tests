@@ -27,8 +27,9 @@ pub fn desk_sheet() -> Sheet {
   sheet
 }
 
-pub fn open_sheet(sheet: Sheet) -> BrowserTab {
+pub fn open_sheet(sheet: Sheet, language: Str = "en-US") -> BrowserTab {
   tab = open_blank_tab()
+  tab.set_language(language)
   tab.store(:local, "worksheet", json.encode(sheet))
   tab.visit("/")
   tab

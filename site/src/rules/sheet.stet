@@ -32,11 +32,7 @@ pub fn PaymentRow.is_blank(self) -> Bool { @label.is_blank() and @date is none a
 // A position past the end adds rows, and blank rows at the end are dropped.
 pub fn Sheet.put_bond(edit self, position: Size, row: BondRow) {
   // The row is kept as it's typed, and no other is touched.
-  spec maturity_meant = (old self).date_meant(row.maturity, (old @bonds).get(position)?.maturity)
-  claim if not row.is_blank() {
-    @bonds.get(position) == BondRow { ..row, maturity: maturity_meant }
-  }
-
+  claim if not row.is_blank() { @bonds.get(position) == row }
   claim every i, other in old @bonds { i == position or other.is_blank() or @bonds.get(i) == other }
   claim every i, other in @bonds {
     i == position or other.is_blank() or (old @bonds).get(i) == other
@@ -57,11 +53,7 @@ pub fn Sheet.put_bond(edit self, position: Size, row: BondRow) {
 }
 
 pub fn Sheet.put_payment(edit self, position: Size, row: PaymentRow) {
-  spec date_meant = (old self).date_meant(row.date, (old @payments).get(position)?.date)
-  claim if not row.is_blank() {
-    @payments.get(position) == PaymentRow { ..row, date: date_meant }
-  }
-
+  claim if not row.is_blank() { @payments.get(position) == row }
   claim every i, other in old @payments {
     i == position or other.is_blank() or @payments.get(i) == other
   }

@@ -1,7 +1,10 @@
+import json
 import test_tabs { BrowserTab, css }
 import ../desk {
   bonds, cell, desk_sheet, empty_sheet, enter, expected, key_in, open_sheet, paste_at, rows,
 }
+import ../rules/samples { day }
+import ../rules/sheet { Sheet }
 
 with test_tabs
 
@@ -149,6 +152,55 @@ test "a date with no year is refused, so Feb-28 and a coupon aren't taken for da
   tab.paste(css("{bonds} table"), "2031-02-15\t4.25\t99.52")
   expect news(tab, bonds) == refusal(1, "4.25", "Maturity", date_reason)
   expect rows(tab, bonds) == before
+}
+
+// A grid draws only the rows that are in view, so these come from what's saved.
+fn saved_dates(tab: BrowserTab, table: Str) -> List<Text> {
+  sheet = json.try_decode<Sheet>(tab.stored(:local, "worksheet") else "") else panic("it's saved")
+  dates = if table == bonds {
+    sheet.bonds.filter_map(row => row.maturity)
+  } else {
+    sheet.payments.filter_map(row => row.date)
+  }
+
+  dates.map(date => "{date}")
+}
+
+fn forms_of_march_7(year: Str) -> List<Text> {
+  ["3/7/{year}", "03-07-{year}", "7-Mar-{year}", "7th March {year}", "Mar 7, {year}"]
+}
+
+test "every year is read in full, and by two digits from 50 years before settlement to 49 after" {
+  set_time_limit(120s)
+  (table, settled) = each((bonds, 2027), (expected, 2027), (bonds, 1985), (expected, 2140))
+  var pasted = List<Text>(), meant = List<Text>()
+  for year in 1900..=2199 {
+    var forms = forms_of_march_7("{year}")
+    if settled - 50 <= year < settled + 50 { forms += forms_of_march_7((year % 100).zero_pad(2)) }
+
+    pasted += forms
+    meant += List.filled(forms.size, "{year}-03-07")
+  }
+
+  tab = open_sheet(Sheet { settlement: day("{settled}-01-15") })
+  paste_at(tab, table, 1, 2, pasted.join("\n"))
+  expect saved_dates(tab, table) == meant
+}
+
+test "a date is the same typed or pasted, in the reader's order, and is refused with no year" {
+  set_time_limit(120s)
+  (is_typed, (language, meant)) =
+    (each(true, false), each(("en-US", "2046-07-03"), ("en-GB", "2046-03-07")))
+  tab = open_sheet(empty_sheet(), language: language)
+
+  for text in ["3/4", "4.25", "Feb-28", "28 Feb", "Feb 2031"] {
+    put(tab, bonds, 2, text, is_typed)
+    expect news(tab, bonds).ends_with(date_reason) and tab.is_disabled("Undo")
+    tab.press("escape")
+  }
+
+  put(tab, bonds, 2, "7/3/46", is_typed)
+  expect saved_dates(tab, bonds) == [meant]
 }
 
 // The texts that a column takes, and those that it refuses. One that isn't typed in refuses none.
