@@ -47,8 +47,7 @@ pub fn Sheet.put_bond(edit self, position: Size, row: BondRow) {
   }
 
   while @bonds.size <= position { @bonds.push(BondRow {}) }
-  maturity = @date_meant(row.maturity, @bonds[position].maturity)
-  @bonds[position] = BondRow { ..row, maturity }
+  @bonds[position] = row
   while @bonds.last()?.is_blank() else false { @bonds.pop() }
 }
 
@@ -65,29 +64,8 @@ pub fn Sheet.put_payment(edit self, position: Size, row: PaymentRow) {
   claim identical(self, Sheet { ..old self, payments: @payments })
 
   while @payments.size <= position { @payments.push(PaymentRow {}) }
-  date = @date_meant(row.date, @payments[position].date)
-  @payments[position] = PaymentRow { ..row, date }
+  @payments[position] = row
   while @payments.last()?.is_blank() else false { @payments.pop() }
-}
-
-// The grid reads 2/15/56 as a date in 1956. Nobody values what was paid that long ago, so a new
-// date that's over fifty years before settlement is taken to mean a century later.
-fn Sheet.date_meant(self, entered: Day?, former: Day?) -> Day? {
-  claim (result is none) == (entered is none)
-  claim if (entered, result) is (some(day), some(meant)) {
-    if entered != former and @settlement.year - day.year > 50 and day.year < 2100 {
-      meant.year == day.year + 100
-        and meant.month == day.month
-        and meant.day == min(day.day, time.days_in_month(meant.year, meant.month))
-    } else {
-      meant == day
-    }
-  }
-
-  day = try entered
-  if entered == former or day.year >= @settlement.year - 50 { return day }
-  later = day.plus_months(1200) else return day
-  Day.of(later) else day
 }
 
 pub fn Sheet.remove_bond(edit self, position: Size) {

@@ -29,13 +29,6 @@ test "a sheet reads back as it was saved" (sheet: Sheet) {
   expect json.try_decode<Sheet>(json.encode(sheet)) == sheet
 }
 
-test "a year of two digits isn't taken to be in the last century" {
-  var sheet = Sheet { settlement: day("2027-01-15") }
-  sheet.put_payment(0, PaymentRow { date: day("1956-02-15") })
-  sheet.put_payment(1, PaymentRow { date: day("2026-02-15") })
-  expect sheet.payments.filter_map(row => row.date) == [day("2056-02-15"), day("2026-02-15")]
-}
-
 test "a date stays as it is when another cell of its row changes, whatever the settlement" {
   var sheet = Sheet { settlement: day("2127-01-15"), bonds: [bond_row("2030-01-15", "2", "99")] }
   sheet.put_bond(0, bond_row("2030-01-15", "2", "98"))

@@ -11,7 +11,7 @@ import ../rules/quotes { Standing }
 import ../rules/schedule { Day }
 import ../rules/sheet { BondRow, Sheet }
 import ../worksheet
-import ./entry_grid { EntryGrid, LongPaste, RemoveButton, column, worked_column }
+import ./entry_grid { EntryGrid, Paste, RemoveButton, column, worked_column }
 import ./scrolling
 
 // A row as the grid has it. What's worked out is text, so that it's copied as it's shown.
@@ -133,9 +133,9 @@ fn press_control(line: Line) {
   if column == remove_column { worksheet.remove_bond(line.position) }
 }
 
-fn paste_with_room(paste: LongPaste) {
+fn paste_with_room(paste: Paste) {
   @spare_rows += paste.missing_rows
-  @cursor.paste(paste.event)
+  @cursor.paste(TextEvent { text: paste.text })
   @spare_rows = 1
 }
 
@@ -149,7 +149,7 @@ pub view BondGrid() {
     label="Bond quotes"
     first_entry={maturity_column}
     last_entry={price_column}
-    on.long_paste={paste_with_room(value)}
+    on.paste={paste_with_room(value)}
   >
     view cell(line, field) { <Cell line={line} field={field}/> }
   </EntryGrid>

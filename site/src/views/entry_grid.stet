@@ -1,10 +1,12 @@
 // What the two grids share: Stet's grid, made to grow as rows are typed or pasted into it.
+import browser
 import fields
 import icons { Icon }
 import extra/data_table { Column, Width }
 import extra/data_table/cells { Cell }
 import extra/data_table/clipboard_text
 import extra/data_table/grid
+import ./grid_dates { entry_for_grid, paste_for_grid }
 import ./grid_news { grid_news }
 import ./scrolling
 
@@ -24,9 +26,8 @@ pub fn worked_column(field: Str, label: Str, width: Width, numeric: Bool = true)
   Column { ..column(field, label, width, numeric: numeric), cell_class: "worked" }
 }
 
-// A paste that the grid has turned down because it runs off the end. The grid's owner can add the
-// rows that are missing, and hand the event to its cursor again.
-pub data LongPaste { event: TextEvent, missing_rows: Int }
+// The grid's owner has to add the rows that a paste lacks, and then hand its text to the cursor.
+pub data Paste { text: Text, missing_rows: Int }
 
 // The columns from `first_entry` to `last_entry` are the ones that are typed in. The table has to
 // end with a blank row.
@@ -36,7 +37,7 @@ pub view EntryGrid<T: fields.Fields + Owned + Copy + Equal>(
   label: Str,
   first_entry: Size,
   last_entry: Size,
-  on.long_paste: LongPaste,
+  on.paste: Paste,
   cell: view(T, Text),
 ) {
   // A phone has no keys to begin an edit with, so there a tap does it.
@@ -57,12 +58,22 @@ pub view EntryGrid<T: fields.Fields + Owned + Copy + Equal>(
     scrolling.mark()
   }
 
-  fn check_paste(event: TextEvent) {
-    if event.in_text_field { return }
-    top = cursor.block?.top else return
-    missing_rows = top + clipboard_text.read(event.text).size - cursor.lines.size
-    if missing_rows > 0 { on.long_paste(LongPaste { event, missing_rows }) }
-    @news.explain_paste(event.text)
+  // This hears every paste on its way down the page, so that the grid never gets one as it came.
+  fn take_paste(event: ClipboardEvent, own: HTMLElement) {
+    focused = document.active_element else return
+    if not own.contains(focused) or focused.id == "{cursor.editor_id}" { return }
+    block = cursor.block else return
+    pasted = event.clipboard_data?.get_data("text/plain") else return
+    if pasted.is_empty() { return }
+    event.prevent_default()
+    event.stop_propagation()
+
+    on.paste(Paste {
+      text: paste_for_grid<T>(pasted, table.visible_columns, block),
+      missing_rows: max(0, block.top + clipboard_text.read(pasted).size - cursor.lines.size),
+    })
+
+    @news.explain_paste(pasted)
   }
 
   // After an entry, Tab off the last typed column, or Enter into the blank row, starts a new line.
@@ -80,7 +91,7 @@ pub view EntryGrid<T: fields.Fields + Owned + Copy + Equal>(
 
   <div
     class="entry-grid"
-    on.paste={check_paste(event)}
+    on.mount={window.on_paste(event => take_paste(event, element), capture: true)}
     role="presentation"
     on.pointerdown={note_press(event)}
     on.click={if @is_touch and cursor.editing is none { _ = cursor.begin() }}
@@ -88,20 +99,31 @@ pub view EntryGrid<T: fields.Fields + Owned + Copy + Equal>(
   >
     <grid.Grid table={table} cursor={cursor} label={label} cell={cell} class="scroller">
       view editor(editing) {
-        <input
-          id={cursor.editor_id}
-          aria-label={editing.column.label}
-          aria-invalid={editing.problem is not none}
-          autocomplete="off"
-          value={editing.text}
-          on.input={cursor.set_text(value)}
-          on.keydown={press_in_editor(event)}
-          on.blur={_ = cursor.keep()}
-        />
+        <Editor cursor={cursor} editing={editing} on.keydown={press_in_editor(event)}/>
       }
     </grid.Grid>
     <p class="grid-news reworded" role="status">{@news.shown}</p>
   </div>
+}
+
+// The field shows the text as it's typed, and the cursor has it as it's to be read.
+view Editor<T: fields.Fields + Owned + Copy>(
+  cursor: grid.cursor<T>,
+  editing: grid.Editing<T>,
+  ...input,
+) {
+  var typed = editing.text
+
+  <input
+    id={cursor.editor_id}
+    aria-label={editing.column.label}
+    aria-invalid={editing.problem is not none}
+    autocomplete="off"
+    value={edit @typed}
+    on.input={cursor.set_text(entry_for_grid<T>(@typed, [editing.column]))}
+    on.blur={_ = cursor.keep()}
+    ...
+  />
 }
 
 // The next row slides under the pointer, so the second click of a double click mustn't remove it.

@@ -203,6 +203,34 @@ test "a date is the same typed or pasted, in the reader's order, and is refused 
   expect saved_dates(tab, bonds) == [meant]
 }
 
+test "an open entry shows what's typed or pasted into it, and keeps that through a double click" {
+  tab = open_sheet(desk_sheet())
+  editor = css("{bonds} input[aria-label='Maturity']")
+  tab.click(cell(bonds, 5, 2))
+  key_in(tab, "2/15/")
+  tab.paste(editor, "46")
+  tab.double_click(editor)
+  expect tab.value(editor) == "2/15/46"
+  tab.click(cell(bonds, 1, 4))
+  expect tab.texts(cell(bonds, 5, 2)) == ["15 Feb 2046"]
+}
+
+test "a paste goes to the grid that has the focus, and to no other" {
+  tab = open_sheet(desk_sheet())
+  tab.click(cell(bonds, 5, 2))
+  paste_at(tab, expected, 3, 2, "2/15/46")
+  expect tab.texts(cell(expected, 3, 2)) == ["15 Feb 2046"]
+  expect tab.texts(cell(bonds, 5, 2)) == ["15 Feb 2037"]
+}
+
+test "one date that's pasted over a block has its year in every row" {
+  tab = open_sheet(desk_sheet())
+  tab.click(cell(bonds, 4, 2))
+  for key in ["shift+left", "shift+down"] { tab.press(key) }
+  tab.paste(css("{bonds} table"), "2/15/46")
+  expect desk.column(tab, bonds, 2)[3..5] == ["15 Feb 2046", "15 Feb 2046"]
+}
+
 // The texts that a column takes, and those that it refuses. One that isn't typed in refuses none.
 data Texts { label: Text, good: List<Text> = ["n/a"], bad: List<Text> = [], reason: Text = "" }
 

@@ -5,6 +5,7 @@ import extra/data_table/cells { Cell }
 import extra/data_table/clipboard_text
 import extra/data_table/grid
 import ../rules/schedule { day_misfit }
+import ./grid_dates { entry_for_grid, holds_dates }
 
 // How the grid's news begins when a cell of a paste can't be read. It gives no other sign of that.
 const refused = "Nothing was changed."
@@ -29,7 +30,7 @@ pub helper grid_news<T: fields.Fields + Owned + Copy>(
   // A column's label and the reason, out of what the grid said. For a date, the grid's own reason
   // gives no form that works.
   fn complaint(column: Column, said: Str) -> Text {
-    is_date = fields.blank<T>.any(field => field.name == column.field and field.kind is :date)
+    is_date = holds_dates<T>(column)
     reason = if is_date { day_misfit } else { said.cut_text("{column.label}: ").1 else said }
     "{column.label}: {reason}"
   }
@@ -44,8 +45,9 @@ pub helper grid_news<T: fields.Fields + Owned + Copy>(
   // Why a column doesn't take a text, or none if it does.
   fn complaint_about(text: Str, column: Size) -> Text? {
     @trial.go_to(Cell { line: 0, column })
-    @trial.paste(TextEvent { text: clipboard_text.write([[text]]) })
-    complaint(table.visible_columns[column], try @trial.news.strip_prefix(refused))
+    under = table.visible_columns[column]
+    @trial.paste(TextEvent { text: clipboard_text.write([[entry_for_grid<T>(text, [under])]]) })
+    complaint(under, try @trial.news.strip_prefix(refused))
   }
 
   // To be called once the grid has had the paste.

@@ -9,7 +9,7 @@ import ../rules/payments { Outlook }
 import ../rules/schedule { Day }
 import ../rules/sheet { PaymentRow }
 import ../worksheet
-import ./entry_grid { EntryGrid, LongPaste, RemoveButton, column, worked_column }
+import ./entry_grid { EntryGrid, Paste, RemoveButton, column, worked_column }
 
 data Line {
   position: Size,
@@ -86,9 +86,9 @@ fn press_control(line: Line) {
   if @cursor.cell?.column == remove_column { worksheet.remove_payment(line.position) }
 }
 
-fn paste_with_room(paste: LongPaste) {
+fn paste_with_room(paste: Paste) {
   @spare_rows += paste.missing_rows
-  @cursor.paste(paste.event)
+  @cursor.paste(TextEvent { text: paste.text })
   @spare_rows = 1
 }
 
@@ -99,7 +99,7 @@ pub view PaymentGrid() {
     label="Expected payments"
     first_entry={label_column}
     last_entry={amount_column}
-    on.long_paste={paste_with_room(value)}
+    on.paste={paste_with_room(value)}
   >
     view cell(line, field) { <Cell line={line} field={field}/> }
   </EntryGrid>
