@@ -46,6 +46,9 @@ test amount {
   "(4,000)"      => "-4000"
   "(-4)"         => "refused"
   "1,5"          => "refused"
+  "0,250m"       => "refused"
+  "1234,567"     => "refused"
+  "-,500"        => "refused"
   "1.000,50"     => "refused"
   "0.001"        => "refused"
   "1001bn"       => "refused"
