@@ -62,3 +62,18 @@ test "what's saved reads back the same" (a: Price, b: Coupon, c: Amount) {
 test "any text is either read or refused" (text: Text) {
   expect [price(text), coupon(text), amount(text)].all(read => not read.is_empty())
 }
+
+data Digit { value: Int where 0 <= it <= 9, follows_comma: Bool }
+
+type Digits = List<Digit> where 1 <= it.size <= 8
+
+test "a comma is taken only where the page would write one" (digits: Digits) {
+  (sign, (ending, scale)) = (each("", "-", "+"), each(("", 1), (".00", 1), ("k", 1000)))
+  typed = digits.map(digit => "{if digit.follows_comma { "," } else { "" }}{digit.value}").join("")
+  size = typed.replace(",", "").to_int() else panic("it's all digits")
+  is_written_so = not typed.has(',') or typed == size.with_commas()
+  meant = scale * if sign == "-" { -size } else { size }
+
+  expect amount("{sign}{typed}{ending}") == if is_written_so { "{meant}" } else { "refused" }
+  expect amount("{sign}{size.with_commas()}{ending}") == "{meant}"
+}
