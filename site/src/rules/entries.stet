@@ -95,10 +95,14 @@ fn split_scale(text: Str) -> (Text, Int) {
   (text, 0)
 }
 
-// Commas are only for thousands, so that "1,5" is refused and not read as 15.
+// Commas are only for thousands, so that "1,5" and "0,250" are refused and not read as 15 and 250.
 fn without_commas(number: Str) -> Text? {
+  if not number.has(',') { return number }
   (whole, fraction) = number.cut('.')
-  groups = whole.split(',').list()
-  if groups[1..].any(group => group.size != 3) or (fraction?.has(',') else false) { return none }
+  grouped = (try whole.replace(",", "").to_int()).with_commas()
+  if grouped != (whole.strip_prefix("+") else whole) or (fraction?.has(',') else false) {
+    return none
+  }
+
   number.replace(",", "")
 }
