@@ -72,6 +72,15 @@ test "a bond that's unticked leaves the curve, which then prices it differently"
   expect tab.is_checked("Use the 4% 31 Aug 2029")
 }
 
+test "a bond that's entered where an unticked one was cleared is in the curve" {
+  tab = open_sheet(desk_sheet())
+  tab.click("Use the 6% 15 Jan 2028")
+  tab.click(cell(bonds, 2, 2))
+  for key in ["shift+right", "shift+right", "delete"] { tab.press(key) }
+  paste_at(tab, bonds, 2, 2, "2028-01-15\t6\t101.85")
+  expect rows(tab, bonds) == rows(open_sheet(desk_sheet()), bonds)
+}
+
 test "a bond that the curve can't use says why" {
   tab = open_sheet(desk_sheet())
   paste_at(tab, bonds, 6, 2, "2028-01-15\t0\t96\n2040-01-15\t9\t9.5\n2027-01-15\t2\t100")
