@@ -31,8 +31,8 @@ pub fn PaymentRow.is_blank(self) -> Bool { @label.is_blank() and @date is none a
 
 // A position past the end adds rows, and blank rows at the end are dropped.
 pub fn Sheet.put_bond(edit self, position: Size, row: BondRow) {
-  // The row is kept as it's typed, and no other is touched.
-  claim if not row.is_blank() { @bonds.get(position) == row }
+  // The row is kept as it's typed, and no other is touched. One that's cleared is as good as new.
+  claim (@bonds.get(position) else BondRow {}) == if row.is_blank() { BondRow {} } else { row }
   claim every i, other in old @bonds { i == position or other.is_blank() or @bonds.get(i) == other }
   claim every i, other in @bonds {
     i == position or other.is_blank() or (old @bonds).get(i) == other
@@ -52,7 +52,8 @@ pub fn Sheet.put_bond(edit self, position: Size, row: BondRow) {
 }
 
 pub fn Sheet.put_payment(edit self, position: Size, row: PaymentRow) {
-  claim if not row.is_blank() { @payments.get(position) == row }
+  claim (@payments.get(position) else PaymentRow {})
+    == if row.is_blank() { PaymentRow {} } else { row }
   claim every i, other in old @payments {
     i == position or other.is_blank() or @payments.get(i) == other
   }
