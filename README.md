@@ -83,8 +83,9 @@ payments fall on just those dates.
 
 **Also proved:**
 
-- An edit keeps the row as it's entered, and touches no other row that has an entry. Removing a row
-  removes just that one, and sorting drops only blank ones.
+- An edit keeps the row as it's entered, and touches no other row that has an entry. A row that's
+  cleared is as good as new, so it's ticked. Removing a row removes just that one, and sorting drops
+  only blank ones.
 - Once there's a curve, each payment with an amount and a date from settlement to the last maturity
   is counted once, at that amount and date. None before settlement is counted.
 - Payments have no sensitivity to a bond if they all fall by the maturity before it.

@@ -47,7 +47,7 @@ pub fn Sheet.put_bond(edit self, position: Size, row: BondRow) {
   }
 
   while @bonds.size <= position { @bonds.push(BondRow {}) }
-  @bonds[position] = row
+  @bonds[position] = if row.is_blank() { BondRow {} } else { row }
   while @bonds.last()?.is_blank() else false { @bonds.pop() }
 }
 
@@ -65,7 +65,7 @@ pub fn Sheet.put_payment(edit self, position: Size, row: PaymentRow) {
   claim identical(self, Sheet { ..old self, payments: @payments })
 
   while @payments.size <= position { @payments.push(PaymentRow {}) }
-  @payments[position] = row
+  @payments[position] = if row.is_blank() { PaymentRow {} } else { row }
   while @payments.last()?.is_blank() else false { @payments.pop() }
 }
 
