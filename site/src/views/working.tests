@@ -28,6 +28,15 @@ test "a bond's step shows its sum, and coupon dates that keep to the 31st" {
   ]
 }
 
+test "a bond with no coupon has one payment" {
+  tab = open_sheet(desk_sheet())
+  paste_at(tab, bonds, 6, 2, "2030-01-15\t0\t88.2")
+  expect tab.texts(css(".sum > div"))[2..4]
+    == ["0 coupons valued by shorter bonds − 0.0000", "Left for 1 later payment = 88.2000"]
+  tab.click("Its 1 payment, date by date")
+  expect rows(tab, "#working") == ["15 Jan 2030 100.0000 0.882000 88.2000 This step"]
+}
+
 test "the steps go by maturity, and not by the order of the rows" {
   var sheet = desk_sheet()
   sheet.bonds.reverse()
