@@ -1,5 +1,7 @@
 import test_tabs { css, wait }
 import ../desk { bonds, cell, desk_sheet, open_sheet, paste_at, rows }
+import ../rules/entries { Coupon }
+import ../rules/markets { owed_by }
 
 with test_tabs
 
@@ -35,6 +37,22 @@ test "a bond with no coupon has one payment" {
     == ["0 coupons valued by shorter bonds − 0.0000", "Left for 1 later payment = 88.2000"]
   tab.click("Its 1 payment, date by date")
   expect rows(tab, "#working") == ["15 Jan 2030 100.0000 0.882000 88.2000 This step"]
+}
+
+test "a step counts and lists just the days on which its bond's holder is paid" {
+  var sheet = desk_sheet()
+  sheet.convention.frequency = each(:annual, :semiannual, :quarterly)
+  sheet.bonds[2].coupon = Coupon.read(each("0", "0.001", "4"))
+  paid = owed_by(sheet, sheet.bonds[2]).flows.filter(flow => flow.amount > 0.0)
+  early = paid.count(flow => flow.day <= 365)
+  tab = open_sheet(sheet)
+  tab.click(cell(bonds, 3, 2))
+  tab.click("Its {paid.size.with_noun("payment", "payments")}, date by date")
+
+  expect rows(tab, "#working").size == paid.size
+  labels = tab.texts(css(".sum dt"))
+  expect labels[2].starts_with("{early} coupon")
+  expect labels[3].starts_with("Left for {paid.size - early} later")
 }
 
 test "the steps go by maturity, and not by the order of the rows" {
