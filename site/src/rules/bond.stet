@@ -91,6 +91,9 @@ pub spec fn has_terms(bond: Bond, quote: Quote, settlement: Day, convention: Con
 // The bond apart from its id, which changes whenever a row above it is added or removed.
 pub spec fn Bond.unnumbered(self) -> Bond { Bond { ..self, id: 0 } }
 
+// A bond with no coupon still has a flow on each coupon date, since its yield compounds on those.
+pub fn Bond.payments(self) -> List<Flow> { @flows.filter(flow => flow.amount > 0.0) }
+
 // What a buyer pays.
 pub fn Bond.dirty_price(self) -> F64 { @clean_price + @accrued }
 

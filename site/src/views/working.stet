@@ -59,7 +59,7 @@ view Step(curve: Curve, step: Size) {
     <Sum curve={curve} segment={segment}/>
     <details>
       <summary>
-        "Its {segment.bond.flows.size.with_noun("payment", "payments")}, date by date"
+        "Its {segment.bond.payments().size.with_noun("payment", "payments")}, date by date"
       </summary>
       <Schedule curve={curve} segment={segment}/>
     </details>
@@ -73,8 +73,8 @@ fn go_to_step(step: Int) {
 
 view Sum(curve: Curve, segment: Segment) {
   bond = segment.bond
-  early = bond.flows.filter(flow => flow.day <= segment.start_day)
-  later = (bond.flows.size - early.size).with_noun("later payment", "later payments")
+  early = bond.payments().filter(flow => flow.day <= segment.start_day)
+  later = (bond.payments().size - early.size).with_noun("later payment", "later payments")
   (from, to) = (worksheet.date_text(segment.start_day), worksheet.date_text(segment.end_day()))
 
   <dl class="sum">
@@ -114,7 +114,7 @@ data Payment { date: Text, amount: Text, discount: Text, value: Text, source: Te
 Payment is fields.Fields
 
 view Schedule(curve: Curve, segment: Segment) {
-  live payments = segment.bond.flows.map(flow => Payment {
+  live payments = segment.bond.payments().map(flow => Payment {
     date: worksheet.date_text(flow.day),
     amount: figures.price(flow.amount),
     discount: figures.discount(curve.discount(flow.day)),
