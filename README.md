@@ -45,6 +45,7 @@ and Ctrl+Z undoes the last 200 changes, until the page is reloaded.
   the column and the reason for the first cell that can't be read. Lines count from the top of the
   paste, empty ones too, and a line break inside a spreadsheet's cell doesn't begin one. A paste
   that runs off the grid's right edge is told only that it doesn't fit.
+- Commas in an amount are only for its thousands, so `0,250m` is refused.
 - In both grids, the reason that an entry is refused gives a form that works, such as `2031-02-15`
   for a date.
 
@@ -52,8 +53,8 @@ and Ctrl+Z undoes the last 200 changes, until the page is reloaded.
 
 The proofs are about the code in site/src/rules, with its floating-point arithmetic as it runs.
 They cover the calls that return. Making a bond and fitting one are proved to end without a panic,
-and for the rest that's only tested. No proof reaches the page, or the reading of typed text: they
-start from the values in a row.
+and building the curve is proved to end. For the rest that's only tested. No proof reaches the page,
+or the reading of typed text: they start from the values in a row.
 
 **The finished curve reprices every included bond.** It's proved that for every row that's in the
 curve, its payments at the curve's discount factors, less accrued interest, give back the typed
@@ -85,9 +86,12 @@ payments fall on just those dates.
 
 - An edit keeps the row as it's entered, and touches no other row that has an entry. A row that's
   cleared is as good as new, so it's ticked. Removing a row removes just that one, and sorting drops
-  only blank ones.
+  only those with no entry. None of these changes the other grid or a setting.
+- A year of two digits is put in the century that's described above. Finding it in the text is only
+  tested.
 - Once there's a curve, each payment with an amount and a date from settlement to the last maturity
-  is counted once, at that amount and date. None before settlement is counted.
+  is counted once, at that amount and date. So is a later one, unless its discount factor is over
+  1000. None is counted before settlement, or without a curve.
 - Payments have no sensitivity to a bond if they all fall by the maturity before it.
 
 **Only tested:** the curve's shape between and after maturities, and that its rates agree with its

@@ -43,6 +43,7 @@ fn Segment.log_discount(self, day: Int) -> F64 {
 // Works from the shortest bond to the longest. A bond is left out if no rate gives its price, or if
 // one that's listed before it has taken its maturity.
 pub fn Curve.new(bonds: [Bond]) -> Curve {
+  claim terminates
   claim identical(result.segments, built_through(bonds, Int.max_value()))
   claim every segment in result.segments {
     any bond in bonds { identical(bond, segment.bond) }
@@ -50,6 +51,7 @@ pub fn Curve.new(bonds: [Bond]) -> Curve {
 
   var segments = List<Segment>(), day = 0
   while next_maturity(bonds, day) is some(next) {
+    decreases 7_000_000 - day
     invariant are_joined(segments) and end_day(segments) <= day
     invariant day >= 0 and identical(segments, built_through(bonds, day))
 
@@ -173,7 +175,7 @@ pub fn Curve.has_same_rates(self, other: Curve) -> Bool {
 }
 
 fn next_maturity(bonds: [Bond], day: Int) -> Int? {
-  claim if result is some(next) { next > day }
+  claim if result is some(next) { day < next <= 7_000_000 }
   claim every bond in bonds {
     bond.maturity_day <= day or (result is some(next) and next <= bond.maturity_day)
   }

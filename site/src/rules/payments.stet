@@ -24,6 +24,17 @@ pub fn outlook_of(row: PaymentRow, settlement: Day, curve: Curve) -> Outlook {
     result is :due(_)
   }
 
+  // Nor does a later one, unless it would be worth over a thousand times its amount.
+  claim if (row.date, row.amount) is (some(date), some(_))
+      and not curve.segments.is_empty()
+      and date >= settlement
+      and curve.discount(time.days_between(settlement, date)) <= 1000.0 {
+    result is :due(_)
+  }
+
+  // With no bonds, every discount factor is 1, which mustn't pass for a value.
+  claim if curve.segments.is_empty() { result is not :due(_) }
+
   if row.is_blank() { return :blank }
   (some(date), some(amount)) = (row.date, row.amount) else return :unfinished
   day = time.days_between(settlement, date)

@@ -29,6 +29,15 @@ pub fn BondRow.is_blank(self) -> Bool { @maturity is none and @coupon is none an
 
 pub fn PaymentRow.is_blank(self) -> Bool { @label.is_blank() and @date is none and @amount is none }
 
+// A blank row may be dropped, so none that has an entry can count as one.
+claim every row: BondRow {
+  row.is_blank() == (row == BondRow { is_included: row.is_included })
+}
+
+claim every row: PaymentRow {
+  row.is_blank() == (row.label.is_blank() and row == PaymentRow { label: row.label })
+}
+
 // A position past the end adds rows, and blank rows at the end are dropped.
 pub fn Sheet.put_bond(edit self, position: Size, row: BondRow) {
   // The row is kept as it's typed, and no other is touched. One that's cleared is as good as new.
@@ -72,7 +81,11 @@ pub fn Sheet.put_payment(edit self, position: Size, row: PaymentRow) {
 pub fn Sheet.remove_bond(edit self, position: Size) {
   claim if position < old @bonds.size {
     @bonds == old @bonds[..position] + old @bonds[position + 1..]
+  } else {
+    @bonds == old @bonds
   }
+
+  claim identical(self, Sheet { ..old self, bonds: @bonds })
 
   claim every day: Int {
     if (old self).matures_after(position, day) { agree_through(old self, self, day) }
@@ -84,7 +97,11 @@ pub fn Sheet.remove_bond(edit self, position: Size) {
 pub fn Sheet.remove_payment(edit self, position: Size) {
   claim if position < old @payments.size {
     @payments == old @payments[..position] + old @payments[position + 1..]
+  } else {
+    @payments == old @payments
   }
+
+  claim identical(self, Sheet { ..old self, payments: @payments })
 
   if position < @payments.size { @payments.remove(position) }
 }
@@ -92,6 +109,7 @@ pub fn Sheet.remove_payment(edit self, position: Size) {
 // The sort is stable, so of two bonds with one maturity, the same one stays in the curve.
 pub fn Sheet.sort_bonds(edit self) {
   claim is_permutation(@bonds, old @bonds.filter(row => not row.is_blank()))
+  claim identical(self, Sheet { ..old self, bonds: @bonds })
 
   @bonds.retain(row => not row.is_blank())
   @bonds.sort_by(row => row.maturity?.day_number() else Int.max_value())
