@@ -38,9 +38,9 @@ and Ctrl+Z undoes the last 200 changes, until the page is reloaded.
   a good guess and no more. It takes three bonds, and names five at most.
 - A payment on the settlement date is worth its amount, and an earlier one isn't counted.
 - "Today" in a value means the settlement date, which stays as it was saved until it's changed.
-- Dates run from 1900 to 2199, and one in a grid needs its year. A year of two digits is from fifty
-  years before settlement to 49 after, so that `2/15/56` is in 2056. `3/7/31` is in March or July by
-  the browser's kind of English, and is in March if its language is another.
+- Dates run from 1900 to 2199, and one in a grid needs its year. Within that range, a year of two
+  digits is from fifty years before settlement to 49 after, so that `2/15/56` is in 2056.
+- `3/7/31` is in March or July by the browser's kind of English. In another language, it's in March.
 - A paste is taken whole or not at all. A refusal gives the line, the text (up to 40 characters),
   the column and the reason for the first cell that can't be read. Lines count from the top of the
   paste, empty ones too, and a line break inside a spreadsheet's cell doesn't begin one. A paste
@@ -121,7 +121,7 @@ draws.
 
 The tables are extra/data_table and its grid, and undo, menus, toasts, tooltips and shortcuts are
 Stet's too. The grid has a cell editor of our own, so that Tab and Enter can start a new row, and a
-status line of our own, so that a refusal can say more. It reads the dates, but is given each one
+status line of our own, so that a refusal can say more. Each date is handed to the grid to read
 with its year in full. Stet has no part for charts, so that's plain SVG. extra/panes was left out,
 since the bond grid has a fixed width and the chart takes the rest, and widgets/dialog, since undo
 takes the place of asking.
