@@ -69,3 +69,32 @@ pub fn paste_at(tab: BrowserTab, grid: Str, row: Int, column: Int, text: Str) {
   tab.click(cell(grid, row, column))
   tab.paste(css("{grid} table"), text)
 }
+
+pub fn put(tab: BrowserTab, table: Str, column: Int, text: Str, is_typed: Bool) {
+  if is_typed {
+    enter(tab, cell(table, 1, column), text)
+  } else {
+    paste_at(tab, table, 1, column, text)
+  }
+}
+
+// What's said under a grid.
+pub fn news(tab: BrowserTab, table: Str) -> Text {
+  tab.texts(css("{table} .entry-grid [role=status]")).join(" ")
+}
+
+pub fn refusal(line: Int, text: Str, label: Str, reason: Str) -> Text {
+  "Nothing was changed. Line {line} of the paste has \"{text}\" under {label}: {reason}"
+}
+
+// A grid draws only the rows that are in view, so these come from what's saved.
+pub fn saved_dates(tab: BrowserTab, table: Str) -> List<Text> {
+  sheet = json.try_decode<Sheet>(tab.stored(:local, "worksheet") else "") else panic("it's saved")
+  dates = if table == bonds {
+    sheet.bonds.filter_map(row => row.maturity)
+  } else {
+    sheet.payments.filter_map(row => row.date)
+  }
+
+  dates.map(date => "{date}")
+}

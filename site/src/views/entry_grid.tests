@@ -1,7 +1,7 @@
-import json
 import test_tabs { BrowserTab, css }
 import ../desk {
-  bonds, cell, desk_sheet, empty_sheet, enter, expected, key_in, open_sheet, paste_at, rows,
+  bonds, cell, desk_sheet, empty_sheet, enter, expected, key_in, news, open_sheet, paste_at, put,
+  refusal, rows, saved_dates,
 }
 import ../rules/samples { day }
 import ../rules/sheet { Sheet }
@@ -12,15 +12,6 @@ const price_reason = "must be a price above 0 and under 1000, such as 99.52 or 9
 const coupon_reason = "must be a percentage from 0 to 100, such as 4.25 or 4 1/4"
 const date_reason = "must be a date from 1900 to 2199, such as 2031-02-15"
 const amount_reason = "must be an amount up to a trillion, such as 250,000 or -1.5m"
-
-// What's said under a grid.
-fn news(tab: BrowserTab, table: Str) -> Text {
-  tab.texts(css("{table} .entry-grid [role=status]")).join(" ")
-}
-
-fn refusal(line: Int, text: Str, label: Str, reason: Str) -> Text {
-  "Nothing was changed. Line {line} of the paste has \"{text}\" under {label}: {reason}"
-}
 
 test "a refused paste names its wrong cell, until one is taken" {
   tab = open_sheet(empty_sheet())
@@ -152,18 +143,6 @@ test "a date with no year is refused, so Feb-28 and a coupon aren't taken for da
   tab.paste(css("{bonds} table"), "2031-02-15\t4.25\t99.52")
   expect news(tab, bonds) == refusal(1, "4.25", "Maturity", date_reason)
   expect rows(tab, bonds) == before
-}
-
-// A grid draws only the rows that are in view, so these come from what's saved.
-fn saved_dates(tab: BrowserTab, table: Str) -> List<Text> {
-  sheet = json.try_decode<Sheet>(tab.stored(:local, "worksheet") else "") else panic("it's saved")
-  dates = if table == bonds {
-    sheet.bonds.filter_map(row => row.maturity)
-  } else {
-    sheet.payments.filter_map(row => row.date)
-  }
-
-  dates.map(date => "{date}")
 }
 
 fn forms_of_march_7(year: Str) -> List<Text> {
@@ -347,13 +326,5 @@ test "whatever a column refuses, typed or pasted, its reason gives a form that i
         tab.click("Undo")
       }
     }
-  }
-}
-
-fn put(tab: BrowserTab, table: Str, column: Int, text: Str, is_typed: Bool) {
-  if is_typed {
-    enter(tab, cell(table, 1, column), text)
-  } else {
-    paste_at(tab, table, 1, column, text)
   }
 }
