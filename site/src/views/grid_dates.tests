@@ -1,7 +1,8 @@
-import test_tabs
+import test_tabs { css }
 import ../desk {
-  bonds, empty_sheet, expected, news, open_sheet, paste_at, put, refusal, saved_dates,
+  bonds, cell, empty_sheet, expected, news, open_sheet, paste_at, put, refusal, saved_dates,
 }
+import ../rules/samples { day }
 
 with test_tabs
 
@@ -44,4 +45,65 @@ test "a date with two meanings is told so, and one with none isn't" {
 
   put(tab, bonds, 2, "02.03.2031", true)
   expect news(tab, bonds) == "Maturity: {two_dates}" and tab.is_disabled("Undo")
+}
+
+// Ways to write two numbers and then the year 2032, which has a 29 February.
+fn forms(first: Int, second: Int) -> List<Text> {
+  (one, other) = (first.zero_pad(2), second.zero_pad(2))
+  [
+    "{first}/{second}/2032", "{one}-{other}-2032", "{one}.{other}.2032", "{first}. {second}. 2032",
+    "{first} {second} 2032", "{first}/{second}/32", "{one}.{other}.32",
+  ]
+}
+
+test "in a browser that isn't English, each day is taken in any order that can't be mistaken" {
+  set_time_limit(120s)
+  var pasted = List<Text>(), meant = List<Text>()
+  for date in day("2032-01-01").through(day("2032-12-31")) {
+    if date.day <= 12 and date.day != date.month { continue }
+    both_ways = forms(date.day, date.month) + forms(date.month, date.day)
+    pasted += both_ways
+    meant += List.filled(both_ways.size, "{date}")
+  }
+
+  tab = open_sheet(empty_sheet(), language: each("de-CH", "ja"))
+  paste_at(tab, expected, 1, 2, pasted.join("\n"))
+  expect saved_dates(tab, expected) == meant
+}
+
+test "in a browser that isn't English, no date that can be read both ways is taken" {
+  set_time_limit(120s)
+  tab = open_sheet(empty_sheet(), language: "fr")
+  tab.click(cell(bonds, 1, 2))
+
+  for first in 1..=12 {
+    for second in 1..=12 {
+      if first == second { continue }
+      choices = forms(first, second) + ["{first}th {second} 2032", "({first}–{second}–'32)"]
+      text = choices[(first + second) % choices.size]
+      tab.paste(css("{bonds} table"), text)
+      expect news(tab, bonds) == refusal(1, text, "Maturity", two_dates)
+    }
+  }
+}
+
+test "a reader who writes the year first doesn't have it taken for the day" {
+  (language, is_year_first) = each(("ja", true), ("sv", true), ("de", false))
+  tab = open_sheet(empty_sheet(), language: language)
+  paste_at(tab, bonds, 1, 2, "29-08-31")
+  if is_year_first {
+    expect news(tab, bonds) == refusal(1, "29-08-31", "Maturity", two_dates)
+  } else {
+    expect saved_dates(tab, bonds) == ["2031-08-29"]
+  }
+}
+
+test "in German, a date that the grid shows can be opened and have just its year changed" {
+  tab = open_sheet(empty_sheet(), language: "de")
+  paste_at(tab, bonds, 1, 2, "3 Jul 2031")
+  tab.press("enter")
+  editor = css("{bonds} input[aria-label='Maturity']")
+  tab.type(editor, tab.value(editor).replace("2031", "2032"))
+  tab.press("enter")
+  expect saved_dates(tab, bonds) == ["2032-07-03"]
 }
