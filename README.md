@@ -40,7 +40,11 @@ and Ctrl+Z undoes the last 200 changes, until the page is reloaded.
 - "Today" in a value means the settlement date, which stays as it was saved until it's changed.
 - Dates run from 1900 to 2199, and one in a grid needs its year. Within that range, a year of two
   digits is from fifty years before settlement to 49 after, so that `2/15/56` is in 2056.
-- `3/7/31` is in March or July by the browser's kind of English. In another language, it's in March.
+- `3/7/31` is in March or July by the browser's kind of English. In another language the page never
+  guesses: a date in figures with its year last is taken if it can mean only one day, as `15/2/2031`
+  and `2/15/2031` can, and is refused if it can mean two. Where the language puts the year first, as
+  Japanese and Swedish do, `29-08-31` can mean two as well.
+- A date that's refused for having two meanings is told so. In US English, `02.03.2031` is one.
 - A paste is taken whole or not at all. A refusal gives the line, the text (up to 40 characters),
   the column and the reason for the first cell that can't be read. Lines count from the top of the
   paste, empty ones too, and a line break inside a spreadsheet's cell doesn't begin one. A paste
@@ -89,6 +93,8 @@ payments fall on just those dates.
   only those with no entry. None of these changes the other grid or a setting.
 - A year of two digits is put in the century that's described above. Finding it in the text is only
   tested.
+- Two numbers and a year are given just the dates that they name in either order. Finding them in
+  the text, and refusing it if there are two, are only tested.
 - Once there's a curve, each payment with an amount and a date from settlement to the last maturity
   is counted once, at that amount and date. So is a later one, unless its discount factor is over
   1000. None is counted before settlement, or without a curve.
@@ -122,6 +128,6 @@ draws.
 The tables are extra/data_table and its grid, and undo, menus, toasts, tooltips and shortcuts are
 Stet's too. The grid has a cell editor of our own, so that Tab and Enter can start a new row, and a
 status line of our own, so that a refusal can say more. Each date is handed to the grid to read
-with its year in full. Stet has no part for charts, so that's plain SVG. extra/panes was left out,
+with its year in full and, unless the browser is in English, its day and month settled. Stet has no part for charts, so that's plain SVG. extra/panes was left out,
 since the bond grid has a fixed width and the chart takes the rest, and widgets/dialog, since undo
 takes the place of asking.

@@ -7,6 +7,9 @@ pub type Day = Date where 1900 <= it.year <= 2199, "must be a date from 1900 to 
 // What's said of any text that isn't a Day.
 pub const day_misfit = "must be a date from 1900 to 2199, such as 2031-02-15"
 
+// What's said of a text whose day and month can't be told apart.
+pub const two_days_misfit = "could be more than one date, so put the year first, such as 2031-02-15"
+
 pub table Frequency | months: Int | label: Str {
   annual            | 12          | "Once a year"
   semiannual        | 6           | "Twice a year"

@@ -1,4 +1,6 @@
-// Writes a typed date's year in full, so that nothing that reads the date has to guess at it.
+// Writes a typed date's year in full, and finds the days that its figures can mean, so that nothing
+// that reads the date has to guess at it.
+import time { Date }
 import unicode
 import ./schedule { Day }
 
@@ -32,6 +34,52 @@ pub fn with_full_year(text: Str, settlement: Day, is_year_first: Bool) -> Text? 
   var texts = parts.map(part => part.text)
   texts[at] = "{year_ending_in(try parts[at].text.parse_digits(10), settlement)}"
   texts.join("")
+}
+
+// The dates that two numbers can name in a year, whichever of them is the month.
+fn dates_named(one: Int, other: Int, year: Int) -> List<Date> {
+  claim every date: Date {
+    result.has(date)
+      == (date.year == year and [(one, other), (other, one)].has((date.month, date.day)))
+  }
+
+  claim result.size <= 2 and (result.size < 2 or result[0] != result[1])
+
+  var dates = List<Date>()
+  if Date.of(year, one, other) is some(date) { dates.push(date) }
+  if one != other and Date.of(year, other, one) is some(date) { dates.push(date) }
+  dates
+}
+
+// The dates that a text of three numbers with its year last can mean, if it isn't known which is
+// the month. It's none if the text leaves no doubt of that, as 3 Jul 2031 and 2031-07-03 don't. If
+// the reader's language puts the year first, 29-08-31 can also be in 2029.
+pub fn meanings(text: Str, settlement: Day, puts_year_first: Bool) -> List<Date>? {
+  [one, other, year] =
+    numbers_in(with_full_year(text, settlement, false) else text) else return none
+  if one > 999 { return none }
+
+  var dates = dates_named(one, other, year)
+  if puts_year_first
+      and not dates.is_empty()
+      and numbers_in(with_full_year(text, settlement, true) else "") is [early_year, month, day]
+      and Date.of(early_year, month, day) is some(date)
+      and not dates.has(date) {
+    dates.push(date)
+  }
+
+  dates
+}
+
+fn numbers_in(text: Str) -> List<Int> {
+  split_at_numbers(text).filter_map(part => part.text.parse_digits(10))
+}
+
+// Puts `numbers` in place of the text's own, and keeps all that's between them.
+pub fn with_numbers(text: Str, numbers: [Int]) -> Text {
+  var parts = split_at_numbers(text)
+  for index, number in numbers { parts[2 * index + 1].text = "{number}" }
+  parts.map(part => part.text).join("")
 }
 
 // A number's digits are ASCII here, whatever script they were typed in.

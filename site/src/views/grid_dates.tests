@@ -107,3 +107,11 @@ test "in German, a date that the grid shows can be opened and have just its year
   tab.press("enter")
   expect saved_dates(tab, bonds) == ["2032-07-03"]
 }
+
+test "in German, three numbers aren't a date unless they're written as one" {
+  tab = open_sheet(empty_sheet(), language: "de")
+  for text in ["15:10:30", "15 Feb 10:30", "30/2/2031", "3 2031 7", "15/2/1850", "15.2."] {
+    paste_at(tab, bonds, 1, 2, text)
+    expect news(tab, bonds) == refusal(1, text, "Maturity", no_day)
+  }
+}

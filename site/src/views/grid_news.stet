@@ -4,8 +4,7 @@ import extra/data_table { Column }
 import extra/data_table/cells { Cell }
 import extra/data_table/clipboard_text
 import extra/data_table/grid
-import ../rules/schedule { day_misfit }
-import ./grid_dates { entry_for_grid, holds_dates }
+import ./grid_dates { date_misfit, entry_for_grid, holds_dates }
 
 // How the grid's news begins when a cell of a paste can't be read. It gives no other sign of that.
 const refused = "Nothing was changed."
@@ -22,16 +21,15 @@ pub helper grid_news<T: fields.Fields + Owned + Copy>(
   pub live shown: Text = if cursor.news.starts_with(refused) {
     @paste_refusal
   } else if cursor.editing is some(editing) and editing.problem is some(problem) {
-    complaint(editing.column, problem)
+    complaint(editing.column, editing.text, problem)
   } else {
     cursor.news
   }
 
-  // A column's label and the reason, out of what the grid said. For a date, the grid's own reason
-  // gives no form that works.
-  fn complaint(column: Column, said: Str) -> Text {
-    is_date = holds_dates<T>(column)
-    reason = if is_date { day_misfit } else { said.cut_text("{column.label}: ").1 else said }
+  // A column's label and the reason, out of what the grid said of `entry`.
+  fn complaint(column: Column, entry: Str, said: Str) -> Text {
+    own = said.cut_text("{column.label}: ").1 else said
+    reason = if holds_dates<T>(column) { date_misfit(entry, own) } else { own }
     "{column.label}: {reason}"
   }
 
@@ -46,8 +44,9 @@ pub helper grid_news<T: fields.Fields + Owned + Copy>(
   fn complaint_about(text: Str, column: Size) -> Text? {
     @trial.go_to(Cell { line: 0, column })
     under = table.visible_columns[column]
-    @trial.paste(TextEvent { text: clipboard_text.write([[entry_for_grid<T>(text, [under])]]) })
-    complaint(under, try @trial.news.strip_prefix(refused))
+    entry = entry_for_grid<T>(text, [under])
+    @trial.paste(TextEvent { text: clipboard_text.write([[entry]]) })
+    complaint(under, entry, try @trial.news.strip_prefix(refused))
   }
 
   // To be called once the grid has had the paste.
