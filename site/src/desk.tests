@@ -87,9 +87,13 @@ pub fn refusal(line: Int, text: Str, label: Str, reason: Str) -> Text {
   "Nothing was changed. Line {line} of the paste has \"{text}\" under {label}: {reason}"
 }
 
+pub fn saved_sheet(tab: BrowserTab) -> Sheet {
+  json.try_decode<Sheet>(tab.stored(:local, "worksheet") else "") else panic("it's saved")
+}
+
 // A grid draws only the rows that are in view, so these come from what's saved.
 pub fn saved_dates(tab: BrowserTab, table: Str) -> List<Text> {
-  sheet = json.try_decode<Sheet>(tab.stored(:local, "worksheet") else "") else panic("it's saved")
+  sheet = saved_sheet(tab)
   dates = if table == bonds {
     sheet.bonds.filter_map(row => row.maturity)
   } else {

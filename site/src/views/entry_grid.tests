@@ -1,7 +1,7 @@
 import test_tabs { BrowserTab, css }
 import ../desk {
   bonds, cell, desk_sheet, empty_sheet, enter, expected, key_in, news, open_sheet, paste_at, put,
-  refusal, rows, saved_dates,
+  refusal, rows, saved_dates, saved_sheet,
 }
 import ../rules/samples { day }
 import ../rules/sheet { Sheet }
@@ -327,4 +327,35 @@ test "whatever a column refuses, typed or pasted, its reason gives a form that i
       }
     }
   }
+}
+
+test "a spreadsheet's long decimals are rounded, typed or pasted, and then judged by their range" {
+  set_time_limit(120s)
+  is_typed = each(true, false)
+  tab = open_sheet(desk_sheet())
+
+  for text in ["0.000000004", "999.999999996"] {
+    put(tab, bonds, 4, text, is_typed)
+    expect news(tab, bonds).ends_with(price_reason) and tab.is_disabled("Undo")
+    tab.press("escape")
+  }
+
+  for (text, kept) in [("101.84999999999999", "101.85"), ("99.123456785", "99.12345679")] {
+    put(tab, bonds, 4, text, is_typed)
+    expect saved_sheet(tab).bonds[0].price?.text() == kept
+  }
+
+  put(tab, bonds, 3, "4.123456789", is_typed)
+  expect saved_sheet(tab).bonds[0].coupon?.text() == "4.12345679"
+
+  for (text, shown) in [
+    ("333333.333333333", "333,333.33"), ("-1,234.565", "−1,234.57"),
+    ("1.234567891m", "1,234,567.89"),
+  ] {
+    put(tab, expected, 3, text, is_typed)
+    expect tab.texts(cell(expected, 1, 3)) == [shown]
+  }
+
+  put(tab, expected, 3, "0,250m", is_typed)
+  expect news(tab, expected).ends_with(amount_reason)
 }
