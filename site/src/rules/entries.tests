@@ -77,3 +77,41 @@ test "a comma is taken only where the page would write one" (digits: Digits) {
   expect amount("{sign}{typed}{ending}") == if is_written_so { "{meant}" } else { "refused" }
   expect amount("{sign}{size.with_commas()}{ending}") == "{meant}"
 }
+
+type Figure = Int where 0 <= it <= 9
+
+// A number as a count of its last kept place, and the digits that run on after that.
+data Long {
+  units: Int where 0 <= it <= 100_000_000_000_001,
+  more: List<Figure> where it.size <= 30,
+}
+
+// Its digits, with the point `places` before the end of the units.
+fn Long.written(self, places: Int) -> Text {
+  digits = @units.zero_pad(20)
+  "{digits[..20 - places]}.{digits[20 - places..]}{@more.map(digit => "{digit}").join("")}"
+}
+
+fn Long.rounded(self) -> Int {
+  if (@more.first() else 0) >= 5 { @units + 1 } else { @units }
+}
+
+test "a price or a coupon of any length is rounded to 8 places, and then judged" (drawn: Long) {
+  units = each(drawn.units % 10_000_000_000, 0, 10_000_000_000, 99_999_999_999)
+  (long, (places, ending)) = (Long { ..drawn, units }, each((8, ""), (10, "E+02")))
+  (typed, meant) = (long.written(places) + ending, long.rounded())
+
+  expect Price.read(typed)?.points.units == if 0 < meant < 100_000_000_000 { meant } else { none }
+  expect Coupon.read(typed)?.percent.units == if meant <= 10_000_000_000 { meant } else { none }
+}
+
+test "an amount of any length is rounded to 2 places after its scale, and then judged" (
+  drawn: Long,
+) {
+  long = Long { ..drawn, units: each(drawn.units, 0, 100_000_000_000_000) }
+  (places, ending) = each((2, ""), (5, "k"), (8, "m"), (11, "bn"), (13, "E+11"), (0, "e-2"))
+  (sign, direction) = each(("", 1), ("-", -1))
+
+  expect Amount.read("{sign}{long.written(places)}{ending}")?.money.units
+    == if long.rounded() <= 100_000_000_000_000 { direction * long.rounded() } else { none }
+}
