@@ -49,6 +49,8 @@ and Ctrl+Z undoes the last 200 changes, until the page is reloaded.
   the column and the reason for the first cell that can't be read. Lines count from the top of the
   paste, empty ones too, and a line break inside a spreadsheet's cell doesn't begin one. A paste
   that runs off the grid's right edge is told only that it doesn't fit.
+- A price or a coupon is rounded to 8 places, and an amount to 2 after any `k` or `m`, with halves
+  away from zero. Its range is judged after that.
 - Commas in an amount are only for its thousands, so `0,250m` is refused.
 - In both grids, the reason that an entry is refused gives a form that works, such as `2031-02-15`
   for a date.

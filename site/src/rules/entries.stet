@@ -21,11 +21,39 @@ pub Price is Shown, FromText {
   fn read(text: Str) -> Price? {
     points = try match text.trim().cut('-') {
       (whole, some(ticks)) => read_32nds(whole, ticks)
-      (decimal, none) => Points.read(decimal)
+      (decimal, none) => read_points(decimal)
     }
 
     if 0 < points < 1000 { Price { points } } else { none }
   }
+}
+
+// A spreadsheet's numbers run on, as 101.84999999999999 does, so they're rounded. Halves go away
+// from zero, and for that only one more place matters.
+type FinerPoints = Decimal(9)
+type FinerMoney = Decimal(3)
+
+fn read_points(text: Str) -> Points? {
+  Points.from_decimal(try FinerPoints.read(try cut_to(text, FinerPoints.places)), :half_up)
+}
+
+fn read_money(text: Str) -> Money? {
+  Money.from_decimal(try FinerMoney.read(try cut_to(text, FinerMoney.places)), :half_up)
+}
+
+// Turns to 0 each digit that's more than `places` after the point, once any exponent has moved it.
+fn cut_to(text: Str, places: Int) -> Text? {
+  (number, exponent) = text.lower_ascii().cut('e')
+  shift = try i16.of(try (exponent else "0").to_int())
+  point = number.find('.') else number.size
+
+  var bytes: List<u8> = text.bytes
+  for at, byte in number.bytes {
+    place = if at < point { at - point + 1 } else { at - point }
+    if byte.is_digit() and place - shift > places { bytes[at] = '0' }
+  }
+
+  Text(try bytes.utf8())
 }
 
 // 99-16 is 99 and 16/32. A plus adds half of a 32nd, and a third digit that many eighths of one.
@@ -49,7 +77,7 @@ pub Coupon is Shown, FromText {
 
   fn read(text: Str) -> Coupon? {
     number = (text.trim().strip_suffix("%") else text).trim()
-    percent = try if number.has('/') { read_fraction(number) } else { Points.read(number) }
+    percent = try if number.has('/') { read_fraction(number) } else { read_points(number) }
     if 0 <= percent <= 100 { Coupon { percent } } else { none }
   }
 }
@@ -75,7 +103,7 @@ pub Amount is Shown, FromText {
   fn read(text: Str) -> Amount? {
     (number, scale) = split_scale(with_plain_sign(text.trim().lower_ascii()))
     digits = try without_commas(number)
-    money = try Money.read(if scale == 0 { digits } else { "{digits}e{scale}" })
+    money = try read_money(if scale == 0 { digits } else { "{digits}e{scale}" })
     if -1_000_000_000_000 <= money <= 1_000_000_000_000 { Amount { money } } else { none }
   }
 }

@@ -50,7 +50,12 @@ test amount {
   "1234,567"     => "refused"
   "-,500"        => "refused"
   "1.000,50"     => "refused"
-  "0.001"        => "refused"
+  "0.001"        => "0"
+  "-0.005"       => "-0.01"
+  "5.55E-17"     => "0"
+  "1.234567x"    => "refused"
+  "1e9999"       => "refused"
+  "1e3k"         => "refused"
   "1001bn"       => "refused"
   "m"            => "refused"
 }
