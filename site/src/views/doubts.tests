@@ -1,4 +1,4 @@
-import test_tabs { BrowserTab, css }
+import test_tabs { BrowserTab, css, open_tab }
 import ../desk { bonds, cell, column, desk_sheet, enter, key_in, open_sheet }
 
 with test_tabs
@@ -39,4 +39,29 @@ test "leaving the quote out smooths the curve" {
   tab.click("Leave out the 4% 31 Aug 2029")
   expect column(tab, bonds, 6) == ["4.074%", "4.030%", "", "4.348%", "4.767%", ""]
   expect tab.is_visible(all_clear) and tab.count(css(".flagged")) == 0
+}
+
+fn warnings(tab: BrowserTab) -> List<Text> { tab.texts(css(".doubt p")) }
+
+fn check_both(other: Str) -> Text {
+  " The prices can't tell whether it or the {other} is wrong, so check both."
+}
+
+test "a warning about one of the two longest bonds names the other too" {
+  tab = open_tab("/")
+  [short] = warnings(tab) else panic("there's one warning")
+  expect short.starts_with("The 4.25% 30 Apr 2031 puts")
+    and short.bytes.count(byte => byte == '%') == 1
+
+  enter(tab, cell(bonds, 7, 4), "101.98")
+  enter(tab, cell(bonds, 12, 4), "105.27")
+  [twenty] = warnings(tab) else panic("there's one warning")
+  expect twenty.starts_with("The 3% 15 Apr 2047 puts a 81 bp kink")
+  expect twenty.ends_with(check_both("4.75% 15 Apr 2057"))
+  expect column(tab, bonds, 8)[10..12] == ["Doubtful", "In curve"]
+
+  enter(tab, cell(bonds, 11, 4), "81.07\n102.27")
+  [thirty] = warnings(tab) else panic("there's one warning")
+  expect thirty.starts_with("The 4.75% 15 Apr 2057 puts a 53 bp kink")
+  expect thirty.ends_with(check_both("3% 15 Apr 2047"))
 }
