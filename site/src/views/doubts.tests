@@ -1,5 +1,8 @@
 import test_tabs { BrowserTab, css, open_tab }
-import ../desk { bonds, cell, column, desk_sheet, enter, key_in, open_sheet }
+import ../desk { bonds, cell, column, desk_sheet, enter, key_in, open_sheet, paste_at }
+import ../rules/example { example_sheet }
+import ../rules/samples { bond_row, day }
+import ../rules/sheet { BondRow }
 
 with test_tabs
 
@@ -64,4 +67,21 @@ test "a warning about one of the two longest bonds names the other too" {
   [thirty] = warnings(tab) else panic("there's one warning")
   expect thirty.starts_with("The 4.75% 15 Apr 2057 puts a 53 bp kink")
   expect thirty.ends_with(check_both("3% 15 Apr 2047"))
+}
+
+test "whichever of the two longest bonds is mistyped, the warning names it" {
+  set_time_limit(120s)
+  (row, name, meant) = each((2, "4.75% 15 Apr 2057", 102.27), (3, "3% 15 Apr 2047", 80.07))
+
+  // The longest in the curve are neither the last rows nor the longest that are typed.
+  var sheet = example_sheet(day("2027-03-01"))
+  sheet.bonds[6] = bond_row("2031-04-30", "4.25", "101.98")
+  sheet.bonds.push(BondRow { ..bond_row("2077-04-15", "4", "90"), is_included: false })
+  sheet.bonds.reverse()
+  tab = open_sheet(sheet)
+
+  for error in [-9.0, -6.0, -4.0, 3.0, 4.0, 6.0, 9.0] {
+    paste_at(tab, bonds, row, 4, (meant + error).to_fixed(2))
+    expect warnings(tab).any(warning => warning.contains(name))
+  }
 }
