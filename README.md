@@ -36,6 +36,10 @@ and Ctrl+Z undoes the last 200 changes, until the page is reloaded.
 - A kink is a forward rate that lies more than 50 bp (or a limit that you choose) outside the range
   of its neighbors. The quote that's blamed is the one without which the curve is smoothest. That's
   a good guess and no more. It takes three bonds, and names five at most.
+- The prices can't settle which of the two longest bonds in the curve is wrong. So a warning about
+  one also names the other, unless that's doubted too, and says to check both. Only the first is
+  marked Doubtful. A one-point error in a long bond can go unnoticed, since it's spread over so many
+  years that its kink may be under the limit.
 - A payment on the settlement date is worth its amount, and an earlier one isn't counted.
 - "Today" in a value means the settlement date, which stays as it was saved until it's changed.
 - Dates run from 1900 to 2199, and one in a grid needs its year. Within that range, a year of two

@@ -33,6 +33,14 @@ pub fn find_doubts(curve: Curve, limit: F64) -> List<Doubt> {
   })
 }
 
+// No rate comes after the longest bond's, so the prices can't settle which of the two longest is
+// wrong. If a doubt is about one of them, this is the other's id, unless that's doubted too.
+pub fn other_suspect(curve: Curve, doubts: [Doubt], doubt: Doubt) -> Int? {
+  ids = curve.segments[max(0, curve.segments.size - 2)..].map(segment => segment.bond.id)
+  if not ids.has(doubt.bond_id) { return none }
+  ids.filter(id => not doubts.any(other => other.bond_id == id)).first()
+}
+
 fn sharpest_kink(segments: [Segment]) -> (Int, F64)? {
   sizes = kinks(segments)
   List

@@ -88,3 +88,18 @@ test "whatever the quotes, each doubt is about a different bond of the curve" (d
   ids = doubted(curve)
   expect Set.of(ids).size == ids.size and ids.all(id => curve.position_of(id) is not none)
 }
+
+// The other suspect for the first of the doubted bonds, in a market whose longest are 7 and 8.
+fn suspect(doubted_ids: List<Int>) -> Int? {
+  doubts = doubted_ids.map(bond_id => Doubt { bond_id, kink: 0.01, fair_price: 100.0 })
+  other_suspect(Curve(smooth_market().reversed()), doubts, doubts[0])
+}
+
+test suspect {
+  [8]    => 7
+  [7]    => 8
+  [7, 6] => 8
+  [7, 8] => none
+  [6]    => none
+  [6, 7] => none
+}

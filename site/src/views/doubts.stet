@@ -32,6 +32,10 @@ view Warning(doubt: Doubt) {
       <strong>"The {name} puts a {figures.basis_points(doubt.kink)} kink in the curve."</strong>
       " It's quoted at {figures.number(bond.clean_price, 3)}, and the other bonds suggest about"
       " {figures.number(doubt.fair_price, 3)}."
+      if kinks.other_suspect(worksheet.curve, worksheet.doubts, doubt) is some(other) {
+        " The prices can't tell whether it or the {worksheet.bond_name(other)} is wrong, so check"
+        " both."
+      }
     </p>
     <button
       class="small"
