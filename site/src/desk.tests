@@ -27,6 +27,14 @@ pub fn desk_sheet() -> Sheet {
   sheet
 }
 
+// The first three of those bonds, with one payment inside the curve and one after it.
+pub fn small_sheet() -> Sheet {
+  var sheet = desk_sheet()
+  sheet.bonds.truncate(3)
+  sheet.payments = [sheet.payments[0], payment_row("Lease", "2031-02-15", "500,000")]
+  sheet
+}
+
 pub fn open_sheet(sheet: Sheet, language: Str = "en-US") -> BrowserTab {
   tab = open_blank_tab()
   tab.set_language(language)
