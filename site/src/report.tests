@@ -1,5 +1,7 @@
 import test_tabs { BrowserTab, css, open_tab }
-import ./desk { desk_sheet, enter, expected, open_sheet, small_sheet }
+import ./desk { bonds, column, desk_sheet, enter, expected, open_sheet, small_sheet }
+import ./rules/samples { bond_row, payment_row }
+import ./rules/sheet { BondRow, KinkLimit, PaymentRow }
 
 test "any sheet that can be saved can be worked through to its offsets" (sheet: Sheet) {
   expect as_csv(sheet).contains("Face value to buy")
@@ -49,4 +51,54 @@ test "the example's CSV marks its doubtful bond" with test_tabs {
   expect lines[6].starts_with("2031-04-30,")
   expect lines.map(last_cell)
     == List.filled_by(12, i => Text(if i == 6 { "Doubtful" } else { "In curve" }))
+}
+
+// A bond of every status, and payments on either side of settlement and of the last bond.
+fn sheet_of_all_sorts(kink_limit_bp: KinkLimit) -> Sheet {
+  var sheet = Sheet { ..desk_sheet(), kink_limit_bp }
+  sheet.bonds[2] = bond_row("2029-08-31", "4", "97.5")
+  sheet.bonds.reverse()
+  sheet.bonds += [
+    BondRow {},
+    bond_row("2030-01-15", "", ""),
+    bond_row("2027-01-15", "2", "100"),
+    bond_row("2028-01-15", "0", "96"),
+    bond_row("2040-01-15", "9", "9.5"),
+    BondRow { ..bond_row("2045-01-15", "4", "90"), is_included: false },
+  ]
+  sheet.payments = [PaymentRow {}, payment_row("Fee", "2040-01-01", "")]
+  for date in ["2027-01-14", "2027-01-15", "2037-02-15", "2037-02-16", "2199-12-31"] {
+    sheet.payments.push(payment_row("", date, "-1m"))
+  }
+
+  sheet
+}
+
+test "the CSV and the total agree with the grids on every status and every star" with test_tabs {
+  set_time_limit(120s)
+  tab = open_sheet(
+    each(
+      sheet_of_all_sorts(50),
+      sheet_of_all_sorts(200),
+      Sheet { ..sheet_of_all_sorts(50), bonds: [bond_row("2028-01-15", "0", "200")] },
+      Sheet { ..sheet_of_all_sorts(50), bonds: [] },
+    )
+  )
+
+  // Each grid ends with a spare row, which the file hasn't.
+  expect downloaded(tab, "Maturity").map(last_cell) + [""] == column(tab, bonds, 8)
+
+  (values, reasons) = (column(tab, expected, 4), column(tab, expected, 5))
+  notes = List.filled_by(values.size, row => Text(match values[row].bytes {
+    [] => reasons[row]
+    ['*', ..] => "After the last bond"
+    else => ""
+  }))
+
+  expect downloaded(tab, "Payment").map(last_cell) + [""] == notes
+
+  stars = values.count(value => value.starts_with("*"))
+  expect tab.texts(css(".total")).any(total => total.starts_with("*")) == (stars > 0)
+  expect tab.is_visible("* Includes {stars.with_noun("payment", "payments")} after the last bond.")
+    == (stars > 0)
 }
