@@ -27,6 +27,9 @@ and Ctrl+Z undoes the last 200 changes, until the page is reloaded.
 
 - The forward rate is flat between maturities, and carries on after the last, where values get a
   star. Rates are continuously compounded, Actual/365. Interest accrues Actual/Actual.
+- A total that includes starred values has a star too, and says how many. In the CSV, a bond's last
+  column is its Status, in the grid's words. A payment's is a Note, which is "After the last bond"
+  for a starred value, the grid's reason if there's no value, and otherwise empty.
 - All the bonds pay once, twice or four times a year. There are no holidays, ex-dividend periods or
   odd first coupons. A coupon on the settlement date goes to the seller.
 - A 30 April bond pays on 30 October. **Conventions** has the US Treasury's rule, which makes it the
@@ -130,6 +133,7 @@ draws.
 | worksheet.stet | The saved sheet, undo, and what's worked out from it |
 | views/ | The page's parts, each with its tests and styles |
 | plot.stet, figures.stet, report.stet | The chart's geometry, the writing of numbers, and the CSV |
+| remarks.stet | The words about a row that the grids and the CSV share |
 
 The tables are extra/data_table and its grid, and undo, menus, toasts, tooltips and shortcuts are
 Stet's too. The grid has a cell editor of our own, so that Tab and Enter can start a new row, and a

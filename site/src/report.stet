@@ -1,7 +1,9 @@
 // The worksheet as a CSV file, for a spreadsheet: the bonds, the payments and the offsets in turn.
 import csv
 import ./figures
+import ./remarks
 import ./rules/curve { Curve }
+import ./rules/kinks
 import ./rules/offsets { offsets_for }
 import ./rules/payments
 import ./rules/quotes
@@ -24,7 +26,8 @@ pub fn as_csv(sheet: Sheet) -> Text {
 }
 
 fn bond_rows(sheet: Sheet, curve: Curve) -> Rows {
-  var rows: Rows = [["Maturity", "Coupon %", "Price", "Discount", "Zero %", "Forward %"]]
+  doubts = kinks.doubts_of(sheet, curve)
+  var rows: Rows = [["Maturity", "Coupon %", "Price", "Discount", "Zero %", "Forward %", "Status"]]
   for position, row in sheet.bonds {
     var cells: List<Text> = [cell(row.maturity), cell(row.coupon), cell(row.price), "", "", ""]
     if curve.position_of(position) is some(step) {
@@ -34,6 +37,7 @@ fn bond_rows(sheet: Sheet, curve: Curve) -> Rows {
       cells[5] = plain(100.0 * curve.forward_rate(day), 4)
     }
 
+    cells.push(remarks.bond_status(sheet, curve, doubts, position))
     rows.push(cells)
   }
 
@@ -41,11 +45,16 @@ fn bond_rows(sheet: Sheet, curve: Curve) -> Rows {
 }
 
 fn payment_rows(sheet: Sheet, curve: Curve) -> Rows {
-  var rows: Rows = [["Payment", "Date", "Amount", "Worth today"]]
+  var rows: Rows = [["Payment", "Date", "Amount", "Worth today", "Note"]]
   for row in sheet.payments {
-    worth = payments.flow_of(row, sheet.settlement, curve)
-      .map(flow => plain(payments.worth(curve, [flow]), 2))
-    rows.push([row.label, cell(row.date), cell(row.amount), cell(worth)])
+    outlook = payments.outlook_of(row, sheet.settlement, curve)
+    var worth = "", note: Text = remarks.why_no_value(outlook)
+    if outlook is :due(flow) {
+      worth = plain(payments.worth(curve, [flow]), 2)
+      if payments.is_past_the_curve(curve, flow) { note = remarks.after_last_bond }
+    }
+
+    rows.push([row.label, cell(row.date), cell(row.amount), worth, note])
   }
 
   rows

@@ -25,7 +25,7 @@ pub live curve = quotes.curve_of(@sheet)
 pub live risk = Risk(@curve)
 pub live flows = payments.flows_of(@sheet, @curve)
 pub live offsets = offsets_for(@risk, @flows)
-pub live doubts = kinks.find_doubts(@curve, F64(@sheet.kink_limit_bp) / 10_000.0)
+pub live doubts = kinks.doubts_of(@sheet, @curve)
 
 pub live is_example = @sheet == @first_sheet
 pub live can_undo = @history.can_undo()

@@ -4,6 +4,7 @@
 // look odd aren't enough to say which quote is at fault. The quote to doubt is the one without
 // which the curve is smoothest.
 import ./curve { Curve, Segment }
+import ./sheet { Sheet }
 
 // `kink` is how far a forward rate stood out, and `fair_price` is the bond's clean price on the
 // curve that the undoubted bonds make.
@@ -11,6 +12,11 @@ pub data Doubt { bond_id: Int, kink: F64, fair_price: F64 }
 
 // Each doubt takes three more curves to find, and more than a few can't be looked into at once.
 pub const max_doubts = 5
+
+// `built` is the sheet's own curve.
+pub fn doubts_of(sheet: Sheet, built: Curve) -> List<Doubt> {
+  find_doubts(built, F64(sheet.kink_limit_bp) / 10_000.0)
+}
 
 // Lists the doubtful quotes, from the sharpest kink down to the last that's over `limit`.
 pub fn find_doubts(curve: Curve, limit: F64) -> List<Doubt> {

@@ -49,6 +49,9 @@ pub fn can_reach(curve: Curve, day: Int) -> Bool {
   day <= curve.end_day() or curve.discount(day) <= 1000.0
 }
 
+// Such a payment's value rests on the last forward rate going on, and so it gets a star.
+pub fn is_past_the_curve(curve: Curve, flow: Flow) -> Bool { flow.day > curve.end_day() }
+
 pub fn flow_of(row: PaymentRow, settlement: Day, curve: Curve) -> Flow? {
   if outlook_of(row, settlement, curve) is :due(flow) { flow } else { none }
 }

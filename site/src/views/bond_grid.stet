@@ -4,10 +4,11 @@ import extra/data_table
 import extra/data_table/cells
 import extra/data_table/grid
 import ../figures
+import ../remarks
 import ../rules/curve { Curve }
 import ../rules/entries { Coupon, Price }
 import ../rules/kinks { Doubt }
-import ../rules/quotes { Standing }
+import ../rules/quotes
 import ../rules/schedule { Day }
 import ../rules/sheet { BondRow, Sheet }
 import ../worksheet
@@ -37,8 +38,7 @@ fn line_at(sheet: Sheet, curve: Curve, doubts: [Doubt], position: Size) -> Line 
   row = sheet.bonds.get(position) else BondRow {}
   (maturity, coupon, price) = (row.maturity, row.coupon, row.price)
   var line = Line { position, is_included: row.is_included, maturity, coupon, price }
-  is_doubted = doubts.any(doubt => doubt.bond_id == position)
-  line.status = status(quotes.standing_of(sheet, curve, position), is_doubted)
+  line.status = remarks.bond_status(sheet, curve, doubts, position)
   bond = quotes.bond_at(sheet, position) else return line
   if curve.segments.is_empty() { return line }
 
@@ -49,17 +49,6 @@ fn line_at(sheet: Sheet, curve: Curve, doubts: [Doubt], position: Size) -> Line 
   }
 
   line
-}
-
-table status(standing: Standing, is_doubted: Bool) -> Str {
-  :blank            | _     => ""
-  :unfinished       | _     => "Unfinished"
-  :matured          | _     => "Matured"
-  :unticked         | _     => "Left out"
-  :same_maturity(_) | _     => "Same date"
-  :no_rate          | _     => "No rate fits"
-  :in_curve         | true  => "Doubtful"
-  :in_curve         | false => "In curve"
 }
 
 table tone(status: Str) -> Literal {

@@ -96,13 +96,13 @@ test "the download has the curve, the payments and the offsets, and no formula" 
   expect file.text().replace("\"", "").lines() == [
     "Settlement,2027-01-15",
     "",
-    "Maturity,Coupon %,Price,Discount,Zero %,Forward %",
-    "2027-07-15,0,98,0.98000000,4.0740,4.0740",
-    "2028-01-15,6,101.85,0.96029126,4.0519,4.0301",
-    "2029-08-31,4,99.515625,,,",
+    "Maturity,Coupon %,Price,Discount,Zero %,Forward %,Status",
+    "2027-07-15,0,98,0.98000000,4.0740,4.0740,In curve",
+    "2028-01-15,6,101.85,0.96029126,4.0519,4.0301,In curve",
+    "2029-08-31,4,99.515625,,,,Left out",
     "",
-    "Payment,Date,Amount,Worth today",
-    "'=Loan,2028-01-15,1030000,989100.00",
+    "Payment,Date,Amount,Worth today,Note",
+    "'=Loan,2028-01-15,1030000,989100.00,",
     "",
     "Bond,If its price rises 1,If its yield rises 1 bp,Face value to buy",
     "0% 15 Jul 2027,-300.00,1.44,30000",

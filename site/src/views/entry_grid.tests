@@ -129,7 +129,7 @@ test "a payment that was made long ago isn't moved on a century and counted" {
   tab = open_sheet(desk_sheet())
   paste_at(tab, expected, 4, 1, "Old\t1970-01-01\t5m")
   expect rows(tab, expected)[3] == "Old 1 Jan 1970 5,000,000.00 Before settlement"
-  expect tab.texts(css(".total")) == ["−801,435.91"]
+  expect tab.texts(css(".total")) == ["*−801,435.91"]
 }
 
 test "a date with no year is refused, so Feb-28 and a coupon aren't taken for days of this year" {

@@ -3,9 +3,10 @@ import fields
 import extra/data_table
 import extra/data_table/grid
 import ../figures
+import ../remarks
 import ../rules/bond { Flow }
 import ../rules/entries { Amount }
-import ../rules/payments { Outlook }
+import ../rules/payments
 import ../rules/schedule { Day }
 import ../rules/sheet { PaymentRow }
 import ../worksheet
@@ -29,23 +30,14 @@ fn line_at(position: Size) -> Line {
   row = worksheet.sheet.payments.get(position) else PaymentRow {}
   outlook = payments.outlook_of(row, worksheet.sheet.settlement, worksheet.curve)
   var line = Line { position, label: row.label, date: row.date, amount: row.amount }
-  line.driver = why_no_driver(outlook)
+  line.driver = remarks.why_no_value(outlook)
   if outlook is :due(flow) {
     line.worth = figures.money(payments.worth(worksheet.curve, [flow]))
-    line.driver = worksheet.driver_name(flow) else line.driver
-    line.is_past_the_curve = flow.day > worksheet.curve.end_day()
+    line.driver = worksheet.driver_name(flow) else "No quote"
+    line.is_past_the_curve = payments.is_past_the_curve(worksheet.curve, flow)
   }
 
   line
-}
-
-table why_no_driver(outlook: Outlook) -> Str {
-  :blank        => ""
-  :unfinished   => "Unfinished"
-  :past         => "Before settlement"
-  :no_curve     => "No curve yet"
-  :out_of_reach => "Too far past the curve"
-  :due(_)       => "No quote"
 }
 
 const label_column = 0
@@ -105,7 +97,7 @@ pub view PaymentGrid() {
   </EntryGrid>
   if @lines.any(line => line.is_past_the_curve) {
     <p class="footnote">
-      "* After the last bond, so it's valued as if the last forward rate went on."
+      "* {remarks.after_last_bond}, so it's valued as if the last forward rate went on."
     </p>
   }
 }

@@ -1,4 +1,5 @@
 .total { margin: 0; font-size: 2.3rem; font-weight: 650; line-height: 1.1; overflow-wrap: anywhere }
+.starred { margin: 0; color: var(--muted-foreground); font-size: 0.85rem }
 label { margin-top: 0.5rem }
 input { width: 100% }
 dl { display: block; margin: 0 }

@@ -18,10 +18,22 @@ pub view Summary() {
     if valued == 0 {
       <p class="empty">"Once a payment has a value, the total shows here."</p>
     } else {
-      <p class="total">{figures.money(payments.worth(worksheet.curve, worksheet.flows))}</p>
+      <Total/>
       <WhatIf/>
     }
   </Panel>
+}
+
+view Total() {
+  worth = figures.money(payments.worth(worksheet.curve, worksheet.flows))
+  starred = worksheet.flows.count(flow => payments.is_past_the_curve(worksheet.curve, flow))
+
+  <p class="total">"{if starred > 0 { "*" } else { "" }}{worth}"</p>
+  if starred > 0 {
+    <p class="starred">
+      "* Includes {starred.with_noun("payment", "payments")} after the last bond."
+    </p>
+  }
 }
 
 view WhatIf() {

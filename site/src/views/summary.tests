@@ -6,7 +6,7 @@ with test_tabs
 test "the total is of the payments that have a value, and says how many haven't" {
   tab = open_sheet(desk_sheet())
   paste_at(tab, expected, 4, 1, "Old\t2026-01-01\t5m")
-  expect tab.texts(css(".total")) == ["−801,435.91"]
+  expect tab.texts(css(".total")) == ["*−801,435.91"]
   expect tab.is_visible("3 payments valued at 15 Jan 2027, leaving out 1 with no value.")
 }
 

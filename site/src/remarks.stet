@@ -1,0 +1,33 @@
+// What's said of a row, in the same words in the grids and in the CSV.
+import ./rules/curve { Curve }
+import ./rules/kinks { Doubt }
+import ./rules/payments { Outlook }
+import ./rules/quotes { Standing }
+import ./rules/sheet { Sheet }
+
+pub const after_last_bond = "After the last bond"
+
+pub fn bond_status(sheet: Sheet, curve: Curve, doubts: [Doubt], position: Int) -> Text {
+  is_doubted = doubts.any(doubt => doubt.bond_id == position)
+  status(quotes.standing_of(sheet, curve, position), is_doubted)
+}
+
+table status(standing: Standing, is_doubted: Bool) -> Str {
+  :blank            | _     => ""
+  :unfinished       | _     => "Unfinished"
+  :matured          | _     => "Matured"
+  :unticked         | _     => "Left out"
+  :same_maturity(_) | _     => "Same date"
+  :no_rate          | _     => "No rate fits"
+  :in_curve         | true  => "Doubtful"
+  :in_curve         | false => "In curve"
+}
+
+pub table why_no_value(outlook: Outlook) -> Str {
+  :blank        => ""
+  :unfinished   => "Unfinished"
+  :past         => "Before settlement"
+  :no_curve     => "No curve yet"
+  :out_of_reach => "Too far past the curve"
+  :due(_)       => ""
+}
