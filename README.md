@@ -45,6 +45,9 @@ and Ctrl+Z undoes the last 200 changes, until the page is reloaded.
   years that its kink may be under the limit.
 - A payment on the settlement date is worth its amount, and an earlier one isn't counted.
 - "Today" in a value means the settlement date, which stays as it was saved until it's changed.
+- A badge says how many of the example's made-up quotes remain. One counts, ticked or not, until its
+  price is changed or its row is removed. Retyping the same price isn't a change. The mark is saved
+  with the row, so a sheet from before there were marks has no badge.
 - Dates run from 1900 to 2199, and one in a grid needs its year. Within that range, a year of two
   digits is from fifty years before settlement to 49 after, so that `2/15/56` is in 2056.
 - `3/7/31` is in March or July by the browser's kind of English. In another language the page never
@@ -100,6 +103,8 @@ payments fall on just those dates.
 - An edit keeps the row as it's entered, and touches no other row that has an entry. A row that's
   cleared is as good as new, so it's ticked. Removing a row removes just that one, and sorting drops
   only those with no entry. None of these changes the other grid or a setting.
+- An edit takes the mark off a made-up quote just when it changes the price, and never puts one on.
+  Sorting keeps their count.
 - A year of two digits is put in the century that's described above. Finding it in the text is only
   tested.
 - Two numbers and a year are given just the dates that they name in either order. Finding them in

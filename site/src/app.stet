@@ -19,7 +19,7 @@ view Page() {
   <div class="page" on.keydown={commands.press(event)}>
     <header class="masthead">
       <h1><Icon name={icons.chart_spline}/>"Interest Curve Worksheet"</h1>
-      if worksheet.is_example { <span class="badge">"Example with made-up quotes"</span> }
+      <MadeUpBadge/>
       <div class="row"><Settlement/><Conventions/><Commands/></div>
     </header>
     <main>
@@ -34,6 +34,14 @@ view Page() {
     <toasts.ToastList/>
     <tooltips.Tooltips/>
   </div>
+}
+
+view MadeUpBadge() {
+  count = worksheet.sheet.made_up_quotes()
+
+  if count > 0 {
+    <span class="badge">{count.with_noun("made-up quote remains", "made-up quotes remain")}</span>
+  }
 }
 
 view QuotesPanel() {

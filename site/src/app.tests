@@ -39,7 +39,7 @@ test "saved text that can't be read gives the example" {
   tab = open_blank_tab()
   tab.store(:local, "worksheet", `{"settlement":"2027-01-15","bonds":[{"price":"-4"}]}`)
   tab.visit("/")
-  expect tab.is_visible("Example with made-up quotes")
+  expect tab.is_visible("12 made-up quotes remain")
 }
 
 test "the page fits a phone, and a price can be changed by touch" {

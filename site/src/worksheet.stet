@@ -27,7 +27,6 @@ pub live flows = payments.flows_of(@sheet, @curve)
 pub live offsets = offsets_for(@risk, @flows)
 pub live doubts = kinks.doubts_of(@sheet, @curve)
 
-pub live is_example = @sheet == @first_sheet
 pub live can_undo = @history.can_undo()
 pub live can_redo = @history.can_redo()
 

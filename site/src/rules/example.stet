@@ -32,6 +32,7 @@ pub fn example_sheet(today: Day) -> Sheet {
       maturity: day_in(today, months, day),
       coupon: Coupon { percent },
       price: Price { points: 100 },
+      is_made_up: true,
     })
 
     sheet.bonds[position].price = market_price(sheet, position)

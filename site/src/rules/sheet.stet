@@ -4,12 +4,14 @@ import time
 import ./entries { Amount, Coupon, Price }
 import ./schedule { Convention, Day }
 
+// `is_made_up` marks a price that came with the example, and that she hasn't yet changed.
 pub data BondRow {
   is_included: Bool = true,
   maturity: Day? = none,
   coupon: Coupon? = none,
   price: Price? = none,
-}
+  is_made_up: Bool = false,
+} where not is_made_up or price is not none
 
 pub data PaymentRow { label: Text = "", date: Day? = none, amount: Amount? = none }
 
@@ -38,10 +40,19 @@ claim every row: PaymentRow {
   row.is_blank() == (row.label.is_blank() and row == PaymentRow { label: row.label })
 }
 
+pub fn Sheet.made_up_quotes(self) -> Int { @bonds.count(row => row.is_made_up) }
+
 // A position past the end adds rows, and blank rows at the end are dropped.
 pub fn Sheet.put_bond(edit self, position: Size, row: BondRow) {
+  spec was = (old @bonds).get(position) else BondRow {}
+
   // The row is kept as it's typed, and no other is touched. One that's cleared is as good as new.
-  claim (@bonds.get(position) else BondRow {}) == if row.is_blank() { BondRow {} } else { row }
+  claim BondRow { ..(@bonds.get(position) else BondRow {}), is_made_up: false }
+    == if row.is_blank() { BondRow {} } else { BondRow { ..row, is_made_up: false } }
+
+  // Only a new price takes the mark off a made-up quote, and no edit puts it on.
+  claim (@bonds.get(position) else BondRow {}).is_made_up
+    == (was.is_made_up and row.price == was.price)
   claim every i, other in old @bonds { i == position or other.is_blank() or @bonds.get(i) == other }
   claim every i, other in @bonds {
     i == position or other.is_blank() or (old @bonds).get(i) == other
@@ -56,7 +67,8 @@ pub fn Sheet.put_bond(edit self, position: Size, row: BondRow) {
   }
 
   while @bonds.size <= position { @bonds.push(BondRow {}) }
-  @bonds[position] = if row.is_blank() { BondRow {} } else { row }
+  is_made_up = @bonds[position].is_made_up and row.price == @bonds[position].price
+  @bonds[position] = if row.is_blank() { BondRow {} } else { BondRow { ..row, is_made_up } }
   while @bonds.last()?.is_blank() else false { @bonds.pop() }
 }
 
@@ -109,6 +121,7 @@ pub fn Sheet.remove_payment(edit self, position: Size) {
 // The sort is stable, so of two bonds with one maturity, the same one stays in the curve.
 pub fn Sheet.sort_bonds(edit self) {
   claim is_permutation(@bonds, old @bonds.filter(row => not row.is_blank()))
+  claim @made_up_quotes() == (old self).made_up_quotes()
   claim identical(self, Sheet { ..old self, bonds: @bonds })
 
   @bonds.retain(row => not row.is_blank())

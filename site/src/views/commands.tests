@@ -63,9 +63,9 @@ test "a blank sheet, or the example, can be undone" {
 
   tab.click("Sheet")
   tab.click("Load the example")
-  expect tab.is_visible("Example with made-up quotes") and tab.count(css(".doubt")) == 1
+  expect tab.is_visible("12 made-up quotes remain") and tab.count(css(".doubt")) == 1
   for _ in 0..3 { tab.click("Undo") }
-  expect rows(tab, bonds) == before and not tab.is_visible("Example with made-up quotes")
+  expect rows(tab, bonds) == before and not tab.is_visible("12 made-up quotes remain")
 }
 
 test "two tabs share the sheet, and neither can undo the other's work" {
