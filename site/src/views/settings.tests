@@ -1,5 +1,5 @@
-import test_tabs { css }
-import ../desk { bonds, cell, column, desk_sheet, enter, open_sheet, rows }
+import test_tabs { BrowserTab, css }
+import ../desk { bonds, cell, column, desk_sheet, enter, open_sheet, rows, small_sheet }
 
 with test_tabs
 
@@ -52,4 +52,22 @@ test "a kink of 151 bp is doubted by a limit of 100, and not by one of 200" {
   expect tab.count(css(".doubt")) == 1
   tab.type("Doubt a quote at a kink over", "200 bp")
   expect tab.is_visible("No kink in the forward rates is over 200 bp.")
+}
+
+// What's said beside the date, and by the total.
+fn ages(tab: BrowserTab) -> List<Text> { tab.texts(css(".masthead .age, #summary .age")) }
+
+fn twice(age: Str) -> List<Text> { List.filled(2, "Settlement was {age} ago.") }
+
+test "an old settlement date says how old it is, and stays until it's changed" {
+  tab = open_sheet(small_sheet())
+  expect ages(tab) == twice("45 days") and tab.value("Settlement") == "2027-01-15"
+  expect tab.texts(css(".total")) == ["*1,410,826.75"]
+
+  tab.click("Today")
+  expect ages(tab) == []
+  tab.type("Settlement", "2027-03-02")
+  expect ages(tab) == []
+  tab.type("Settlement", "2027-02-28")
+  expect ages(tab) == twice("1 day")
 }
