@@ -1,5 +1,5 @@
-import test_tabs { BrowserTab, css }
-import ../desk { bonds, cell, column, desk_sheet, enter, open_sheet, rows, small_sheet }
+import test_tabs { BrowserTab, css, open_blank_tab, open_tab, wait }
+import ../desk { bonds, cell, column, desk_sheet, enter, expected, open_sheet, rows, small_sheet }
 
 with test_tabs
 
@@ -69,5 +69,37 @@ test "an old settlement date says how old it is, and stays until it's changed" {
   tab.type("Settlement", "2027-03-02")
   expect ages(tab) == []
   tab.type("Settlement", "2027-02-28")
+  expect ages(tab) == twice("1 day")
+}
+
+test "in a tab that's left open, every kind of change judges settlement by that day's date" {
+  set_time_limit(120s)
+  tab = open_tab("/")
+  expect ages(tab) == []
+
+  for index, step in [
+    "price", "payment", "Undo", "Redo", "Sort by maturity", "other tab", "reload",
+  ] {
+    wait(24h)
+    match step {
+      "price" => enter(tab, cell(bonds, 1, 4), "99")
+      "payment" => enter(tab, cell(expected, 1, 3), "1m")
+      "other tab" => enter(open_tab("/"), cell(bonds, 1, 4), "98")
+      "reload" => tab.reload()
+      else => tab.click(step)
+    }
+
+    expect ages(tab) == twice((index + 1).with_noun("day", "days"))
+    expect tab.value("Settlement") == "2027-03-01"
+  }
+}
+
+test "settlement is judged by the browser's own date, and not by Greenwich's" {
+  // It's 09:00 on 1 March in Greenwich, and still 28 February in Honolulu.
+  tab = open_blank_tab()
+  tab.set_time_zone("Pacific/Honolulu")
+  tab.visit("/")
+  expect ages(tab) == []
+  tab.type("Settlement", "2027-02-27")
   expect ages(tab) == twice("1 day")
 }
