@@ -45,6 +45,8 @@ and Ctrl+Z undoes the last 200 changes, until the page is reloaded.
   years that its kink may be under the limit.
 - A payment on the settlement date is worth its amount, and an earlier one isn't counted.
 - "Today" in a value means the settlement date, which stays as it was saved until it's changed.
+  While it's before the browser's date, the page says how many days ago it was, beside the date and
+  by the total. That's judged on opening and at each change.
 - A badge says how many of the example's made-up quotes remain. One counts, ticked or not, until its
   price is changed or its row is removed. Retyping the same price isn't a change. The mark is saved
   with the row, so a sheet from before there were marks has no badge.

@@ -38,6 +38,7 @@ h1 svg { color: var(--primary-text) }
 .masthead .row { --gap: 0.25rem; flex-basis: 100%; margin-inline-start: auto }
 .settlement { display: flex; align-items: center; gap: 0.5rem }
 .settlement input { width: 9.25rem; color: var(--typed) }
+.masthead .age { align-self: center }
 
 main {
   display: grid;
@@ -50,6 +51,8 @@ main {
   #working, #offsets { grid-column: 1 / -1 }
   #offsets th:nth-child(3) { text-align: center }
   .masthead .row { flex-basis: auto }
+  /* The row is at the far end, so this way the date stays put as its age comes and goes. */
+  .masthead .age { order: -1; margin-inline-end: 0.5rem }
 }
 
 .panel {

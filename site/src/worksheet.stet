@@ -16,9 +16,12 @@ import ./rules/schedule { Convention, Day }
 import ./rules/sheet { BondRow, KinkLimit, PaymentRow, Sheet }
 
 var first_sheet = example.example_sheet(today())
+
+// The browser's date when the page opened, or at the last change since.
+var latest_day = today()
 var history = History<Sheet>.new(max_steps: 200)
 
-live store = storage.slot("worksheet", @first_sheet, on.outside_change: forget_the_past())
+live store = storage.slot("worksheet", @first_sheet, on.outside_change: follow_other_tab())
 
 pub live sheet = @store.value
 pub live curve = quotes.curve_of(@sheet)
@@ -27,6 +30,7 @@ pub live flows = payments.flows_of(@sheet, @curve)
 pub live offsets = offsets_for(@risk, @flows)
 pub live doubts = kinks.doubts_of(@sheet, @curve)
 
+pub live days_since_settlement = time.days_between(@sheet.settlement, @latest_day)
 pub live can_undo = @history.can_undo()
 pub live can_redo = @history.can_redo()
 
@@ -58,6 +62,7 @@ pub fn today() -> Day {
 fn change(make_change: pure fn(edit Sheet)) {
   (sheet_before, curve_before) = (copy @sheet, copy @curve)
   @store.change(it => make_change(edit it))
+  @latest_day = today()
   if @sheet != sheet_before { @history.record(sheet_before) }
   keep_earlier_curve(curve_before, sheet_before.settlement)
 }
@@ -84,13 +89,15 @@ pub fn redo() {
 fn restore(version: Sheet) {
   (settlement, curve_before) = (@sheet.settlement, copy @curve)
   @store.set(version)
+  @latest_day = today()
   keep_earlier_curve(curve_before, settlement)
 }
 
 // After another tab has changed the sheet, Undo here would erase that work.
-fn forget_the_past() {
+fn follow_other_tab() {
   @history.clear()
   @earlier_curve = none
+  @latest_day = today()
 }
 
 pub fn start_blank() {

@@ -28,6 +28,16 @@ pub view Settlement() {
     />
   </label>
   <button class="ghost" on.click={worksheet.set_settlement(worksheet.today())}>"Today"</button>
+  <SettlementAge/>
+}
+
+// Values are as of settlement, so an old date mustn't pass for today.
+pub view SettlementAge() {
+  days = worksheet.days_since_settlement
+
+  if days > 0 {
+    <span class="badge warning age">"Settlement was {days.with_noun("day", "days")} ago."</span>
+  }
 }
 
 const kink_limits: List<KinkLimit> = [10, 25, 50, 100, 200]

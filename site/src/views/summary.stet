@@ -4,6 +4,7 @@ import ../rules/offsets { try_yield_shift }
 import ../rules/payments
 import ../worksheet
 import ./panel { Panel }
+import ./settings { SettlementAge }
 
 pub view Summary() {
   valued = worksheet.flows.size
@@ -15,6 +16,7 @@ pub view Summary() {
     title="Worth today"
     hint="{valued.with_noun("payment", "payments")} valued at {worksheet.date_text(0)}{left_out}."
   >
+    view buttons() { <SettlementAge/> }
     if valued == 0 {
       <p class="empty">"Once a payment has a value, the total shows here."</p>
     } else {
