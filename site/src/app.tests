@@ -35,11 +35,31 @@ test "each figure is put down to the right bond when the rows aren't in the curv
   expect column(tab, bonds, 8)[2..7] == ["In curve", "In curve", "Doubtful", "In curve", "In curve"]
 }
 
-test "saved text that can't be read gives the example" {
+const unreadable_notice = "The sheet that's saved in this browser couldn't be read, so this is the"
+  + " example. Your first change will replace the saved sheet."
+
+fn open_with_saved(text: Str) -> BrowserTab {
   tab = open_blank_tab()
-  tab.store(:local, "worksheet", `{"settlement":"2027-01-15","bonds":[{"price":"-4"}]}`)
+  tab.store(:local, "worksheet", text)
   tab.visit("/")
-  expect tab.is_visible("12 made-up quotes remain")
+  tab
+}
+
+test "saved text that can't be read gives the example, and a notice until the first change" {
+  saved = each(`{oops`, `{"settlement":"2027-01-15","bonds":[{"price":"-4"}]}`)
+  tab = open_with_saved(saved)
+  expect tab.is_visible("12 made-up quotes remain") and tab.is_visible(unreadable_notice)
+  tab.reload()
+  expect tab.is_visible(unreadable_notice) and tab.stored(:local, "worksheet") == saved
+
+  enter(tab, cell(bonds, 1, 4), "99")
+  expect not tab.is_visible(unreadable_notice)
+  tab.reload()
+  expect not tab.is_visible(unreadable_notice) and tab.texts(cell(bonds, 1, 4)) == ["99.0000"]
+}
+
+test "a first visit isn't told that a sheet couldn't be read" {
+  expect not open_tab("/").is_visible(unreadable_notice)
 }
 
 test "the page fits a phone, and a price can be changed by touch" {
