@@ -58,6 +58,24 @@ test "saved text that can't be read gives the example, and a notice until the fi
   expect not tab.is_visible(unreadable_notice) and tab.texts(cell(bonds, 1, 4)) == ["99.0000"]
 }
 
+test "saved text that can't be read outlasts every step that changes nothing" {
+  set_time_limit(120s)
+  tab = open_with_saved(`{oops`)
+
+  for step in ["same price", "refused paste", "Sort by maturity", "Today", "Load the example"] {
+    match step {
+      "same price" => enter(tab, cell(bonds, 1, 4), "98.910")
+      "refused paste" => paste_at(tab, bonds, 1, 4, "99\nx")
+      "Load the example" => for label in ["Sheet", step] { tab.click(label) }
+      else => tab.click(step)
+    }
+
+    expect (step, tab.stored(:local, "worksheet") else "") == (step, `{oops`)
+  }
+
+  expect tab.is_visible(unreadable_notice)
+}
+
 test "a first visit isn't told that a sheet couldn't be read" {
   expect not open_tab("/").is_visible(unreadable_notice)
 }
