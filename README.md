@@ -50,6 +50,8 @@ and Ctrl+Z undoes the last 200 changes, until the page is reloaded.
 - A badge says how many of the example's made-up quotes remain. One counts, ticked or not, until its
   price is changed or its row is removed. Retyping the same price isn't a change. The mark is saved
   with the row, so a sheet from before there were marks has no badge.
+- If the saved sheet can't be read, the page shows the example and says so. What's saved is left as
+  it is until the first change, which replaces it.
 - Dates run from 1900 to 2199, and one in a grid needs its year. Within that range, a year of two
   digits is from fifty years before settlement to 49 after, so that `2/15/56` is in 2056.
 - `3/7/31` is in March or July by the browser's kind of English. In another language the page never

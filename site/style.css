@@ -40,6 +40,8 @@ h1 svg { color: var(--primary-text) }
 .settlement input { width: 9.25rem; color: var(--typed) }
 .masthead .age { align-self: center }
 
+.unreadable { margin: 0 0 1rem }
+
 main {
   display: grid;
   grid-template-columns: minmax(0, 1fr);

@@ -22,6 +22,12 @@ view Page() {
       <MadeUpBadge/>
       <div class="row"><Settlement/><Conventions/><Commands/></div>
     </header>
+    if worksheet.is_unreadable {
+      <p class="alert warning unreadable" role="alert">
+        "The sheet that's saved in this browser couldn't be read, so this is the example. Your first"
+        " change will replace the saved sheet."
+      </p>
+    }
     <main>
       <QuotesPanel/>
       <CurvePanel/>

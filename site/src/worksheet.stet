@@ -30,6 +30,7 @@ pub live flows = payments.flows_of(@sheet, @curve)
 pub live offsets = offsets_for(@risk, @flows)
 pub live doubts = kinks.doubts_of(@sheet, @curve)
 
+pub live is_unreadable = @store.is_unreadable
 pub live days_since_settlement = time.days_between(@sheet.settlement, @latest_day)
 pub live can_undo = @history.can_undo()
 pub live can_redo = @history.can_redo()
