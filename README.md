@@ -40,9 +40,9 @@ and Ctrl+Z undoes the last 200 changes, until the page is reloaded.
   of its neighbors. The quote that's blamed is the one without which the curve is smoothest. That's
   a good guess and no more. It takes three bonds, and names five at most.
 - The prices can't settle which of the two longest bonds in the curve is wrong. So a warning about
-  one also names the other, unless that's doubted too, and says to check both. Only the first is
-  marked Doubtful. A one-point error in a long bond can go unnoticed, since it's spread over so many
-  years that its kink may be under the limit.
+  one also names the other, unless that's doubted too, and says to check both. The other keeps its
+  status. A one-point error in a long bond can go unnoticed, since it's spread over so many years
+  that its kink may be under the limit.
 - A payment on the settlement date is worth its amount, and an earlier one isn't counted.
 - "Today" in a value means the settlement date, which stays as it was saved until it's changed.
   While it's before the browser's date, the page says how many days ago it was, beside the date and
@@ -120,8 +120,8 @@ payments fall on just those dates.
 
 **Only tested:** the curve's shape between and after maturities, and that its rates agree with its
 discount factors. So are yields, kinks, the rounding and adding up of the payments' values, the size
-of each sensitivity and offset, reading what's typed, saving, undo, the CSV, and all that the page
-draws.
+of each sensitivity and offset, reading and rounding what's typed, saving, undo, the CSV, and all that
+the page draws, with its stars, badges and warnings.
 
 - Drawn sheets (rules/markets.tests) have up to twelve bonds, every convention, and settlement dates
   from 1900 to 2198. A plain model, which shares no arithmetic with the code, says what they pay.
@@ -132,7 +132,8 @@ draws.
   no rate fits only if the shorter bonds already value its coupons at its whole price.
 - Page tests read back the grids, the chart and the totals, against figures that were worked out by
   a separate program. Generated pastes into both grids test that a refusal names the first bad cell,
-  changes nothing and leaves nothing to undo.
+  changes nothing and leaves nothing to undo. The CSV is compared with the grids for every status
+  and every kind of payment.
 
 ## The code
 
@@ -147,6 +148,6 @@ draws.
 The tables are extra/data_table and its grid, and undo, menus, toasts, tooltips and shortcuts are
 Stet's too. The grid has a cell editor of our own, so that Tab and Enter can start a new row, and a
 status line of our own, so that a refusal can say more. Each date is handed to the grid to read
-with its year in full and, unless the browser is in English, its day and month settled. Stet has no part for charts, so that's plain SVG. extra/panes was left out,
-since the bond grid has a fixed width and the chart takes the rest, and widgets/dialog, since undo
-takes the place of asking.
+with its year in full and, unless the browser is in English, its day and month settled. Stet has
+no part for charts, so that's plain SVG. extra/panes was left out, since the bond grid has a fixed
+width and the chart takes the rest, and widgets/dialog, since undo takes the place of asking.
