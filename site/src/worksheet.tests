@@ -3,7 +3,7 @@ import ./desk { bonds, cell, enter, expected, paste_at, rows }
 
 with test_tabs
 
-fn badge(tab: BrowserTab) -> Text { tab.texts(css(".masthead .badge")).join(" ") }
+fn badge(tab: BrowserTab) -> Text { tab.texts(css(".masthead > .badge")).join(" ") }
 
 test "the badge counts the made-up quotes until the last has gone" {
   set_time_limit(120s)
