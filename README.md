@@ -20,8 +20,43 @@ and Ctrl+Z undoes the last 200 changes, until the page is reloaded.
    or leave it out, and the old curve stays behind as a dotted line.
 3. **Point at the chart, or enter a date,** to see what 100 paid then is worth, and which quotes
    decide that.
-4. **Enter the desk's payments** (`250k`, `-1.5m`) for their value, their sensitivity to each quote,
-   and the face value of each bond to buy or sell against them. A slider tries those trades out.
+4. **Enter the desk's payments** (`250k`, `-1.5m`) **and the bonds that it holds,** for their value
+   and their sensitivity to each quote.
+5. **Mark the bonds to hedge with, and set the lot,** for the trades and the risk that they leave. A
+   slider tries the trades out, and **Book** adds them to the holdings.
+
+## The hedge
+
+- A holding is a maturity, a coupon and a face value, which is negative if it's short. It needs no
+  quote. What it pays after settlement is valued on the curve and rounded once, with a star if it
+  matures after the last bond. One that's unfinished or has matured says so and isn't counted, and
+  nor is one that's too far past the curve for a payment to be.
+- The hedge bonds are the marked bonds that are in the curve, or all of the curve's if none is
+  marked. The page names a marked bond that's outside the curve. With no hedge bond, nothing trades.
+- A bond's risk is what the payments and holdings gain if its yield rises 1 bp. A hedge bond keeps
+  its own. Any other's is shared between the nearest hedge bond on each side, linearly by days to
+  maturity, or all goes to the nearest if they're on one side only.
+- A trade is the face value whose own 1 bp move cancels what its bond has gathered, rounded to the
+  nearest lot, with a half going toward zero. Within a millionth of a unit, or the last digits of a
+  float, counts as a half, so that rounding noise doesn't decide it.
+- The lot is a whole number from 1 to 100 million, and can be typed as `10,000` or `10k`. A blank
+  sheet keeps it, as it does the conventions. Old sheets and the example have a lot of 1, no marks
+  and no holdings.
+- The totals of risk, cash and risk left add the figures as they're shown.
+- **Selected payment** uses the same hedge bonds and lot, and ignores holdings. It changes the table
+  and the list of trades. The slider and the CSV always cover all the payments and holdings.
+- Booking adds each trade to the first counted holding with its maturity and coupon, or else to a
+  new row at the end, as one step of Undo. A holding that comes to 0 stays. Cash isn't recorded. If
+  any face value would pass a trillion, nothing is booked, and the page names the bond.
+- A table that hides rows says so underneath, and totals are outside the part that scrolls. The list
+  of trades never hides any.
+
+These must hold:
+
+- While there's a hedge bond, the total risk left, apart from rounding to cents, is no more than the
+  risk of half a lot of every hedge bond.
+- Booking leaves nothing more to trade, and each bond's risk is then what was shown as left.
+- Holdings, marks and the lot never move the curve or a payment's value.
 
 ## Choices where the brief is silent
 
