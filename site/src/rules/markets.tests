@@ -3,9 +3,9 @@
 import random { Rng }
 import time { Date }
 import ./bond { Flow }
-import ./entries { Coupon, Points, Price }
+import ./entries { Amount, Coupon, Points, Price }
 import ./schedule { Convention, Day, Frequency }
-import ./sheet { BondRow, Sheet }
+import ./sheet { BondRow, HoldingRow, Sheet }
 
 // What the holder of 100 is owed after settlement, and how much of it the seller has earned.
 // `period_gone` is how much of the current coupon period is over, from 0 to 1.
@@ -114,6 +114,32 @@ pub fn payments_for(market: Market, seed: u64) -> List<Flow> {
 
     Flow { day, amount: F64(rng.between(-5_000, 5_000) * 1000) }
   })
+}
+
+// Up to four holdings, long and short, to the cent. Some are of a quoted bond, some share only its
+// maturity, and some mature on any day up to a year after the last.
+pub fn holdings_for(sheet: Sheet, seed: u64) -> List<HoldingRow> {
+  var rng = random.stream(seed, 2)
+  List.filled_by(rng.below(5), _ => {
+    quoted = sheet.bonds[rng.below(sheet.bonds.size)]
+    var row = HoldingRow { maturity: quoted.maturity, coupon: quoted.coupon }
+    row.face_value = Amount.read("{rng.between(-500_000_000, 500_000_000)}e-2")
+    kind = rng.below(3)
+    if kind > 0 { row.coupon = Coupon.read("{rng.below(10)} {rng.below(8)}/8") }
+    if kind > 1 and quoted.maturity is some(maturity) {
+      days = rng.between(1, time.days_between(sheet.settlement, maturity) + 365)
+      row.maturity = Day.of(sheet.settlement.plus_days(days) else maturity) else maturity
+    }
+
+    row
+  })
+}
+
+// All that a holding pays after settlement.
+pub fn paid_by(sheet: Sheet, row: HoldingRow) -> List<Flow> {
+  held = F64((row.face_value else panic("the row is filled in")).money)
+  owed_by(sheet, BondRow { maturity: row.maturity, coupon: row.coupon }).flows
+    .map(flow => Flow { day: flow.day, amount: flow.amount * held / 100.0 })
 }
 
 // Any bonds that can be typed, at prices that have nothing to do with each other.

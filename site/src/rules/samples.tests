@@ -3,7 +3,7 @@ import time
 import ./bond { Bond, Quote }
 import ./entries { Amount, Coupon, Price }
 import ./schedule { Convention, Day }
-import ./sheet { BondRow, PaymentRow }
+import ./sheet { BondRow, HoldingRow, PaymentRow }
 
 pub fn day(text: Str) -> Day {
   date = time.Date.parse(text) else panic("{text} isn't a date")
@@ -75,5 +75,13 @@ pub fn payment_row(label: Str, date: Str, amount: Str) -> PaymentRow {
     label,
     date: if date.is_empty() { none } else { day(date) },
     amount: Amount.read(amount),
+  }
+}
+
+pub fn holding_row(maturity: Str, coupon: Str, face_value: Str) -> HoldingRow {
+  HoldingRow {
+    maturity: if maturity.is_empty() { none } else { day(maturity) },
+    coupon: Coupon.read(coupon),
+    face_value: Amount.read(face_value),
   }
 }

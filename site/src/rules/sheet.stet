@@ -15,6 +15,9 @@ pub data BondRow {
 
 pub data PaymentRow { label: Text = "", date: Day? = none, amount: Amount? = none }
 
+// A bond that the desk holds. Its face value is negative if the desk is short.
+pub data HoldingRow { maturity: Day? = none, coupon: Coupon? = none, face_value: Amount? = none }
+
 pub type KinkLimit = Int where 1 <= it <= 1000
 
 pub data Sheet {
@@ -23,6 +26,7 @@ pub data Sheet {
   kink_limit_bp: KinkLimit = 50,
   bonds: List<BondRow> = [],
   payments: List<PaymentRow> = [],
+  holdings: List<HoldingRow> = [],
 }
 
 pub Sheet is Json
@@ -30,6 +34,8 @@ pub Sheet is Json
 pub fn BondRow.is_blank(self) -> Bool { @maturity is none and @coupon is none and @price is none }
 
 pub fn PaymentRow.is_blank(self) -> Bool { @label.is_blank() and @date is none and @amount is none }
+
+pub fn HoldingRow.is_blank(self) -> Bool { self == HoldingRow {} }
 
 // A blank row may be dropped, so none that has an entry can count as one.
 claim every row: BondRow {
@@ -90,6 +96,23 @@ pub fn Sheet.put_payment(edit self, position: Size, row: PaymentRow) {
   while @payments.last()?.is_blank() else false { @payments.pop() }
 }
 
+pub fn Sheet.put_holding(edit self, position: Size, row: HoldingRow) {
+  claim (@holdings.get(position) else HoldingRow {}) == row
+  claim every i, other in old @holdings {
+    i == position or other.is_blank() or @holdings.get(i) == other
+  }
+
+  claim every i, other in @holdings {
+    i == position or other.is_blank() or (old @holdings).get(i) == other
+  }
+
+  claim identical(self, Sheet { ..old self, holdings: @holdings })
+
+  while @holdings.size <= position { @holdings.push(HoldingRow {}) }
+  @holdings[position] = row
+  while @holdings.last()?.is_blank() else false { @holdings.pop() }
+}
+
 pub fn Sheet.remove_bond(edit self, position: Size) {
   claim if position < old @bonds.size {
     @bonds == old @bonds[..position] + old @bonds[position + 1..]
@@ -116,6 +139,18 @@ pub fn Sheet.remove_payment(edit self, position: Size) {
   claim identical(self, Sheet { ..old self, payments: @payments })
 
   if position < @payments.size { @payments.remove(position) }
+}
+
+pub fn Sheet.remove_holding(edit self, position: Size) {
+  claim if position < old @holdings.size {
+    @holdings == old @holdings[..position] + old @holdings[position + 1..]
+  } else {
+    @holdings == old @holdings
+  }
+
+  claim identical(self, Sheet { ..old self, holdings: @holdings })
+
+  if position < @holdings.size { @holdings.remove(position) }
 }
 
 // The sort is stable, so of two bonds with one maturity, the same one stays in the curve.

@@ -1,4 +1,4 @@
-import ./samples { bond_row, day, payment_row }
+import ./samples { bond_row, day, holding_row, payment_row }
 
 test "rows are added as they're typed in, and go when the last is emptied" {
   var sheet = Sheet { settlement: day("2027-01-15") }
@@ -14,6 +14,14 @@ test "payments are added and dropped in the same way" {
   expect sheet.payments == [PaymentRow {}, payment_row("", "", "5")]
   sheet.put_payment(1, PaymentRow {})
   expect sheet.payments == []
+}
+
+test "and so are holdings" {
+  var sheet = Sheet { settlement: day("2027-01-15") }
+  sheet.put_holding(1, holding_row("", "", "5"))
+  expect sheet.holdings == [HoldingRow {}, holding_row("", "", "5")]
+  sheet.put_holding(1, HoldingRow {})
+  expect sheet.holdings == []
 }
 
 test "sorting keeps ties in order, drops blank rows and puts undated ones last" {
