@@ -5,6 +5,7 @@ import ./views/bond_grid { BondGrid }
 import ./views/chart { Chart }
 import ./views/commands { Commands }
 import ./views/doubts { Doubts }
+import ./views/holding_grid { HoldingGrid }
 import ./views/offset_table { OffsetPanel }
 import ./views/panel { Panel }
 import ./views/payment_grid { PaymentGrid }
@@ -34,6 +35,7 @@ view Page() {
       <Working/>
       <PaymentsPanel/>
       <Summary/>
+      <HoldingsPanel/>
       <OffsetPanel/>
     </main>
     <Method/>
@@ -85,6 +87,16 @@ view PaymentsPanel() {
     hint="What the desk receives is positive, and what it pays is negative, as 250k or -1.5m."
   >
     <PaymentGrid/>
+  </Panel>
+}
+
+view HoldingsPanel() {
+  <Panel
+    id="holdings"
+    title="Holdings"
+    hint="Bonds that the desk holds, quoted or not. A face value is negative if it's short."
+  >
+    <HoldingGrid/>
   </Panel>
 }
 

@@ -7,6 +7,7 @@ import ./rules/sheet { Sheet }
 
 pub const bonds = "#quotes"
 pub const expected = "#payments"
+pub const held = "#holdings"
 
 pub fn empty_sheet() -> Sheet { Sheet { settlement: day("2027-01-15") } }
 

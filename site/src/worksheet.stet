@@ -7,13 +7,14 @@ import ./figures
 import ./rules/bond { Flow }
 import ./rules/curve { Curve }
 import ./rules/example
+import ./rules/holdings { holdings_of }
 import ./rules/kinks
 import ./rules/offsets { offsets_for }
 import ./rules/payments
 import ./rules/quotes
 import ./rules/risk { Risk, main_drivers }
 import ./rules/schedule { Convention, Day }
-import ./rules/sheet { BondRow, KinkLimit, PaymentRow, Sheet }
+import ./rules/sheet { BondRow, HoldingRow, KinkLimit, PaymentRow, Sheet }
 
 var first_sheet = example.example_sheet(today())
 
@@ -27,6 +28,7 @@ pub live sheet = @store.value
 pub live curve = quotes.curve_of(@sheet)
 pub live risk = Risk(@curve)
 pub live flows = payments.flows_of(@sheet, @curve)
+pub live holdings = holdings_of(@sheet, @curve)
 pub live offsets = offsets_for(@risk, @flows)
 pub live doubts = kinks.doubts_of(@sheet, @curve)
 
@@ -103,7 +105,7 @@ fn follow_other_tab() {
 
 pub fn start_blank() {
   settlement = today()
-  change(it => it = Sheet { ..it, settlement, bonds: [], payments: [] })
+  change(it => it = Sheet { ..it, settlement, bonds: [], payments: [], holdings: [] })
 }
 
 pub fn load_example() {
@@ -129,6 +131,12 @@ pub fn put_payments(rows: [(Size, PaymentRow)]) {
 }
 
 pub fn remove_payment(position: Size) { change(it => it.remove_payment(position)) }
+
+pub fn put_holdings(rows: [(Size, HoldingRow)]) {
+  change(it => for (position, row) in rows { it.put_holding(position, row) })
+}
+
+pub fn remove_holding(position: Size) { change(it => it.remove_holding(position)) }
 
 pub fn set_settlement(settlement: Day) { change(it => it.settlement = settlement) }
 

@@ -1,4 +1,4 @@
-// What the two grids share: Stet's grid, made to grow as rows are typed or pasted into it.
+// What the three grids share: Stet's grid, made to grow as rows are typed or pasted into it.
 import browser
 import fields
 import icons { Icon }

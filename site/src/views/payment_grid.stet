@@ -95,11 +95,7 @@ pub view PaymentGrid() {
   >
     view cell(line, field) { <Cell line={line} field={field}/> }
   </EntryGrid>
-  if @lines.any(line => line.is_past_the_curve) {
-    <p class="footnote">
-      "* {remarks.after_last_bond}, so it's valued as if the last forward rate went on."
-    </p>
-  }
+  if @lines.any(line => line.is_past_the_curve) { <p class="footnote">{remarks.star_footnote}</p> }
 }
 
 view Cell(line: Line, field: Str) {

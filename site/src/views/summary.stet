@@ -1,5 +1,7 @@
-// What all the payments are worth, and how they and their offsets fare when yields move.
+// What the payments and the holdings are worth, and how they and their offsets fare when yields
+// move.
 import ../figures
+import ../rules/holdings
 import ../rules/offsets { try_yield_shift }
 import ../rules/payments
 import ../worksheet
@@ -8,8 +10,7 @@ import ./settings { SettlementAge }
 
 pub view Summary() {
   valued = worksheet.flows.size
-  unvalued = worksheet.sheet.payments.count(row => not row.is_blank()) - valued
-  left_out = if unvalued > 0 { ", leaving out {unvalued} with no value" } else { "" }
+  left_out = leaving_out(worksheet.sheet.payments.count(row => not row.is_blank()) - valued)
 
   <Panel
     id="summary"
@@ -21,9 +22,14 @@ pub view Summary() {
       <p class="empty">"Once a payment has a value, the total shows here."</p>
     } else {
       <Total/>
-      <WhatIf/>
     }
+    if not worksheet.holdings.is_empty() { <HeldTotal/> }
+    if valued > 0 { <WhatIf/> }
   </Panel>
+}
+
+fn leaving_out(unvalued: Int) -> Text {
+  if unvalued > 0 { ", leaving out {unvalued} with no value" } else { "" }
 }
 
 view Total() {
@@ -36,6 +42,23 @@ view Total() {
       "* Includes {starred.with_noun("payment", "payments")} after the last bond."
     </p>
   }
+}
+
+view HeldTotal() {
+  (curve, counted) = (worksheet.curve, worksheet.holdings)
+  left_out = leaving_out(worksheet.sheet.holdings.count(row => not row.is_blank()) - counted.size)
+  worth = figures.money(holdings.worth(curve, counted))
+  starred = counted.count(held => held.is_past_the_curve(curve))
+
+  <div class="held">
+    <p class="muted">"{counted.size.with_noun("holding", "holdings")}{left_out}"</p>
+    <p class="held-total">"{if starred > 0 { "*" } else { "" }}{worth}"</p>
+    if starred > 0 {
+      <p class="starred">
+        "* Includes {starred.with_noun("holding", "holdings")} after the last bond."
+      </p>
+    }
+  </div>
 }
 
 view WhatIf() {
