@@ -32,6 +32,17 @@ pub fn signed(change: F64, places: Int) -> Text {
 
 pub fn gain(change: F64) -> Text { signed(change, 2) }
 
+// Adds up the changes as `gain` shows them, in whole cents.
+pub fn total_gain(changes: [F64]) -> Text {
+  gain(changes.sum(change => change.to_fixed(2).replace(".", "").to_float() else change) / 100.0)
+}
+
+test total_gain {
+  [0.004, 0.004, 0.004] => "0.00"
+  [2.675, -0.125]       => "+2.54"
+  [1.0, F64.nan()]      => "—"
+}
+
 pub fn trade(face_amount: F64) -> Text {
   if face_amount == 0.0 { return "None" }
   "{if face_amount > 0.0 { "Buy" } else { "Sell" }} {number(face_amount.abs(), 0)}"

@@ -29,7 +29,8 @@ pub live curve = quotes.curve_of(@sheet)
 pub live risk = Risk(@curve)
 pub live flows = payments.flows_of(@sheet, @curve)
 pub live holdings = holdings_of(@sheet, @curve)
-pub live offsets = offsets_for(@risk, @flows)
+pub live offsets = offsets_for(@risk, @flows, holdings: @holdings)
+pub live has_values = not @flows.is_empty() or not @holdings.is_empty()
 pub live doubts = kinks.doubts_of(@sheet, @curve)
 
 pub live is_unreadable = @store.is_unreadable

@@ -58,6 +58,13 @@ pub fn Holding.flows(self) -> List<Flow> {
   @bond.payments().map(flow => Flow { day: flow.day, amount: flow.amount * hundreds })
 }
 
+// Where the curve has this very bond, with the same maturity and coupon.
+pub fn Holding.position_in(self, curve: Curve) -> Size? {
+  curve.segments.find_where(segment => {
+    segment.end_day() == @bond.maturity_day and segment.bond.flows == @bond.flows
+  })
+}
+
 pub fn Holding.is_past_the_curve(self, curve: Curve) -> Bool {
   @bond.maturity_day > curve.end_day()
 }

@@ -1,6 +1,8 @@
-import ./markets { fair_market, owed_by, payments_for }
+import ./holdings { holdings_of }
+import ./markets { fair_market, holdings_for, owed_by, paid_by, payments_for }
 import ./quotes { curve_of }
 import ./samples { quoted, smooth_market }
+import ./sheet { Sheet }
 
 const expected: List<Flow> = [
   Flow { day: 400, amount: -2e6 },
@@ -96,4 +98,22 @@ test "in any fair market, a trial is what retyping every price at its new yield 
     expect found.payments.is_near(change, 0.01 + 1e-6 * change.abs())
     expect found.offsets.is_near(gain, 0.01)
   }
+}
+
+test "in any fair market, holdings count just as the payments that they make would" (seed: u64) {
+  market = fair_market(seed)
+  sheet = Sheet { ..market.sheet, holdings: holdings_for(market.sheet, seed) }
+  (curve, flows) = (curve_of(sheet), payments_for(market, seed))
+  (holdings, paid) =
+    (holdings_of(sheet, curve), sheet.holdings.flat_map(row => paid_by(sheet, row)))
+  offsets = offsets_for(Risk(curve), flows, holdings: holdings)
+  for position, plain in offsets_for(Risk(curve), flows + paid) {
+    expect offsets[position].per_point.is_near(
+      plain.per_point,
+      1e-6 * (plain.per_point.abs() + 1.0),
+    )
+  }
+
+  expect try_yield_shift(curve, flows, offsets, 0.0025, holdings: holdings)?.holdings.to_fixed(2)
+    == try_yield_shift(curve, paid, offsets, 0.0025)?.payments.to_fixed(2)
 }

@@ -1,4 +1,4 @@
-// The payments' sensitivity to each quote, and the trade in that bond which offsets it.
+// The desk's sensitivity to each quote, and the trade in that bond which offsets it.
 import fields
 import viewport
 import extra/data_table
@@ -42,19 +42,21 @@ pub view OffsetPanel() {
   <Panel
     id="offsets"
     title="Which quotes matter, and what offsets them"
-    hint="Each row moves one quote and holds the rest. Its trade gains what the payments lose."
+    hint="Each row moves one quote and holds the rest. Its trade gains what the desk loses."
   >
     view buttons() {
-      <div class="segmented" role="group" aria-label="Payments to offset">
+      <div class="segmented" role="group" aria-label="What to offset">
         <button aria-pressed={not @is_for_one} on.click={@is_for_one = false}>
-          "All payments"
+          "Payments and holdings"
         </button>
         <button aria-pressed={@is_for_one} on.click={@is_for_one = true}>"Selected payment"</button>
       </div>
     }
     if not @is_for_one {
-      if worksheet.flows.is_empty() {
-        <p class="empty">"Once a payment has a value, its sensitivity to each quote shows here."</p>
+      if not worksheet.has_values {
+        <p class="empty">
+          "Once a payment or a holding has a value, its sensitivity to each quote shows here."
+        </p>
       } else {
         <OffsetTable offsets={worksheet.offsets}/>
       }

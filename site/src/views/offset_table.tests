@@ -1,5 +1,9 @@
 import test_tabs { css }
-import ../desk { bonds, cell, column, desk_sheet, empty_sheet, enter, expected, open_sheet, rows }
+import ../desk {
+  bonds, cell, column, desk_sheet, empty_sheet, enter, expected, open_sheet, rows, small_sheet,
+}
+import ../rules/samples { holding_row }
+import ../rules/sheet { Sheet }
 
 with test_tabs
 
@@ -32,6 +36,20 @@ test "the table can follow the payment under the cursor" {
   expect tab.is_visible("In the payments grid, choose a payment that has a value.")
 }
 
+test "what's held of a quoted bond comes off that bond's trade, except for a selected payment" {
+  tab = open_sheet(Sheet { ..small_sheet(), holdings: [holding_row("2028-01-15", "6", "-500k")] })
+  expect column(tab, "#offsets", 5) == ["Buy 34,373", "Sell 83,008", "Sell 854,796"]
+  tab.click("Selected payment")
+  expect column(tab, "#offsets", 5) == ["Buy 30,000", "Sell 1,000,000", "None"]
+}
+
+test "a holding with no quote is offset by the bonds around it, with no payments too" {
+  holdings = [holding_row("2028-08-31", "5", "1m")]
+  tab = open_sheet(Sheet { ..small_sheet(), payments: [], holdings })
+  expect column(tab, "#offsets", 5) == ["Buy 1,395", "Sell 608,229", "Sell 396,773"]
+  expect tab.texts(css("#summary dd"))[0] == "0.00"
+}
+
 test "a trade in a doubtful bond is marked" {
   tab = open_sheet(desk_sheet())
   enter(tab, cell(bonds, 3, 4), "97.5")
@@ -40,8 +58,9 @@ test "a trade in a doubtful bond is marked" {
 }
 
 test "with no payments, there's nothing to offset" {
-  expect open_sheet(empty_sheet())
-    .is_visible("Once a payment has a value, its sensitivity to each quote shows here.")
+  expect open_sheet(empty_sheet()).is_visible(
+    "Once a payment or a holding has a value, its sensitivity to each quote shows here."
+  )
 }
 
 test "no number is cut off in a narrow window" {

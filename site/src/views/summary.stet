@@ -24,7 +24,7 @@ pub view Summary() {
       <Total/>
     }
     if not worksheet.holdings.is_empty() { <HeldTotal/> }
-    if valued > 0 { <WhatIf/> }
+    if worksheet.has_values { <WhatIf/> }
   </Panel>
 }
 
@@ -64,7 +64,13 @@ view HeldTotal() {
 view WhatIf() {
   var shift_bp = 25
   live shift = F64(@shift_bp) / 10_000.0
-  live trial = try_yield_shift(worksheet.curve, worksheet.flows, worksheet.offsets, @shift)
+  live trial = try_yield_shift(
+    worksheet.curve,
+    worksheet.flows,
+    worksheet.offsets,
+    @shift,
+    holdings: worksheet.holdings,
+  )
 
   <label>
     "If every bond's yield {if @shift_bp < 0 { "falls" } else { "rises" }} {@shift_bp.abs()} bp"
@@ -73,10 +79,11 @@ view WhatIf() {
   if @trial is some(trial) {
     <dl>
       <div><dt>"The payments"</dt><dd>{figures.gain(trial.payments)}</dd></div>
+      <div><dt>"The holdings"</dt><dd>{figures.gain(trial.holdings)}</dd></div>
       <div><dt>"The trades that offset them"</dt><dd>{figures.gain(trial.offsets)}</dd></div>
       <div class="net">
         <dt>"Together"</dt>
-        <dd>{figures.gain(trial.payments.round_to(2) + trial.offsets.round_to(2))}</dd>
+        <dd>{figures.total_gain([trial.payments, trial.holdings, trial.offsets])}</dd>
       </div>
     </dl>
   } else {

@@ -12,8 +12,8 @@ test "the total is of the payments that have a value, and says how many haven't"
 
 test "when yields move either way, the offsets cancel nearly all of the change" {
   tab = open_sheet(desk_sheet())
-  expect tab.texts(css("#summary dd")) == ["+11,363.66", "−11,338.14", "+25.52"]
+  expect tab.texts(css("#summary dd")) == ["+11,363.66", "0.00", "−11,338.14", "+25.52"]
   tab.type("If every bond's yield rises 25 bp", "-50")
   expect tab.is_visible("If every bond's yield falls 50 bp")
-  expect tab.texts(css("#summary dd")) == ["−22,649.38", "+22,757.99", "+108.61"]
+  expect tab.texts(css("#summary dd")) == ["−22,649.38", "0.00", "+22,757.99", "+108.61"]
 }
