@@ -13,6 +13,7 @@ import ./views/probe { Probe }
 import ./views/replay { ReplayButton }
 import ./views/settings { Conventions, Settlement }
 import ./views/summary { Summary }
+import ./views/trades { TradesPanel }
 import ./views/working { Working }
 import ./worksheet
 
@@ -37,6 +38,7 @@ view Page() {
       <Summary/>
       <HoldingsPanel/>
       <OffsetPanel/>
+      <TradesPanel/>
     </main>
     <Method/>
     <toasts.ToastList/>

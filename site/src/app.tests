@@ -104,7 +104,7 @@ test "the wildest quotes that can be typed leave every panel standing" {
   tab = open_sheet(sheet)
   paste_at(tab, bonds, 1, 2, pasted)
 
-  expect tab.count(css(".panel")) == 7 and tab.count(css(".node")) > 0
+  expect tab.count(css(".panel")) == 8 and tab.count(css(".node")) > 0
   expect not tab.screen().contains("NaN") and not tab.screen().contains("Infinity")
 }
 

@@ -87,6 +87,11 @@ pub fn put(tab: BrowserTab, table: Str, column: Int, text: Str, is_typed: Bool) 
   }
 }
 
+pub fn set_lot(tab: BrowserTab, text: Str) {
+  tab.type("Lot", text)
+  tab.press("enter")
+}
+
 // What's said under a grid.
 pub fn news(tab: BrowserTab, table: Str) -> Text {
   tab.texts(css("{table} .entry-grid [role=status]")).join(" ")

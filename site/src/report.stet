@@ -66,7 +66,7 @@ fn offset_rows(sheet: Sheet, curve: Curve) -> Rows {
     ["Bond", "If its price rises 1", "If its yield rises 1 bp", "Face value to buy"],
   ]
   (flows, counted) = (payments.flows_of(sheet, curve), holdings.holdings_of(sheet, curve))
-  for offset in offsets_for(Risk(curve), flows, holdings: counted) {
+  for offset in offsets_for(Risk(curve), flows, holdings: counted, lot: sheet.lot) {
     name = figures.bond_name(sheet.bonds[offset.bond.id])
     (per_point, per_basis_point) = (plain(offset.per_point, 2), plain(offset.per_basis_point, 2))
     rows.push([name, per_point, per_basis_point, plain(offset.face_amount, 0)])

@@ -6,6 +6,7 @@ import extra/undo { History }
 import ./figures
 import ./rules/bond { Flow }
 import ./rules/curve { Curve }
+import ./rules/entries { Lot }
 import ./rules/example
 import ./rules/holdings { holdings_of }
 import ./rules/kinks
@@ -29,7 +30,7 @@ pub live curve = quotes.curve_of(@sheet)
 pub live risk = Risk(@curve)
 pub live flows = payments.flows_of(@sheet, @curve)
 pub live holdings = holdings_of(@sheet, @curve)
-pub live offsets = offsets_for(@risk, @flows, holdings: @holdings)
+pub live offsets = offsets_for(@risk, @flows, holdings: @holdings, lot: @sheet.lot)
 pub live has_values = not @flows.is_empty() or not @holdings.is_empty()
 pub live doubts = kinks.doubts_of(@sheet, @curve)
 
@@ -144,3 +145,5 @@ pub fn set_settlement(settlement: Day) { change(it => it.settlement = settlement
 pub fn set_convention(convention: Convention) { change(it => it.convention = convention) }
 
 pub fn set_kink_limit(limit: KinkLimit) { change(it => it.kink_limit_bp = limit) }
+
+pub fn set_lot(lot: Lot) { change(it => it.lot = lot) }

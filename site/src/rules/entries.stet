@@ -1,4 +1,4 @@
-// Prices, coupons and amounts, read as a trader types them.
+// Prices, coupons, amounts and lots, read as a trader types them.
 
 // Eight places hold an eighth of a 32nd exactly.
 pub type Points = Decimal(8)
@@ -12,6 +12,9 @@ pub data Coupon { percent: Points } where 0 <= percent <= 100
 
 // It's positive if the desk receives it.
 pub data Amount { money: Money } where -1_000_000_000_000 <= money <= 1_000_000_000_000
+
+// The face value that every trade is a multiple of.
+pub type Lot = Int where 1 <= it <= 100_000_000
 
 pub Price is Shown, FromText {
   misfit = "must be a price above 0 and under 1000, such as 99.52 or 99-16+"
@@ -106,6 +109,15 @@ pub Amount is Shown, FromText {
     money = try read_money(if scale == 0 { digits } else { "{digits}e{scale}" })
     if -1_000_000_000_000 <= money <= 1_000_000_000_000 { Amount { money } } else { none }
   }
+}
+
+pub const lot_misfit = "must be a whole number from 1 to 100 million, such as 10,000 or 1m"
+
+// It's typed as an amount is, but isn't rounded.
+pub fn read_lot(text: Str) -> Lot? {
+  (number, scale) = split_scale(text.trim().lower_ascii())
+  money = try Money.read("{try without_commas(number)}e{scale}")
+  if money.units % 100 == 0 { Lot.of(money.units / 100) } else { none }
 }
 
 // Accountants put a negative amount in parentheses, and this page shows one with a long minus.

@@ -120,3 +120,18 @@ test "an amount of any length is rounded to 2 places after its scale, and then j
   expect Amount.read("{sign}{long.written(places)}{ending}")?.money.units
     == if long.rounded() <= 100_000_000_000_000 { direction * long.rounded() } else { none }
 }
+
+test read_lot {
+  "1"           => 1
+  " 100,000 "   => 100_000
+  "2.5K"        => 2500
+  "100m"        => 100_000_000
+  "100,000,001" => none
+  "0"           => none
+  "-5"          => none
+  "2.5"         => none
+  "2.999"       => none
+  "1,5"         => none
+  "k"           => none
+  ""            => none
+}

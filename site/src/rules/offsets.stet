@@ -1,7 +1,9 @@
 // The bond trades that offset some payments and holdings, and a trial of how well they do it.
 import ./bond { Bond, Flow, face }
 import ./curve { Curve }
+import ./entries { Lot }
 import ./holdings { Holding }
+import ./lots
 import ./risk { Risk }
 
 const basis_point = 0.0001
@@ -14,7 +16,12 @@ pub data Offset { bond: Bond, per_point: F64, per_basis_point: F64, face_amount:
 pub fn Offset.proceeds(self) -> F64 { -@face_amount / face * @bond.dirty_price() }
 
 // Has one offset for each bond of the curve, from the shortest to the longest.
-pub fn offsets_for(risk: Risk, flows: [Flow], holdings: [Holding] = []) -> List<Offset> {
+pub fn offsets_for(
+  risk: Risk,
+  flows: [Flow],
+  holdings: [Holding] = [],
+  lot: Lot = 1,
+) -> List<Offset> {
   // A holding of one of the curve's bonds follows that quote alone, by just its face value. So it's
   // counted in exact cents, and only the others are taken apart into what they pay.
   var held_cents = List.filled(risk.curve.segments.size, i128(0)), all_flows: List<Flow> = flows
@@ -34,7 +41,7 @@ pub fn offsets_for(risk: Risk, flows: [Flow], holdings: [Holding] = []) -> List<
       bond: held,
       per_point,
       per_basis_point: per_point * (moved_price - held.clean_price),
-      face_amount: (-per_point * face).round(),
+      face_amount: lots.trade_toward(-sensitivities[position] * face, held_cents[position], lot),
     }
   })
 }

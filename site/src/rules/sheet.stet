@@ -1,7 +1,7 @@
 // Everything that the trader has typed. A row may be half filled, and is known by its position.
 import json { Json }
 import time
-import ./entries { Amount, Coupon, Price }
+import ./entries { Amount, Coupon, Lot, Price }
 import ./schedule { Convention, Day }
 
 // `is_made_up` marks a price that came with the example, and that she hasn't yet changed.
@@ -27,6 +27,7 @@ pub data Sheet {
   bonds: List<BondRow> = [],
   payments: List<PaymentRow> = [],
   holdings: List<HoldingRow> = [],
+  lot: Lot = 1,
 }
 
 pub Sheet is Json
