@@ -3,6 +3,7 @@ import csv
 import ./figures
 import ./remarks
 import ./rules/curve { Curve }
+import ./rules/hedge { hedge_of }
 import ./rules/holdings
 import ./rules/kinks
 import ./rules/offsets { offsets_for }
@@ -66,7 +67,7 @@ fn offset_rows(sheet: Sheet, curve: Curve) -> Rows {
     ["Bond", "If its price rises 1", "If its yield rises 1 bp", "Face value to buy"],
   ]
   (flows, counted) = (payments.flows_of(sheet, curve), holdings.holdings_of(sheet, curve))
-  for offset in offsets_for(Risk(curve), flows, holdings: counted, lot: sheet.lot) {
+  for offset in offsets_for(Risk(curve), flows, holdings: counted, hedge: hedge_of(sheet)) {
     name = figures.bond_name(sheet.bonds[offset.bond.id])
     (per_point, per_basis_point) = (plain(offset.per_point, 2), plain(offset.per_basis_point, 2))
     rows.push([name, per_point, per_basis_point, plain(offset.face_amount, 0)])

@@ -8,6 +8,7 @@ import ./rules/bond { Flow }
 import ./rules/curve { Curve }
 import ./rules/entries { Lot }
 import ./rules/example
+import ./rules/hedge { hedge_of }
 import ./rules/holdings { holdings_of }
 import ./rules/kinks
 import ./rules/offsets { offsets_for }
@@ -30,7 +31,8 @@ pub live curve = quotes.curve_of(@sheet)
 pub live risk = Risk(@curve)
 pub live flows = payments.flows_of(@sheet, @curve)
 pub live holdings = holdings_of(@sheet, @curve)
-pub live offsets = offsets_for(@risk, @flows, holdings: @holdings, lot: @sheet.lot)
+pub live hedge = hedge_of(@sheet)
+pub live offsets = offsets_for(@risk, @flows, holdings: @holdings, hedge: @hedge)
 pub live has_values = not @flows.is_empty() or not @holdings.is_empty()
 pub live doubts = kinks.doubts_of(@sheet, @curve)
 

@@ -135,6 +135,15 @@ pub fn holdings_for(sheet: Sheet, seed: u64) -> List<HoldingRow> {
   })
 }
 
+// The sheet with those holdings, any lot, and marks on none, a few or most of its bonds.
+pub fn hedged(sheet: Sheet, seed: u64) -> Sheet {
+  var rng = random.stream(seed, 3)
+  marked_in_four = rng.below(4)
+  bonds = sheet.bonds.map(row => BondRow { ..row, is_marked: rng.below(4) < marked_in_four })
+  lot = [1, 7, 1000, 100_000, 1_000_000, 100_000_000][rng.below(6)]
+  Sheet { ..sheet, bonds, holdings: holdings_for(sheet, seed), lot }
+}
+
 // All that a holding pays after settlement.
 pub fn paid_by(sheet: Sheet, row: HoldingRow) -> List<Flow> {
   held = F64((row.face_value else panic("the row is filled in")).money)

@@ -2,6 +2,7 @@
 import ./bond { Bond, Flow, face }
 import ./curve { Curve }
 import ./entries { Lot }
+import ./hedge { Hedge, taken_on }
 import ./holdings { Holding }
 import ./lots
 import ./risk { Risk }
@@ -20,30 +21,56 @@ pub fn offsets_for(
   risk: Risk,
   flows: [Flow],
   holdings: [Holding] = [],
-  lot: Lot = 1,
+  hedge: Hedge = Hedge {},
 ) -> List<Offset> {
-  // A holding of one of the curve's bonds follows that quote alone, by just its face value. So it's
-  // counted in exact cents, and only the others are taken apart into what they pay.
-  var held_cents = List.filled(risk.curve.segments.size, i128(0)), all_flows: List<Flow> = flows
+  (stakes, chosen) = (stakes_in(risk, flows, holdings), hedge.chosen(risk.curve))
+  taken = taken_on(risk.curve, chosen, stakes.map(stake => stake.per_basis_point()))
+  List.filled_by(stakes.size, position => {
+    stake = stakes[position]
+    Offset {
+      bond: risk.curve.segments[position].bond,
+      per_point: stake.per_point(),
+      per_basis_point: stake.per_basis_point(),
+      face_amount: if chosen[position] { stake.trade(taken[position], hedge.lot) } else { 0.0 },
+    }
+  })
+}
+
+// What the desk has riding on one quote. A holding of that very bond follows it alone, by just its
+// face value, so it's kept in exact cents, apart from the sensitivity of all the `others`.
+// `price_move` is the change in the bond's price when its yield rises by 0.01%.
+data Stake { held_cents: i128, others: F64, price_move: F64 }
+
+fn stakes_in(risk: Risk, flows: [Flow], holdings: [Holding]) -> List<Stake> {
+  var held_cents = List.filled(risk.curve.segments.size, i128(0)), other_flows: List<Flow> = flows
   for held in holdings {
     match held.position_in(risk.curve) {
       some(position) => held_cents[position] += held.face_value.money.units
-      none => all_flows += held.flows()
+      none => other_flows += held.flows()
     }
   }
 
-  sensitivities = risk.sensitivities(all_flows)
+  sensitivities = risk.sensitivities(other_flows)
   List.filled_by(sensitivities.size, position => {
-    held = risk.curve.segments[position].bond
-    per_point = sensitivities[position] + F64(held_cents[position]) / 100.0 / face
-    moved_price = held.with_yield_moved(basis_point)?.clean_price else F64.nan()
-    Offset {
-      bond: held,
-      per_point,
-      per_basis_point: per_point * (moved_price - held.clean_price),
-      face_amount: lots.trade_toward(-sensitivities[position] * face, held_cents[position], lot),
+    quoted = risk.curve.segments[position].bond
+    moved_price = quoted.with_yield_moved(basis_point)?.clean_price else F64.nan()
+    Stake {
+      held_cents: held_cents[position],
+      others: sensitivities[position],
+      price_move: moved_price - quoted.clean_price,
     }
   })
+}
+
+fn Stake.per_point(self) -> F64 { @others + F64(@held_cents) / 100.0 / face }
+
+fn Stake.per_basis_point(self) -> F64 { @per_point() * @price_move }
+
+// The trade that cancels this bond's own risk, and what it has `taken` on from other bonds.
+fn Stake.trade(self, taken: F64, lot: Lot) -> F64 {
+  // An absurd price may not move at all, and even then its own risk has a trade.
+  per_point = if taken == 0.0 { @others } else { @others + taken / @price_move }
+  lots.trade_toward(-per_point * face, @held_cents, lot)
 }
 
 // The gains on the payments, on the holdings and on their offsets.

@@ -1,5 +1,6 @@
+import ./hedge { hedge_of }
 import ./holdings { holdings_of }
-import ./markets { fair_market, holdings_for, owed_by, paid_by, payments_for }
+import ./markets { fair_market, hedged, holdings_for, owed_by, paid_by, payments_for }
 import ./quotes { curve_of }
 import ./samples { quoted, smooth_market }
 import ./sheet { Sheet }
@@ -116,4 +117,56 @@ test "in any fair market, holdings count just as the payments that they make wou
 
   expect try_yield_shift(curve, flows, offsets, 0.0025, holdings: holdings)?.holdings.to_fixed(2)
     == try_yield_shift(curve, paid, offsets, 0.0025)?.payments.to_fixed(2)
+}
+
+// A hedge bond's share of the risk on `day` is a tent, with its peak at the bond's own maturity.
+// The tent comes down to the next hedge bond on each side, and stays up where there's none.
+fn share(hedge_days: [Int], peak: Int, day: Int) -> F64 {
+  beyond = hedge_days.filter(other => (other - peak) * (day - peak) > 0)
+  reach = beyond.map(other => (other - peak).abs()).min() else return 1.0
+  max(0.0, 1.0 - F64((day - peak).abs()) / F64(reach))
+}
+
+// The change in the value of 1 of face value when its yield rises 1 bp, by the model.
+fn unit_risk(sheet: Sheet, bond: Bond) -> F64 {
+  owed = owed_by(sheet, sheet.bonds[bond.id])
+  yield = bond.yield_to_maturity() else panic("a good bond has a yield")
+  (owed.price_at_yield(yield + 0.0001) - owed.price_at_yield(yield)) / 100.0
+}
+
+fn drawn_offsets(seed: u64) -> (Sheet, List<Offset>) {
+  market = fair_market(seed)
+  sheet = hedged(market.sheet, seed)
+  curve = curve_of(sheet)
+  (flows, holdings) = (payments_for(market, seed), holdings_of(sheet, curve))
+  (sheet, offsets_for(Risk(curve), flows, holdings: holdings, hedge: hedge_of(sheet)))
+}
+
+fn hedge_bonds(sheet: Sheet, offsets: [Offset]) -> List<Bond> {
+  has_marks = sheet.bonds.any(row => row.is_marked)
+  offsets.map(offset => offset.bond).filter(bond => sheet.bonds[bond.id].is_marked or not has_marks)
+}
+
+test "in any fair market, a hedge bond trades the lots nearest to what it has gathered" (
+  seed: u64,
+) {
+  (sheet, offsets) = drawn_offsets(seed)
+  hedge_days = hedge_bonds(sheet, offsets).map(bond => bond.maturity_day)
+
+  for offset in offsets {
+    peak = offset.bond.maturity_day
+    if not hedge_days.has(peak) {
+      expect offset.face_amount == 0.0
+      continue
+    }
+
+    gathered =
+      offsets.sum(other => other.per_basis_point * share(hedge_days, peak, other.bond.maturity_day))
+    unrounded = -gathered / unit_risk(sheet, offset.bond)
+    expect offset.face_amount.floor_mod(F64(sheet.lot)) == 0.0
+    expect offset.face_amount.is_near(
+      unrounded,
+      F64(sheet.lot) / 2.0 + 1e-7 * (unrounded.abs() + 1e4),
+    )
+  }
 }

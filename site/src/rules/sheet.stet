@@ -5,12 +5,14 @@ import ./entries { Amount, Coupon, Lot, Price }
 import ./schedule { Convention, Day }
 
 // `is_made_up` marks a price that came with the example, and that she hasn't yet changed.
+// `is_marked` is her choice of the bond to hedge with.
 pub data BondRow {
   is_included: Bool = true,
   maturity: Day? = none,
   coupon: Coupon? = none,
   price: Price? = none,
   is_made_up: Bool = false,
+  is_marked: Bool = false,
 } where not is_made_up or price is not none
 
 pub data PaymentRow { label: Text = "", date: Day? = none, amount: Amount? = none }
@@ -40,7 +42,7 @@ pub fn HoldingRow.is_blank(self) -> Bool { self == HoldingRow {} }
 
 // A blank row may be dropped, so none that has an entry can count as one.
 claim every row: BondRow {
-  row.is_blank() == (row == BondRow { is_included: row.is_included })
+  row.is_blank() == (row == BondRow { is_included: row.is_included, is_marked: row.is_marked })
 }
 
 claim every row: PaymentRow {

@@ -62,7 +62,7 @@ pub view OffsetPanel() {
       }
     } else if payment_grid.selected_flow is some(flow) {
       <p class="scope">"For {figures.money(flow.amount)} on {worksheet.date_text(flow.day)}"</p>
-      <OffsetTable offsets={offsets_for(worksheet.risk, [flow], lot: worksheet.sheet.lot)}/>
+      <OffsetTable offsets={offsets_for(worksheet.risk, [flow], hedge: worksheet.hedge)}/>
     } else {
       <p class="empty">"In the payments grid, choose a payment that has a value."</p>
     }
