@@ -49,7 +49,7 @@ main {
 }
 
 @media (min-width: 76rem) {
-  main { grid-template-columns: 47.75rem minmax(0, 1fr) }
+  main { grid-template-columns: 51.5rem minmax(0, 1fr) }
   #working, #offsets, #trades { grid-column: 1 / -1 }
   /* The totals stay in view beside both of the grids that they add up. */
   #summary { grid-row: span 2; align-self: start; position: sticky; top: 1rem }

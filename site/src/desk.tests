@@ -36,6 +36,13 @@ pub fn small_sheet() -> Sheet {
   sheet
 }
 
+// The small sheet, hedged with the 0% and the 4% in lots of 10,000.
+pub fn marked_sheet() -> Sheet {
+  var sheet = Sheet { ..small_sheet(), lot: 10_000 }
+  for position in [0, 2] { sheet.bonds[position].is_marked = true }
+  sheet
+}
+
 pub fn open_sheet(sheet: Sheet, language: Str = "en-US") -> BrowserTab {
   tab = open_blank_tab()
   tab.set_language(language)

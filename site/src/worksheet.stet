@@ -126,6 +126,11 @@ pub fn set_included(position: Size, is_included: Bool) {
   put_bonds([(position, BondRow { ..row, is_included })])
 }
 
+pub fn set_marked(position: Size, is_marked: Bool) {
+  row = @sheet.bonds.get(position) else return
+  put_bonds([(position, BondRow { ..row, is_marked })])
+}
+
 pub fn remove_bond(position: Size) { change(it => it.remove_bond(position)) }
 
 pub fn sort_bonds() { change(it => it.sort_bonds()) }

@@ -22,6 +22,7 @@ data Line {
   maturity: Day?,
   coupon: Coupon?,
   price: Price?,
+  is_marked: Bool,
   discount: Text = "",
   forward: Text = "",
   repriced: Text = "",
@@ -31,13 +32,27 @@ data Line {
 Line is fields.Fields
 
 fn Line.row(self) -> BondRow {
-  BondRow { is_included: @is_included, maturity: @maturity, coupon: @coupon, price: @price }
+  BondRow {
+    is_included: @is_included,
+    maturity: @maturity,
+    coupon: @coupon,
+    price: @price,
+    is_marked: @is_marked,
+  }
 }
 
 fn line_at(sheet: Sheet, curve: Curve, doubts: [Doubt], position: Size) -> Line {
   row = sheet.bonds.get(position) else BondRow {}
   (maturity, coupon, price) = (row.maturity, row.coupon, row.price)
-  var line = Line { position, is_included: row.is_included, maturity, coupon, price }
+  var line = Line {
+    position,
+    is_included: row.is_included,
+    maturity,
+    coupon,
+    price,
+    is_marked: row.is_marked,
+  }
+
   line.status = remarks.bond_status(sheet, curve, doubts, position)
   bond = quotes.bond_at(sheet, position) else return line
   if curve.segments.is_empty() { return line }
@@ -62,7 +77,8 @@ table tone(status: Str) -> Literal {
 const use_column = 0
 const maturity_column = 1
 const price_column = 3
-const remove_column = 8
+const hedge_column = 8
+const remove_column = 9
 
 live columns = [
   column("is_included", "Use", 48),
@@ -73,6 +89,7 @@ live columns = [
   worked_column("forward", "Forward", 80),
   worked_column("repriced", "Repriced", 88),
   worked_column("status", "Status", 104, numeric: false),
+  column("is_marked", "Hedge", 60),
   data_table.actions_column("Remove", width: 48),
 ]
 
@@ -115,10 +132,11 @@ pub fn focus_on_first_cell() {
   Window.focus("{@cursor.id}")
 }
 
-// The checkbox and the button aren't stops for the Tab key, so Enter on their cells works them.
+// The checkboxes and the button aren't stops for the Tab key, so Enter on their cells works them.
 fn press_control(line: Line) {
   column = @cursor.cell?.column else return
   if column == use_column { worksheet.set_included(line.position, not line.is_included) }
+  if column == hedge_column { worksheet.set_marked(line.position, not line.is_marked) }
   if column == remove_column { worksheet.remove_bond(line.position) }
 }
 
@@ -148,7 +166,13 @@ view Cell(line: Line, field: Str) {
   is_spare = line.position >= worksheet.sheet.bonds.size
 
   match field {
-    "is_included" => if not line.row().is_blank() { <UseBox line={line}/> }
+    "is_included" => if not line.row().is_blank() {
+      <Tick
+        label="Use the {figures.bond_name(line.row())}"
+        is_ticked={line.is_included}
+        on.tick={worksheet.set_included(line.position, value)}
+      />
+    }
     "maturity" => if line.maturity is some(maturity) {
       "{figures.date(maturity)}"
     } else if is_spare {
@@ -162,6 +186,13 @@ view Cell(line: Line, field: Str) {
     "status" => if not line.status.is_empty() {
       <span class="status {tone(line.status)}">{line.status}</span>
     }
+    "is_marked" => if not line.row().is_blank() {
+      <Tick
+        label="Hedge with the {figures.bond_name(line.row())}"
+        is_ticked={line.is_marked}
+        on.tick={worksheet.set_marked(line.position, value)}
+      />
+    }
     else => if not is_spare {
       <RemoveButton
         label="Remove the {figures.bond_name(line.row())}"
@@ -171,13 +202,13 @@ view Cell(line: Line, field: Str) {
   }
 }
 
-view UseBox(line: Line) {
+view Tick(label: Str, is_ticked: Bool, on.tick: Bool) {
   <input
     type="checkbox"
     tabindex="-1"
-    aria-label="Use the {figures.bond_name(line.row())}"
-    checked={line.is_included}
-    on.change={worksheet.set_included(line.position, checked)}
+    aria-label={label}
+    checked={is_ticked}
+    on.change={on.tick(checked)}
     on.dblclick={event.stop_propagation()}
   />
 }

@@ -18,7 +18,11 @@ pub view TradesPanel() {
     if lot is some(taken) { worksheet.set_lot(taken) }
   }
 
-  <Panel id="trades" title="The trades" hint="Each is rounded to the nearest lot of face value.">
+  <Panel
+    id="trades"
+    title="The trades"
+    hint="Tick Hedge beside the quotes of the bonds to trade. With none ticked, they all are."
+  >
     view buttons() {
       <label class="lot">
         "Lot"
@@ -32,5 +36,26 @@ pub view TradesPanel() {
     if @is_lot_refused {
       <p class="alert warning" role="alert">"The lot wasn't changed. It {entries.lot_misfit}."</p>
     }
+    <Untraded/>
   </Panel>
+}
+
+view Untraded() {
+  outside = worksheet.hedge.outside(worksheet.curve)
+
+  if not outside.is_empty() {
+    <p class="alert warning untraded" role="status">
+      "Marked, but not traded while outside the curve: {outside.map(marked_name).join(", ")}."
+      if outside.size == worksheet.hedge.marked.size {
+        " That leaves no bond to hedge with, so there are no trades."
+      }
+    </p>
+  }
+}
+
+// A row that has no name yet is known by its place.
+fn marked_name(position: Int) -> Text {
+  row = worksheet.sheet.bonds[position]
+  has_name = row.maturity is not none and row.coupon is not none
+  "the {worksheet.bond_name(position)}{if has_name { "" } else { " in row {position + 1}" }}"
 }

@@ -1,7 +1,11 @@
-import test_tabs { css }
-import ../desk { column, open_sheet, set_lot, small_sheet }
+import test_tabs { BrowserTab, css }
+import ../desk {
+  bonds, cell, column, enter, marked_sheet, open_sheet, paste_at, set_lot, small_sheet,
+}
 
 with test_tabs
+
+fn trades(tab: BrowserTab) -> List<Text> { column(tab, "#offsets", 5) }
 
 const lot_refusal =
   "The lot wasn't changed. It must be a whole number from 1 to 100 million, such as 10,000 or 1m."
@@ -9,13 +13,13 @@ const lot_refusal =
 test "trades are in whole lots, and the lot is saved and undone with the sheet" {
   tab = open_sheet(small_sheet())
   set_lot(tab, "100,000")
-  expect column(tab, "#offsets", 5) == ["None", "Sell 600,000", "Sell 900,000"]
+  expect trades(tab) == ["None", "Sell 600,000", "Sell 900,000"]
   set_lot(tab, "10k")
   expect tab.value("Lot") == "10,000"
   tab.click("Undo")
   expect tab.value("Lot") == "100,000"
   tab.reload()
-  expect column(tab, "#offsets", 5) == ["None", "Sell 600,000", "Sell 900,000"]
+  expect trades(tab) == ["None", "Sell 600,000", "Sell 900,000"]
 
   for label in ["Sheet", "Start a blank sheet"] { tab.click(label) }
   expect tab.value("Lot") == "100,000"
@@ -32,4 +36,61 @@ test "a lot that isn't a whole number from 1 to 100 million isn't taken" {
 
   tab.click("Remove payment 2")
   expect not tab.is_visible(lot_refusal)
+}
+
+test "only the marked bonds are traded, for everything or for the selected payment" {
+  tab = open_sheet(small_sheet())
+  for name in ["0% 15 Jul 2027", "4% 31 Aug 2029"] { tab.click("Hedge with the {name}") }
+  expect trades(tab) == ["Sell 877,423", "None", "Sell 910,118"]
+  set_lot(tab, "10000")
+  tab.reload()
+  expect trades(tab) == ["Sell 880,000", "None", "Sell 910,000"]
+  tab.click("Selected payment")
+  expect trades(tab) == ["Sell 1,530,000", "None", "Sell 90,000"]
+
+  tab.click("Payments and holdings")
+  for name in ["0% 15 Jul 2027", "6% 15 Jan 2028", "4% 31 Aug 2029"] {
+    tab.click("Hedge with the {name}")
+  }
+
+  expect trades(tab) == ["None", "Sell 2,700,000", "None"]
+}
+
+const zero_is_untraded = "Marked, but not traded while outside the curve: the 0% 15 Jul 2027."
+
+test "a marked bond outside the curve is named, and if it's the only one nothing is traded" {
+  tab = open_sheet(marked_sheet())
+  expect tab.texts(css(".untraded")) == []
+  tab.click("Use the 0% 15 Jul 2027")
+  expect tab.texts(css(".untraded")) == [zero_is_untraded]
+  expect trades(tab) == ["None", "Sell 1,080,000"]
+
+  tab.click("Hedge with the 4% 31 Aug 2029")
+  expect trades(tab) == ["None", "None"]
+  expect tab.texts(css(".untraded"))
+    == ["{zero_is_untraded} That leaves no bond to hedge with, so there are no trades."]
+}
+
+test "a marked row with no name is known by its place" {
+  tab = open_sheet(marked_sheet())
+  enter(tab, cell(bonds, 4, 2), "2035-01-15")
+  tab.click("Hedge with the unfinished bond")
+  expect tab.texts(css(".untraded"))
+    == ["Marked, but not traded while outside the curve: the unfinished bond in row 4."]
+}
+
+test "a mark stays with its row through edits and sorting, and is undone, by mouse or by Enter" {
+  var sheet = marked_sheet()
+  sheet.bonds.swap(0, 1)
+  tab = open_sheet(sheet)
+  paste_at(tab, bonds, 2, 4, "97\n99")
+  paste_at(tab, bonds, 2, 4, "98\n99-16+")
+  tab.click("Sort by maturity")
+  expect trades(tab) == ["Sell 880,000", "None", "Sell 910,000"]
+
+  tab.click(cell(bonds, 2, 8))
+  for key in ["right", "enter"] { tab.press(key) }
+  expect tab.is_checked("Hedge with the 6% 15 Jan 2028")
+  tab.click("Undo")
+  expect not tab.is_checked("Hedge with the 6% 15 Jan 2028")
 }
