@@ -99,6 +99,9 @@ pub fn set_lot(tab: BrowserTab, text: Str) {
   tab.press("enter")
 }
 
+// The total risk, cash and risk left.
+pub fn totals(tab: BrowserTab) -> List<Text> { tab.texts(css("#offsets .totals dd")) }
+
 // What's said under a grid.
 pub fn news(tab: BrowserTab, table: Str) -> Text {
   tab.texts(css("{table} .entry-grid [role=status]")).join(" ")

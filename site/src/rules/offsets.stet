@@ -11,7 +11,14 @@ const basis_point = 0.0001
 
 // `per_point` is the desk's gain when the bond's price rises by 1, and `per_basis_point` when
 // its yield rises by 0.01%. `face_amount` is how much of it to buy, and is negative for a sale.
-pub data Offset { bond: Bond, per_point: F64, per_basis_point: F64, face_amount: F64 }
+// `risk_left` is what `per_basis_point` becomes after that trade.
+pub data Offset {
+  bond: Bond,
+  per_point: F64,
+  per_basis_point: F64,
+  face_amount: F64,
+  risk_left: F64,
+}
 
 // What the trade brings in, with accrued interest.
 pub fn Offset.proceeds(self) -> F64 { -@face_amount / face * @bond.dirty_price() }
@@ -24,14 +31,16 @@ pub fn offsets_for(
   hedge: Hedge = Hedge {},
 ) -> List<Offset> {
   (stakes, chosen) = (stakes_in(risk, flows, holdings), hedge.chosen(risk.curve))
-  taken = taken_on(risk.curve, chosen, stakes.map(stake => stake.per_basis_point()))
+  taken = taken_on(risk.curve, chosen, stakes.map(stake => stake.risk_after(0.0)))
   List.filled_by(stakes.size, position => {
     stake = stakes[position]
+    face_amount = if chosen[position] { stake.trade(taken[position], hedge.lot) } else { 0.0 }
     Offset {
       bond: risk.curve.segments[position].bond,
-      per_point: stake.per_point(),
-      per_basis_point: stake.per_basis_point(),
-      face_amount: if chosen[position] { stake.trade(taken[position], hedge.lot) } else { 0.0 },
+      per_point: stake.per_point_after(0.0),
+      per_basis_point: stake.risk_after(0.0),
+      face_amount,
+      risk_left: stake.risk_after(face_amount),
     }
   })
 }
@@ -62,9 +71,12 @@ fn stakes_in(risk: Risk, flows: [Flow], holdings: [Holding]) -> List<Stake> {
   })
 }
 
-fn Stake.per_point(self) -> F64 { @others + F64(@held_cents) / 100.0 / face }
+// Whole cents add up exactly, so booking a trade gives this same figure to the last bit.
+fn Stake.per_point_after(self, bought: F64) -> F64 {
+  @others + (F64(@held_cents) + bought * 100.0) / 100.0 / face
+}
 
-fn Stake.per_basis_point(self) -> F64 { @per_point() * @price_move }
+fn Stake.risk_after(self, bought: F64) -> F64 { @per_point_after(bought) * @price_move }
 
 // The trade that cancels this bond's own risk, and what it has `taken` on from other bonds.
 fn Stake.trade(self, taken: F64, lot: Lot) -> F64 {

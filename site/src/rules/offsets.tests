@@ -170,3 +170,17 @@ test "in any fair market, a hedge bond trades the lots nearest to what it has ga
     )
   }
 }
+
+test "in any fair market, the risk left is within that of half a lot of every hedge bond" (
+  seed: u64,
+) {
+  (sheet, offsets) = drawn_offsets(seed)
+  for offset in offsets {
+    traded = offset.face_amount * unit_risk(sheet, offset.bond)
+    expect offset.risk_left.is_near(offset.per_basis_point + traded, 1e-7 * (traded.abs() + 1.0))
+  }
+
+  half_lots =
+    hedge_bonds(sheet, offsets).sum(bond => unit_risk(sheet, bond).abs()) * F64(sheet.lot) / 2.0
+  expect offsets.sum(offset => offset.risk_left).abs() <= half_lots + 1e-6
+}

@@ -19,3 +19,8 @@
 
 .bar.loss { left: auto; right: 50%; border-radius: 3px 0 0 3px; background: var(--loss) }
 .doubtful { margin-inline-start: 0.4rem; font-size: 0.78rem }
+
+.totals { display: flex; flex-wrap: wrap; justify-content: end; gap: 0.5rem 2.5rem; margin: 0 }
+.totals > div { display: block; text-align: end }
+dt { color: var(--muted-foreground); font-size: 0.78rem; font-weight: 400 }
+dd { margin: 0; font-size: 1.25rem; font-weight: 600 }

@@ -17,6 +17,7 @@ data Line {
   per_basis_point: Text,
   trade: Text,
   proceeds: Text,
+  risk_left: Text,
 }
 
 Line is fields.Fields
@@ -33,6 +34,7 @@ fn lines_of(offsets: [Offset]) -> List<Line> {
     per_basis_point: figures.gain(offset.per_basis_point),
     trade: figures.trade(offset.face_amount),
     proceeds: figures.gain(offset.proceeds()),
+    risk_left: figures.gain(offset.risk_left),
   })
 }
 
@@ -42,7 +44,7 @@ pub view OffsetPanel() {
   <Panel
     id="offsets"
     title="Which quotes matter, and what offsets them"
-    hint="Each row moves one quote and holds the rest. Its trade gains what the desk loses."
+    hint="Each row moves one quote and holds the rest. Its risk is what 1 bp on its yield does."
   >
     view buttons() {
       <div class="segmented" role="group" aria-label="What to offset">
@@ -69,17 +71,17 @@ pub view OffsetPanel() {
   </Panel>
 }
 
-fn figure_column(field: Str, label: Str) -> data_table.Column {
-  data_table.column(field, label, sortable: false, width: 160, numeric: true)
+fn figure_column(field: Str, label: Str, width: data_table.Width) -> data_table.Column {
+  data_table.column(field, label, sortable: false, width: width, numeric: true)
 }
 
 view OffsetTable(offsets: [Offset]) {
   // The bars take the room that the numbers leave, and go before any number would be cut off.
   live is_wide = viewport.width >= 1216
-  live bar_width: data_table.Width = viewport.width.clamp(1216, 1600) - 960
+  live bar_width: data_table.Width = viewport.width.clamp(1216, 1600) - 1064
   live columns = [
-    data_table.column("bond", "Bond", sortable: false, width: 216),
-    figure_column("per_point", "If its price rises 1"),
+    data_table.column("bond", "Bond", sortable: false, width: 208),
+    figure_column("per_point", "If its price rises 1", 144),
     data_table.column(
       "share",
       "Loss or gain",
@@ -87,9 +89,10 @@ view OffsetTable(offsets: [Offset]) {
       hidden: not @is_wide,
       width: @bar_width,
     ),
-    figure_column("per_basis_point", "If its yield rises 1 bp"),
-    figure_column("trade", "Offset, in face value"),
-    figure_column("proceeds", "Cash from the trade"),
+    figure_column("per_basis_point", "If its yield rises 1 bp", 160),
+    figure_column("trade", "Offset, in face value", 152),
+    figure_column("proceeds", "Cash from the trade", 152),
+    figure_column("risk_left", "Risk left", 120),
   ]
   live table = data_table.table(lines_of(offsets), line => line.bond, @columns, is_paged: false)
 
@@ -106,6 +109,15 @@ view OffsetTable(offsets: [Offset]) {
       }
     }
   </data_table.Table>
+  <dl class="totals">
+    <Total label="Total risk" changes={offsets.map(offset => offset.per_basis_point)}/>
+    <Total label="Total cash" changes={offsets.map(offset => offset.proceeds())}/>
+    <Total label="Total risk left" changes={offsets.map(offset => offset.risk_left)}/>
+  </dl>
+}
+
+view Total(label: Str, changes: [F64]) {
+  <div><dt>{label}</dt><dd>{figures.total_gain(changes)}</dd></div>
 }
 
 // It grows from the middle: to the right for a gain, and to the left for a loss.

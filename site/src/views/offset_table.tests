@@ -1,6 +1,7 @@
 import test_tabs { css }
 import ../desk {
   bonds, cell, column, desk_sheet, empty_sheet, enter, expected, open_sheet, rows, small_sheet,
+  marked_sheet, set_lot, totals,
 }
 import ../rules/samples { holding_row }
 import ../rules/sheet { Sheet }
@@ -10,17 +11,37 @@ with test_tabs
 test "each quote has the payments' sensitivity to it, and the trade that offsets that" {
   tab = open_sheet(desk_sheet())
   expect rows(tab, "#offsets") == [
-    "0% 15 Jul 2027 +121.63 −0.58 Sell 12,163 +11,919.74",
-    "6% 15 Jan 2028 +10,907.16 −107.28 Sell 1,090,716 +1,110,894.25",
-    "4% 31 Aug 2029 −4,245.82 +104.09 Buy 424,582 −428,952.80",
-    "4.5% 15 Feb 2032 −20,379.27 +925.02 Buy 2,037,927 −2,091,339.52",
-    "3% 15 Feb 2037 +6,305.42 −467.15 Sell 630,542 +559,588.89",
+    "0% 15 Jul 2027 +121.63 −0.58 Sell 12,163 +11,919.74 0.00",
+    "6% 15 Jan 2028 +10,907.16 −107.28 Sell 1,090,716 +1,110,894.25 0.00",
+    "4% 31 Aug 2029 −4,245.82 +104.09 Buy 424,582 −428,952.80 0.00",
+    "4.5% 15 Feb 2032 −20,379.27 +925.02 Buy 2,037,927 −2,091,339.52 0.00",
+    "3% 15 Feb 2037 +6,305.42 −467.15 Sell 630,542 +559,588.89 0.00",
   ]
 
   // The largest is a loss, and fills its half of the track.
   expect tab.count(css(".bar.loss")) == 2
   expect tab.attribute(css("#offsets tr[aria-rowindex='5'] .bar.loss"), "style") == "width: 50%;"
   expect tab.attribute(css("#offsets tr[aria-rowindex='3'] .bar"), "style") == "width: 26.8%;"
+}
+
+test "the risk, the cash and the risk left are totaled as they're shown" {
+  tab = open_sheet(small_sheet())
+  expect column(tab, "#offsets", 4) == ["+1.65", "−57.34", "−209.55"]
+  expect column(tab, "#offsets", 5) == ["Buy 34,373", "Sell 583,008", "Sell 854,796"]
+  expect totals(tab) == ["−265.24", "+1,423,703.70", "0.00"]
+
+  set_lot(tab, "100,000")
+  expect column(tab, "#offsets", 7) == ["+1.65", "+1.67", "+11.08"]
+  expect totals(tab) == ["−265.24", "+1,520,364.93", "+14.40"]
+}
+
+test "a bond that isn't traded has all its risk left, and the hedge bonds have the opposite" {
+  tab = open_sheet(marked_sheet())
+  expect column(tab, "#offsets", 7) == ["+43.91", "−57.34", "+13.53"] and totals(tab)[2] == "+0.10"
+  tab.click("Use the 0% 15 Jul 2027")
+  expect column(tab, "#offsets", 7) == ["−55.71", "+55.21"]
+  tab.click("Hedge with the 4% 31 Aug 2029")
+  expect totals(tab) == ["−265.26", "0.00", "−265.26"]
 }
 
 test "the table can follow the payment under the cursor" {
