@@ -43,6 +43,18 @@ pub fn marked_sheet() -> Sheet {
   sheet
 }
 
+// A bond every half year, and a payment of its own size on each maturity but the first.
+pub fn long_sheet(bond_count: Size) -> Sheet {
+  var sheet = empty_sheet()
+  for i in 0..bond_count {
+    date = "{day("2027-02-15").plus_months(6 * (i + 1)) else panic("it's in range")}"
+    sheet.bonds.push(bond_row(date, "4", "100"))
+    if i > 0 { sheet.payments.push(payment_row("", date, "{i}m")) }
+  }
+
+  sheet
+}
+
 pub fn open_sheet(sheet: Sheet, language: Str = "en-US") -> BrowserTab {
   tab = open_blank_tab()
   tab.set_language(language)
@@ -98,6 +110,9 @@ pub fn set_lot(tab: BrowserTab, text: Str) {
   tab.type("Lot", text)
   tab.press("enter")
 }
+
+// The count of the trades, and then each of them.
+pub fn listed(tab: BrowserTab) -> List<Text> { tab.texts(css("#trades :is(.count, li)")) }
 
 // The total risk, cash and risk left.
 pub fn totals(tab: BrowserTab) -> List<Text> { tab.texts(css("#offsets .totals dd")) }

@@ -48,6 +48,8 @@ pub fn bond_name(position: Int) -> Text {
   figures.bond_name(@sheet.bonds.get(position) else BondRow {})
 }
 
+pub fn is_doubted(position: Int) -> Bool { @doubts.any(doubt => doubt.bond_id == position) }
+
 // The name of the bond whose price moves the value of `flow` most.
 pub fn driver_name(flow: Flow) -> Text? {
   position = try main_drivers(@risk.sensitivities([flow]), 1).first()

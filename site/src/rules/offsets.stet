@@ -23,6 +23,8 @@ pub data Offset {
 // What the trade brings in, with accrued interest.
 pub fn Offset.proceeds(self) -> F64 { -@face_amount / face * @bond.dirty_price() }
 
+pub fn Offset.is_trade(self) -> Bool { @face_amount != 0.0 }
+
 // Has one offset for each bond of the curve, from the shortest to the longest.
 pub fn offsets_for(
   risk: Risk,

@@ -28,7 +28,7 @@ fn lines_of(offsets: [Offset]) -> List<Line> {
 
   offsets.map(offset => Line {
     bond: worksheet.bond_name(offset.bond.id),
-    is_doubted: worksheet.doubts.any(doubt => doubt.bond_id == offset.bond.id),
+    is_doubted: worksheet.is_doubted(offset.bond.id),
     per_point: figures.gain(offset.per_point),
     share: if largest > 0.0 { offset.per_point / largest } else { 0.0 },
     per_basis_point: figures.gain(offset.per_basis_point),
@@ -38,9 +38,16 @@ fn lines_of(offsets: [Offset]) -> List<Line> {
   })
 }
 
-pub view OffsetPanel() {
-  var is_for_one = false
+pub var is_for_one = false
 
+// The offsets of everything, or else of the selected payment alone.
+pub live shown: List<Offset> = match (@is_for_one, payment_grid.selected_flow) {
+  (false, _) => worksheet.offsets
+  (true, some(flow)) => offsets_for(worksheet.risk, [flow], hedge: worksheet.hedge)
+  (true, none) => []
+}
+
+pub view OffsetPanel() {
   <Panel
     id="offsets"
     title="Which quotes matter, and what offsets them"
@@ -60,11 +67,11 @@ pub view OffsetPanel() {
           "Once a payment or a holding has a value, its sensitivity to each quote shows here."
         </p>
       } else {
-        <OffsetTable offsets={worksheet.offsets}/>
+        <OffsetTable offsets={@shown}/>
       }
     } else if payment_grid.selected_flow is some(flow) {
       <p class="scope">"For {figures.money(flow.amount)} on {worksheet.date_text(flow.day)}"</p>
-      <OffsetTable offsets={offsets_for(worksheet.risk, [flow], hedge: worksheet.hedge)}/>
+      <OffsetTable offsets={@shown}/>
     } else {
       <p class="empty">"In the payments grid, choose a payment that has a value."</p>
     }

@@ -1,3 +1,9 @@
 .lot { display: flex; align-items: center; gap: 0.5rem }
 .lot input { width: 7.5rem; color: var(--typed); text-align: end }
 p { margin: 0 }
+.count { font-weight: 600 }
+ol { columns: 23rem; margin: 0; padding: 0; list-style-position: inside }
+ol:empty { display: none }
+li { margin: 0; padding-block: 0.2rem; break-inside: avoid }
+li::marker { color: var(--muted-foreground) }
+li .warning { font-size: 0.78rem }

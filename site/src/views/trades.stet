@@ -1,7 +1,11 @@
 // The trades by themselves, and the lot that they're rounded to.
+import ../figures
 import ../rules/entries
 import ../worksheet
+import ./offset_table
 import ./panel { Panel }
+
+live to_trade = offset_table.shown.filter(offset => offset.is_trade())
 
 pub view TradesPanel() {
   var is_lot_refused = false
@@ -37,7 +41,30 @@ pub view TradesPanel() {
       <p class="alert warning" role="alert">"The lot wasn't changed. It {entries.lot_misfit}."</p>
     }
     <Untraded/>
+    <TradeList/>
   </Panel>
+}
+
+// This never scrolls, so that no trade is hidden.
+view TradeList() {
+  count = if @to_trade.is_empty() {
+    "No trades"
+  } else {
+    @to_trade.size.with_noun("trade", "trades")
+  }
+
+  <p class="count" role="status">
+    "{count}{if offset_table.is_for_one { " for the selected payment" } else { "" }}"
+  </p>
+  <ol>
+    for trade in @to_trade key trade.bond.id {
+      <li>
+        <strong>{figures.trade(trade.face_amount)}</strong>
+        " of the {worksheet.bond_name(trade.bond.id)}"
+        if worksheet.is_doubted(trade.bond.id) { " " <span class="warning">"Doubtful"</span> }
+      </li>
+    }
+  </ol>
 }
 
 view Untraded() {
