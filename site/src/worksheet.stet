@@ -5,6 +5,7 @@ import time
 import extra/undo { History }
 import ./figures
 import ./rules/bond { Flow }
+import ./rules/booking
 import ./rules/curve { Curve }
 import ./rules/entries { Lot }
 import ./rules/example
@@ -148,6 +149,13 @@ pub fn put_holdings(rows: [(Size, HoldingRow)]) {
 }
 
 pub fn remove_holding(position: Size) { change(it => it.remove_holding(position)) }
+
+// Returns false if another tab has just changed the sheet, so that the trades were out of date.
+pub fn book_trades() -> Bool {
+  (shown, booked) = (copy @sheet, booking.holdings_after(@sheet, @offsets))
+  change(it => if it == shown { it.holdings = copy booked })
+  @sheet.holdings == booked
+}
 
 pub fn set_settlement(settlement: Day) { change(it => it.settlement = settlement) }
 

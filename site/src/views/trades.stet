@@ -1,5 +1,7 @@
-// The trades by themselves, and the lot that they're rounded to.
+// The trades by themselves, the lot that they're rounded to, and booking them.
+import widgets/toasts
 import ../figures
+import ../rules/booking { TooLarge }
 import ../rules/entries
 import ../worksheet
 import ./offset_table
@@ -8,18 +10,31 @@ import ./panel { Panel }
 live to_trade = offset_table.shown.filter(offset => offset.is_trade())
 
 pub view TradesPanel() {
-  var is_lot_refused = false
+  var refusal = ""
 
   task drop_stale_refusal {
     restart on worksheet.sheet
 
-    @is_lot_refused = false
+    @refusal = ""
   }
 
   fn enter_lot(text: Str) {
     lot = entries.read_lot(text)
-    @is_lot_refused = lot is none
+    @refusal = if lot is none { "The lot wasn't changed. It {entries.lot_misfit}." } else { "" }
     if lot is some(taken) { worksheet.set_lot(taken) }
+  }
+
+  fn book() {
+    count = @to_trade.size.with_noun("trade", "trades")
+    is_booked = worksheet.book_trades() catch TooLarge(trade) {
+      @refusal = "Nothing was booked, since a holding of the {worksheet.bond_name(trade.bond_id)}"
+        + " would pass a trillion in face value."
+      return
+    }
+
+    if is_booked {
+      toasts.show("Booked {count} to the holdings. Undo reverses that.")
+    }
   }
 
   <Panel
@@ -36,10 +51,15 @@ pub view TradesPanel() {
           on.change={enter_lot(value)}
         />
       </label>
+      <button
+        class="primary"
+        disabled={offset_table.is_for_one or @to_trade.is_empty()}
+        on.click={book()}
+      >
+        "Book the trades"
+      </button>
     }
-    if @is_lot_refused {
-      <p class="alert warning" role="alert">"The lot wasn't changed. It {entries.lot_misfit}."</p>
-    }
+    if not @refusal.is_empty() { <p class="alert warning" role="alert">{@refusal}</p> }
     <Untraded/>
     <TradeList/>
   </Panel>

@@ -1,8 +1,11 @@
-import test_tabs { BrowserTab, css }
+import json
+import test_tabs { BrowserTab, css, open_tab }
 import ../desk {
-  bonds, cell, column, enter, listed, long_sheet, marked_sheet, open_sheet, paste_at, set_lot,
-  small_sheet,
+  bonds, cell, column, enter, held, rows, listed, long_sheet, marked_sheet, open_sheet, paste_at,
+  set_lot, small_sheet,
 }
+import ../rules/samples { holding_row, payment_row }
+import ../rules/sheet { Sheet }
 
 with test_tabs
 
@@ -123,4 +126,67 @@ test "every one of 39 trades can be read, on a phone too" {
     expect box.y + box.height <= panel.y + panel.height
       and box.x + box.width <= panel.x + panel.width
   }
+}
+
+const book = "Book the trades"
+
+test "booking adds the trades to the holdings, leaves the risk that was shown, and is one Undo" {
+  tab = open_sheet(Sheet { ..marked_sheet(), holdings: [holding_row("2029-08-31", "4", "-300k")] })
+  expect trades(tab) == ["Sell 880,000", "None", "Sell 610,000"]
+  expect tab.texts(css("#summary dd")) == ["−6,604.17", "+1,832.00", "+4,780.22", "+8.05"]
+  (before, left) = (rows(tab, held) + listed(tab), column(tab, "#offsets", 7))
+
+  tab.click(book)
+  expect rows(tab, held) == [
+    "31 Aug 2029 4.000% −910,000.00 −919,367.88",
+    "15 Jul 2027 0.000% −880,000.00 −862,400.00",
+    "Add a holding",
+  ]
+  expect tab.texts(css(".held-total")) == ["−1,781,767.88"]
+  expect column(tab, "#offsets", 4) == left and left == ["+43.91", "−57.34", "+13.53"]
+  expect listed(tab) == ["No trades"] and tab.is_disabled(book)
+
+  tab.press("ctrl+z")
+  expect rows(tab, held) + listed(tab) == before and tab.is_disabled("Undo")
+}
+
+test "a selected payment's trades can't be booked" {
+  tab = open_sheet(marked_sheet())
+  tab.click("Selected payment")
+  expect listed(tab).size == 3 and tab.is_disabled(book)
+}
+
+test "half a lot goes toward zero, and isn't traded once the rest is booked" {
+  (amount, trade) = each(("150,000", "Sell 100,000"), ("150,001", "Sell 200,000"))
+  payments = [payment_row("", "2027-07-15", amount)]
+  tab = open_sheet(Sheet { ..small_sheet(), payments, lot: 100_000 })
+  expect listed(tab) == ["1 trade", "{trade} of the 0% 15 Jul 2027"]
+  tab.click(book)
+  expect listed(tab) == ["No trades"]
+}
+
+test "if one face value would pass a trillion, no trade is booked, and the page says why" {
+  why = "Nothing was booked, since a holding of the 4% 31 Aug 2029 would pass a trillion in"
+    + " face value."
+  tab = open_sheet(Sheet { ..small_sheet(), payments: [payment_row("", "2031-02-15", "1000b")] })
+  tab.click(book)
+  expect tab.is_visible(why) and rows(tab, held) == ["Add a holding"] and tab.is_disabled("Undo")
+  enter(tab, cell(desk.expected, 1, 3), "1b")
+  expect not tab.is_visible(why)
+}
+
+test "trades that another tab has just made out of date aren't booked over its work" {
+  tab = open_sheet(marked_sheet())
+  newer = Sheet { ..marked_sheet(), holdings: [holding_row("2029-08-31", "4", "-300k")] }
+  tab.store(:local, "worksheet", json.encode(newer), is_heard: false)
+  tab.click(book)
+  expect desk.saved_sheet(tab) == newer
+  expect trades(tab) == ["Sell 880,000", "None", "Sell 610,000"]
+}
+
+test "marking a bond or booking leaves the example's quotes made up" {
+  tab = open_tab("/")
+  tab.click("Hedge with the 4% 15 Apr 2030")
+  tab.click(book)
+  expect rows(tab, held).size == 2 and tab.is_visible("12 made-up quotes remain")
 }
