@@ -8,6 +8,7 @@ import extra/data_table/clipboard_text
 import extra/data_table/grid
 import ./grid_dates { entry_for_grid, paste_for_grid }
 import ./grid_news { grid_news }
+import ./more_rows { MoreRows }
 import ./scrolling
 
 // Rows stay in the order that they were typed, so that none moves from under the cursor.
@@ -97,11 +98,13 @@ pub view EntryGrid<T: fields.Fields + Owned + Copy + Equal>(
     on.click={if @is_touch and cursor.editing is none { _ = cursor.begin() }}
     on.mousedown={scrolling.return_to_mark()}
   >
-    <grid.Grid table={table} cursor={cursor} label={label} cell={cell} class="scroller">
-      view editor(editing) {
-        <Editor cursor={cursor} editing={editing} on.keydown={press_in_editor(event)}/>
-      }
-    </grid.Grid>
+    <MoreRows count={table.records.size - 1}>
+      <grid.Grid table={table} cursor={cursor} label={label} cell={cell} class="scroller">
+        view editor(editing) {
+          <Editor cursor={cursor} editing={editing} on.keydown={press_in_editor(event)}/>
+        }
+      </grid.Grid>
+    </MoreRows>
     <p class="grid-news reworded" role="status">{@news.shown}</p>
   </div>
 }

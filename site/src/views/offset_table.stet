@@ -5,6 +5,7 @@ import extra/data_table
 import ../figures
 import ../rules/offsets { Offset, offsets_for }
 import ../worksheet
+import ./more_rows { MoreRows }
 import ./panel { Panel }
 import ./payment_grid
 
@@ -103,19 +104,21 @@ view OffsetTable(offsets: [Offset]) {
   ]
   live table = data_table.table(lines_of(offsets), line => line.bond, @columns, is_paged: false)
 
-  <data_table.Table table={@table} label="Sensitivities and offsets" class="scroller">
-    view cell(line, field) {
-      match field {
-        "bond" => {
-          "{line.bond} "
-          if line.is_doubted { <span class="warning doubtful">"Doubtful"</span> }
+  <MoreRows count={offsets.size}>
+    <data_table.Table table={@table} label="Sensitivities and offsets" class="scroller">
+      view cell(line, field) {
+        match field {
+          "bond" => {
+            "{line.bond} "
+            if line.is_doubted { <span class="warning doubtful">"Doubtful"</span> }
+          }
+          "share" => <Bar share={line.share}/>
+          "trade" => <strong>{line.trade}</strong>
+          else => "{@table.cell_text(line, field)}"
         }
-        "share" => <Bar share={line.share}/>
-        "trade" => <strong>{line.trade}</strong>
-        else => "{@table.cell_text(line, field)}"
       }
-    }
-  </data_table.Table>
+    </data_table.Table>
+  </MoreRows>
   <dl class="totals">
     <Total label="Total risk" changes={offsets.map(offset => offset.per_basis_point)}/>
     <Total label="Total cash" changes={offsets.map(offset => offset.proceeds())}/>

@@ -21,7 +21,7 @@ dt { color: var(--muted-foreground); font-size: 0.78rem; font-weight: 400 }
 dd { margin: 0; font-size: 1.25rem; font-weight: 600 }
 .sign { color: var(--muted-foreground); font-weight: 400 }
 
-details { margin: 0; padding: 0; border: 0; font-size: 0.85rem }
+details { max-width: 44rem; margin: 0; padding: 0; border: 0; font-size: 0.85rem }
 summary { width: fit-content; padding: 0 }
-.schedule { max-width: 44rem; max-height: 26rem }
+.schedule { max-height: 26rem }
 .schedule :global(td) { padding-block: 0; height: 1.9rem }

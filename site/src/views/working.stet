@@ -7,6 +7,7 @@ import ../rules/curve { Curve, Segment }
 import ../rules/quotes { Standing }
 import ../worksheet
 import ./bond_grid
+import ./more_rows { MoreRows }
 import ./panel { Panel }
 import ./replay
 
@@ -135,5 +136,7 @@ view Schedule(curve: Curve, segment: Segment) {
     is_paged: false,
   )
 
-  <data_table.Table table={@table} label="The bond's payments" cards={false} class="schedule"/>
+  <MoreRows count={@payments.size}>
+    <data_table.Table table={@table} label="The bond's payments" cards={false} class="schedule"/>
+  </MoreRows>
 }
