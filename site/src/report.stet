@@ -1,4 +1,5 @@
-// The worksheet as a CSV file, for a spreadsheet: the bonds, the payments and the offsets in turn.
+// The worksheet as a CSV file, for a spreadsheet: the bonds, the payments, the offsets, the lot and
+// the holdings in turn.
 import csv
 import ./figures
 import ./remarks
@@ -18,7 +19,14 @@ pub fn as_csv(sheet: Sheet) -> Text {
   curve = quotes.curve_of(sheet)
   var out = csv.Writer.for_people(',')
   out.write_row(["Settlement", "{sheet.settlement}"])
-  for block in [bond_rows(sheet, curve), payment_rows(sheet, curve), offset_rows(sheet, curve)] {
+  blocks: List<Rows> = [
+    bond_rows(sheet, curve),
+    payment_rows(sheet, curve),
+    offset_rows(sheet, curve),
+    [["Lot", "{sheet.lot}"]],
+    holding_rows(sheet, curve),
+  ]
+  for block in blocks {
     out.write_row([""])
     for row in block { out.write_row(row) }
   }
@@ -29,7 +37,9 @@ pub fn as_csv(sheet: Sheet) -> Text {
 
 fn bond_rows(sheet: Sheet, curve: Curve) -> Rows {
   doubts = kinks.doubts_of(sheet, curve)
-  var rows: Rows = [["Maturity", "Coupon %", "Price", "Discount", "Zero %", "Forward %", "Status"]]
+  var rows: Rows = [
+    ["Maturity", "Coupon %", "Price", "Discount", "Zero %", "Forward %", "Status", "Hedge"],
+  ]
   for position, row in sheet.bonds {
     var cells: List<Text> = [cell(row.maturity), cell(row.coupon), cell(row.price), "", "", ""]
     if curve.position_of(position) is some(step) {
@@ -40,6 +50,7 @@ fn bond_rows(sheet: Sheet, curve: Curve) -> Rows {
     }
 
     cells.push(remarks.bond_status(sheet, curve, doubts, position))
+    cells.push(if row.is_marked { "Marked" } else { "" })
     rows.push(cells)
   }
 
@@ -64,13 +75,26 @@ fn payment_rows(sheet: Sheet, curve: Curve) -> Rows {
 
 fn offset_rows(sheet: Sheet, curve: Curve) -> Rows {
   var rows: Rows = [
-    ["Bond", "If its price rises 1", "If its yield rises 1 bp", "Face value to buy"],
+    ["Bond", "If its price rises 1", "If its yield rises 1 bp", "Face value to buy", "Risk left"],
   ]
   (flows, counted) = (payments.flows_of(sheet, curve), holdings.holdings_of(sheet, curve))
   for offset in offsets_for(Risk(curve), flows, holdings: counted, hedge: hedge_of(sheet)) {
     name = figures.bond_name(sheet.bonds[offset.bond.id])
     (per_point, per_basis_point) = (plain(offset.per_point, 2), plain(offset.per_basis_point, 2))
-    rows.push([name, per_point, per_basis_point, plain(offset.face_amount, 0)])
+    (trade, risk_left) = (plain(offset.face_amount, 0), plain(offset.risk_left, 2))
+    rows.push([name, per_point, per_basis_point, trade, risk_left])
+  }
+
+  rows
+}
+
+fn holding_rows(sheet: Sheet, curve: Curve) -> Rows {
+  var rows: Rows = [["Holding's maturity", "Coupon %", "Face value", "Worth today", "Note"]]
+  for row in sheet.holdings {
+    outlook = holdings.outlook_of(row, sheet, curve)
+    worth = if outlook is :counted(held) { plain(holdings.worth(curve, [held]), 2) } else { "" }
+    note = remarks.holding_note(outlook, curve)
+    rows.push([cell(row.maturity), cell(row.coupon), cell(row.face_value), worth, note])
   }
 
   rows

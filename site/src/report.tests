@@ -1,6 +1,6 @@
 import test_tabs { BrowserTab, css, open_tab }
-import ./desk { bonds, column, desk_sheet, enter, expected, open_sheet, small_sheet }
-import ./rules/samples { bond_row, payment_row }
+import ./desk { bonds, column, desk_sheet, enter, expected, marked_sheet, open_sheet, small_sheet }
+import ./rules/samples { bond_row, holding_row, payment_row }
 import ./rules/sheet { BondRow, KinkLimit, PaymentRow }
 
 test "any sheet that can be saved can be worked through to its offsets" (sheet: Sheet) {
@@ -30,6 +30,9 @@ fn downloaded(tab: BrowserTab, first_column: Str) -> List<Text> {
 
 fn last_cell(line: Str) -> Text { line.cut_last(',').1 else "" }
 
+// A bond's status comes just before its mark.
+fn status_cell(line: Str) -> Text { last_cell(line.cut_last(',').0) }
+
 test "a value after the last bond is marked in the total and in the CSV" with test_tabs {
   tab = open_sheet(small_sheet())
   expect tab.texts(css(".total")) == ["*1,410,826.75"]
@@ -49,7 +52,7 @@ test "a value after the last bond is marked in the total and in the CSV" with te
 test "the example's CSV marks its doubtful bond" with test_tabs {
   lines = downloaded(open_tab("/"), "Maturity")
   expect lines[6].starts_with("2031-04-30,")
-  expect lines.map(last_cell)
+  expect lines.map(status_cell)
     == List.filled_by(12, i => Text(if i == 6 { "Doubtful" } else { "In curve" }))
 }
 
@@ -86,7 +89,7 @@ test "the CSV and the total agree with the grids on every status and every star"
   )
 
   // Each grid ends with a spare row, which the file hasn't.
-  expect downloaded(tab, "Maturity").map(last_cell) + [""] == column(tab, bonds, 8)
+  expect downloaded(tab, "Maturity").map(status_cell) + [""] == column(tab, bonds, 8)
 
   (values, reasons) = (column(tab, expected, 4), column(tab, expected, 5))
   notes = List.filled_by(values.size, row => Text(match values[row].bytes {
@@ -101,4 +104,33 @@ test "the CSV and the total agree with the grids on every status and every star"
   expect tab.texts(css(".total")).any(total => total.starts_with("*")) == (stars > 0)
   expect tab.is_visible("* Includes {stars.with_noun("payment", "payments")} after the last bond.")
     == (stars > 0)
+}
+
+test "the CSV has the marks, the lot, the page's trades and the risk left" with test_tabs {
+  tab = open_sheet(marked_sheet())
+  expect downloaded(tab, "Maturity").map(last_cell) == ["Marked", "", "Marked"]
+  expect downloaded(tab, "Bond").map(line => line.split(',').list()[2..].join(" "))
+    == ["1.65 -880000 43.91", "-57.34 0 -57.34", "-209.55 -910000 13.53"]
+  expect as_csv(marked_sheet()).replace("\"", "").lines().has("Lot,10000")
+}
+
+test "the CSV has every holding, and its trades allow for those that are counted" with test_tabs {
+  var sheet = marked_sheet()
+  sheet.holdings = [
+    holding_row("2029-08-31", "4", "-300k"),
+    holding_row("2030-05-15", "3", "200k"),
+    holding_row("2027-01-15", "5", "1m"),
+    holding_row("2029-01-15", "", "0.25"),
+  ]
+  tab = open_sheet(sheet)
+  expect downloaded(tab, "Holding's maturity") == [
+    "2029-08-31,4,-300000,-303088.31,",
+    "2030-05-15,3,200000,193622.38,After the last bond",
+    "2027-01-15,5,1000000,,Matured",
+    "2029-01-15,,0.25,,Unfinished",
+  ]
+
+  on_page = column(tab, "#offsets", 5)
+    .map(trade => trade.replace("Sell ", "-").replace("None", "0").replace(",", ""))
+  expect downloaded(tab, "Bond").map(line => Text(line.split(',').list()[3])) == on_page
 }

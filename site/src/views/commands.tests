@@ -96,16 +96,20 @@ test "the download has the curve, the payments and the offsets, and no formula" 
   expect file.text().replace("\"", "").lines() == [
     "Settlement,2027-01-15",
     "",
-    "Maturity,Coupon %,Price,Discount,Zero %,Forward %,Status",
-    "2027-07-15,0,98,0.98000000,4.0740,4.0740,In curve",
-    "2028-01-15,6,101.85,0.96029126,4.0519,4.0301,In curve",
-    "2029-08-31,4,99.515625,,,,Left out",
+    "Maturity,Coupon %,Price,Discount,Zero %,Forward %,Status,Hedge",
+    "2027-07-15,0,98,0.98000000,4.0740,4.0740,In curve,",
+    "2028-01-15,6,101.85,0.96029126,4.0519,4.0301,In curve,",
+    "2029-08-31,4,99.515625,,,,Left out,",
     "",
     "Payment,Date,Amount,Worth today,Note",
     "'=Loan,2028-01-15,1030000,989100.00,",
     "",
-    "Bond,If its price rises 1,If its yield rises 1 bp,Face value to buy",
-    "0% 15 Jul 2027,-300.00,1.44,30000",
-    "6% 15 Jan 2028,10000.00,-98.36,-1000000",
+    "Bond,If its price rises 1,If its yield rises 1 bp,Face value to buy,Risk left",
+    "0% 15 Jul 2027,-300.00,1.44,30000,0.00",
+    "6% 15 Jan 2028,10000.00,-98.36,-1000000,0.00",
+    "",
+    "Lot,1",
+    "",
+    "Holding's maturity,Coupon %,Face value,Worth today,Note",
   ]
 }
