@@ -48,6 +48,12 @@ pub fn outlook_of(row: HoldingRow, sheet: Sheet, curve: Curve) -> Outlook {
 }
 
 pub fn holdings_of(sheet: Sheet, curve: Curve) -> List<Holding> {
+  // Each holding that's counted is there once, from the top down, and nothing else is.
+  claim identical(result, sheet.holdings.flat_map(row => match outlook_of(row, sheet, curve) {
+    :counted(held) => [held]
+    else => []
+  }))
+
   sheet.holdings.filter_map(row => {
     if outlook_of(row, sheet, curve) is :counted(held) { held } else { none }
   })

@@ -6,10 +6,32 @@ const half_cents_in_one = 200
 
 // The face value to buy, in whole lots, that brings what's held nearest to `wanted`.
 pub fn trade_toward(wanted: F64, held_cents: i128, lot: Lot) -> F64 {
+  tested claim if wanted.abs() <= 1e12
+      and -100_000_000_000_000 <= held_cents <= 100_000_000_000_000 {
+    (wanted - F64(held_cents) / 100.0 - result).abs() <= F64(lot) / 2.0 + 0.01
+  }
+
   // Only absurd quotes ask for more than an Int can count, and such a trade can't be booked.
   exact = in_half_cents(wanted)
     else return ((wanted - F64(held_cents) / 100.0) / F64(lot)).round() * F64(lot)
   F64(nearest_lots(exact - 2 * held_cents, lot))
+}
+
+// Once a trade that can be booked is held, there's nothing more to trade.
+pub proof fn a_booked_trade_is_the_last(wanted: F64, held_cents: Int, lot: Lot, bought: Int) {
+  require wanted.abs() <= 1e16
+  require trade_toward(wanted, held_cents, lot).to_int(-2_000_000_000_000, 2_000_000_000_000)
+    == bought
+
+  claim trade_toward(wanted, i128(held_cents) + 100 * bought, lot) == 0.0
+
+  prove in_half_cents(wanted) is not none
+
+  spec exact = in_half_cents(wanted) else 0
+  spec traded = nearest_lots(i128(exact) - 2 * i128(held_cents), lot)
+  prove -3_000_000_000_000 <= traded <= 3_000_000_000_000
+  prove traded == bought
+  prove nearest_lots(i128(exact) - 2 * (i128(held_cents) + 100 * bought), lot) == 0
 }
 
 // Half a lot is whole cents, and so is what's held. So all that matters is which cent `face_value`

@@ -32,6 +32,14 @@ pub fn offsets_for(
   holdings: [Holding] = [],
   hedge: Hedge = Hedge {},
 ) -> List<Offset> {
+  claim result.size == risk.curve.segments.size
+
+  // Once any bond is marked, one that isn't is never traded.
+  claim every position, offset in result {
+    identical(offset.bond, risk.curve.segments[position].bond)
+      and if offset.is_trade() { hedge.marked.is_empty() or hedge.marked.has(offset.bond.id) }
+  }
+
   (stakes, chosen) = (stakes_in(risk, flows, holdings), hedge.chosen(risk.curve))
   taken = taken_on(risk.curve, chosen, stakes.map(stake => stake.risk_after(0.0)))
   List.filled_by(stakes.size, position => {

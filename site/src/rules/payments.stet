@@ -2,8 +2,9 @@
 import time
 import ./bond { Flow }
 import ./curve { Curve }
+import ./quotes { curve_of }
 import ./schedule { Day }
-import ./sheet { PaymentRow, Sheet }
+import ./sheet { PaymentRow, Sheet, differ_only_in_hedge }
 
 pub type Outlook = blank | unfinished | past | no_curve | out_of_reach | due(Flow)
 
@@ -72,4 +73,18 @@ pub fn flows_of(sheet: Sheet, curve: Curve) -> List<Flow> {
 // Each payment is rounded to the cent, so that a column of them adds up to its total.
 pub fn worth(curve: Curve, flows: [Flow]) -> F64 {
   flows.sum(flow => curve.value([flow]).round_to(2))
+}
+
+// Holdings, marks and the lot change neither whether a payment is counted nor what it's worth.
+pub proof fn the_hedge_leaves_the_payments(before: Sheet, after: Sheet, row: PaymentRow) {
+  require differ_only_in_hedge(before, after)
+
+  spec outlook = outlook_of(row, before.settlement, curve_of(before))
+
+  claim identical(outlook_of(row, after.settlement, curve_of(after)), outlook)
+  claim if outlook is :due(flow) {
+    identical(worth(curve_of(after), [flow]), worth(curve_of(before), [flow]))
+  }
+
+  quotes.the_hedge_leaves_the_curve(before, after)
 }

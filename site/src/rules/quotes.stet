@@ -2,7 +2,7 @@
 import ./bond { Bond, Quote, has_terms }
 import ./curve { Curve, quoted_for }
 import ./schedule { Convention, Day }
-import ./sheet { BondRow, Sheet, agree_through }
+import ./sheet { BondRow, Sheet, agree_through, differ_only_in_hedge }
 
 part quotes_proofs
 
@@ -182,6 +182,15 @@ pub proof fn a_long_row_leaves_the_short_end(
   }
 
   long_rows_leave_the_short_end(before, after, preceding, day)
+}
+
+// Holdings, marks and the lot never move the curve.
+pub proof fn the_hedge_leaves_the_curve(before: Sheet, after: Sheet) {
+  require differ_only_in_hedge(before, after)
+
+  claim identical(curve_of(after), curve_of(before))
+
+  marks_change_no_bond(before, after, before.bonds.size)
 }
 
 pub spec fn differ_only_in_row(a: Sheet, b: Sheet, changed: Int) -> Bool {

@@ -174,6 +174,15 @@ pub spec fn agree_through(a: Sheet, b: Sheet, day: Int) -> Bool {
     and every short in 1..=day { identical(a.ticked_for(short), b.ticked_for(short)) }
 }
 
+// Whether two sheets differ in nothing but their holdings, their marks and their lot.
+pub spec fn differ_only_in_hedge(a: Sheet, b: Sheet) -> Bool {
+  identical(b, Sheet { ..a, bonds: b.bonds, holdings: b.holdings, lot: b.lot })
+    and a.bonds.size == b.bonds.size
+    and every i, row in a.bonds {
+      b.bonds[i] == BondRow { ..row, is_marked: b.bonds[i].is_marked }
+    }
+}
+
 // The ticked rows that mature on `day`, from the top down.
 pub spec fn Sheet.ticked_for(self, day: Int) -> [BondRow] {
   @bonds.filter(row => row.is_ticked_for(@settlement, day))
