@@ -189,8 +189,6 @@ pub proof fn the_hedge_leaves_the_curve(before: Sheet, after: Sheet) {
   require differ_only_in_hedge(before, after)
 
   claim identical(curve_of(after), curve_of(before))
-
-  marks_change_no_bond(before, after, before.bonds.size)
 }
 
 pub spec fn differ_only_in_row(a: Sheet, b: Sheet, changed: Int) -> Bool {

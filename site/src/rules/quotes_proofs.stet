@@ -101,11 +101,3 @@ proof fn short_rows_are_the_same(a: Sheet, b: Sheet, changed: Int, day: Int, cou
 
   if count > 0 { short_rows_are_the_same(a, b, changed, day, count - 1) }
 }
-
-proof fn marks_change_no_bond(a: Sheet, b: Sheet, count: Int) {
-  require differ_only_in_hedge(a, b), 0 <= count <= a.bonds.size
-
-  claim identical(ticked_above(a, count), ticked_above(b, count))
-
-  if count > 0 { marks_change_no_bond(a, b, count - 1) }
-}
