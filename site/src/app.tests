@@ -1,6 +1,6 @@
 import test_tabs { BrowserTab, css, open_blank_tab, open_tab }
 import ./desk { bonds, cell, column, desk_sheet, enter, expected, open_sheet, paste_at, rows }
-import ./rules/samples { bond_row }
+import ./rules/samples { bond_row, holding_row }
 import ./rules/sheet { BondRow }
 
 with test_tabs
@@ -101,8 +101,12 @@ test "the wildest quotes that can be typed leave every panel standing" {
   )
   var sheet = desk_sheet()
   sheet.bonds = []
+  sheet.holdings = [holding_row("2027-01-17", "5", "1000b"), holding_row("2199-12-31", "0", "-1")]
   tab = open_sheet(sheet)
   paste_at(tab, bonds, 1, 2, pasted)
+  if each(false, true) {
+    tab.click(css("{bonds} tr[aria-rowindex='2'] td:nth-child(9) input"))
+  }
 
   expect tab.count(css(".panel")) == 8 and tab.count(css(".node")) > 0
   expect not tab.screen().contains("NaN") and not tab.screen().contains("Infinity")

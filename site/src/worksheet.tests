@@ -71,4 +71,7 @@ test "a sheet that was saved before the count was kept opens as it did, with no 
     "30 Sep 2027 2.750% 99.4300 99.3830 Left out",
   ]
   expect tab.texts(css(".total")) == ["−2,472,750.01"] and badge(tab) == ""
+  expect rows(tab, desk.held) == ["Add a holding"] and tab.value("Lot") == "1"
+  expect not tab.is_checked("Hedge with the 0% 15 Jun 2027")
+  expect desk.listed(tab) == ["1 trade", "Buy 2,500,000 of the 0% 15 Jun 2027"]
 }

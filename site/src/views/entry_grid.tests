@@ -1,9 +1,9 @@
 import test_tabs { BrowserTab, css }
 import ../desk {
-  bonds, cell, desk_sheet, empty_sheet, enter, expected, key_in, news, open_sheet, paste_at, put,
-  refusal, rows, saved_dates, saved_sheet,
+  bonds, cell, desk_sheet, empty_sheet, enter, expected, held, key_in, news, open_sheet, paste_at,
+  put, refusal, rows, saved_dates, saved_sheet,
 }
-import ../rules/samples { day }
+import ../rules/samples { day, holding_row }
 import ../rules/sheet { Sheet }
 
 with test_tabs
@@ -233,6 +233,16 @@ fn columns_of(table: Str) -> List<Texts> {
     ]
   }
 
+  if table == held {
+    return [
+      date_texts("Maturity"),
+      Texts { label: "Coupon", good: ["4 1/4", "0"], bad: ["x", "425"], reason: coupon_reason },
+      Texts { label: "Face value", good: ["1m", "(4,000)"], bad: ["lots"], reason: amount_reason },
+      Texts { label: "Worth today" },
+      Texts { label: "Note" },
+    ]
+  }
+
   [
     Texts { label: "Use" },
     date_texts("Maturity"),
@@ -248,7 +258,7 @@ type DrawnLine = List<DrawnCell> where it.size <= 3
 
 // It lands on a row that's filled in or on the blank one, and may run past the end.
 data DrawnPaste {
-  is_payments: Bool,
+  grid: Int where 0 <= it <= 2,
   row: Int where 1 <= it <= 4,
   column: Int where 1 <= it <= 3,
   lines: List<DrawnLine> where 1 <= it.size <= 5,
@@ -286,11 +296,12 @@ test "a paste is taken, or else names its first bad cell and changes nothing" (
   set_time_limit(120s)
   var sheet = desk_sheet()
   sheet.bonds.truncate(3)
+  sheet.holdings = List.filled(3, holding_row("2028-08-31", "5", "2m"))
   tab = open_sheet(sheet)
   saved = tab.stored(:local, "worksheet")
 
   for paste in pastes {
-    table = if paste.is_payments { expected } else { bonds }
+    table = [bonds, expected, held][paste.grid]
     (pasted, refusals) = paste.written(columns_of(table))
 
     // A click in the first column would untick a bond.
@@ -310,7 +321,7 @@ test "a paste is taken, or else names its first bad cell and changes nothing" (
 
 test "whatever a column refuses, typed or pasted, its reason gives a form that it takes" {
   set_time_limit(120s)
-  (table, is_typed) = (each(bonds, expected), each(true, false))
+  (table, is_typed) = (each(bonds, expected, held), each(true, false))
   tab = open_sheet(desk_sheet())
 
   for index, under in columns_of(table) {
