@@ -52,7 +52,8 @@ main {
   main { grid-template-columns: 51.5rem minmax(0, 1fr) }
   #working, #offsets, #trades { grid-column: 1 / -1 }
   /* The totals stay in view beside both of the grids that they add up. */
-  #summary { grid-row: span 2; align-self: start; position: sticky; top: 1rem }
+  .beside-grids { grid-row: span 2 }
+  #summary { position: sticky; top: 1rem }
   #offsets th:nth-child(3) { text-align: center }
   .masthead .row { flex-basis: auto }
   /* The row is at the far end, so this way the date stays put as its age comes and goes. */

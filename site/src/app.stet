@@ -35,7 +35,7 @@ view Page() {
       <CurvePanel/>
       <Working/>
       <PaymentsPanel/>
-      <Summary/>
+      <div class="beside-grids"><Summary/></div>
       <HoldingsPanel/>
       <OffsetPanel/>
       <TradesPanel/>

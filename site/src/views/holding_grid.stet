@@ -48,8 +48,8 @@ const remove_column = 5
 live columns = [
   column("maturity", "Maturity", 112),
   column("coupon", "Coupon", 80, numeric: true),
-  column("face_value", "Face value", 160, numeric: true),
-  worked_column("worth", "Worth today", 164),
+  column("face_value", "Face value", 176, numeric: true),
+  worked_column("worth", "Worth today", 188),
   worked_column("note", "Note", 164, numeric: false),
   data_table.actions_column("Remove", width: 48),
 ]

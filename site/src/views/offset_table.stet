@@ -88,8 +88,8 @@ view OffsetTable(offsets: [Offset]) {
   live is_wide = viewport.width >= 1216
   live bar_width: data_table.Width = viewport.width.clamp(1216, 1600) - 1064
   live columns = [
-    data_table.column("bond", "Bond", sortable: false, width: 208),
-    figure_column("per_point", "If its price rises 1", 144),
+    data_table.column("bond", "Bond", sortable: false, width: 216),
+    figure_column("per_point", "If its price rises 1", 140),
     data_table.column(
       "share",
       "Loss or gain",
@@ -97,9 +97,9 @@ view OffsetTable(offsets: [Offset]) {
       hidden: not @is_wide,
       width: @bar_width,
     ),
-    figure_column("per_basis_point", "If its yield rises 1 bp", 160),
-    figure_column("trade", "Offset, in face value", 152),
-    figure_column("proceeds", "Cash from the trade", 152),
+    figure_column("per_basis_point", "If its yield rises 1 bp", 140),
+    figure_column("trade", "Offset, in face value", 160),
+    figure_column("proceeds", "Cash from the trade", 160),
     figure_column("risk_left", "Risk left", 120),
   ]
   live table = data_table.table(lines_of(offsets), line => line.bond, @columns, is_paged: false)

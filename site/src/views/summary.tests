@@ -17,3 +17,13 @@ test "when yields move either way, the offsets cancel nearly all of the change" 
   expect tab.is_visible("If every bond's yield falls 50 bp")
   expect tab.texts(css("#summary dd")) == ["−22,649.38", "0.00", "+22,757.99", "+108.61"]
 }
+
+test "the totals stay in view beside the holdings, and never cover the table below" {
+  tab = open_sheet(desk.long_sheet(39))
+  tab.resize(1280, 700)
+  tab.scroll_by(css("html"), 0.0, tab.bounding_box(css(expected)).y + 400.0)
+  expect 0.0 <= tab.bounding_box(css("#summary")).y <= 20.0
+
+  tab.hover(css(".method"))
+  expect not tab.bounding_box(css("#summary")).overlaps(tab.bounding_box(css("#offsets")))
+}
