@@ -104,8 +104,6 @@ main {
 /* The grids */
 
 .scroller { max-height: 34rem }
-/* A pressed row is scrolled into view, which without this pulls a checkbox from under the finger. */
-.entry-grid tr { scroll-margin-inline: 1rem }
 .entry-grid td.typed { color: var(--typed); cursor: cell }
 .entry-grid .prompt { color: var(--muted-foreground); font-style: italic }
 /* The grid's own line gives way to ours (views/grid_news.stet). */

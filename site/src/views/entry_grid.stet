@@ -56,7 +56,7 @@ pub view EntryGrid<T: fields.Fields + Owned + Copy + Equal>(
 
   fn note_press(event: PointerEvent) {
     @is_touch = event.touch
-    scrolling.mark()
+    scrolling.mark_press(event)
   }
 
   // This hears every paste on its way down the page, so that the grid never gets one as it came.

@@ -21,12 +21,14 @@ test "stepping through the working doesn't move the page to the grid" {
   expect tab.bounding_box("Longer").y == before
 }
 
-test "on a phone, the first tap on a box at either end of the bond grid ticks or unticks it" {
+test "on a phone, the first tap on a bond's box works it, however far the grid is scrolled" {
+  set_time_limit(120s)
   tab = test_tabs.open_blank_tab()
   tab.add_touch_screen()
   tab.resize(390, 800)
   tab.visit("/")
-  (box, scrolled) = each(("Hedge with the 0% 15 Jun 2027", 1000.0), ("Use the 0% 15 Jun 2027", 0.0))
+  (box, scrolled) =
+    (each("Hedge with the 0% 15 Jun 2027", "Use the 0% 15 Jun 2027"), each(0.0, 1000.0))
   tab.scroll_by(css("#quotes .data-table"), scrolled, 0.0)
   was_ticked = tab.is_checked(box)
   tab.tap(box)
