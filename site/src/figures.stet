@@ -45,8 +45,16 @@ test total_gain {
 
 pub fn trade(face_amount: F64) -> Text {
   if face_amount == 0.0 { return "None" }
-  "{if face_amount > 0.0 { "Buy" } else { "Sell" }} {number(face_amount.abs(), 0)}"
+  size = if face_amount.abs() == F64.infinity() {
+    "over a trillion"
+  } else {
+    number(face_amount.abs(), 0)
+  }
+
+  "{if face_amount > 0.0 { "Buy" } else { "Sell" }} {size}"
 }
+
+expect trade(-F64.infinity()) == "Sell over a trillion"
 
 pub fn rate(fraction: F64) -> Text { "{number(fraction * 100.0, 3)}%" }
 

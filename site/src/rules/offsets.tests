@@ -1,6 +1,6 @@
 import ./hedge { hedge_of }
 import ./holdings { holdings_of }
-import ./markets { fair_market, hedged, holdings_for, owed_by, paid_by, payments_for }
+import ./markets { fair_market, hedged, holdings_for, owed_by, paid_by, payments_for, wild_sheet }
 import ./quotes { curve_of }
 import ./samples { quoted, smooth_market }
 import ./sheet { Sheet }
@@ -183,4 +183,26 @@ test "in any fair market, the risk left is within that of half a lot of every he
   half_lots =
     hedge_bonds(sheet, offsets).sum(bond => unit_risk(sheet, bond).abs()) * F64(sheet.lot) / 2.0
   expect offsets.sum(offset => offset.risk_left).abs() <= half_lots + 1e-6
+}
+
+test "in any wild market too, the risk left is within that of half a lot of every hedge bond" (
+  seed: u64,
+) {
+  sheet = hedged(wild_sheet(seed), seed)
+  curve = curve_of(sheet)
+  offsets =
+    offsets_for(Risk(curve), [], holdings: holdings_of(sheet, curve), hedge: hedge_of(sheet))
+  moves = hedge_bonds(sheet, offsets)
+    .map(bond => (bond.with_yield_moved(0.0001)?.clean_price else F64.nan()) - bond.clean_price)
+  if moves.is_empty() { return }
+
+  // No amount of a bond whose price doesn't move can cancel another's risk, and its trade says so.
+  if offsets.first_where(offset => not offset.face_amount.is_finite()) is some(endless) {
+    expect endless.face_amount.abs() == F64.infinity()
+    expect endless.bond.with_yield_moved(0.0001)?.clean_price == endless.bond.clean_price
+    return
+  }
+
+  half_lots = moves.sum(move => move.abs()) / 100.0 * F64(sheet.lot) / 2.0
+  expect offsets.sum(offset => offset.risk_left).abs() <= half_lots + 0.005
 }

@@ -4,8 +4,8 @@ import ../desk {
   bonds, cell, column, enter, held, rows, listed, long_sheet, marked_sheet, open_sheet, paste_at,
   set_lot, small_sheet,
 }
-import ../rules/samples { holding_row, payment_row }
-import ../rules/sheet { Sheet }
+import ../rules/samples { bond_row, holding_row, payment_row }
+import ../rules/sheet { BondRow, Sheet }
 
 with test_tabs
 
@@ -173,6 +173,16 @@ test "if one face value would pass a trillion, no trade is booked, and the page 
   expect tab.is_visible(why) and rows(tab, held) == ["Add a holding"] and tab.is_disabled("Undo")
   enter(tab, cell(desk.expected, 1, 3), "1b")
   expect not tab.is_visible(why)
+}
+
+test "a hedge bond that's so mispriced that it hardly moves asks for more than can be booked" {
+  var sheet = marked_sheet()
+  sheet.bonds[0] = BondRow { ..bond_row("2027-02-01", "0", "0.5"), is_marked: true }
+  sheet.bonds[1].coupon = sheet.bonds[0].coupon
+  tab = open_sheet(sheet)
+  tab.click(book)
+  expect tab.has_text(css("#trades"), "Nothing was booked, since a holding of the 0% 1 Feb 2027")
+  expect tab.is_disabled("Undo")
 }
 
 test "trades that another tab has just made out of date aren't booked over its work" {
