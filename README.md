@@ -48,6 +48,11 @@ and Ctrl+Z undoes the last 200 changes, until the page is reloaded.
 - Booking adds each trade to the first counted holding with its maturity and coupon, or else to a
   new row at the end, as one step of Undo. A holding that comes to 0 stays. Cash isn't recorded. If
   any face value would pass a trillion, nothing is booked, and the page names the bond.
+- A bond that's so mispriced that 1 bp hardly moves it needs an absurd trade to cancel another's
+  risk. If it doesn't move at all, the trade reads "over a trillion", and the risk left has no
+  figure. That's the one exception to the first rule below.
+- The CSV's new columns, Hedge and Risk left, come after the old ones, and the lot and the holdings
+  after the old blocks.
 - A table that hides rows says so underneath, and totals are outside the part that scrolls. The list
   of trades never hides any.
 
@@ -62,8 +67,8 @@ These must hold:
 
 - The forward rate is flat between maturities, and carries on after the last, where values get a
   star. Rates are continuously compounded, Actual/365. Interest accrues Actual/Actual.
-- A total that includes starred values has a star too, and says how many. In the CSV, a bond's last
-  column is its Status, in the grid's words. A payment's is a Note, which is "After the last bond"
+- A total that includes starred values has a star too, and says how many. In the CSV, a bond has a
+  Status, in the grid's words. A payment or a holding has a Note, which is "After the last bond"
   for a starred value, the grid's reason if there's no value, and otherwise empty.
 - All the bonds pay once, twice or four times a year. There are no holidays, ex-dividend periods or
   odd first coupons. A coupon on the settlement date goes to the seller.
@@ -83,8 +88,8 @@ These must hold:
   While it's before the browser's date, the page says how many days ago it was, beside the date and
   by the total. That's judged on opening and at each change.
 - A badge says how many of the example's made-up quotes remain. One counts, ticked or not, until its
-  price is changed or its row is removed. Retyping the same price isn't a change. The mark is saved
-  with the row, so a sheet from before there were marks has no badge.
+  price is changed or its row is removed. Retyping the same price isn't a change. That it's made up
+  is saved with the row, so a sheet from before that was saved has no badge.
 - If the saved sheet can't be read, the page shows the example and says so. What's saved is left as
   it is until the first change, which replaces it.
 - Dates run from 1900 to 2199, and one in a grid needs its year. Within that range, a year of two
@@ -101,7 +106,7 @@ These must hold:
 - A price or a coupon is rounded to 8 places, and an amount to 2 after any `k` or `m`, with halves
   away from zero. Its range is judged after that.
 - Commas in an amount are only for its thousands, so `0,250m` is refused.
-- In both grids, the reason that an entry is refused gives a form that works, such as `2031-02-15`
+- In every grid, the reason that an entry is refused gives a form that works, such as `2031-02-15`
   for a date.
 
 ## The rules that it keeps
@@ -137,12 +142,27 @@ whole number of periods before maturity, on the maturity's day of the month, or 
 month that's too short or under the month-end rule. None after settlement is skipped, and a bond's
 payments fall on just those dates.
 
+**Holdings, marks and the lot never move the curve or a payment's value.** It's proved that two
+sheets that differ only in those have the same curve, and the same worth for every payment, to the
+last bit.
+
+**Booking leaves nothing more to trade.** It's proved for one bond at a time: if the face value
+that's wanted of it stays the same, and its trade is added to what's held, the next trade is none.
+It's also proved that adding a trade changes just the first holding with that maturity and coupon
+and a face value, or else adds a row, and is refused just when that would pass a trillion. That
+booking a whole sheet leaves each wanted amount alone, and just the risk that was shown, is only
+tested.
+
+**The risk left is within half a lot of every hedge bond.** That's only tested. What's proved is the
+last step: an amount that's counted in half cents is rounded to the nearest whole lots, with a half
+going toward zero.
+
 **Also proved:**
 
 - An edit keeps the row as it's entered, and touches no other row that has an entry. A row that's
   cleared is as good as new, so it's ticked. Removing a row removes just that one, and sorting drops
-  only those with no entry. None of these changes the other grid or a setting.
-- An edit takes the mark off a made-up quote just when it changes the price, and never puts one on.
+  only those with no entry. None of these changes another grid or a setting.
+- A quote stops being made up just when an edit changes its price, and no edit makes one up.
   Sorting keeps their count.
 - A year of two digits is put in the century that's described above. Finding it in the text is only
   tested.
@@ -151,11 +171,16 @@ payments fall on just those dates.
 - Once there's a curve, each payment with an amount and a date from settlement to the last maturity
   is counted once, at that amount and date. So is a later one, unless its discount factor is over
   1000. None is counted before settlement, or without a curve.
+- Once there's a curve, each holding that's filled in and still to mature is counted once, with the
+  same limit on its discount factor. Its bond pays what its row says, by the sheet's conventions.
+  Scaling that to its face value is only tested.
+- Once any bond is marked, one that isn't is never traded. The search for the hedge bonds that share
+  a bond's risk finds the nearest on each side. Their shares are only tested.
 - Payments have no sensitivity to a bond if they all fall by the maturity before it.
 
 **Only tested:** the curve's shape between and after maturities, and that its rates agree with its
-discount factors. So are yields, kinks, the rounding and adding up of the payments' values, the size
-of each sensitivity and offset, reading and rounding what's typed, saving, undo, the CSV, and all that
+discount factors. So are yields, kinks, the rounding and adding up of values and totals, the size of
+each sensitivity and trade, reading and rounding what's typed, saving, undo, the CSV, and all that
 the page draws, with its stars, badges and warnings.
 
 - Drawn sheets (rules/markets.tests) have up to twelve bonds, every convention, and settlement dates
@@ -165,8 +190,10 @@ the page draws, with its stars, badges and warnings.
   building the curve again, and the model values the payments together with their offsets.
 - *Wild* sheets have any price, coupon and later maturity that can be typed. A bond may be told that
   no rate fits only if the shorter bonds already value its coupons at its whole price.
+- Both kinds are given drawn holdings, marks and lots, and are checked for the risk left and for
+  booking. In fair sheets, each trade is compared with a model that shares the risk another way.
 - Page tests read back the grids, the chart and the totals, against figures that were worked out by
-  a separate program. Generated pastes into both grids test that a refusal names the first bad cell,
+  a separate program. Generated pastes into all three grids test that a refusal names the first bad cell,
   changes nothing and leaves nothing to undo. The CSV is compared with the grids for every status
   and every kind of payment.
 
@@ -174,7 +201,7 @@ the page draws, with its stars, badges and warnings.
 
 | In site/src | |
 |-|-|
-| rules/ | The mathematics and the sheet's types, with no state or views. Start at curve.stet |
+| rules/ | The mathematics and the sheet's types, with no state or views. Start at curve.stet, and at offsets.stet for the hedge |
 | worksheet.stet | The saved sheet, undo, and what's worked out from it |
 | views/ | The page's parts, each with its tests and styles |
 | plot.stet, figures.stet, report.stet | The chart's geometry, the writing of numbers, and the CSV |
@@ -182,7 +209,10 @@ the page draws, with its stars, badges and warnings.
 
 The tables are extra/data_table and its grid, and undo, menus, toasts, tooltips and shortcuts are
 Stet's too. The grid has a cell editor of our own, so that Tab and Enter can start a new row, and a
-status line of our own, so that a refusal can say more. Each date is handed to the grid to read
-with its year in full and, unless the browser is in English, its day and month settled. Stet has
-no part for charts, so that's plain SVG. extra/panes was left out, since the bond grid has a fixed
-width and the chart takes the rest, and widgets/dialog, since undo takes the place of asking.
+status line of our own, so that a refusal can say more. Each date is handed to the grid to read with
+its year in full and, unless the browser is in English, its day and month settled. The line that
+says a table has more rows is ours, since the table's own footer is for pages. The trades are a
+plain list, so that all of them show. Stet has no part for charts, so that's plain SVG. extra/panes
+was left out, since the bond grid has a fixed width and the chart takes the rest, and
+widgets/dialog, since undo takes the place of asking. Hedge bonds are ticked in the grid and not in
+widgets/combobox, since a mark belongs to its row.
