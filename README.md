@@ -22,8 +22,8 @@ and Ctrl+Z undoes the last 200 changes, until the page is reloaded.
    decide that.
 4. **Enter the desk's payments** (`250k`, `-1.5m`) **and the bonds that it holds,** for their value
    and their sensitivity to each quote.
-5. **Mark the bonds to hedge with, and set the lot,** for the trades and the risk that they leave. A
-   slider tries the trades out, and **Book** adds them to the holdings.
+5. **Mark the bonds to hedge with, and set the lot and the smallest trade,** for the trades and the
+   risk that they leave. A slider tries the trades out, and **Book** adds them to the holdings.
 
 ## The hedge
 
@@ -42,26 +42,45 @@ and Ctrl+Z undoes the last 200 changes, until the page is reloaded.
 - The lot is a whole number from 1 to 100 million, and can be typed as `10,000` or `10k`. A blank
   sheet keeps it, as it does the conventions. Old sheets and the example have a lot of 1, no marks
   and no holdings.
-- The totals of risk, cash and risk left add the figures as they're shown.
-- **Selected payment** uses the same hedge bonds and lot, and ignores holdings. It changes the table
-  and the list of trades. The slider and the CSV always cover all the payments and holdings.
+- The smallest trade is a face value from 0 to 100 million, which is typed, refused and kept as the
+  lot is. It needn't be a multiple of the lot. Old sheets and the example have 0.
+- A purchase or sale that's under the smallest trade, once it's rounded to lots, is skipped. It
+  reads "Too small", brings no cash and leaves its bond's risk as it was. The list of trades leaves
+  it out and counts it, and the CSV gives 0. One that rounds to nothing reads "None".
+- The totals of risk, cash and risk left add the figures as they're shown. In a window of 1024
+  pixels or more, each is under its own column.
+- **Selected payment** uses the same hedge bonds, lot and smallest trade, and ignores holdings. It
+  changes the table and the list of trades. The slider and the CSV always cover all the payments and
+  holdings.
 - Booking adds each trade to the first counted holding with its maturity and coupon, or else to a
   new row at the end, as one step of Undo. A holding that comes to 0 stays. Cash isn't recorded. If
   any face value would pass a trillion, nothing is booked, and the page names the bond.
+- Straight after a lot or a smallest trade is refused, with or without Enter, **Book** books nothing
+  and the refusal stays. A second click books the trades on show, as does the first once she has
+  clicked elsewhere or changed the sheet.
 - A bond that's so mispriced that 1 bp hardly moves it needs an absurd trade to cancel another's
   risk. If it doesn't move at all, the trade reads "over a trillion", and the risk left has no
   figure. That's the one exception to the first rule below.
-- The CSV's new columns, Hedge and Risk left, come after the old ones, and the lot and the holdings
-  after the old blocks.
+- The CSV's new columns, Hedge and Risk left, come after the old ones, and the lot, the smallest
+  trade and the holdings after the old blocks.
 - A table that hides rows says so underneath, and totals are outside the part that scrolls. The list
   of trades never hides any.
 
 These must hold:
 
 - While there's a hedge bond, the total risk left, apart from rounding to cents, is no more than the
-  risk of half a lot of every hedge bond.
+  risk of half a lot of every hedge bond, once the risk that any skipped trades would have canceled
+  is set aside.
+- A trade that reaches the smallest size is just what it would be without the setting. With a
+  smallest trade of 0, nothing is skipped.
+- The table, the list, the slider, the CSV and booking agree on which trades are made.
 - Booking leaves nothing more to trade, and each bond's risk is then what was shown as left.
-- Holdings, marks and the lot never move the curve or a payment's value.
+- Holdings, marks, the lot and the smallest trade never move the curve or a payment's value.
+
+**A question for the owner:** should there be a limit on the risk that skipping leaves? There's none
+now. The first rule used to bound all the risk left, and still does when nothing is skipped. But a
+skipped trade has to leave its bond's risk, and no other trade may make up for it. Keeping the old
+bound would mean making trades that are too small: in lots of 1, nearly all of them.
 
 ## Choices where the brief is silent
 
