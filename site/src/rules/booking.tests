@@ -1,7 +1,7 @@
 import ./entries { Lot }
 import ./hedge { hedge_of }
 import ./holdings { holdings_of }
-import ./markets { fair_market, hedged, payments_for, wild_sheet }
+import ./markets { fair_market, hedged, payments_for, wild_sheet, with_smallest_trade }
 import ./offsets { offsets_for }
 import ./payments { flows_of }
 import ./quotes { curve_of }
@@ -54,6 +54,7 @@ fn expect_nothing_more_to_trade(sheet: Sheet) {
 
   after = offsets_of(Sheet { ..sheet, holdings })
   expect not after.any(offset => offset.is_trade())
+  expect after.map(offset => offset.is_skipped) == before.map(offset => offset.is_skipped)
   expect after.map(offset => "{offset.per_basis_point}")
     == before.map(offset => "{offset.risk_left}")
 }
@@ -69,6 +70,7 @@ test "in any market, booking leaves nothing to trade, and just the risk that was
   }
 
   expect_nothing_more_to_trade(sheet)
+  expect_nothing_more_to_trade(with_smallest_trade(sheet, seed))
 }
 
 type LotCount = Int where -5000 <= it <= 5000

@@ -16,6 +16,9 @@ pub data Amount { money: Money } where -1_000_000_000_000 <= money <= 1_000_000_
 // The face value that every trade is a multiple of.
 pub type Lot = Int where 1 <= it <= 100_000_000
 
+// The least face value that's worth a call to a dealer.
+pub type SmallestTrade = Int where 0 <= it <= 100_000_000
+
 pub Price is Shown, FromText {
   misfit = "must be a price above 0 and under 1000, such as 99.52 or 99-16+"
 
@@ -113,11 +116,17 @@ pub Amount is Shown, FromText {
 
 pub const lot_misfit = "must be a whole number from 1 to 100 million, such as 10,000 or 1m"
 
+pub const smallest_trade_misfit = "must be a whole number from 0 to 100 million, such as 0 or 250k"
+
+pub fn read_lot(text: Str) -> Lot? { Lot.of(try read_whole(text)) }
+
+pub fn read_smallest_trade(text: Str) -> SmallestTrade? { SmallestTrade.of(try read_whole(text)) }
+
 // It's typed as an amount is, but isn't rounded.
-pub fn read_lot(text: Str) -> Lot? {
+fn read_whole(text: Str) -> Int? {
   (number, scale) = split_scale(text.trim().lower_ascii())
   money = try Money.read("{try without_commas(number)}e{scale}")
-  if money.units % 100 == 0 { Lot.of(money.units / 100) } else { none }
+  if money.units % 100 == 0 { money.units / 100 } else { none }
 }
 
 // Accountants put a negative amount in parentheses, and this page shows one with a long minus.

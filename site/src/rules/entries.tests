@@ -135,3 +135,18 @@ test read_lot {
   "k"           => none
   ""            => none
 }
+
+test read_smallest_trade {
+  "0"           => 0
+  "50k"         => 50_000
+  " 30,001 "    => 30_001
+  "100m"        => 100_000_000
+  "100,000,001" => none
+  "-1"          => none
+  "2.5"         => none
+  "0.001"       => none
+  "100,00"      => none
+  "k"           => none
+  "."           => none
+  ""            => none
+}

@@ -1,13 +1,13 @@
 // Which bonds the desk trades, and how they take on the risk of the rest.
 import ./curve { Curve }
-import ./entries { Lot }
+import ./entries { Lot, SmallestTrade }
 import ./sheet { Sheet }
 
 // `marked` has the positions of the marked rows, which are their bonds' ids.
-pub data Hedge { marked: List<Int> = [], lot: Lot = 1 }
+pub data Hedge { marked: List<Int> = [], lot: Lot = 1, smallest_trade: SmallestTrade = 0 }
 
 pub fn hedge_of(sheet: Sheet) -> Hedge {
-  claim result.lot == sheet.lot
+  claim result.lot == sheet.lot and result.smallest_trade == sheet.smallest_trade
   claim every id: Int {
     result.marked.has(id) == (sheet.bonds.get(id)?.is_marked else false)
   }
@@ -17,7 +17,7 @@ pub fn hedge_of(sheet: Sheet) -> Hedge {
     if row.is_marked { marked.push(position) }
   }
 
-  Hedge { marked, lot: sheet.lot }
+  Hedge { marked, lot: sheet.lot, smallest_trade: sheet.smallest_trade }
 }
 
 // For each bond of the curve, whether it's a hedge bond.

@@ -144,6 +144,12 @@ pub fn hedged(sheet: Sheet, seed: u64) -> Sheet {
   Sheet { ..sheet, bonds, holdings: holdings_for(sheet, seed), lot }
 }
 
+// The sheet with a smallest trade, which may skip none of its trades, a few or all of them.
+pub fn with_smallest_trade(sheet: Sheet, seed: u64) -> Sheet {
+  var rng = random.stream(seed, 4)
+  Sheet { ..sheet, smallest_trade: [1, 1000, 250_001, 1_000_000, 100_000_000][rng.below(5)] }
+}
+
 // All that a holding pays after settlement.
 pub fn paid_by(sheet: Sheet, row: HoldingRow) -> List<Flow> {
   held = F64((row.face_value else panic("the row is filled in")).money)

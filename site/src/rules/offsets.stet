@@ -11,13 +11,15 @@ const basis_point = 0.0001
 
 // `per_point` is the desk's gain when the bond's price rises by 1, and `per_basis_point` when
 // its yield rises by 0.01%. `face_amount` is how much of it to buy, and is negative for a sale.
-// `risk_left` is what `per_basis_point` becomes after that trade.
+// `risk_left` is what `per_basis_point` becomes after that trade. One that `is_skipped`, for being
+// too small, has a `face_amount` of 0.
 pub data Offset {
   bond: Bond,
   per_point: F64,
   per_basis_point: F64,
   face_amount: F64,
   risk_left: F64,
+  is_skipped: Bool,
 }
 
 // What the trade brings in, with accrued interest.
@@ -44,13 +46,16 @@ pub fn offsets_for(
   taken = taken_on(risk.curve, chosen, stakes.map(stake => stake.risk_after(0.0)))
   List.filled_by(stakes.size, position => {
     stake = stakes[position]
-    face_amount = if chosen[position] { stake.trade(taken[position], hedge.lot) } else { 0.0 }
+    rounded = if chosen[position] { stake.trade(taken[position], hedge.lot) } else { 0.0 }
+    is_skipped = 0.0 < rounded.abs() < F64(hedge.smallest_trade)
+    face_amount = if is_skipped { 0.0 } else { rounded }
     Offset {
       bond: risk.curve.segments[position].bond,
       per_point: stake.per_point_after(0.0),
       per_basis_point: stake.risk_after(0.0),
       face_amount,
       risk_left: stake.risk_after(face_amount),
+      is_skipped,
     }
   })
 }

@@ -1,6 +1,9 @@
 import ./hedge { hedge_of }
 import ./holdings { holdings_of }
-import ./markets { fair_market, hedged, holdings_for, owed_by, paid_by, payments_for, wild_sheet }
+import ./markets {
+  fair_market, hedged, holdings_for, owed_by, paid_by, payments_for, wild_sheet,
+  with_smallest_trade,
+}
 import ./quotes { curve_of }
 import ./samples { quoted, smooth_market }
 import ./sheet { Sheet }
@@ -137,9 +140,12 @@ fn unit_risk(sheet: Sheet, bond: Bond) -> F64 {
 fn drawn_offsets(seed: u64) -> (Sheet, List<Offset>) {
   market = fair_market(seed)
   sheet = hedged(market.sheet, seed)
+  (sheet, offsets_in(sheet, payments_for(market, seed)))
+}
+
+fn offsets_in(sheet: Sheet, flows: [Flow]) -> List<Offset> {
   curve = curve_of(sheet)
-  (flows, holdings) = (payments_for(market, seed), holdings_of(sheet, curve))
-  (sheet, offsets_for(Risk(curve), flows, holdings: holdings, hedge: hedge_of(sheet)))
+  offsets_for(Risk(curve), flows, holdings: holdings_of(sheet, curve), hedge: hedge_of(sheet))
 }
 
 fn hedge_bonds(sheet: Sheet, offsets: [Offset]) -> List<Bond> {
@@ -205,4 +211,56 @@ test "in any wild market too, the risk left is within that of half a lot of ever
 
   half_lots = moves.sum(move => move.abs()) / 100.0 * F64(sheet.lot) / 2.0
   expect offsets.sum(offset => offset.risk_left).abs() <= half_lots + 0.005
+}
+
+test "a purchase or a sale is skipped if it's under the smallest trade once it's rounded" {
+  risk = Risk(Curve([quoted("2027-07-15", 0.0, 98.0)]))
+  sign = each(1.0, -1.0)
+  (owed, smallest_trade, bought, is_skipped) = each(
+    (34_000.0, 30_000, 30_000.0, false),
+    (34_000.0, 30_001, 0.0, true),
+    (26_000.0, 30_000, 30_000.0, false),
+    (4000.0, 30_000, 0.0, false),
+  )
+
+  hedge = Hedge { lot: 10_000, smallest_trade }
+  offset = offsets_for(risk, [Flow { day: 181, amount: -sign * owed }], hedge: hedge)[0]
+  expect (offset.face_amount, offset.is_skipped) == (sign * bought, is_skipped)
+}
+
+test "in any market, a smallest trade takes out the trades under it, and changes no other" (
+  seed: u64,
+) {
+  market = fair_market(seed)
+  (sheet, flows) = (hedged(each(market.sheet, wild_sheet(seed)), seed), payments_for(market, seed))
+  choosy = with_smallest_trade(sheet, seed)
+  offsets = offsets_in(choosy, flows)
+  for position, plain in offsets_in(sheet, flows) {
+    offset = offsets[position]
+    if plain.is_trade() and plain.face_amount.abs() < F64(choosy.smallest_trade) {
+      expect offset.is_skipped and not offset.is_trade() and offset.proceeds() == 0.0
+      expect "{offset.risk_left}" == "{plain.per_basis_point}"
+    } else {
+      expect not offset.is_skipped
+      expect "{offset.face_amount} {offset.risk_left}" == "{plain.face_amount} {plain.risk_left}"
+    }
+  }
+}
+
+test "in any fair market, the risk left is within half lots, apart from the skipped trades' own" (
+  seed: u64,
+) {
+  (sheet, plain) = drawn_offsets(seed)
+  offsets = offsets_in(with_smallest_trade(sheet, seed), payments_for(fair_market(seed), seed))
+  var left = 0.0
+  for position, offset in offsets {
+    left += offset.risk_left
+    if offset.is_skipped {
+      left += plain[position].face_amount * unit_risk(sheet, offset.bond)
+    }
+  }
+
+  half_lots =
+    hedge_bonds(sheet, offsets).sum(bond => unit_risk(sheet, bond).abs()) * F64(sheet.lot) / 2.0
+  expect left.abs() <= half_lots + 1e-6
 }

@@ -75,7 +75,8 @@ pub fn worth(curve: Curve, flows: [Flow]) -> F64 {
   flows.sum(flow => curve.value([flow]).round_to(2))
 }
 
-// Holdings, marks and the lot change neither whether a payment is counted nor what it's worth.
+// Holdings, marks, the lot and the smallest trade change neither whether a payment is counted nor
+// what it's worth.
 pub proof fn the_hedge_leaves_the_payments(before: Sheet, after: Sheet, row: PaymentRow) {
   require differ_only_in_hedge(before, after)
 

@@ -184,7 +184,7 @@ pub proof fn a_long_row_leaves_the_short_end(
   long_rows_leave_the_short_end(before, after, preceding, day)
 }
 
-// Holdings, marks and the lot never move the curve.
+// Holdings, marks, the lot and the smallest trade never move the curve.
 pub proof fn the_hedge_leaves_the_curve(before: Sheet, after: Sheet) {
   require differ_only_in_hedge(before, after)
 

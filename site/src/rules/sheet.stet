@@ -1,7 +1,7 @@
 // Everything that the trader has typed. A row may be half filled, and is known by its position.
 import json { Json }
 import time
-import ./entries { Amount, Coupon, Lot, Price }
+import ./entries { Amount, Coupon, Lot, Price, SmallestTrade }
 import ./schedule { Convention, Day }
 
 // `is_made_up` marks a price that came with the example, and that she hasn't yet changed.
@@ -30,6 +30,7 @@ pub data Sheet {
   payments: List<PaymentRow> = [],
   holdings: List<HoldingRow> = [],
   lot: Lot = 1,
+  smallest_trade: SmallestTrade = 0,
 }
 
 pub Sheet is Json
@@ -174,9 +175,9 @@ pub spec fn agree_through(a: Sheet, b: Sheet, day: Int) -> Bool {
     and every short in 1..=day { identical(a.ticked_for(short), b.ticked_for(short)) }
 }
 
-// Whether two sheets differ in nothing but their holdings, their marks and their lot.
+// Whether two sheets differ in nothing but their holdings, marks, lot and smallest trade.
 pub spec fn differ_only_in_hedge(a: Sheet, b: Sheet) -> Bool {
-  identical(b, Sheet { ..a, bonds: b.bonds, holdings: b.holdings, lot: b.lot })
+  identical(b, Sheet { ..a, bonds: b.bonds, holdings: b.holdings, lot: b.lot, smallest_trade: b.smallest_trade })
     and a.bonds.size == b.bonds.size
     and every i, row in a.bonds {
       b.bonds[i] == BondRow { ..row, is_marked: b.bonds[i].is_marked }
