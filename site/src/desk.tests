@@ -36,9 +36,11 @@ pub fn small_sheet() -> Sheet {
   sheet
 }
 
+pub fn sheet_in_lots() -> Sheet { Sheet { ..small_sheet(), lot: 10_000 } }
+
 // The small sheet, hedged with the 0% and the 4% in lots of 10,000.
 pub fn marked_sheet() -> Sheet {
-  var sheet = Sheet { ..small_sheet(), lot: 10_000 }
+  var sheet = sheet_in_lots()
   for position in [0, 2] { sheet.bonds[position].is_marked = true }
   sheet
 }
@@ -108,6 +110,11 @@ pub fn put(tab: BrowserTab, table: Str, column: Int, text: Str, is_typed: Bool) 
 
 pub fn set_lot(tab: BrowserTab, text: Str) {
   tab.type("Lot", text)
+  tab.press("enter")
+}
+
+pub fn set_smallest_trade(tab: BrowserTab, text: Str) {
+  tab.type("Smallest trade", text)
   tab.press("enter")
 }
 

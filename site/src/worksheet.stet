@@ -7,7 +7,7 @@ import ./figures
 import ./rules/bond { Flow }
 import ./rules/booking
 import ./rules/curve { Curve }
-import ./rules/entries { Lot }
+import ./rules/entries { Lot, SmallestTrade }
 import ./rules/example
 import ./rules/hedge { hedge_of }
 import ./rules/holdings { holdings_of }
@@ -164,3 +164,5 @@ pub fn set_convention(convention: Convention) { change(it => it.convention = con
 pub fn set_kink_limit(limit: KinkLimit) { change(it => it.kink_limit_bp = limit) }
 
 pub fn set_lot(lot: Lot) { change(it => it.lot = lot) }
+
+pub fn set_smallest_trade(size: SmallestTrade) { change(it => it.smallest_trade = size) }

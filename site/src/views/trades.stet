@@ -1,4 +1,4 @@
-// The trades by themselves, the lot that they're rounded to, and booking them.
+// The trades by themselves, the lot and the smallest trade that size them, and booking them.
 import widgets/toasts
 import ../figures
 import ../rules/booking { TooLarge }
@@ -24,6 +24,17 @@ pub view TradesPanel() {
     if lot is some(taken) { worksheet.set_lot(taken) }
   }
 
+  fn enter_smallest_trade(text: Str) {
+    size = entries.read_smallest_trade(text)
+    @refusal = if size is none {
+      "The smallest trade wasn't changed. It {entries.smallest_trade_misfit}."
+    } else {
+      ""
+    }
+
+    if size is some(taken) { worksheet.set_smallest_trade(taken) }
+  }
+
   fn book() {
     count = @to_trade.size.with_noun("trade", "trades")
     is_booked = worksheet.book_trades() catch TooLarge(trade) {
@@ -43,14 +54,12 @@ pub view TradesPanel() {
     hint="Tick Hedge beside the quotes of the bonds to trade. With none ticked, they all are."
   >
     view buttons() {
-      <label class="lot">
-        "Lot"
-        <input
-          autocomplete="off"
-          value={worksheet.sheet.lot.with_commas()}
-          on.change={enter_lot(value)}
-        />
-      </label>
+      <SizeField label="Lot" size={worksheet.sheet.lot} on.enter={enter_lot(value)}/>
+      <SizeField
+        label="Smallest trade"
+        size={worksheet.sheet.smallest_trade}
+        on.enter={enter_smallest_trade(value)}
+      />
       <button
         class="primary"
         disabled={offset_table.is_for_one or @to_trade.is_empty()}
@@ -65,6 +74,13 @@ pub view TradesPanel() {
   </Panel>
 }
 
+view SizeField(label: Str, size: Int, on.enter: Text) {
+  <label class="size">
+    {label}
+    <input autocomplete="off" value={size.with_commas()} on.change={on.enter(value)}/>
+  </label>
+}
+
 // This never scrolls, so that no trade is hidden.
 view TradeList() {
   count = if @to_trade.is_empty() {
@@ -73,8 +89,11 @@ view TradeList() {
     @to_trade.size.with_noun("trade", "trades")
   }
 
+  skipped = offset_table.shown.count(offset => offset.is_skipped)
+
   <p class="count" role="status">
     "{count}{if offset_table.is_for_one { " for the selected payment" } else { "" }}"
+    if skipped > 0 { ", and {skipped} skipped as too small" }
   </p>
   <ol>
     for trade in @to_trade key trade.bond.id {

@@ -1,8 +1,8 @@
 import json
-import test_tabs { BrowserTab, css, open_tab }
+import test_tabs { BrowserTab, css, open_blank_tab, open_tab }
 import ../desk {
   bonds, cell, column, enter, held, rows, listed, long_sheet, marked_sheet, open_sheet, paste_at,
-  set_lot, small_sheet,
+  set_lot, set_smallest_trade, sheet_in_lots, small_sheet, totals,
 }
 import ../rules/samples { bond_row, holding_row, payment_row }
 import ../rules/sheet { BondRow, Sheet }
@@ -199,4 +199,97 @@ test "marking a bond or booking leaves the example's quotes made up" {
   tab.click("Hedge with the 4% 15 Apr 2030")
   tab.click(book)
   expect rows(tab, held).size == 2 and tab.is_visible("12 made-up quotes remain")
+}
+
+test "an old sheet skips nothing, and a skipped trade is left out of every figure" {
+  saved = json.encode(sheet_in_lots()).replace(`,"smallest_trade":0`, "")
+  expect not saved.contains("smallest")
+  tab = open_blank_tab()
+  tab.store(:local, "worksheet", saved)
+  tab.visit("/")
+  expect tab.value("Smallest trade") == "0"
+  expect trades(tab) == ["Buy 30,000", "Sell 580,000", "Sell 850,000"]
+
+  set_smallest_trade(tab, "50k")
+  if each(false, true) { tab.reload() }
+  expect tab.value("Smallest trade") == "50,000"
+  expect trades(tab) == ["Too small", "Sell 580,000", "Sell 850,000"]
+  expect listed(tab) == [
+    "2 trades, and 1 skipped as too small",
+    "Sell 580,000 of the 6% 15 Jan 2028",
+    "Sell 850,000 of the 4% 31 Aug 2029",
+  ]
+  expect column(tab, "#offsets", 6)[0] == "0.00"
+  expect column(tab, "#offsets", 7) == ["+1.65", "−0.30", "−1.18"]
+  expect totals(tab) == ["−265.24", "+1,449,480.22", "+0.17"]
+  expect tab.texts(css("#summary dd")) == ["−6,604.17", "0.00", "+6,614.40", "+10.23"]
+}
+
+test "a trade that equals the smallest once it's rounded is made, and the setting is undone" {
+  tab = open_sheet(sheet_in_lots())
+  set_smallest_trade(tab, "30,000")
+  expect trades(tab)[0] == "Buy 30,000"
+  set_smallest_trade(tab, "30,001")
+  expect trades(tab)[0] == "Too small"
+  tab.click("Undo")
+  expect tab.value("Smallest trade") == "30,000" and listed(tab)[0] == "3 trades"
+}
+
+test "a skipped trade isn't booked, and is still there to make" {
+  tab = open_sheet(Sheet { ..sheet_in_lots(), smallest_trade: 50_000 })
+  tab.click(book)
+  expect desk.saved_sheet(tab).holdings
+    == [holding_row("2028-01-15", "6", "-580k"), holding_row("2029-08-31", "4", "-850k")]
+  expect tab.texts(css(".held-total")) == ["−1,449,480.22"]
+  expect trades(tab) == ["Too small", "None", "None"] and tab.is_disabled(book)
+  expect listed(tab) == ["No trades, and 1 skipped as too small"]
+
+  set_smallest_trade(tab, "0")
+  expect listed(tab) == ["1 trade", "Buy 30,000 of the 0% 15 Jul 2027"]
+}
+
+test "a selected payment's small trades are skipped too" {
+  tab = open_sheet(Sheet { ..sheet_in_lots(), smallest_trade: 50_000 })
+  tab.click("Selected payment")
+  expect trades(tab) == ["Too small", "Sell 1,000,000", "None"] and totals(tab)[2] == "+1.44"
+  expect listed(tab)[0] == "1 trade for the selected payment, and 1 skipped as too small"
+}
+
+test "a trade that rounds to nothing isn't counted as skipped" {
+  holdings = [holding_row("2028-01-15", "6", "-500k")]
+  tab = open_sheet(Sheet { ..small_sheet(), holdings, lot: 100_000, smallest_trade: 100_000 })
+  expect trades(tab) == ["None", "Sell 100,000", "Sell 900,000"] and listed(tab)[0] == "2 trades"
+
+  set_smallest_trade(tab, "200,000")
+  expect trades(tab) == ["None", "Too small", "Sell 900,000"]
+  expect listed(tab)[0] == "1 trade, and 1 skipped as too small"
+  expect column(tab, "#offsets", 7) == ["+1.65", "−8.16", "+11.08"]
+}
+
+test "the example has two small trades, and a blank sheet keeps the smallest trade" {
+  tab = open_tab("/")
+  expect tab.value("Settlement") == "2027-03-01"
+  set_lot(tab, "100,000")
+  set_smallest_trade(tab, "250,000")
+  expect listed(tab)[0] == "10 trades, and 2 skipped as too small" and listed(tab).size == 11
+  expect rows(tab, "#offsets")
+      .filter(row => row.contains("Too small"))
+      .map(row => row.words().list()[..4].join(" "))
+    == ["0% 15 Jun 2027", "4.375% 31 Oct 2028"]
+  expect totals(tab) == ["−1,856.04", "+6,374,881.37", "+29.10"]
+
+  for label in ["Sheet", "Start a blank sheet"] { tab.click(label) }
+  expect tab.value("Smallest trade") == "250,000"
+  for label in ["Sheet", "Load the example"] { tab.click(label) }
+  expect tab.value("Smallest trade") == "0"
+}
+
+const smallest_trade_refusal = "The smallest trade wasn't changed. It must be a whole number from 0"
+  + " to 100 million, such as 0 or 250k."
+
+test "a smallest trade that isn't a whole number from 0 to 100 million isn't taken" {
+  tab = open_sheet(sheet_in_lots())
+  set_smallest_trade(tab, each("-1", "2.5", "100,000,001", ""))
+  expect tab.is_visible(smallest_trade_refusal)
+  expect tab.value("Smallest trade") == "0" and tab.is_disabled("Undo")
 }
