@@ -1,5 +1,5 @@
-// The worksheet as a CSV file, for a spreadsheet: the bonds, the payments, the offsets, the lot and
-// the holdings in turn.
+// The worksheet as a CSV file, for a spreadsheet: the bonds, the payments, the offsets, the lot,
+// the smallest trade and the holdings in turn.
 import csv
 import ./figures
 import ./remarks
@@ -23,7 +23,7 @@ pub fn as_csv(sheet: Sheet) -> Text {
     bond_rows(sheet, curve),
     payment_rows(sheet, curve),
     offset_rows(sheet, curve),
-    [["Lot", "{sheet.lot}"]],
+    [["Lot", "{sheet.lot}"], ["Smallest trade", "{sheet.smallest_trade}"]],
     holding_rows(sheet, curve),
   ]
   for block in blocks {

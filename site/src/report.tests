@@ -114,6 +114,14 @@ test "the CSV has the marks, the lot, the page's trades and the risk left" with 
   expect as_csv(marked_sheet()).replace("\"", "").lines().has("Lot,10000")
 }
 
+test "the CSV gives 0 for a skipped trade, and the smallest trade after the lot" with test_tabs {
+  tab = open_sheet(desk.sheet_in_lots())
+  desk.set_smallest_trade(tab, "50k")
+  expect downloaded(tab, "Bond").map(line => line.split(',').list()[3..].join(" "))
+    == ["0 1.65", "-580000 -0.30", "-850000 -1.18"]
+  expect downloaded(tab, "Lot") == ["Smallest trade,50000"]
+}
+
 test "the CSV has every holding, and its trades allow for those that are counted" with test_tabs {
   var sheet = marked_sheet()
   sheet.holdings = [

@@ -109,6 +109,7 @@ test "the download has the curve, the payments and the offsets, and no formula" 
     "6% 15 Jan 2028,10000.00,-98.36,-1000000,0.00",
     "",
     "Lot,1",
+    "Smallest trade,0",
     "",
     "Holding's maturity,Coupon %,Face value,Worth today,Note",
   ]
