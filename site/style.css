@@ -24,6 +24,10 @@ html, body { background: var(--paper) }
   font-variant-numeric: tabular-nums;
 }
 
+/* Pressing Book enters what was typed, which can shorten the list of trades. At the foot of the
+   page, that would scroll the button from under the pointer before the click. */
+.page:has(#trades .primary:active) { padding-bottom: 100vh }
+
 .masthead {
   display: flex;
   flex-wrap: wrap;

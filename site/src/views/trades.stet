@@ -12,15 +12,28 @@ live to_trade = offset_table.shown.filter(offset => offset.is_trade())
 pub view TradesPanel() {
   var refusal = ""
 
+  // Pressing Book takes the focus from a field, so what she typed is refused just before the click.
+  var is_just_refused = false
+
   task drop_stale_refusal {
     restart on worksheet.sheet
 
     @refusal = ""
+    @is_just_refused = false
+  }
+
+  // The window hears a click after Book does, so only the first can be held up.
+  task wait_for_next_click {
+    run while @is_just_refused
+
+    await Window.wait_for(["click"])
+    @is_just_refused = false
   }
 
   fn enter_lot(text: Str) {
     lot = entries.read_lot(text)
     @refusal = if lot is none { "The lot wasn't changed. It {entries.lot_misfit}." } else { "" }
+    @is_just_refused = lot is none
     if lot is some(taken) { worksheet.set_lot(taken) }
   }
 
@@ -32,10 +45,16 @@ pub view TradesPanel() {
       ""
     }
 
+    @is_just_refused = size is none
     if size is some(taken) { worksheet.set_smallest_trade(taken) }
   }
 
   fn book() {
+    if @is_just_refused {
+      @refusal += " Nothing was booked."
+      return
+    }
+
     count = @to_trade.size.with_noun("trade", "trades")
     is_booked = worksheet.book_trades() catch TooLarge(trade) {
       @refusal = "Nothing was booked, since a holding of the {worksheet.bond_name(trade.bond_id)}"

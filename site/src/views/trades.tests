@@ -1,5 +1,5 @@
 import json
-import test_tabs { BrowserTab, css, open_blank_tab, open_tab }
+import test_tabs { BrowserTab, css, open_blank_tab, open_tab, wait }
 import ../desk {
   bonds, cell, column, enter, held, rows, listed, long_sheet, marked_sheet, open_sheet, paste_at,
   set_lot, set_smallest_trade, sheet_in_lots, small_sheet, totals,
@@ -292,4 +292,70 @@ test "a smallest trade that isn't a whole number from 0 to 100 million isn't tak
   set_smallest_trade(tab, each("-1", "2.5", "100,000,001", ""))
   expect tab.is_visible(smallest_trade_refusal)
   expect tab.value("Smallest trade") == "0" and tab.is_disabled("Undo")
+}
+
+test "straight after a refusal, Book books nothing until it's clicked again" {
+  (label, kept, why) =
+    each(("Lot", "10,000", lot_refusal), ("Smallest trade", "0", smallest_trade_refusal))
+  tab = open_sheet(sheet_in_lots())
+  tab.type(label, "100,00")
+  if each(false, true) { tab.press("enter") }
+  tab.click(book)
+  expect tab.is_visible("{why} Nothing was booked.") and tab.value(label) == kept
+  expect rows(tab, held) == ["Add a holding"] and tab.is_disabled("Undo")
+
+  tab.click(book)
+  expect column(tab, held, 3) == ["30,000.00", "−580,000.00", "−850,000.00", ""]
+  expect not tab.has_text(css("#trades"), why)
+}
+
+fn open_with_touch(sheet: Sheet) -> BrowserTab {
+  tab = open_blank_tab()
+  tab.add_touch_screen()
+  tab.store(:local, "worksheet", json.encode(sheet))
+  tab.visit("/")
+  tab
+}
+
+test "a refusal holds up Book from the keyboard and by touch too" {
+  tab = open_with_touch(sheet_in_lots())
+  is_by_touch = each(false, true)
+  tab.type("Smallest trade", "2.5")
+  if not is_by_touch { tab.press("tab") }
+  for booked in [0, 3] {
+    if is_by_touch { tab.tap(book) } else { tab.press("enter") }
+    expect desk.saved_sheet(tab).holdings.size == booked
+    expect tab.has_text(css("#trades"), smallest_trade_refusal) == (booked == 0)
+  }
+}
+
+test "a refusal that she has mended, or clicked away from, doesn't hold up Book" {
+  tab = open_sheet(sheet_in_lots())
+  tab.type("Lot", "100,00")
+  if each(false, true) {
+    tab.press("enter")
+    set_lot(tab, "10k")
+  } else {
+    tab.click(css("#trades h2"))
+  }
+
+  tab.click(book)
+  expect desk.saved_sheet(tab).holdings.size == 3
+}
+
+test "Book takes a smallest trade that's typed without Enter, even as the list gets shorter" {
+  tab = open_with_touch(sheet_in_lots())
+  tab.resize(each(700, 1440), 800)
+  tab.type("Smallest trade", "50k")
+  tab.hover(css(".method"))
+  if each(false, true) {
+    tab.tap(book)
+  } else {
+    tab.point_at(book, 60.0, 10.0)
+    tab.pointer_down()
+    wait(100ms)
+    tab.pointer_up()
+  }
+
+  expect column(tab, held, 3) == ["−580,000.00", "−850,000.00", ""]
 }
