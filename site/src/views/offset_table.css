@@ -24,3 +24,12 @@
 .totals > div { display: block; text-align: end }
 dt { color: var(--muted-foreground); font-size: 0.78rem; font-weight: 400 }
 dd { margin: 0; font-size: 1.25rem; font-weight: 600 }
+
+/* Once the whole table fits, each total ends where its column's figures do. The last column takes
+   the room that's over, and so does its total. One that's too long pushes the others back. */
+@media (min-width: 1024px) {
+  .totals { flex-wrap: nowrap; gap: 0 }
+  .totals > div { flex: 0 1 var(--span); padding-inline: 0.75rem; white-space: nowrap }
+  .totals > div:first-child { flex-shrink: 1000 }
+  .totals > div:last-child { flex: 1 0 auto; padding-inline-end: 0 }
+}

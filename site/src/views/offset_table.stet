@@ -119,15 +119,32 @@ view OffsetTable(offsets: [Offset]) {
       }
     </data_table.Table>
   </MoreRows>
+
+  risk_edge = far_edge(@columns, "per_basis_point")
+
   <dl class="totals">
-    <Total label="Total risk" changes={offsets.map(offset => offset.per_basis_point)}/>
-    <Total label="Total cash" changes={offsets.map(offset => offset.proceeds())}/>
+    <Total
+      label="Total risk"
+      changes={offsets.map(offset => offset.per_basis_point)}
+      style.--span="{risk_edge}px"
+    />
+    <Total
+      label="Total cash"
+      changes={offsets.map(offset => offset.proceeds())}
+      style.--span="{far_edge(@columns, "proceeds") - risk_edge}px"
+    />
     <Total label="Total risk left" changes={offsets.map(offset => offset.risk_left)}/>
   </dl>
 }
 
-view Total(label: Str, changes: [F64]) {
-  <div><dt>{label}</dt><dd>{figures.total_gain(changes)}</dd></div>
+// How many pixels across the table a column ends.
+fn far_edge(columns: [data_table.Column], field: Str) -> Int {
+  position = columns.find_where(column => column.field == field) else panic("it's a column")
+  data_table.total_width(columns[..=position].filter(column => not column.hidden))
+}
+
+view Total(label: Str, changes: [F64], ...div) {
+  <div ...><dt>{label}</dt><dd>{figures.total_gain(changes)}</dd></div>
 }
 
 // It grows from the middle: to the right for a gain, and to the left for a loss.

@@ -3,7 +3,8 @@ import ../desk {
   bonds, cell, column, desk_sheet, empty_sheet, enter, expected, open_sheet, rows, small_sheet,
   marked_sheet, set_lot, totals,
 }
-import ../rules/samples { holding_row }
+import ../rules/example { example_sheet }
+import ../rules/samples { day, holding_row, payment_row }
 import ../rules/sheet { Sheet }
 
 with test_tabs
@@ -88,4 +89,32 @@ test "no number is cut off in a narrow window" {
   tab = open_sheet(desk_sheet())
   tab.resize(each(1024, 1216), 768)
   expect not tab.overflows_horizontally(css("#offsets .scroller"))
+}
+
+test "on a wide screen, each total is under its own column" {
+  set_time_limit(120s)
+  example = Sheet { ..example_sheet(day("2027-03-01")), lot: 100_000, smallest_trade: 250_000 }
+  tab = open_sheet(each(example, desk.long_sheet(39)))
+  for width in [1024, 1215, 1216, 1440, 1920] {
+    tab.resize(width, 900)
+    for total, label in ["If its yield rises 1 bp", "Cash from the trade", "Risk left"] {
+      heading = tab.bounding_box(css("#offsets th", text: label))
+      figure = tab.bounding_boxes(css("#offsets .totals dd"))[total]
+      expect 0.0 <= heading.x + heading.width - figure.x - figure.width <= 16.0
+    }
+  }
+}
+
+test "the largest totals show whole, and apart" {
+  payments = List.filled(40, payment_row("", "2040-01-01", "1000b"))
+  tab = open_sheet(Sheet { ..desk.marked_sheet(), payments, lot: 100_000_000 })
+  tab.click("Hedge with the 4% 31 Aug 2029")
+  tab.click("Use the 0% 15 Jul 2027")
+  tab.resize(1024, 900)
+  expect totals(tab)[2].size > 18
+  for place in 1..=3 {
+    expect not tab.overflows_horizontally(css("#offsets .totals > div:nth-child({place})"))
+  }
+
+  expect not tab.overflows_horizontally(css("#offsets .totals"))
 }
