@@ -1,7 +1,7 @@
 // The bond trades that offset some payments and holdings, and a trial of how well they do it.
 import ./bond { Bond, Flow, face }
 import ./curve { Curve }
-import ./entries { Lot }
+import ./entries { Lot, SmallestTrade }
 import ./hedge { Hedge, taken_on }
 import ./holdings { Holding }
 import ./lots
@@ -42,6 +42,17 @@ pub fn offsets_for(
       and if offset.is_trade() { hedge.marked.is_empty() or hedge.marked.has(offset.bond.id) }
   }
 
+  // No trade is under the smallest, and one that's skipped leaves its bond's risk as it was.
+  claim every offset in result {
+    if offset.is_trade() { not (offset.face_amount.abs() < F64(hedge.smallest_trade)) }
+  }
+
+  claim every offset in result {
+    if offset.is_skipped {
+      not offset.is_trade() and identical(offset.risk_left, offset.per_basis_point)
+    }
+  }
+
   (stakes, chosen) = (stakes_in(risk, flows, holdings), hedge.chosen(risk.curve))
   taken = taken_on(risk.curve, chosen, stakes.map(stake => stake.risk_after(0.0)))
   List.filled_by(stakes.size, position => {
@@ -58,6 +69,38 @@ pub fn offsets_for(
       is_skipped,
     }
   })
+}
+
+// A trade is skipped just when it's under the smallest, and any other is as it would be with none.
+pub proof fn only_small_trades_are_skipped(
+  risk: Risk,
+  flows: [Flow],
+  holdings: [Holding],
+  hedge: Hedge,
+  position: Size,
+) {
+  require position < risk.curve.segments.size
+
+  spec with_none = Hedge { ..hedge, smallest_trade: 0 }
+
+  claim if offsets_for(risk, flows, holdings: holdings, hedge: with_none) returns before {
+    if offsets_for(risk, flows, holdings: holdings, hedge: hedge) returns after {
+      is_kept_or_skipped(before[position], after[position], hedge.smallest_trade)
+    }
+  }
+}
+
+spec fn is_kept_or_skipped(before: Offset, after: Offset, smallest: SmallestTrade) -> Bool {
+  if before.is_trade() and before.face_amount.abs() < F64(smallest) {
+    identical(after, Offset {
+      ..before,
+      face_amount: 0.0,
+      risk_left: before.per_basis_point,
+      is_skipped: true,
+    })
+  } else {
+    identical(after, before) and not after.is_skipped
+  }
 }
 
 // What the desk has riding on one quote. A holding of that very bond follows it alone, by just its

@@ -177,7 +177,13 @@ pub spec fn agree_through(a: Sheet, b: Sheet, day: Int) -> Bool {
 
 // Whether two sheets differ in nothing but their holdings, marks, lot and smallest trade.
 pub spec fn differ_only_in_hedge(a: Sheet, b: Sheet) -> Bool {
-  identical(b, Sheet { ..a, bonds: b.bonds, holdings: b.holdings, lot: b.lot, smallest_trade: b.smallest_trade })
+  identical(b, Sheet {
+    ..a,
+    bonds: b.bonds,
+    holdings: b.holdings,
+    lot: b.lot,
+    smallest_trade: b.smallest_trade,
+  })
     and a.bonds.size == b.bonds.size
     and every i, row in a.bonds {
       b.bonds[i] == BondRow { ..row, is_marked: b.bonds[i].is_marked }
