@@ -48,7 +48,7 @@ and Ctrl+Z undoes the last 200 changes, until the page is reloaded.
   reads "Too small", brings no cash and leaves its bond's risk as it was. The list of trades leaves
   it out and counts it, and the CSV gives 0. One that rounds to nothing reads "None".
 - The totals of risk, cash and risk left add the figures as they're shown. In a window of 1024
-  pixels or more, each is under its own column.
+  pixels or more, each is under its own column, unless one is too long to fit there.
 - **Selected payment** uses the same hedge bonds, lot and smallest trade, and ignores holdings. It
   changes the table and the list of trades. The slider and the CSV always cover all the payments and
   holdings.
@@ -161,9 +161,14 @@ whole number of periods before maturity, on the maturity's day of the month, or 
 month that's too short or under the month-end rule. None after settlement is skipped, and a bond's
 payments fall on just those dates.
 
-**Holdings, marks and the lot never move the curve or a payment's value.** It's proved that two
-sheets that differ only in those have the same curve, and the same worth for every payment, to the
-last bit.
+**Holdings, marks, the lot and the smallest trade never move the curve or a payment's value.** It's
+proved that two sheets that differ only in those have the same curve, and the same worth for every
+payment, to the last bit.
+
+**Just the small trades are skipped.** It's proved, against the same hedge with a smallest trade of
+0, that a purchase or sale under the sheet's smallest is skipped and leaves its bond's risk as it
+was. Any other bond's trade, risk and risk left are the same to the last bit. That the table, the
+list, the slider, the CSV and booking agree on the trades is only tested.
 
 **Booking leaves nothing more to trade.** It's proved for one bond at a time: if the face value
 that's wanted of it stays the same, and its trade is added to what's held, the next trade is none.
@@ -172,9 +177,9 @@ and a face value, or else adds a row, and is refused just when that would pass a
 booking a whole sheet leaves each wanted amount alone, and just the risk that was shown, is only
 tested.
 
-**The risk left is within half a lot of every hedge bond.** That's only tested. What's proved is the
-last step: an amount that's counted in half cents is rounded to the nearest whole lots, with a half
-going toward zero.
+**The risk left is within half a lot of every hedge bond, apart from skipped trades.** That's only
+tested. What's proved is the last step: an amount that's counted in half cents is rounded to the
+nearest whole lots, with a half going toward zero.
 
 **Also proved:**
 
@@ -211,6 +216,7 @@ the page draws, with its stars, badges and warnings.
   no rate fits only if the shorter bonds already value its coupons at its whole price.
 - Both kinds are given drawn holdings, marks and lots, and are checked for the risk left and for
   booking. In fair sheets, each trade is compared with a model that shares the risk another way.
+  Both are also given a smallest trade, and are checked for what's skipped and for booking.
 - Page tests read back the grids, the chart and the totals, against figures that were worked out by
   a separate program. Generated pastes into all three grids test that a refusal names the first bad cell,
   changes nothing and leaves nothing to undo. The CSV is compared with the grids for every status
