@@ -146,9 +146,9 @@ days in the period, all by the sheet's settlement date and conventions. Accrued 
 negative, is zero on a coupon date, and doesn't exceed the next payment by more than rounding.
 
 **A good bond isn't left out.** It's proved that a ticked row that's filled in and still to mature
-is in the curve, unless a row above it is there with the same maturity, or the step that fits one
-bond after the shorter ones finds no rate. Its standing, which the Status column puts in words, says
-which. That the step finds a rate whenever there is one is only tested.
+is in the curve, unless a row above it is there with the same maturity, or the solver finds no rate
+that gives its price. Its status says which. That the solver finds a rate whenever there is one is
+only tested.
 
 **Changing a long bond never moves the curve before the preceding maturity.** Take any bond in the
 curve, and add, remove or change a row that matures after it (both before and after the change),
@@ -165,21 +165,24 @@ payments fall on just those dates.
 proved that two sheets that differ only in those have the same curve, and the same worth for every
 payment, to the last bit.
 
-**Just the small trades are skipped.** It's proved, against the same hedge with a smallest trade of
-0, that a purchase or sale under the sheet's smallest is skipped and leaves its bond's risk as it
-was. Any other bond's trade, risk and risk left are the same to the last bit. That the table, the
-list, the slider, the CSV and booking agree on the trades is only tested.
+**No risk or trade is proved to be the right size.** The next three rules are proved only in part.
+Working out each bond's risk, counting what's already held and sizing the trades are only tested. So
+is that the table, the list, the slider, the CSV and booking agree on the trades.
 
-**Booking leaves nothing more to trade.** It's proved for one bond at a time: if the face value
-that's wanted of it stays the same, and its trade is added to what's held, the next trade is none.
-It's also proved that adding a trade changes just the first holding with that maturity and coupon
-and a face value, or else adds a row, and is refused just when that would pass a trillion. That
-booking a whole sheet leaves each wanted amount alone, and just the risk that was shown, is only
-tested.
+**Just the small trades are skipped.** It's proved that a purchase or sale under the smallest trade
+is skipped, and leaves its bond's risk as it was. Every other bond has exactly the trade, risk and
+risk left that it would have with a smallest trade of 0.
+
+**Booking leaves nothing more to trade.** That's only tested for a whole sheet. Two steps are
+proved, each for one bond:
+
+- If the desk still wants the same face value, then once it holds the trade, the next trade is none.
+- A trade is added to the first holding with its maturity, its coupon and a face value, or else to a
+  new row. No other holding changes. It's refused just when the face value would pass a trillion.
 
 **The risk left is within half a lot of every hedge bond, apart from skipped trades.** That's only
-tested. What's proved is the last step: an amount that's counted in half cents is rounded to the
-nearest whole lots, with a half going toward zero.
+tested. One step is proved: rounding gives the nearest whole number of lots, and half a lot goes
+toward zero.
 
 **Also proved:**
 
@@ -204,8 +207,8 @@ nearest whole lots, with a half going toward zero.
 
 **Only tested:** the curve's shape between and after maturities, and that its rates agree with its
 discount factors. So are yields, kinks, the rounding and adding up of values and totals, the size of
-each sensitivity and trade, reading and rounding what's typed, saving, undo, the CSV, and all that
-the page draws, with its stars, badges and warnings.
+each sensitivity, reading and rounding what's typed, saving, undo, the CSV, and all that the page
+draws, with its stars, badges and warnings.
 
 - Drawn sheets (rules/markets.tests) have up to twelve bonds, every convention, and settlement dates
   from 1900 to 2198. A plain model, which shares no arithmetic with the code, says what they pay.
