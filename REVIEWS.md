@@ -71,3 +71,81 @@ I saw each of these. They may be deliberate, and README.md gives most of them, b
 - **Should the trades say when a holding isn't counted?** With −580,000 of the 15 Jan 2028 bond held
   and its coupon left blank, the list still says Sell 580,000. If it's the only holding, "Worth
   today" doesn't say that one was left out either.
+
+## 9 Jan 2027, a second look, at dd29b34
+
+The code is as it was, so the bugs and questions above still stand. I looked where that review
+didn't, mostly at getting entries into the grids. I drove the built page in Chromium, with a mouse,
+keys and an emulated touch screen. Apart from the five bugs below, these all came out right:
+
+- 30 random sheets against a separate model, with rates from −0.6% to 15%: each step of the working,
+  yields, the value on any date, its three drivers, and "Driven by".
+- About 140 single slips in the example's prices and coupons. Each warning named the bond at fault,
+  unless it was already marked "No rate fits". Some small slips go unnoticed, as README.md says.
+- 12 runs of 30 random edits, pastes, deletions, sorts and bookings. Undoing all, redoing all and
+  reloading each gave the right page.
+- Copying a block and pasting it back in three locales, over 120 odd dates and numbers, fast typing,
+  scrolling with an entry open, and Ctrl+Z after most kinds of change.
+
+"The small sheet" is as above, and "the example" is as it opens on 9 Jan 2027.
+
+### Bugs
+
+**4. On a touch screen, tapping another row throws away what was just typed.**
+
+- Input: the small sheet, with touch. Tap the first price and change it to `98.1`. Tap the second
+  and change it to `101.9`. Tap the third, change it to `99.6`, and press Enter.
+- Right: 98.1, 101.9 and 99.6. A mouse keeps an entry when another cell is clicked, and so does a
+  tap in the same row or outside the grid.
+- Seen: 98, 101.85 and 99.6. No message says that two entries were lost, and Undo and Redo can't get
+  them back. It's the same in all three grids, and when the tap is on another row's Hedge box or
+  Remove button. A new bond loses its price when she taps the row below to add the next.
+- I saw it at 390, 1024 and 1366 pixels wide, and in a page test with `tab.tap`. I had no real touch
+  screen to try.
+
+**5. In a grid that's scrolled, a click on the top row edits a row above it.**
+
+- Input: 40 payments, P1 to P40, at 1440 × 900. Scroll the grid 100 pixels with the wheel, so that
+  P4 is at the top, with its text whole and its top edge under the heading. Click the middle of P4's
+  amount, holding the button for 50 to 200 ms and not moving the mouse. Type `7m` and Enter.
+- Right: P4 is 7,000,000, and no other payment changes.
+- Seen: the grid scrolls, P3 and P4 are selected, and **P3** becomes 7,000,000. In some runs the
+  selection ran up to P1, and then typing replaced P1's amount, or Delete cleared all four. A price
+  among 30 bonds goes to the wrong bond in the same way. A click with no hold can hide it.
+
+**6. With an entry still open, a click in a lower grid can edit the wrong row.**
+
+- Input: the example at 1440 × 900. Type `101.97` over the doubtful price, without Enter. Scroll the
+  page down 400 pixels, click the amount of Swap unwind, and type `7m` and Enter.
+- Right: Swap unwind is 7,000,000, and the total is 6,502,646.67, as it is with Enter first.
+- Seen: the page slides 37 pixels during the click, and two cells are selected. **Note buyback**
+  goes from −3,000,000 to 7,000,000, and the total is 13,763,442.67. It's the same at 1366 × 768
+  scrolled 600, and at 1920 × 1080 scrolled 200, but not at 1440 × 900 scrolled 700.
+- Also: type a new payment's name without Enter, and click the second of three holdings' face
+  values. What's typed next replaces the first holding's.
+
+**7. Book can book nothing after a good entry in a grid.** This is like bug 1, but with a mouse.
+
+- Input: the small sheet at 1440 × 900. Type a holding of `2038-01-15`, `6` and `-580k`, and click
+  Book without pressing Enter.
+- Right: the three trades are booked, as they are with Enter first. If the holding matures on
+  `2028-01-15`, the first click does book.
+- Seen: the holding is taken and Book slides 27 pixels, but nothing is booked and no message says
+  so.
+
+**8. The payments grid cuts off large figures, though amounts go up to a trillion.**
+
+- Input: the small sheet, with Loan's amount as `-25bn`, at 1440 or 2560 pixels wide.
+- Right: −25,000,000,000.00, worth −24,007,281,553.40, as the cells hold.
+- Seen: "−25,000,000,00…" and "−24,007,281,55…". There's no tooltip, and the column can't be
+  widened. The cents go from −1bn, and from +10bn.
+
+### For the owner to decide
+
+- **Should the Down key keep an entry and move on, as in a spreadsheet?** It stays in the cell. So
+  `500`, Down, `250` and Enter makes one payment of 500,250, and `99.5`, Down, `100` and Enter makes
+  one price of 99.51, with no message.
+- **Should a refused settlement date leave the old one?** From 15 Jan 2027, typing `04/31/2027` is
+  called invalid, but the sheet is saved and valued at 3 Apr 2027. `03/01/28` is told to give the
+  year in full, and leaves 1 Mar 2027. Likewise, "100 paid on 06/31/2031" shows 98.4605, which is
+  the value for 3 Jun 2027. A good date can take four Undos, through dates that she never meant.
