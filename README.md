@@ -25,6 +25,17 @@ and Ctrl+Z undoes the last 200 changes, until the page is reloaded.
 5. **Mark the bonds to hedge with, and set the lot and the smallest trade,** for the trades and the
    risk that they leave. A slider tries the trades out, and **Book** adds them to the holdings.
 
+## Entries and clicks
+
+- Enter, Tab, Down, Up, and a click or a tap elsewhere all keep an open entry. Down and Up then move
+  one row in the same column, and on the top row Up stays.
+- After any of those keys, an entry that's refused stays open with its reason.
+
+This must hold:
+
+- A click or a tap acts on what was under the pointer when she pressed. What she types is kept in
+  that cell, or the page says that it wasn't.
+
 ## The hedge
 
 - A holding is a maturity, a coupon and a face value, which is negative if it's short. It needs no
@@ -44,14 +55,22 @@ and Ctrl+Z undoes the last 200 changes, until the page is reloaded.
   and no holdings.
 - The smallest trade is a face value from 0 to 100 million, which is typed, refused and kept as the
   lot is. It needn't be a multiple of the lot. Old sheets and the example have 0.
-- A purchase or sale that's under the smallest trade, once it's rounded to lots, is skipped. It
-  reads "Too small", brings no cash and leaves its bond's risk as it was. The list of trades leaves
-  it out and counts it, and the CSV gives 0. One that rounds to nothing reads "None".
+- A purchase or sale that's under the smallest trade, once it's rounded to lots, is skipped unless
+  it's needed. It reads "Too small", brings no cash and leaves its bond's risk as it was. The list
+  of trades leaves it out and counts it, and the CSV gives 0. One that rounds to nothing reads
+  "None".
+- The limit on the total risk left is the risk of half a lot of every hedge bond. If skipping every
+  small trade stays within it, or the risk left has no figure, none is needed. Otherwise the skipped
+  trade that brings the total nearest to zero is made, and so on until it's within the limit. A tie
+  goes to the shorter bond. All this is judged before rounding to cents.
+- A needed trade has its usual size, and counts as a trade everywhere. The list marks it "Small, but
+  needed", gives the limit, and says that a larger lot lets more be skipped. In lots of 1, hardly
+  any can be.
 - The totals of risk, cash and risk left add the figures as they're shown. In a window of 1024
   pixels or more, each is under its own column, unless one is too long to fit there.
-- **Selected payment** uses the same hedge bonds, lot and smallest trade, and ignores holdings. It
-  changes the table and the list of trades. The slider and the CSV always cover all the payments and
-  holdings.
+- **Selected payment** uses the same hedge bonds, lot, smallest trade and limit, and ignores
+  holdings. It changes the table and the list of trades. The slider and the CSV always cover all the
+  payments and holdings.
 - Booking adds each trade to the first counted holding with its maturity and coupon, or else to a
   new row at the end, as one step of Undo. A holding that comes to 0 stays. Cash isn't recorded. If
   any face value would pass a trillion, nothing is booked, and the page names the bond.
@@ -68,19 +87,25 @@ and Ctrl+Z undoes the last 200 changes, until the page is reloaded.
 
 These must hold:
 
-- While there's a hedge bond, the total risk left, apart from rounding to cents, is no more than the
-  risk of half a lot of every hedge bond, once the risk that any skipped trades would have canceled
-  is set aside.
+- While there's a hedge bond, the total risk left, skipped trades included, is no more than the risk
+  of half a lot of every hedge bond, apart from rounding to cents.
 - A trade that reaches the smallest size is just what it would be without the setting. With a
   smallest trade of 0, nothing is skipped.
 - The table, the list, the slider, the CSV and booking agree on which trades are made.
 - Booking leaves nothing more to trade, and each bond's risk is then what was shown as left.
 - Holdings, marks, the lot and the smallest trade never move the curve or a payment's value.
 
-**A question for the owner:** should there be a limit on the risk that skipping leaves? There's none
-now. The first rule used to bound all the risk left, and still does when nothing is skipped. But a
-skipped trade has to leave its bond's risk, and no other trade may make up for it. Keeping the old
-bound would mean making trades that are too small: in lots of 1, nearly all of them.
+## Limits
+
+- A long bond's error can pass under the kink limit. One point is spread over so many years that
+  nothing may be doubted.
+- A point always marks decimals, in any language. So `250.000` is 250, and `10.000` is a lot of 10.
+- A sheet that's replaced, by a blank one or the example, is kept only by Undo. A reload or a change
+  in another tab ends that, and the CSV can't be opened again.
+- A refused settlement date can leave a half-typed one. Typing `04/31/2027` leaves 3 Apr 2027.
+- The trades ignore a holding that isn't counted, and the list of trades doesn't say so.
+- **Book** waits only straight after a refused lot or smallest trade. After a refused entry in a
+  grid, it books the trades on show.
 
 ## Choices where the brief is silent
 
@@ -100,8 +125,7 @@ bound would mean making trades that are too small: in lots of 1, nearly all of t
   a good guess and no more. It takes three bonds, and names five at most.
 - The prices can't settle which of the two longest bonds in the curve is wrong. So a warning about
   one also names the other, unless that's doubted too, and says to check both. The other keeps its
-  status. A one-point error in a long bond can go unnoticed, since it's spread over so many years
-  that its kink may be under the limit.
+  status.
 - A payment on the settlement date is worth its amount, and an earlier one isn't counted.
 - "Today" in a value means the settlement date, which stays as it was saved until it's changed.
   While it's before the browser's date, the page says how many days ago it was, beside the date and
