@@ -1,7 +1,7 @@
 // A small worksheet for the page tests, and the steps that they share. The figures that the tests
 // expect of it were worked out apart from this code, by bisection and by moving each price in turn.
 import json
-import test_tabs { BrowserTab, css, open_blank_tab }
+import test_tabs { BrowserTab, css, open_blank_tab, wait }
 import ./rules/samples { bond_row, day, payment_row }
 import ./rules/sheet { Sheet }
 
@@ -65,6 +65,14 @@ pub fn open_sheet(sheet: Sheet, language: Str = "en-US") -> BrowserTab {
   tab
 }
 
+pub fn open_with_touch(sheet: Sheet) -> BrowserTab {
+  tab = open_blank_tab()
+  tab.add_touch_screen()
+  tab.store(:local, "worksheet", json.encode(sheet))
+  tab.visit("/")
+  tab
+}
+
 // Rows and columns count from 1, and the header isn't a row.
 pub fn cell(grid: Str, row: Int, column: Int) -> Text {
   css("{grid} tr[aria-rowindex='{row + 1}'] td:nth-child({column})")
@@ -93,6 +101,22 @@ pub fn key_in(tab: BrowserTab, keys: Str) {
 pub fn enter(tab: BrowserTab, target: Str, text: Str) {
   tab.click(target)
   key_in(tab, "{text}\n")
+}
+
+// Holds the button for a tenth of a second, since an instant click can hide a fault. `x` and `y`
+// are from the target's corner. Half way through, the mouse slips down by `slip` pixels.
+pub fn click_at(tab: BrowserTab, target: Str, x: F64, y: F64, slip: F64 = 0.0) {
+  tab.point_at(target, x, y)
+  tab.pointer_down()
+  wait(50ms)
+  if slip != 0.0 { tab.point_at(target, x, y + slip) }
+  wait(50ms)
+  tab.pointer_up()
+}
+
+pub fn click_slowly(tab: BrowserTab, target: Str) {
+  box = tab.bounding_box(target)
+  click_at(tab, target, box.width / 2.0, box.height / 2.0)
 }
 
 pub fn paste_at(tab: BrowserTab, grid: Str, row: Int, column: Int, text: Str) {

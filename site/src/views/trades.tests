@@ -1,7 +1,7 @@
 import json
 import test_tabs { BrowserTab, css, open_blank_tab, open_tab, wait }
 import ../desk {
-  bonds, cell, column, enter, held, rows, listed, long_sheet, marked_sheet, open_sheet, paste_at,
+  bonds, cell, column, enter, held, rows, listed, long_sheet, marked_sheet, open_sheet, open_with_touch, paste_at,
   set_lot, set_smallest_trade, sheet_in_lots, small_sheet, totals,
 }
 import ../rules/samples { bond_row, holding_row, payment_row }
@@ -307,14 +307,6 @@ test "straight after a refusal, Book books nothing until it's clicked again" {
   tab.click(book)
   expect column(tab, held, 3) == ["30,000.00", "−580,000.00", "−850,000.00", ""]
   expect not tab.has_text(css("#trades"), why)
-}
-
-fn open_with_touch(sheet: Sheet) -> BrowserTab {
-  tab = open_blank_tab()
-  tab.add_touch_screen()
-  tab.store(:local, "worksheet", json.encode(sheet))
-  tab.visit("/")
-  tab
 }
 
 test "a refusal holds up Book from the keyboard and by touch too" {
