@@ -1,9 +1,11 @@
-import test_tabs { css, open_tab }
+import json
+import test_tabs { BrowserTab, css, open_tab }
 import ../desk {
-  bonds, cell, click_at, click_slowly, column, expected, key_in, open_sheet, saved_sheet,
-  sheet_in_lots,
+  bonds, cell, click_at, click_slowly, column, expected, held, key_in, open_sheet, open_with_touch,
+  saved_sheet, sheet_in_lots,
 }
-import ../rules/samples { payment_row }
+import ../rules/entries { Amount, Coupon }
+import ../rules/samples { bond_row, holding_row, payment_row }
 import ../rules/sheet { Sheet }
 
 with test_tabs
@@ -83,19 +85,104 @@ const book = "Book the trades"
 test "Book takes a holding that's typed without Enter, and books the trades" {
   tab = open_sheet(sheet_in_lots())
   tab.resize(1440, 900)
-  tab.click(cell(desk.held, 1, 1))
+  tab.click(cell(held, 1, 1))
   key_in(tab, "2038-01-15\t6\t-580k")
   click_slowly(tab, book)
   expect saved_sheet(tab).holdings.size == 4
 }
 
 test "at the foot of the page, a tap on Book takes the smallest trade and books the trades" {
-  tab = desk.open_with_touch(sheet_in_lots())
+  tab = open_with_touch(sheet_in_lots())
   tab.resize(1024, 768)
   tab.scroll_by(css("html"), 0.0, 5000.0)
   tab.tap("Smallest trade")
   tab.press("ctrl+a")
   key_in(tab, "50k")
   tab.tap(book)
-  expect column(tab, desk.held, 3) == ["−580,000.00", "−850,000.00", ""]
+  expect column(tab, held, 3) == ["−580,000.00", "−850,000.00", ""]
+}
+
+// Each of these makes the page longer or shorter once it's kept or refused.
+table Entry | target: Text         | typed: Str {
+  mended    | cell(bonds, 3, 4)    | "99"
+  new_row   | cell(expected, 4, 1) | "F"
+  refused   | cell(expected, 1, 2) | "x"
+  setting   | "Smallest trade"     | "9m"
+}
+
+table Press   | target: Text {
+  amount      | cell(expected, 2, 3)
+  face_value  | cell(held, 2, 3)
+  hedge_box   | "Hedge with the 6% 15 Jan 2028"
+  remove      | "Remove holding 2"
+  book_button | book
+}
+
+fn Press.has_acted(self, sheet: Sheet) -> Bool {
+  match self {
+    :amount => sheet.payments[1].amount == Amount.read("7")
+    :face_value => sheet.holdings[1].face_value == Amount.read("7")
+    :hedge_box => sheet.bonds[1].is_marked
+    :remove => sheet.holdings[1].coupon == Coupon.read("3")
+    :book_button => sheet.holdings.size > 3
+  }
+}
+
+fn press(tab: BrowserTab, target: Str, is_by_touch: Bool) {
+  if is_by_touch { tab.tap(target) } else { click_slowly(tab, target) }
+}
+
+test "whatever entry is open, a click or a tap acts on what was pressed" {
+  set_time_limit(120s)
+  var sheet = Sheet { ..desk.desk_sheet(), lot: 10_000 }
+  sheet.bonds[2] = bond_row("2029-08-31", "4", "97.5")
+  sheet.holdings = List.filled_by(3, i => holding_row("2030-05-15", "{i + 1}", "1m"))
+
+  // The tallest window has the whole page in it, so scrolling can't make up for anything.
+  (is_by_touch, width, height) = each((false, 1440, 900), (false, 1440, 3000), (true, 1024, 3000))
+  tab = if is_by_touch { open_with_touch(sheet) } else { open_sheet(sheet) }
+  tab.resize(width, height)
+  entry = Entry.all[each(0..4)]
+
+  for pressed in Press.all {
+    press(tab, entry.target, is_by_touch)
+    if is_by_touch or entry is :setting { tab.press("ctrl+a") }
+    key_in(tab, entry.typed)
+    press(tab, pressed.target, is_by_touch)
+    if pressed is :amount | :face_value {
+      if is_by_touch { tab.press("ctrl+a") }
+      key_in(tab, "7\n")
+    }
+
+    expect Press.all.filter(other => other.has_acted(saved_sheet(tab))) == [pressed]
+    tab.store(:local, "worksheet", json.encode(sheet))
+    tab.reload()
+  }
+}
+
+test "however a grid is scrolled, a click selects just the cell that's pressed, even if it slips" {
+  set_time_limit(120s)
+  (table, scrolled) = (each(bonds, expected, held), each(100.0, 313.0))
+  holdings = List.filled_by(39, i => holding_row("2030-05-15", "3", "{i + 1}k"))
+  tab = open_sheet(Sheet { ..desk.long_sheet(39), holdings })
+  tab.scroll_by(css("{table} .scroller"), 0.0, scrolled)
+  (panel, box) = (tab.bounding_box(css(table)), tab.bounding_box(css("{table} .scroller")))
+  heading = tab.bounding_box(css("{table} th:nth-child(3)"))
+  (x, top, bottom) = (heading.x + 30.0, heading.y + heading.height, box.y + box.height)
+
+  // Two pixels inside the rows' top edge, their bottom edge, and the line between two of them.
+  line = tab.bounding_box(cell(table, 15, 3)).y
+  for (y, slip) in [(top + 2.0, 1.0), (bottom - 2.0, -1.0), (line + 2.0, -3.0), (line - 2.0, 3.0)] {
+    under = tab.bounding_boxes(css("{table} td:nth-child(3)"))
+      .filter(other => other.y <= y < other.y + other.height)
+    click_at(tab, css(table), x - panel.x, y - panel.y, slip: slip)
+    expect tab.bounding_boxes(css("{table} td[aria-selected=true]")) == under
+  }
+}
+
+test "a drag selects a block, even of two rows from the very edge of one" {
+  tab = open_sheet(sheet_in_lots())
+  (from, slip, cells) = each((30.0, 16.0, 2), (16.0, 64.0, 3))
+  click_at(tab, cell(bonds, 1, 4), 40.0, from, slip: slip)
+  expect tab.count(css("{bonds} td[aria-selected=true]")) == cells
 }
