@@ -18,15 +18,13 @@ html, body { background: var(--paper) }
 /* The frame */
 
 .page {
+  /* So that a press can nudge it (views/scrolling.stet). */
+  position: relative;
   max-width: 100rem;
   margin-inline: auto;
   padding: 0 1.25rem 2rem;
   font-variant-numeric: tabular-nums;
 }
-
-/* Pressing Book enters what was typed, which can shorten the list of trades. At the foot of the
-   page, that would scroll the button from under the pointer before the click. */
-.page:has(#trades .primary:active) { padding-bottom: 100vh }
 
 .masthead {
   display: flex;

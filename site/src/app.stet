@@ -11,6 +11,7 @@ import ./views/panel { Panel }
 import ./views/payment_grid { PaymentGrid }
 import ./views/probe { Probe }
 import ./views/replay { ReplayButton }
+import ./views/scrolling
 import ./views/settings { Conventions, Settlement }
 import ./views/summary { Summary }
 import ./views/trades { TradesPanel }
@@ -18,7 +19,12 @@ import ./views/working { Working }
 import ./worksheet
 
 view Page() {
-  <div class="page" on.keydown={commands.press(event)}>
+  <div
+    class="page"
+    style.top="{scrolling.nudge}px"
+    on.mount={scrolling.hold_presses_still()}
+    on.keydown={commands.press(event)}
+  >
     <header class="masthead">
       <h1><Icon name={icons.chart_spline}/>"Interest Curve Worksheet"</h1>
       <MadeUpBadge/>

@@ -9,7 +9,6 @@ import extra/data_table/grid
 import ./grid_dates { entry_for_grid, paste_for_grid }
 import ./grid_news { grid_news }
 import ./more_rows { MoreRows }
-import ./scrolling
 
 // Rows stay in the order that they were typed, so that none moves from under the cursor.
 pub fn column(field: Str, label: Str, width: Width, numeric: Bool = false) -> Column {
@@ -54,11 +53,6 @@ pub view EntryGrid<T: fields.Fields + Owned + Copy + Equal>(
     if cursor.editing is some(editing) and not table.records.has(editing.record) { cursor.cancel() }
   }
 
-  fn note_press(event: PointerEvent) {
-    @is_touch = event.touch
-    scrolling.mark_press(event)
-  }
-
   // This hears every paste on its way down the page, so that the grid never gets one as it came.
   fn take_paste(event: ClipboardEvent, own: HTMLElement) {
     focused = document.active_element else return
@@ -94,9 +88,8 @@ pub view EntryGrid<T: fields.Fields + Owned + Copy + Equal>(
     class="entry-grid"
     on.mount={window.on_paste(event => take_paste(event, element), capture: true)}
     role="presentation"
-    on.pointerdown={note_press(event)}
+    on.pointerdown={@is_touch = event.touch}
     on.click={if @is_touch and cursor.editing is none { _ = cursor.begin() }}
-    on.mousedown={scrolling.return_to_mark()}
   >
     <MoreRows count={table.records.size - 1}>
       <grid.Grid table={table} cursor={cursor} label={label} cell={cell} class="scroller">

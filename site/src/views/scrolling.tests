@@ -107,7 +107,7 @@ table Entry | target: Text         | typed: Str {
   mended    | cell(bonds, 3, 4)    | "99"
   new_row   | cell(expected, 4, 1) | "F"
   refused   | cell(expected, 1, 2) | "x"
-  setting   | "Smallest trade"     | "9m"
+  setting   | "Smallest trade"     | "1m"
 }
 
 table Press   | target: Text {
@@ -165,6 +165,7 @@ test "however a grid is scrolled, a click selects just the cell that's pressed, 
   (table, scrolled) = (each(bonds, expected, held), each(100.0, 313.0))
   holdings = List.filled_by(39, i => holding_row("2030-05-15", "3", "{i + 1}k"))
   tab = open_sheet(Sheet { ..desk.long_sheet(39), holdings })
+  tab.hover(css(table))
   tab.scroll_by(css("{table} .scroller"), 0.0, scrolled)
   (panel, box) = (tab.bounding_box(css(table)), tab.bounding_box(css("{table} .scroller")))
   heading = tab.bounding_box(css("{table} th:nth-child(3)"))
@@ -185,4 +186,13 @@ test "a drag selects a block, even of two rows from the very edge of one" {
   (from, slip, cells) = each((30.0, 16.0, 2), (16.0, 64.0, 3))
   click_at(tab, cell(bonds, 1, 4), 40.0, from, slip: slip)
   expect tab.count(css("{bonds} td[aria-selected=true]")) == cells
+}
+
+test "with an entry open, a double click opens the cell that it began on" {
+  tab = open_tab("/")
+  tab.resize(1440, each(900, 3000))
+  tab.click(cell(bonds, 7, 4))
+  key_in(tab, "101.97")
+  tab.double_click(cell(expected, 3, 3))
+  expect tab.value(css("{expected} input")) == "6500000"
 }

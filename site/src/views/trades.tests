@@ -1,8 +1,8 @@
 import json
 import test_tabs { BrowserTab, css, open_blank_tab, open_tab, wait }
 import ../desk {
-  bonds, cell, column, enter, held, rows, listed, long_sheet, marked_sheet, open_sheet, open_with_touch, paste_at,
-  set_lot, set_smallest_trade, sheet_in_lots, small_sheet, totals,
+  bonds, cell, column, enter, held, rows, listed, long_sheet, marked_sheet, open_sheet,
+  open_with_touch, paste_at, set_lot, set_smallest_trade, sheet_in_lots, small_sheet, totals,
 }
 import ../rules/samples { bond_row, holding_row, payment_row }
 import ../rules/sheet { BondRow, Sheet }
