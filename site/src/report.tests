@@ -122,6 +122,12 @@ test "the CSV gives 0 for a skipped trade, and the smallest trade after the lot"
   expect downloaded(tab, "Lot") == ["Smallest trade,50000"]
 }
 
+test "the CSV has a small trade that's needed" with test_tabs {
+  tab = open_sheet(Sheet { ..desk.sheet_in_lots(), smallest_trade: 600_000 })
+  expect downloaded(tab, "Bond").map(line => Text(line.split(',').list()[3]))
+    == ["0", "-580000", "-850000"]
+}
+
 test "the CSV has every holding, and its trades allow for those that are counted" with test_tabs {
   var sheet = marked_sheet()
   sheet.holdings = [

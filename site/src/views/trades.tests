@@ -351,3 +351,70 @@ test "Book takes a smallest trade that's typed without Enter, even as the list g
 
   expect column(tab, held, 3) == ["−580,000.00", "−850,000.00", ""]
 }
+
+const mark = " Small, but needed"
+
+fn needed(tab: BrowserTab) -> List<Text> {
+  listed(tab).filter_map(trade => Text(try trade.strip_suffix(mark)))
+}
+
+fn limit_note(limit: Str) -> Text {
+  "Some small trades are needed to keep the total risk left within {limit}, which is the risk of"
+    + " half a lot of every hedge bond. A larger lot lets more be skipped."
+}
+
+test "the example makes the small trades that keep its risk left within the limit" {
+  tab = open_tab("/")
+  set_lot(tab, "100,000")
+  set_smallest_trade(tab, "1m")
+  expect totals(tab)[2] == "−115.42" and listed(tab)[0] == "8 trades, and 4 skipped as too small"
+  expect needed(tab) == ["Buy 800,000 of the 3% 15 Apr 2047"]
+  expect tab.is_visible(limit_note("295.21"))
+
+  set_smallest_trade(tab, "250k")
+  expect totals(tab)[2] == "+29.10" and needed(tab) == []
+  expect not tab.is_visible(limit_note("295.21"))
+
+  set_smallest_trade(tab, "2m")
+  expect totals(tab)[2] == "+267.98" and listed(tab)[0] == "7 trades, and 5 skipped as too small"
+  expect needed(tab) == [
+    "Buy 1,800,000 of the 2.75% 30 Sep 2027",
+    "Buy 900,000 of the 3.875% 15 Mar 2028",
+    "Buy 1,100,000 of the 4.75% 15 Apr 2057",
+  ]
+
+  tab.click(book)
+  expect listed(tab) == ["No trades, and 5 skipped as too small"] and totals(tab)[2] == "+267.98"
+}
+
+test "a needed trade counts in the table, the totals, the slider and booking" {
+  tab = open_sheet(sheet_in_lots())
+  set_smallest_trade(tab, "600k")
+  expect trades(tab) == ["Too small", "Sell 580,000", "Sell 850,000"]
+  expect needed(tab) == ["Sell 580,000 of the 6% 15 Jan 2028"]
+  expect tab.is_visible(limit_note("1.96"))
+  expect totals(tab) == ["−265.24", "+1,449,480.22", "+0.17"]
+  expect tab.texts(css("#summary dd"))[2] == "+6,614.40"
+
+  tab.click(book)
+  expect trades(tab) == ["Too small", "None", "None"] and tab.is_disabled(book)
+}
+
+test "every small trade may be needed, and in lots of 1 even the least is" {
+  tab = open_sheet(Sheet { ..small_sheet(), lot: 100_000, smallest_trade: 1_000_000 })
+  expect trades(tab) == ["None", "Sell 600,000", "Sell 900,000"]
+  expect listed(tab)[0] == "2 trades" and needed(tab).size == 2 and totals(tab)[2] == "+14.40"
+
+  set_lot(tab, "1")
+  set_smallest_trade(tab, "50k")
+  expect trades(tab) == ["Buy 34,373", "Sell 583,008", "Sell 854,796"]
+  expect needed(tab) == ["Buy 34,373 of the 0% 15 Jul 2027"]
+}
+
+test "a selected payment makes the small trades that it needs too" {
+  tab = open_sheet(Sheet { ..sheet_in_lots(), smallest_trade: 2_000_000 })
+  tab.click("Selected payment")
+  expect trades(tab) == ["Too small", "Sell 1,000,000", "None"] and totals(tab)[2] == "+1.44"
+  expect needed(tab) == ["Sell 1,000,000 of the 6% 15 Jan 2028"]
+  expect tab.is_visible(limit_note("1.96"))
+}
