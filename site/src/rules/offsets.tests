@@ -137,9 +137,10 @@ fn unit_risk(sheet: Sheet, bond: Bond) -> F64 {
   (owed.price_at_yield(yield + 0.0001) - owed.price_at_yield(yield)) / 100.0
 }
 
-fn drawn_offsets(seed: u64) -> (Sheet, List<Offset>) {
+fn drawn_offsets(seed: u64, has_smallest_trade: Bool = false) -> (Sheet, List<Offset>) {
   market = fair_market(seed)
-  sheet = hedged(market.sheet, seed)
+  var sheet = hedged(market.sheet, seed)
+  if has_smallest_trade { sheet = with_smallest_trade(sheet, seed) }
   (sheet, offsets_in(sheet, payments_for(market, seed)))
 }
 
@@ -180,7 +181,7 @@ test "in any fair market, a hedge bond trades the lots nearest to what it has ga
 test "in any fair market, the risk left is within that of half a lot of every hedge bond" (
   seed: u64,
 ) {
-  (sheet, offsets) = drawn_offsets(seed)
+  (sheet, offsets) = drawn_offsets(seed, has_smallest_trade: each(false, true))
   for offset in offsets {
     traded = offset.face_amount * unit_risk(sheet, offset.bond)
     expect offset.risk_left.is_near(offset.per_basis_point + traded, 1e-7 * (traded.abs() + 1.0))
@@ -194,7 +195,8 @@ test "in any fair market, the risk left is within that of half a lot of every he
 test "in any wild market too, the risk left is within that of half a lot of every hedge bond" (
   seed: u64,
 ) {
-  sheet = hedged(wild_sheet(seed), seed)
+  var sheet = hedged(wild_sheet(seed), seed)
+  if each(false, true) { sheet = with_smallest_trade(sheet, seed) }
   curve = curve_of(sheet)
   offsets =
     offsets_for(Risk(curve), [], holdings: holdings_of(sheet, curve), hedge: hedge_of(sheet))
@@ -245,22 +247,4 @@ test "in any market, a smallest trade takes out the trades under it, and changes
       expect "{offset.face_amount} {offset.risk_left}" == "{plain.face_amount} {plain.risk_left}"
     }
   }
-}
-
-test "in any fair market, the risk left is within half lots, apart from the skipped trades' own" (
-  seed: u64,
-) {
-  (sheet, plain) = drawn_offsets(seed)
-  offsets = offsets_in(with_smallest_trade(sheet, seed), payments_for(fair_market(seed), seed))
-  var left = 0.0
-  for position, offset in offsets {
-    left += offset.risk_left
-    if offset.is_skipped {
-      left += plain[position].face_amount * unit_risk(sheet, offset.bond)
-    }
-  }
-
-  half_lots =
-    hedge_bonds(sheet, offsets).sum(bond => unit_risk(sheet, bond).abs()) * F64(sheet.lot) / 2.0
-  expect left.abs() <= half_lots + 1e-6
 }
