@@ -12,20 +12,43 @@ const basis_point = 0.0001
 // `per_point` is the desk's gain when the bond's price rises by 1, and `per_basis_point` when
 // its yield rises by 0.01%. `face_amount` is how much of it to buy, and is negative for a sale.
 // `risk_left` is what `per_basis_point` becomes after that trade. One that `is_skipped`, for being
-// too small, has a `face_amount` of 0.
+// too small, has a `face_amount` of 0. One that `is_needed` is as small, but is made to keep the
+// total risk left within the limit. `lot_risk` is the risk of one lot of a hedge bond, and 0 for
+// any other.
 pub data Offset {
   bond: Bond,
   per_point: F64,
   per_basis_point: F64,
   face_amount: F64,
   risk_left: F64,
-  is_skipped: Bool,
+  lot_risk: F64,
+  is_skipped: Bool = false,
+  is_needed: Bool = false,
 }
 
 // What the trade brings in, with accrued interest.
 pub fn Offset.proceeds(self) -> F64 { -@face_amount / face * @bond.dirty_price() }
 
 pub fn Offset.is_trade(self) -> Bool { @face_amount != 0.0 }
+
+fn Offset.is_under(self, smallest: SmallestTrade) -> Bool {
+  0.0 < @face_amount.abs() < F64(smallest)
+}
+
+fn Offset.skipped(self) -> Offset {
+  Offset { ..self, face_amount: 0.0, risk_left: @per_basis_point, is_skipped: true }
+}
+
+// The most risk that the trades may leave in all, which is that of half a lot of every hedge bond.
+pub fn risk_limit(offsets: [Offset]) -> F64 { offsets.sum(offset => offset.lot_risk.abs()) / 2.0 }
+
+fn total_left(offsets: [Offset]) -> F64 { offsets.sum(offset => offset.risk_left) }
+
+// A risk that has no figure isn't judged.
+fn leaves_too_much(offsets: [Offset]) -> Bool {
+  total = total_left(offsets)
+  total.is_finite() and total.abs() > risk_limit(offsets)
+}
 
 // Has one offset for each bond of the curve, from the shortest to the longest.
 pub fn offsets_for(
@@ -42,36 +65,71 @@ pub fn offsets_for(
       and if offset.is_trade() { hedge.marked.is_empty() or hedge.marked.has(offset.bond.id) }
   }
 
-  // No trade is under the smallest, and one that's skipped leaves its bond's risk as it was.
+  // A trade that's made is marked as needed just when it's under the smallest.
   claim every offset in result {
-    if offset.is_trade() { not (offset.face_amount.abs() < F64(hedge.smallest_trade)) }
+    offset.is_needed == (offset.is_trade() and offset.face_amount.abs() < F64(hedge.smallest_trade))
   }
 
+  // One that's skipped leaves its bond's risk as it was.
   claim every offset in result {
     if offset.is_skipped {
       not offset.is_trade() and identical(offset.risk_left, offset.per_basis_point)
     }
   }
 
+  // Skipping never leaves the total risk over the limit.
+  claim if result.any(offset => offset.is_skipped) { not leaves_too_much(result) }
+
+  skip_small_trades(usual_offsets(risk, flows, holdings, hedge), hedge)
+}
+
+// The offsets with every trade made, however small.
+fn usual_offsets(risk: Risk, flows: [Flow], holdings: [Holding], hedge: Hedge) -> List<Offset> {
   (stakes, chosen) = (stakes_in(risk, flows, holdings), hedge.chosen(risk.curve))
   taken = taken_on(risk.curve, chosen, stakes.map(stake => stake.risk_after(0.0)))
   List.filled_by(stakes.size, position => {
     stake = stakes[position]
-    rounded = if chosen[position] { stake.trade(taken[position], hedge.lot) } else { 0.0 }
-    is_skipped = 0.0 < rounded.abs() < F64(hedge.smallest_trade)
-    face_amount = if is_skipped { 0.0 } else { rounded }
+    face_amount = if chosen[position] { stake.trade(taken[position], hedge.lot) } else { 0.0 }
     Offset {
       bond: risk.curve.segments[position].bond,
       per_point: stake.per_point_after(0.0),
       per_basis_point: stake.risk_after(0.0),
       face_amount,
       risk_left: stake.risk_after(face_amount),
-      is_skipped,
+      lot_risk: if chosen[position] { F64(hedge.lot) / face * stake.price_move } else { 0.0 },
     }
   })
 }
 
-// A trade is skipped just when it's under the smallest, and any other is as it would be with none.
+// Skips every small trade, and then makes them one at a time while that leaves too much. The total
+// is added up afresh each time, so that it's the same to the last bit once the trades are booked.
+fn skip_small_trades(usual: [Offset], hedge: Hedge) -> List<Offset> {
+  var offsets = usual.map(offset => if offset.is_under(hedge.smallest_trade) {
+    offset.skipped()
+  } else {
+    offset
+  })
+
+  while leaves_too_much(offsets) {
+    total = total_left(offsets)
+    skipped = List
+      .filled_by(usual.size, position => position)
+      .filter(position => offsets[position].is_skipped)
+
+    // Of two that tie, this is the first, which is the shorter bond.
+    best = skipped.min_by(position => {
+      lots_bought = usual[position].face_amount / F64(hedge.lot)
+      (total + lots_bought * usual[position].lot_risk).abs().ordered_bits()
+    }) else break
+
+    offsets[best] = Offset { ..usual[best], is_needed: true }
+  }
+
+  offsets
+}
+
+// A trade that's under the smallest is skipped, or else is made at its usual size. Any other is as
+// it would be with no smallest trade.
 pub proof fn only_small_trades_are_skipped(
   risk: Risk,
   flows: [Flow],
@@ -92,7 +150,7 @@ pub proof fn only_small_trades_are_skipped(
 
 spec fn is_kept_or_skipped(before: Offset, after: Offset, smallest: SmallestTrade) -> Bool {
   if before.is_trade() and before.face_amount.abs() < F64(smallest) {
-    identical(after, Offset {
+    identical(after, Offset { ..before, is_needed: true }) or identical(after, Offset {
       ..before,
       face_amount: 0.0,
       risk_left: before.per_basis_point,

@@ -216,7 +216,8 @@ test "in any wild market too, the risk left is within that of half a lot of ever
 }
 
 test "a purchase or a sale is skipped if it's under the smallest trade once it's rounded" {
-  risk = Risk(Curve([quoted("2027-07-15", 0.0, 98.0)]))
+  // Half a lot of the long bond is risk enough for any of these to be skipped.
+  risk = Risk(Curve([quoted("2027-07-15", 0.0, 98.0), quoted("2037-01-15", 0.0, 65.0, id: 1)]))
   sign = each(1.0, -1.0)
   (owed, smallest_trade, bought, is_skipped) = each(
     (34_000.0, 30_000, 30_000.0, false),
@@ -230,7 +231,7 @@ test "a purchase or a sale is skipped if it's under the smallest trade once it's
   expect (offset.face_amount, offset.is_skipped) == (sign * bought, is_skipped)
 }
 
-test "in any market, a smallest trade takes out the trades under it, and changes no other" (
+test "in any market, a smallest trade takes out only trades under it, and changes no other" (
   seed: u64,
 ) {
   market = fair_market(seed)
@@ -239,12 +240,57 @@ test "in any market, a smallest trade takes out the trades under it, and changes
   offsets = offsets_in(choosy, flows)
   for position, plain in offsets_in(sheet, flows) {
     offset = offsets[position]
-    if plain.is_trade() and plain.face_amount.abs() < F64(choosy.smallest_trade) {
+    is_small = plain.is_trade() and plain.face_amount.abs() < F64(choosy.smallest_trade)
+    if is_small and not offset.is_needed {
       expect offset.is_skipped and not offset.is_trade() and offset.proceeds() == 0.0
       expect "{offset.risk_left}" == "{plain.per_basis_point}"
     } else {
-      expect not offset.is_skipped
+      expect not offset.is_skipped and offset.is_needed == is_small
       expect "{offset.face_amount} {offset.risk_left}" == "{plain.face_amount} {plain.risk_left}"
     }
   }
+}
+
+// The total risk left if all the trades of `plain` are made but those at the `skipped` positions.
+fn left_without(plain: [Offset], skipped: [Int]) -> F64 {
+  var total = 0.0
+  for position, offset in plain {
+    total += if skipped.has(position) { offset.per_basis_point } else { offset.risk_left }
+  }
+
+  total
+}
+
+test "in any fair market, the small trade that helps most is made until the limit is met" (
+  seed: u64,
+) {
+  ((_, plain), (sheet, offsets)) =
+    (drawn_offsets(seed), drawn_offsets(seed, has_smallest_trade: true))
+  limit = hedge_bonds(sheet, plain).sum(bond => unit_risk(sheet, bond).abs()) * F64(sheet.lot) / 2.0
+  expect risk_limit(offsets).is_near(limit, 1e-6 * limit)
+
+  positions: List<Int> = List.filled_by(plain.size, position => position)
+  var skipped =
+    positions.filter(at => 0.0 < plain[at].face_amount.abs() < F64(sheet.smallest_trade))
+  while left_without(plain, skipped).abs() > limit and not skipped.is_empty() {
+    choices = skipped.map(made => skipped.filter(other => other != made))
+    skipped = copy choices[0]
+    for choice in choices {
+      if left_without(plain, choice).abs() < left_without(plain, skipped).abs() { skipped = choice }
+    }
+  }
+
+  expect positions.filter(at => offsets[at].is_skipped) == skipped
+}
+
+test "of two small trades that help just as much, the shorter bond's is made" {
+  // Settled on a coupon date of both, these have the same risk.
+  bonds =
+    ["2027-08-30", "2027-08-31"].map(date => quoted(date, 0.0, 98.0, settlement: "2027-02-28"))
+  flows = bonds.map(bond => Flow { day: bond.maturity_day, amount: 7000.0 })
+  hedge = Hedge { lot: 10_000, smallest_trade: 50_000 }
+  offsets = offsets_for(Risk(Curve(bonds)), flows, hedge: hedge)
+  expect offsets[0].lot_risk == offsets[1].lot_risk
+  expect offsets.map(offset => (offset.is_needed, offset.is_skipped))
+    == [(true, false), (false, true)]
 }

@@ -3,6 +3,7 @@ import widgets/toasts
 import ../figures
 import ../rules/booking { TooLarge }
 import ../rules/entries
+import ../rules/offsets { risk_limit }
 import ../worksheet
 import ./offset_table
 import ./panel { Panel }
@@ -119,10 +120,18 @@ view TradeList() {
       <li>
         <strong>{figures.trade(trade.face_amount)}</strong>
         " of the {worksheet.bond_name(trade.bond.id)}"
+        if trade.is_needed { " " <span class="muted">"Small, but needed"</span> }
         if worksheet.is_doubted(trade.bond.id) { " " <span class="warning">"Doubtful"</span> }
       </li>
     }
   </ol>
+  if @to_trade.any(trade => trade.is_needed) {
+    <p class="footnote">
+      "Some small trades are needed to keep the total risk left within"
+      " {figures.money(risk_limit(offset_table.shown))}, which is the risk of half a lot of every"
+      " hedge bond. A larger lot lets more be skipped."
+    </p>
+  }
 }
 
 view Untraded() {
