@@ -1,7 +1,7 @@
 import test_tabs { BrowserTab, css }
 import ../desk {
   bonds, cell, desk_sheet, empty_sheet, enter, expected, held, key_in, news, open_sheet, paste_at,
-  put, refusal, rows, saved_dates, saved_sheet,
+  put, refusal, rows, saved_dates, saved_sheet, sheet_in_lots,
 }
 import ../rules/samples { day, holding_row }
 import ../rules/sheet { Sheet }
@@ -369,4 +369,43 @@ test "a spreadsheet's long decimals are rounded, typed or pasted, and then judge
 
   put(tab, expected, 3, "0,250m", is_typed)
   expect news(tab, expected).ends_with(amount_reason)
+}
+
+fn is_selected(tab: BrowserTab, target: Str) -> Bool {
+  tab.attribute(target, "aria-selected") == "true"
+}
+
+test "Down keeps an amount and moves to the next, and each is a step of Undo" {
+  tab = open_sheet(sheet_in_lots())
+  tab.click(cell(expected, 1, 3))
+  key_in(tab, "500")
+  tab.press("down")
+  key_in(tab, "250\n")
+  expect desk.column(tab, expected, 3) == ["500.00", "250.00", ""]
+  tab.click("Undo")
+  expect desk.column(tab, expected, 3) == ["500.00", "500,000.00", ""]
+  tab.click("Undo")
+  expect tab.is_disabled("Undo")
+}
+
+test "Up keeps a price and moves to the one above, or stays on the top row" {
+  tab = open_sheet(sheet_in_lots())
+  tab.click(cell(bonds, 2, 4))
+  for price in ["101.9", "98.1"] {
+    key_in(tab, price)
+    tab.press("up")
+  }
+
+  expect desk.column(tab, bonds, 4)[..2] == ["98.1000", "101.9000"]
+  expect is_selected(tab, cell(bonds, 1, 4))
+}
+
+test "an entry that's refused stays open with its reason after Down or Up" {
+  tab = open_sheet(sheet_in_lots())
+  tab.click(cell(expected, 1, 3))
+  key_in(tab, "2,00")
+  tab.press(each("down", "up"))
+  expect news(tab, expected) == "Amount: {amount_reason}" and tab.is_disabled("Undo")
+  key_in(tab, "0\n")
+  expect desk.column(tab, expected, 3) == ["2,000.00", "500,000.00", ""]
 }
