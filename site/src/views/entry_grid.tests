@@ -294,10 +294,7 @@ test "a paste is taken, or else names its first bad cell and changes nothing" (
   pastes: DrawnPastes,
 ) {
   set_time_limit(120s)
-  var sheet = desk_sheet()
-  sheet.bonds.truncate(3)
-  sheet.holdings = List.filled(3, holding_row("2028-08-31", "5", "2m"))
-  tab = open_sheet(sheet)
+  tab = open_sheet(three_of_each())
   saved = tab.stored(:local, "worksheet")
 
   for paste in pastes {
@@ -408,4 +405,41 @@ test "an entry that's refused stays open with its reason after Down or Up" {
   expect news(tab, expected) == "Amount: {amount_reason}" and tab.is_disabled("Undo")
   key_in(tab, "0\n")
   expect desk.column(tab, expected, 3) == ["2,000.00", "500,000.00", ""]
+}
+
+// Three rows in each grid, and then its blank one.
+fn three_of_each() -> Sheet {
+  var sheet = desk_sheet()
+  sheet.bonds.truncate(3)
+  sheet.holdings = List.filled(3, holding_row("2028-08-31", "5", "2m"))
+  sheet
+}
+
+// A grid, one of its columns, and how that shows a 7.
+const sevens: List<(Text, Int, Text)> = [
+  (bonds, 3, "7.000%"),
+  (bonds, 4, "7.0000"),
+  (expected, 1, "7"),
+  (expected, 3, "7.00"),
+  (held, 3, "7.00"),
+]
+
+test "in any grid and row, Down and Up keep an entry and move one row in its column" {
+  set_time_limit(120s)
+  (table, number, seven) = sevens[each(0..5)]
+  tab = open_sheet(three_of_each())
+  before = desk.column(tab, table, number)
+
+  for row in [1, 3, 4] {
+    for (key, step) in [("down", 1), ("up", -1), ("shift+down", 1)] {
+      tab.click(cell(table, row, number))
+      tab.press("7")
+      tab.press(key)
+      expect desk.column(tab, table, number)[..row] == before[..row - 1] + [seven]
+      expect tab.count(css("{table} td[aria-selected=true]")) == 1
+      expect is_selected(tab, cell(table, max(1, row + step), number))
+      tab.press("ctrl+z")
+      expect tab.is_disabled("Undo")
+    }
+  }
 }
