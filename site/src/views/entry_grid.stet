@@ -43,6 +43,9 @@ pub view EntryGrid<T: fields.Fields + Owned + Copy + Equal>(
   // A phone has no keys to begin an edit with, so there a tap does it.
   var is_touch = false
 
+  // Where Down or Up is taking the cursor.
+  var landing: Cell? = none
+
   live news = grid_news(table, cursor)
 
   // An entry that was refused stays open. If its row is then sorted, removed or changed from
@@ -71,8 +74,28 @@ pub view EntryGrid<T: fields.Fields + Owned + Copy + Equal>(
     @news.explain_paste(pasted)
   }
 
+  // The entry is kept as Enter keeps it.
+  fn keep_and_move(event: KeyEvent, lines_down: Int) {
+    from = cursor.cell else return
+    cursor.press_in_editor(KeyEvent { key: "Enter", handle: event.handle })
+    if cursor.editing is none {
+      @landing = Cell { ..from, line: max(0, from.line + lines_down) }
+    }
+  }
+
+  // An entry in the blank row adds another, which the handler that kept it can't yet see.
+  task land {
+    run while @landing is not none
+
+    target = @landing else return
+    cursor.go_to(Cell { ..target, line: target.line.clamp(0, cursor.lines.size - 1) })
+    @landing = none
+  }
+
   // After an entry, Tab off the last typed column, or Enter into the blank row, starts a new line.
   fn press_in_editor(event: KeyEvent) {
+    if event.key == "ArrowDown" { return keep_and_move(event, 1) }
+    if event.key == "ArrowUp" { return keep_and_move(event, -1) }
     cursor.press_in_editor(event)
     at = cursor.cell else return
     if event.shift or cursor.editing is not none { return }

@@ -443,3 +443,10 @@ test "in any grid and row, Down and Up keep an entry and move one row in its col
     }
   }
 }
+
+test "Down from the blank row stays there if nothing was entered" {
+  tab = open_sheet(three_of_each())
+  tab.click(cell(expected, 4, 3))
+  for key in ["enter", "down"] { tab.press(key) }
+  expect is_selected(tab, cell(expected, 4, 3)) and tab.is_disabled("Undo")
+}
