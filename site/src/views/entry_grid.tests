@@ -1,7 +1,7 @@
 import test_tabs { BrowserTab, css }
 import ../desk {
-  bonds, cell, desk_sheet, empty_sheet, enter, expected, held, key_in, news, open_sheet, paste_at,
-  put, refusal, rows, saved_dates, saved_sheet, sheet_in_lots,
+  bonds, cell, desk_sheet, empty_sheet, enter, expected, held, key_in, news, open_sheet,
+  open_with_touch, paste_at, put, refusal, rows, saved_dates, saved_sheet, sheet_in_lots,
 }
 import ../rules/samples { day, holding_row }
 import ../rules/sheet { Sheet }
@@ -449,4 +449,30 @@ test "Down from the blank row stays there if nothing was entered" {
   tab.click(cell(expected, 4, 3))
   for key in ["enter", "down"] { tab.press(key) }
   expect is_selected(tab, cell(expected, 4, 3)) and tab.is_disabled("Undo")
+}
+
+fn retype_by_touch(tab: BrowserTab, target: Str, text: Str) {
+  tab.tap(target)
+  tab.press("ctrl+a")
+  key_in(tab, text)
+}
+
+test "prices that are retyped down the column by touch are all kept" {
+  tab = open_with_touch(sheet_in_lots())
+  tab.resize(1024, 768)
+  for i, price in ["98.1", "101.9", "99.6\n"] { retype_by_touch(tab, cell(bonds, i + 1, 4), price) }
+  expect desk.column(tab, bonds, 4) == ["98.1000", "101.9000", "99.6000", ""]
+
+  retype_by_touch(tab, cell(bonds, 1, 4), "98.2")
+  tab.tap("Hedge with the 4% 31 Aug 2029")
+  expect tab.texts(cell(bonds, 1, 4)) == ["98.2000"]
+  expect tab.is_checked("Hedge with the 4% 31 Aug 2029")
+}
+
+test "a refused entry that Undo takes away is said not to have been kept" {
+  tab = open_sheet(sheet_in_lots())
+  enter(tab, cell(bonds, 1, 4), "98.1")
+  enter(tab, cell(bonds, 1, 3), "x")
+  tab.click("Undo")
+  expect news(tab, bonds) == "“x” wasn't kept."
 }
