@@ -476,3 +476,43 @@ test "a refused entry that Undo takes away is said not to have been kept" {
   tab.click("Undo")
   expect news(tab, bonds) == "“x” wasn't kept."
 }
+
+test "wherever she clicks or taps next, an entry is kept, or the page says that it wasn't" {
+  set_time_limit(120s)
+  (table, number, good, shown) =
+    each((bonds, 4, "97", "97.0000"), (expected, 2, "3/7/31", "7 Mar 2031"), (held, 3, "7", "7.00"))
+
+  is_by_touch = each(true, false)
+  tab = if is_by_touch { open_with_touch(three_of_each()) } else { open_sheet(three_of_each()) }
+  entry = cell(table, 2, number)
+  remove = css("{table} tr[aria-rowindex='4'] .remove")
+
+  for next in [cell(table, 1, number), cell(table, 2, 5), cell(table, 4, 3), remove] {
+    for typed in [good, "soon"] {
+      before = tab.texts(entry)
+      if is_by_touch {
+        retype_by_touch(tab, entry, typed)
+        tab.tap(next)
+      } else {
+        tab.click(entry)
+        key_in(tab, typed)
+        tab.click(next)
+      }
+
+      expect (tab.texts(entry), news(tab, table))
+        == if typed == good { ([shown], "") } else { (before, "“soon” wasn't kept.") }
+      tab.press("escape")
+      while tab.is_enabled("Undo") { tab.press("ctrl+z") }
+    }
+  }
+}
+
+test "a finger that scrolls a grid leaves its entry open" {
+  tab = open_with_touch(three_of_each())
+  retype_by_touch(tab, cell(bonds, 1, 4), "97")
+  tab.finger_down(cell(bonds, 3, 4), 20.0, 20.0)
+  tab.finger_move(cell(bonds, 3, 4), 20.0, -40.0)
+  tab.finger_up()
+  key_in(tab, ".5\n")
+  expect desk.column(tab, bonds, 4)[..3] == ["97.5000", "101.8500", "99.5156"]
+}
