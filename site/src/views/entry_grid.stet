@@ -42,6 +42,7 @@ pub view EntryGrid<T: fields.Fields + Owned + Copy + Equal>(
 ) {
   // A phone has no keys to begin an edit with, so there a tap does it.
   var is_touch = false
+  var was_editing = false
 
   // Where Down or Up is taking the cursor.
   var landing: Cell? = none
@@ -53,7 +54,26 @@ pub view EntryGrid<T: fields.Fields + Owned + Copy + Equal>(
   task drop_stale_entry {
     restart on table.records
 
-    if cursor.editing is some(editing) and not table.records.has(editing.record) { cursor.cancel() }
+    if cursor.editing is some(editing) and not table.records.has(editing.record) {
+      @news.drop_entry()
+    }
+  }
+
+  fn note_press(event: PointerEvent) {
+    @is_touch = event.touch
+    @was_editing = cursor.editing is not none
+  }
+
+  // She may have begun to type with the button still down, and a drag would throw the entry away.
+  fn note_typed(text: Str) {
+    cursor.end_drag()
+    @news.note_typed(text)
+  }
+
+  // Beginning an edit would wipe the news that this tap has lost an entry.
+  fn begin_if_tapped() {
+    if @was_editing and @news.is_entry_lost { return }
+    if @is_touch and cursor.editing is none { _ = cursor.begin() }
   }
 
   // This hears every paste on its way down the page, so that the grid never gets one as it came.
@@ -111,13 +131,21 @@ pub view EntryGrid<T: fields.Fields + Owned + Copy + Equal>(
     class="entry-grid"
     on.mount={window.on_paste(event => take_paste(event, element), capture: true)}
     role="presentation"
-    on.pointerdown={@is_touch = event.touch}
-    on.click={if @is_touch and cursor.editing is none { _ = cursor.begin() }}
+    on.pointerdown={note_press(event)}
+    on.click={begin_if_tapped()}
+    // The grid ends a drag on pointerup, but a tap begins one after that, with its mousedown. The
+    // next touch would carry on that drag, and throw away the entry.
+    on.mouseup={cursor.end_drag()}
   >
     <MoreRows count={table.records.size - 1}>
       <grid.Grid table={table} cursor={cursor} label={label} cell={cell} class="scroller">
         view editor(editing) {
-          <Editor cursor={cursor} editing={editing} on.keydown={press_in_editor(event)}/>
+          <Editor
+            cursor={cursor}
+            editing={editing}
+            on.type={note_typed(value)}
+            on.keydown={press_in_editor(event)}
+          />
         }
       </grid.Grid>
     </MoreRows>
@@ -129,9 +157,16 @@ pub view EntryGrid<T: fields.Fields + Owned + Copy + Equal>(
 view Editor<T: fields.Fields + Owned + Copy>(
   cursor: grid.cursor<T>,
   editing: grid.Editing<T>,
+  on.type: Text,
   ...input,
 ) {
   var typed = editing.text
+
+  task report_typing {
+    restart on @typed
+
+    on.type(@typed)
+  }
 
   <input
     id={cursor.editor_id}

@@ -9,6 +9,9 @@ import ./grid_dates { date_misfit, entry_for_grid, holds_dates }
 // How the grid's news begins when a cell of a paste can't be read. It gives no other sign of that.
 const refused = "Nothing was changed."
 
+// How it ends when the cursor has left an entry that was refused.
+const not_kept = "wasn't kept."
+
 const max_quoted_chars = 40
 
 // The table has to end with a blank row.
@@ -18,12 +21,30 @@ pub helper grid_news<T: fields.Fields + Owned + Copy>(
 ) {
   var paste_refusal = ""
 
+  // The latest entry as she typed it, which for a date isn't what the grid was given.
+  var typed = ""
+  var is_dropped = false
+
+  pub live is_entry_lost = cursor.news.ends_with(not_kept) or (@is_dropped and cursor.news.is_empty())
+
   pub live shown: Text = if cursor.news.starts_with(refused) {
     @paste_refusal
   } else if cursor.editing is some(editing) and editing.problem is some(problem) {
     complaint(editing.column, editing.text, problem)
+  } else if @is_entry_lost {
+    "“{@typed}” {not_kept}"
   } else {
     cursor.news
+  }
+
+  pub fn note_typed(text: Str) {
+    @typed = text
+    @is_dropped = false
+  }
+
+  pub fn drop_entry() {
+    cursor.cancel()
+    @is_dropped = true
   }
 
   // A column's label and the reason, out of what the grid said of `entry`.
