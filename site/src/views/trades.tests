@@ -418,3 +418,17 @@ test "a selected payment makes the small trades that it needs too" {
   expect needed(tab) == ["Sell 1,000,000 of the 6% 15 Jan 2028"]
   expect tab.is_visible(limit_note("1.96"))
 }
+
+test "a bond that matures tomorrow at a price of 2 or 3 has no risk, and doesn't turn the hedge" {
+  var sheet = sheet_in_lots()
+  price = each("2", "3")
+  sheet.bonds[0] = bond_row("2027-01-16", "0", price)
+  sheet.bonds[2].is_marked = true
+  tab = open_sheet(sheet)
+  expect listed(tab) == ["1 trade", "Sell 1,090,000 of the 4% 31 Aug 2029"]
+  expect column(tab, "#offsets", 4)[0] == "0.00" and column(tab, bonds, 8)[0] == "Doubtful"
+  if price == "2" {
+    expect column(tab, "#offsets", 4) == ["0.00", "−56.67", "−211.42"]
+    expect totals(tab)[0] == "−268.09" and totals(tab)[2] == "−0.87"
+  }
+}
