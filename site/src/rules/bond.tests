@@ -1,3 +1,4 @@
+import random
 import ./markets { fair_market, owed_by, wild_sheet }
 import ./quotes { bond_at }
 import ./samples { day, quoted }
@@ -56,5 +57,35 @@ test "a yield gives its bond's price, and a moved yield gives the moved price" (
     expect owed.price_at_yield(yield).is_near(bond.clean_price, 1e-8)
     expect owed.price_at_yield(yield + shift).is_near(moved.clean_price, 1e-7)
     expect moved.flows == bond.flows and moved.accrued == bond.accrued and moved.id == position
+  }
+}
+
+// Any price and coupon that can be typed. Many of the bonds mature within days, and many of the
+// prices are nearly nothing, which is where a yield is vast.
+fn absurd_bond(seed: u64) -> Bond {
+  var rng = random.new(seed)
+  days = 1 + rng.below([3, 40, 60_000][rng.below(3)])
+  maturity = day("2027-01-15").plus_days(days) else panic("it's in range")
+  quote = Quote {
+    id: 0,
+    maturity: day("{maturity}"),
+    coupon_percent: if rng.below(2) == 0 { 0.0 } else { 100.0 * rng.float().pow(4.0) },
+    clean_price: 999.0 * (-25.0 * rng.float().pow(2.0)).exp(),
+  }
+
+  Bond(quote, day("2027-01-15"), Convention { frequency: schedule.Frequency.all[rng.below(3)] })
+}
+
+test "at any price, 1 bp never raises it, and takes no more than 1 bp for each year left" (
+  seed: u64,
+) {
+  bond = absurd_bond(seed)
+  moved = bond.with_yield_moved(0.0001) else panic("every price has a yield")
+  fall = bond.clean_price - moved.clean_price
+  expect fall >= 0.0 and moved.dirty_price() > 0.0
+
+  // That holds of a yield that isn't negative, which is when the bond pays back what it costs.
+  if bond.dirty_price() <= bond.flows.sum(flow => flow.amount) {
+    expect fall <= bond.dirty_price() * 0.0001 * F64(bond.maturity_day) / 355.0
   }
 }

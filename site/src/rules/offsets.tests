@@ -294,3 +294,11 @@ test "of two small trades that help just as much, the shorter bond's is made" {
   expect offsets.map(offset => (offset.is_needed, offset.is_skipped))
     == [(true, false), (false, true)]
 }
+
+test "however its only hedge bond is mispriced, money that's coming in is hedged by selling" {
+  (maturity, price) =
+    (each("2027-01-16", "2027-01-18", "2027-02-01"), each(0.01, 0.5, 2.0, 3.0, 60.0))
+  curve = Curve([quoted(maturity, 0.0, price), quoted("2028-01-15", 0.0, 96.0, id: 1)])
+  offsets = offsets_for(Risk(curve), [Flow { day: 365, amount: 1e6 }], hedge: Hedge { marked: [0] })
+  expect offsets[0].face_amount < 0.0
+}
