@@ -105,10 +105,20 @@ pub fn Bond.yield_to_maturity(self) -> F64? {
 
 // The same bond, at the price that it would have if its yield rose by `shift`.
 pub fn Bond.with_yield_moved(self, shift: F64) -> Bond? {
-  rate = (((try @yield_to_maturity()) + shift) / @coupons_per_year).log1p()
-  dirty_price = solver.value_at_rate(@terms_in_periods(), rate)
-  if not dirty_price.is_finite() { return none }
-  @with_price(dirty_price - @accrued)
+  (terms, step) = (@terms_in_periods(), shift / @coupons_per_year)
+  rate = try solver.rate_for_value(terms, @dirty_price())
+
+  // The step adds to a period's growth, which at an absurd price is too large for a float.
+  moved_rate = if rate > 0.0 {
+    rate + (step * (-rate).exp()).log1p()
+  } else {
+    (rate.exp() + step).ln()
+  }
+
+  // Both values have the solver's last digits, so those can't pass for a move.
+  change = solver.value_at_rate(terms, moved_rate) - solver.value_at_rate(terms, rate)
+  if not change.is_finite() { return none }
+  @with_price(@clean_price + change)
 }
 
 pub fn Bond.with_price(self, clean_price: F64) -> Bond { Bond { ..self, clean_price } }

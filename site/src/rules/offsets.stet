@@ -196,8 +196,9 @@ fn Stake.risk_after(self, bought: F64) -> F64 { @per_point_after(bought) * @pric
 
 // The trade that cancels this bond's own risk, and what it has `taken` on from other bonds.
 fn Stake.trade(self, taken: F64, lot: Lot) -> F64 {
-  // An absurd price may not move at all, and even then its own risk has a trade.
-  per_point = if taken == 0.0 { @others } else { @others + taken / @price_move }
+  // An absurd price may not move at all, and even then its own risk has a trade. A move of 0 still
+  // counts as a fall, so that the endless trade for another's risk goes the right way.
+  per_point = if taken == 0.0 { @others } else { @others - taken / @price_move.abs() }
   lots.trade_toward(-per_point * face, @held_cents, lot)
 }
 
