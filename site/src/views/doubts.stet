@@ -29,7 +29,7 @@ view Warning(doubt: Doubt) {
   <div class="doubt">
     <Icon name={icons.triangle_alert}/>
     <p>
-      <strong>"The {name} puts a {figures.basis_points(doubt.kink)} kink in the curve."</strong>
+      <strong>"The {name} puts a kink of {figures.basis_points(doubt.kink)} in the curve."</strong>
       " It's quoted at {figures.number(bond.clean_price, 3)}, and the other bonds suggest about"
       " {figures.number(doubt.fair_price, 3)}."
       if kinks.other_suspect(worksheet.curve, worksheet.doubts, doubt) is some(other) {

@@ -19,7 +19,7 @@ fn open_with_typo() -> BrowserTab {
 test "a mistyped price is pointed out in the list, the grid and the chart" {
   tab = open_with_typo()
   expect tab.texts(css("#doubts p")) == [
-    "The 4% 31 Aug 2029 puts a 151 bp kink in the curve."
+    "The 4% 31 Aug 2029 puts a kink of 151 bp in the curve."
       + " It's quoted at 97.500, and the other bonds suggest about 99.293.",
   ]
   expect column(tab, bonds, 8) == ["In curve", "In curve", "Doubtful", "In curve", "In curve", ""]
@@ -59,13 +59,13 @@ test "a warning about one of the two longest bonds names the other too" {
   enter(tab, cell(bonds, 7, 4), "101.98")
   enter(tab, cell(bonds, 12, 4), "105.27")
   [twenty] = warnings(tab) else panic("there's one warning")
-  expect twenty.starts_with("The 3% 15 Apr 2047 puts a 81 bp kink")
+  expect twenty.starts_with("The 3% 15 Apr 2047 puts a kink of 81 bp")
   expect twenty.ends_with(check_both("4.75% 15 Apr 2057"))
   expect column(tab, bonds, 8)[10..12] == ["Doubtful", "In curve"]
 
   enter(tab, cell(bonds, 11, 4), "81.07\n102.27")
   [thirty] = warnings(tab) else panic("there's one warning")
-  expect thirty.starts_with("The 4.75% 15 Apr 2057 puts a 53 bp kink")
+  expect thirty.starts_with("The 4.75% 15 Apr 2057 puts a kink of 53 bp")
   expect thirty.ends_with(check_both("3% 15 Apr 2047"))
 }
 
