@@ -31,11 +31,8 @@ pub fn Offset.proceeds(self) -> F64 { -@face_amount / face * @bond.dirty_price()
 
 pub fn Offset.is_trade(self) -> Bool { @face_amount != 0.0 }
 
-fn Offset.is_under(self, smallest: SmallestTrade) -> Bool {
-  0.0 < @face_amount.abs() < F64(smallest)
-}
-
-fn Offset.skipped(self) -> Offset {
+fn Offset.skipped_if_under(self, smallest: SmallestTrade) -> Offset {
+  if not (0.0 < @face_amount.abs() < F64(smallest)) { return self }
   Offset { ..self, face_amount: 0.0, risk_left: @per_basis_point, is_skipped: true }
 }
 
@@ -78,7 +75,10 @@ pub fn offsets_for(
   }
 
   // Skipping never leaves the total risk over the limit.
-  claim if result.any(offset => offset.is_skipped) { not leaves_too_much(result) }
+  spec total = result.sum(offset => offset.risk_left)
+  claim if result.any(offset => offset.is_skipped) and total.is_finite() {
+    not (total.abs() > result.sum(offset => offset.lot_risk.abs()) / 2.0)
+  }
 
   skip_small_trades(usual_offsets(risk, flows, holdings, hedge), hedge)
 }
@@ -104,17 +104,28 @@ fn usual_offsets(risk: Risk, flows: [Flow], holdings: [Holding], hedge: Hedge) -
 // Skips every small trade, and then makes them one at a time while that leaves too much. The total
 // is added up afresh each time, so that it's the same to the last bit once the trades are booked.
 fn skip_small_trades(usual: [Offset], hedge: Hedge) -> List<Offset> {
-  var offsets = usual.map(offset => if offset.is_under(hedge.smallest_trade) {
-    offset.skipped()
-  } else {
-    offset
-  })
+  proved require every offset in usual { not offset.is_skipped and not offset.is_needed }
 
+  claim result.size == usual.size
+  claim every position, offset in result {
+    is_kept_or_skipped(usual[position], offset, hedge.smallest_trade)
+  }
+
+  // None is made if skipping them all stays within the limit, or leaves a risk with no figure.
+  spec all_skipped = usual.map(offset => offset.skipped_if_under(hedge.smallest_trade))
+  claim if result.any(offset => offset.is_needed) { leaves_too_much(all_skipped) }
+
+  positions = List.filled_by(usual.size, position => position)
+  var offsets = usual.map(offset => offset.skipped_if_under(hedge.smallest_trade))
   while leaves_too_much(offsets) {
+    invariant identical(offsets, all_skipped) or leaves_too_much(all_skipped)
+    invariant offsets.size == usual.size
+    invariant every position, offset in offsets {
+      is_kept_or_skipped(usual[position], offset, hedge.smallest_trade)
+    }
+
     total = total_left(offsets)
-    skipped = List
-      .filled_by(usual.size, position => position)
-      .filter(position => offsets[position].is_skipped)
+    skipped = positions.filter(position => offsets[position].is_skipped)
 
     // Of two that tie, this is the first, which is the shorter bond.
     best = skipped.min_by(position => {
@@ -150,12 +161,14 @@ pub proof fn only_small_trades_are_skipped(
 
 spec fn is_kept_or_skipped(before: Offset, after: Offset, smallest: SmallestTrade) -> Bool {
   if before.is_trade() and before.face_amount.abs() < F64(smallest) {
-    identical(after, Offset { ..before, is_needed: true }) or identical(after, Offset {
+    skipped = Offset {
       ..before,
       face_amount: 0.0,
       risk_left: before.per_basis_point,
       is_skipped: true,
-    })
+    }
+
+    identical(after, skipped) or identical(after, Offset { ..before, is_needed: true })
   } else {
     identical(after, before) and not after.is_skipped
   }
