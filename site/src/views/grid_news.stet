@@ -25,7 +25,8 @@ pub helper grid_news<T: fields.Fields + Owned + Copy>(
   var typed = ""
   var is_dropped = false
 
-  pub live is_entry_lost = cursor.news.ends_with(not_kept) or (@is_dropped and cursor.news.is_empty())
+  pub live is_entry_lost =
+    cursor.news.ends_with(not_kept) or (@is_dropped and cursor.news.is_empty())
 
   pub live shown: Text = if cursor.news.starts_with(refused) {
     @paste_refusal
