@@ -52,7 +52,9 @@ fn take_hold(event: MouseEvent) {
   }
 
   target = event.target?.as<Element>() else return
-  element = target.closest("input, button, td") else target
+
+  // What's inside a control, a cell or the chart may move within it, or be replaced.
+  element = target.closest("input, button, td, [role=slider]") else target
   box = element.parent_element?.closest(".scroller")
   @hold = Hold {
     element,
@@ -69,7 +71,7 @@ action put_back() {
   held = @hold else return
   if held.box is some((box, left, top)) { box.scroll_to(left: left, top: top) }
   window.scroll_to(top: held.page_top)
-  if not held.element.is_connected { return }
+  if not held.element.check_visibility() { return }
   window.scroll_by(top: drift(held))
   @nudge = -drift(held).round()
 }

@@ -196,3 +196,13 @@ test "with an entry open, a double click opens the cell that it began on" {
   tab.double_click(cell(expected, 3, 3))
   expect tab.value(css("{expected} input")) == "6500000"
 }
+
+test "a press on a part of the chart that the entry then moves doesn't move the page" {
+  tab = open_tab("/")
+  tab.click(cell(bonds, 7, 4))
+  key_in(tab, "101.5")
+  (chart, flag) = (tab.bounding_box(css(".chart")), tab.bounding_box(css(".flagged")))
+  click_at(tab, css(".chart"), flag.x + 5.0 - chart.x, flag.y + 5.0 - chart.y)
+  expect tab.texts(cell(bonds, 7, 4)) == ["101.5000"]
+  expect tab.bounding_box(css(".chart")).y == chart.y
+}
