@@ -27,7 +27,8 @@ pub fn money(value: F64) -> Text { number(value, 2) }
 
 // A change, with a plus if it's up by enough to show.
 pub fn signed(change: F64, places: Int) -> Text {
-  "{if change.round_to(places) > 0.0 { "+" } else { "" }}{number(change, places)}"
+  is_up = change.is_finite() and change.round_to(places) > 0.0
+  "{if is_up { "+" } else { "" }}{number(change, places)}"
 }
 
 pub fn gain(change: F64) -> Text { signed(change, 2) }
@@ -41,6 +42,7 @@ test total_gain {
   [0.004, 0.004, 0.004] => "0.00"
   [2.675, -0.125]       => "+2.54"
   [1.0, F64.nan()]      => "—"
+  [F64.infinity()]      => "—"
 }
 
 pub fn trade(face_amount: F64) -> Text {
