@@ -29,7 +29,12 @@ and Ctrl+Z undoes the last 200 changes, until the page is reloaded.
 
 - Enter, Tab, Down, Up, and a click or a tap elsewhere all keep an open entry. Down and Up then move
   one row in the same column, and on the top row Up stays.
-- After any of those keys, an entry that's refused stays open with its reason.
+- After any of those keys, or a click outside its grid, an entry that's refused stays open with its
+  reason. Once another cell is chosen, or its row changes, the grid says that it wasn't kept. A tap
+  that loses an entry only selects its cell, so that this can be read.
+- Whatever is pressed stays where it is until the release, even in a row that's partly hidden. The
+  mouse can slip 4 pixels off it before that's a drag. If keeping the entry removes or disables a
+  button, as mending a quote removes its warning, the click does nothing.
 
 This must hold:
 
@@ -193,9 +198,11 @@ payment, to the last bit.
 Working out each bond's risk, counting what's already held and sizing the trades are only tested. So
 is that the table, the list, the slider, the CSV and booking agree on the trades.
 
-**Just the small trades are skipped.** It's proved that a purchase or sale under the smallest trade
-is skipped, and leaves its bond's risk as it was. Every other bond has exactly the trade, risk and
-risk left that it would have with a smallest trade of 0.
+**Only small trades are skipped.** It's proved that a purchase or sale under the smallest trade is
+either skipped, leaving its bond's risk as it was, or made at its usual size and marked as needed.
+None is made if skipping them all stays within the limit. Every other bond has exactly the trade,
+risk and risk left that it would have with a smallest trade of 0. Which small trades are made, and
+that they stop once the limit is met, is only tested.
 
 **Booking leaves nothing more to trade.** That's only tested for a whole sheet. Two steps are
 proved, each for one bond:
@@ -204,9 +211,10 @@ proved, each for one bond:
 - A trade is added to the first holding with its maturity, its coupon and a face value, or else to a
   new row. No other holding changes. It's refused just when the face value would pass a trillion.
 
-**The risk left is within half a lot of every hedge bond, apart from skipped trades.** That's only
-tested. One step is proved: rounding gives the nearest whole number of lots, and half a lot goes
-toward zero.
+**The risk left is within half a lot of every hedge bond.** While any trade is skipped, that's
+checked on every call, and it's proved that a total with a figure isn't over the limit. With every
+trade made it's only tested, and so is working out the risk of a lot. One step is proved: rounding
+gives the nearest whole number of lots, and half a lot goes toward zero.
 
 **Also proved:**
 
@@ -243,7 +251,12 @@ draws, with its stars, badges and warnings.
   no rate fits only if the shorter bonds already value its coupons at its whole price.
 - Both kinds are given drawn holdings, marks and lots, and are checked for the risk left and for
   booking. In fair sheets, each trade is compared with a model that shares the risk another way.
-  Both are also given a smallest trade, and are checked for what's skipped and for booking.
+  Both are also given a smallest trade, and are checked for those again and for what's skipped. In
+  fair sheets, a model says which small trades are needed.
+- At any price that can be typed, a rise of 1 bp is checked never to raise it. Unless the yield is
+  negative, it's checked to take no more than about 1 bp for each year left.
+- Clicks and taps are tried with entries open, in windows that can and can't scroll, and clicks at
+  the edges of scrolled grids too. Touch is only emulated, and hasn't been tried on a real screen.
 - Page tests read back the grids, the chart and the totals, against figures that were worked out by
   a separate program. Generated pastes into all three grids test that a refusal names the first bad cell,
   changes nothing and leaves nothing to undo. The CSV is compared with the grids for every status
@@ -260,11 +273,12 @@ draws, with its stars, badges and warnings.
 | remarks.stet | The words about a row that the grids and the CSV share |
 
 The tables are extra/data_table and its grid, and undo, menus, toasts, tooltips and shortcuts are
-Stet's too. The grid has a cell editor of our own, so that Tab and Enter can start a new row, and a
-status line of our own, so that a refusal can say more. Each date is handed to the grid to read with
-its year in full and, unless the browser is in English, its day and month settled. The line that
-says a table has more rows is ours, since the table's own footer is for pages. The trades are a
-plain list, so that all of them show. Stet has no part for charts, so that's plain SVG. extra/panes
-was left out, since the bond grid has a fixed width and the chart takes the rest, and
-widgets/dialog, since undo takes the place of asking. Hedge bonds are ticked in the grid and not in
-widgets/combobox, since a mark belongs to its row.
+Stet's too. The grid has a cell editor of our own, so that Tab and Enter can start a new row and
+Down and Up can end an entry, and a status line of our own, so that a refusal can say more. What's
+pressed is held still by views/scrolling.stet. Each date is handed to the grid to read with its year
+in full and, unless the browser is in English, its day and month settled. The line that says a table
+has more rows is ours, since the table's own footer is for pages. The trades are a plain list, so
+that all of them show. Stet has no part for charts, so that's plain SVG. extra/panes was left out,
+since the bond grid has a fixed width and the chart takes the rest, and widgets/dialog, since undo
+takes the place of asking. Hedge bonds are ticked in the grid and not in widgets/combobox, since a
+mark belongs to its row.
