@@ -30,8 +30,7 @@ and Ctrl+Z undoes the last 200 changes, until the page is reloaded.
 - Enter, Tab, Down, Up, and a click or a tap elsewhere all keep an open entry. Down and Up then move
   one row in the same column, and on the top row Up stays.
 - After any of those keys, or a click outside its grid, an entry that's refused stays open with its
-  reason. Once another cell is chosen, or its row changes, the grid says that it wasn't kept. A tap
-  that loses an entry only selects its cell, so that this can be read.
+  reason. Once another cell is chosen, or its row changes, the grid says that it wasn't kept.
 - Whatever is pressed stays where it is until the release, even in a row that's partly hidden. The
   mouse can slip 4 pixels off it before that's a drag. If keeping the entry removes or disables a
   button, as mending a quote removes its warning, the click does nothing.

@@ -42,7 +42,6 @@ pub view EntryGrid<T: fields.Fields + Owned + Copy + Equal>(
 ) {
   // A phone has no keys to begin an edit with, so there a tap does it.
   var is_touch = false
-  var was_editing = false
 
   // Where Down or Up is taking the cursor.
   var landing: Cell? = none
@@ -59,21 +58,10 @@ pub view EntryGrid<T: fields.Fields + Owned + Copy + Equal>(
     }
   }
 
-  fn note_press(event: PointerEvent) {
-    @is_touch = event.touch
-    @was_editing = cursor.editing is not none
-  }
-
   // She may have begun to type with the button still down, and a drag would throw the entry away.
   fn note_typed(text: Str) {
     cursor.end_drag()
     @news.note_typed(text)
-  }
-
-  // Beginning an edit would wipe the news that this tap has lost an entry.
-  fn begin_if_tapped() {
-    if @was_editing and @news.is_entry_lost { return }
-    if @is_touch and cursor.editing is none { _ = cursor.begin() }
   }
 
   // This hears every paste on its way down the page, so that the grid never gets one as it came.
@@ -131,8 +119,8 @@ pub view EntryGrid<T: fields.Fields + Owned + Copy + Equal>(
     class="entry-grid"
     on.mount={window.on_paste(event => take_paste(event, element), capture: true)}
     role="presentation"
-    on.pointerdown={note_press(event)}
-    on.click={begin_if_tapped()}
+    on.pointerdown={@is_touch = event.touch}
+    on.click={if @is_touch and cursor.editing is none { @news.begin_entry() }}
     // The grid ends a drag on pointerup, but a tap begins one after that, with its mousedown. The
     // next touch would carry on that drag, and throw away the entry.
     on.mouseup={cursor.end_drag()}

@@ -25,8 +25,17 @@ pub helper grid_news<T: fields.Fields + Owned + Copy>(
   var typed = ""
   var is_dropped = false
 
-  pub live is_entry_lost =
-    cursor.news.ends_with(not_kept) or (@is_dropped and cursor.news.is_empty())
+  // Beginning an entry wipes the grid's news, and one tap can lose an entry and begin the next. So
+  // that loss is told for as long as the next is open.
+  var earlier_loss = ""
+
+  task forget_earlier_loss {
+    run while cursor.editing is none
+
+    @earlier_loss = ""
+  }
+
+  live is_entry_lost = cursor.news.ends_with(not_kept) or (@is_dropped and cursor.news.is_empty())
 
   pub live shown: Text = if cursor.news.starts_with(refused) {
     @paste_refusal
@@ -34,8 +43,15 @@ pub helper grid_news<T: fields.Fields + Owned + Copy>(
     complaint(editing.column, editing.text, problem)
   } else if @is_entry_lost {
     "“{@typed}” {not_kept}"
+  } else if not @earlier_loss.is_empty() {
+    @earlier_loss
   } else {
     cursor.news
+  }
+
+  pub fn begin_entry() {
+    loss: Text = if @is_entry_lost { @shown } else { "" }
+    if cursor.begin() { @earlier_loss = loss }
   }
 
   pub fn note_typed(text: Str) {
