@@ -1,5 +1,8 @@
-import test_tabs { BrowserTab, css, open_blank_tab, open_tab }
-import ./desk { bonds, cell, column, desk_sheet, enter, expected, open_sheet, paste_at, rows }
+import test_tabs { BrowserTab, css, open_tab }
+import ./desk {
+  bonds, cell, column, desk_sheet, enter, expected, open_on_phone, open_page, open_sheet, paste_at,
+  rows,
+}
 import ./rules/samples { bond_row, holding_row }
 import ./rules/sheet { BondRow }
 
@@ -38,16 +41,9 @@ test "each figure is put down to the right bond when the rows aren't in the curv
 const unreadable_notice = "The sheet that's saved in this browser couldn't be read, so this is the"
   + " example. Your first change will replace the saved sheet."
 
-fn open_with_saved(text: Str) -> BrowserTab {
-  tab = open_blank_tab()
-  tab.store(:local, "worksheet", text)
-  tab.visit("/")
-  tab
-}
-
 test "saved text that can't be read gives the example, and a notice until the first change" {
   saved = each(`{oops`, `{"settlement":"2027-01-15","bonds":[{"price":"-4"}]}`)
-  tab = open_with_saved(saved)
+  tab = open_page(saved: saved)
   expect tab.is_visible("12 made-up quotes remain") and tab.is_visible(unreadable_notice)
   tab.reload()
   expect tab.is_visible(unreadable_notice) and tab.stored(:local, "worksheet") == saved
@@ -60,7 +56,7 @@ test "saved text that can't be read gives the example, and a notice until the fi
 
 test "saved text that can't be read outlasts every step that changes nothing" {
   set_time_limit(120s)
-  tab = open_with_saved(`{oops`)
+  tab = open_page(saved: `{oops`)
 
   for step in ["same price", "refused paste", "Sort by maturity", "Today", "Load the example"] {
     match step {
@@ -81,10 +77,7 @@ test "a first visit isn't told that a sheet couldn't be read" {
 }
 
 test "the page fits a phone, and a price can be changed by touch" {
-  tab = open_blank_tab()
-  tab.add_touch_screen()
-  tab.resize(390, 800)
-  tab.visit("/")
+  tab = open_on_phone()
   expect not tab.overflows_horizontally(css("html"))
 
   tab.tap(cell(bonds, 1, 4))

@@ -9,6 +9,14 @@ pub const bonds = "#quotes"
 pub const expected = "#payments"
 pub const held = "#holdings"
 
+pub const book = "Book the trades"
+
+// Why an entry is refused. These are written out, so that a slip in the page's own words is seen.
+pub const price_reason = "must be a price above 0 and under 1000, such as 99.52 or 99-16+"
+pub const coupon_reason = "must be a percentage from 0 to 100, such as 4.25 or 4 1/4"
+pub const date_reason = "must be a date from 1900 to 2199, such as 2031-02-15"
+pub const amount_reason = "must be an amount up to a trillion, such as 250,000 or -1.5m"
+
 pub fn empty_sheet() -> Sheet { Sheet { settlement: day("2027-01-15") } }
 
 pub fn desk_sheet() -> Sheet {
@@ -57,21 +65,29 @@ pub fn long_sheet(bond_count: Size) -> Sheet {
   sheet
 }
 
-pub fn open_sheet(sheet: Sheet, language: Str = "en-US") -> BrowserTab {
+// Opens the page in a browser that has `saved` in its storage, or on a first visit if that's none.
+pub fn open_page(
+  saved: Str? = none,
+  language: Str = "en-US",
+  time_zone: Str? = none,
+  has_touch: Bool = false,
+  size: (Int, Int)? = none,
+) -> BrowserTab {
   tab = open_blank_tab()
   tab.set_language(language)
-  tab.store(:local, "worksheet", json.encode(sheet))
+  if time_zone is some(zone) { tab.set_time_zone(zone) }
+  if has_touch { tab.add_touch_screen() }
+  if size is some((width, height)) { tab.resize(width, height) }
+  if saved is some(text) { tab.store(:local, "worksheet", text) }
   tab.visit("/")
   tab
 }
 
-pub fn open_with_touch(sheet: Sheet) -> BrowserTab {
-  tab = open_blank_tab()
-  tab.add_touch_screen()
-  tab.store(:local, "worksheet", json.encode(sheet))
-  tab.visit("/")
-  tab
+pub fn open_sheet(sheet: Sheet, language: Str = "en-US", has_touch: Bool = false) -> BrowserTab {
+  open_page(saved: json.encode(sheet), language: language, has_touch: has_touch)
 }
+
+pub fn open_on_phone() -> BrowserTab { open_page(has_touch: true, size: (390, 800)) }
 
 // Rows and columns count from 1, and the header isn't a row.
 pub fn cell(grid: Str, row: Int, column: Int) -> Text {

@@ -1,5 +1,5 @@
-import test_tabs { BrowserTab, css, open_blank_tab, open_tab, wait }
-import ./desk { bonds, cell, enter, expected, paste_at, rows }
+import test_tabs { BrowserTab, css, open_tab, wait }
+import ./desk { bonds, cell, enter, expected, open_page, paste_at, rows }
 
 with test_tabs
 
@@ -63,9 +63,7 @@ const old_sheet = `{"settlement":"2027-03-01",`
   + `"payments":[{"label":"Client redemption","date":"2027-06-15","amount":"-2500000.01"}]}`
 
 test "a sheet that was saved before the count was kept opens as it did, with no badge" {
-  tab = open_blank_tab()
-  tab.store(:local, "worksheet", old_sheet)
-  tab.visit("/")
+  tab = open_page(saved: old_sheet)
   expect rows(tab, bonds)[..2] == [
     "15 Jun 2027 0.000% 98.9100 0.989100 3.774% 98.9100 In curve",
     "30 Sep 2027 2.750% 99.4300 99.3830 Left out",

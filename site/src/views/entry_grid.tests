@@ -1,17 +1,13 @@
 import test_tabs { BrowserTab, css }
 import ../desk {
-  bonds, cell, desk_sheet, empty_sheet, enter, expected, held, key_in, news, open_sheet,
-  open_with_touch, paste_at, put, refusal, rows, saved_dates, saved_sheet, sheet_in_lots,
+  amount_reason, bonds, cell, coupon_reason, date_reason, desk_sheet, empty_sheet, enter, expected,
+  held, key_in, news, open_sheet, paste_at, price_reason, put, refusal, rows, saved_dates,
+  saved_sheet, sheet_in_lots,
 }
 import ../rules/samples { day, holding_row }
 import ../rules/sheet { Sheet }
 
 with test_tabs
-
-const price_reason = "must be a price above 0 and under 1000, such as 99.52 or 99-16+"
-const coupon_reason = "must be a percentage from 0 to 100, such as 4.25 or 4 1/4"
-const date_reason = "must be a date from 1900 to 2199, such as 2031-02-15"
-const amount_reason = "must be an amount up to a trillion, such as 250,000 or -1.5m"
 
 test "a refused paste names its wrong cell, until one is taken" {
   tab = open_sheet(empty_sheet())
@@ -458,7 +454,7 @@ fn retype_by_touch(tab: BrowserTab, target: Str, text: Str) {
 }
 
 test "prices that are retyped down the column by touch are all kept" {
-  tab = open_with_touch(sheet_in_lots())
+  tab = open_sheet(sheet_in_lots(), has_touch: true)
   tab.resize(1024, 768)
   for i, price in ["98.1", "101.9", "99.6\n"] { retype_by_touch(tab, cell(bonds, i + 1, 4), price) }
   expect desk.column(tab, bonds, 4) == ["98.1000", "101.9000", "99.6000", ""]
@@ -483,7 +479,7 @@ test "wherever she clicks or taps next, an entry is kept, or the page says that 
     each((bonds, 4, "97", "97.0000"), (expected, 2, "3/7/31", "7 Mar 2031"), (held, 3, "7", "7.00"))
 
   is_by_touch = each(true, false)
-  tab = if is_by_touch { open_with_touch(three_of_each()) } else { open_sheet(three_of_each()) }
+  tab = open_sheet(three_of_each(), has_touch: is_by_touch)
   entry = cell(table, 2, number)
   remove = css("{table} tr[aria-rowindex='4'] .remove")
 
@@ -508,7 +504,7 @@ test "wherever she clicks or taps next, an entry is kept, or the page says that 
 }
 
 test "a finger that scrolls a grid leaves its entry open" {
-  tab = open_with_touch(three_of_each())
+  tab = open_sheet(three_of_each(), has_touch: true)
   retype_by_touch(tab, cell(bonds, 1, 4), "97")
   tab.finger_down(cell(bonds, 3, 4), 20.0, 20.0)
   tab.finger_move(cell(bonds, 3, 4), 20.0, -40.0)

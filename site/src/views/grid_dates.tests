@@ -1,13 +1,13 @@
 import test_tabs { css }
 import ../desk {
-  bonds, cell, empty_sheet, expected, news, open_sheet, paste_at, put, refusal, saved_dates,
+  bonds, cell, date_reason, empty_sheet, expected, news, open_sheet, paste_at, put, refusal,
+  saved_dates,
 }
 import ../rules/samples { day }
 
 with test_tabs
 
 const two_dates = "could be more than one date, so put the year first, such as 2031-02-15"
-const no_day = "must be a date from 1900 to 2199, such as 2031-02-15"
 
 test "in German, a date is taken if it can mean only one day, and refused if it can mean two" {
   set_time_limit(120s)
@@ -41,7 +41,7 @@ test "a date with two meanings is told so, and one with none isn't" {
   paste_at(tab, bonds, 1, 2, "2031-02-15\n02.03.2031")
   expect news(tab, bonds) == refusal(2, "02.03.2031", "Maturity", two_dates)
   paste_at(tab, bonds, 1, 2, "2031-02-30")
-  expect news(tab, bonds) == refusal(1, "2031-02-30", "Maturity", no_day)
+  expect news(tab, bonds) == refusal(1, "2031-02-30", "Maturity", date_reason)
 
   put(tab, bonds, 2, "02.03.2031", true)
   expect news(tab, bonds) == "Maturity: {two_dates}" and tab.is_disabled("Undo")
@@ -112,6 +112,6 @@ test "in German, three numbers aren't a date unless they're written as one" {
   tab = open_sheet(empty_sheet(), language: "de")
   for text in ["15:10:30", "15 Feb 10:30", "30/2/2031", "3 2031 7", "15/2/1850", "15.2."] {
     paste_at(tab, bonds, 1, 2, text)
-    expect news(tab, bonds) == refusal(1, text, "Maturity", no_day)
+    expect news(tab, bonds) == refusal(1, text, "Maturity", date_reason)
   }
 }

@@ -1,7 +1,7 @@
 import test_tabs { BrowserTab, css }
 import ../desk {
-  bonds, cell, enter, expected, held, key_in, news, open_sheet, paste_at, refusal, rows,
-  small_sheet,
+  amount_reason, bonds, cell, enter, expected, held, key_in, news, open_sheet, paste_at, refusal,
+  rows, small_sheet,
 }
 import ../rules/samples { holding_row }
 import ../rules/sheet { Sheet }
@@ -51,8 +51,7 @@ test "a holding that has matured or is unfinished says so, and changes no figure
 test "a paste of holdings is refused whole, by line, text and column" {
   tab = open_sheet(small_sheet())
   paste_at(tab, held, 1, 1, "2028-08-31\t5\t1m\n2030-05-15\t3\tlots")
-  reason = "must be an amount up to a trillion, such as 250,000 or -1.5m"
-  expect news(tab, held) == refusal(2, "lots", "Face value", reason)
+  expect news(tab, held) == refusal(2, "lots", "Face value", amount_reason)
   expect rows(tab, held) == ["Add a holding"] and tab.is_disabled("Undo")
 }
 

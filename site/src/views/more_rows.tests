@@ -1,5 +1,5 @@
 import test_tabs { BrowserTab, css, wait }
-import ../desk { bonds, expected, held, long_sheet, open_sheet, paste_at, small_sheet }
+import ../desk { bonds, book, expected, held, long_sheet, open_sheet, paste_at, small_sheet }
 
 with test_tabs
 
@@ -11,7 +11,7 @@ fn sign(tab: BrowserTab, panel: Str) -> Text {
 test "every table says when it has more rows, and on which side" {
   set_time_limit(120s)
   tab = open_sheet(long_sheet(39))
-  tab.click("Book the trades")
+  tab.click(book)
   paste_at(tab, bonds, 2, 2, "2050-02-15")
   tab.click(css("#working summary"))
 

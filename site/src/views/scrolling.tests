@@ -1,8 +1,8 @@
 import json
 import test_tabs { BrowserTab, css, open_tab }
 import ../desk {
-  bonds, cell, click_at, click_slowly, column, expected, held, key_in, open_sheet, open_with_touch,
-  saved_sheet, sheet_in_lots,
+  bonds, book, cell, click_at, click_slowly, column, expected, held, key_in, open_on_phone,
+  open_sheet, saved_sheet, sheet_in_lots,
 }
 import ../rules/entries { Amount, Coupon }
 import ../rules/samples { bond_row, holding_row, payment_row }
@@ -30,10 +30,7 @@ test "stepping through the working doesn't move the page to the grid" {
 
 test "on a phone, the first tap on a bond's box works it, however far the grid is scrolled" {
   set_time_limit(120s)
-  tab = test_tabs.open_blank_tab()
-  tab.add_touch_screen()
-  tab.resize(390, 800)
-  tab.visit("/")
+  tab = open_on_phone()
   (box, scrolled) =
     (each("Hedge with the 0% 15 Jun 2027", "Use the 0% 15 Jun 2027"), each(0.0, 1000.0))
   tab.scroll_by(css("#quotes .data-table"), scrolled, 0.0)
@@ -80,8 +77,6 @@ test "in a scrolled grid, a click on a row that's partly under the heading edits
   expect saved_sheet(tab).payments.map(row => row.amount) == sheet.payments.map(row => row.amount)
 }
 
-const book = "Book the trades"
-
 test "Book takes a holding that's typed without Enter, and books the trades" {
   tab = open_sheet(sheet_in_lots())
   tab.resize(1440, 900)
@@ -92,7 +87,7 @@ test "Book takes a holding that's typed without Enter, and books the trades" {
 }
 
 test "at the foot of the page, a tap on Book takes the smallest trade and books the trades" {
-  tab = open_with_touch(sheet_in_lots())
+  tab = open_sheet(sheet_in_lots(), has_touch: true)
   tab.resize(1024, 768)
   tab.scroll_by(css("html"), 0.0, 5000.0)
   tab.tap("Smallest trade")
@@ -140,7 +135,7 @@ test "whatever entry is open, a click or a tap acts on what was pressed" {
 
   // The tallest window has the whole page in it, so scrolling can't make up for anything.
   (is_by_touch, width, height) = each((false, 1440, 900), (false, 1440, 3000), (true, 1024, 3000))
-  tab = if is_by_touch { open_with_touch(sheet) } else { open_sheet(sheet) }
+  tab = open_sheet(sheet, has_touch: is_by_touch)
   tab.resize(width, height)
   entry = Entry.all[each(0..4)]
 

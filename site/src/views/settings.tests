@@ -1,5 +1,7 @@
-import test_tabs { BrowserTab, css, open_blank_tab, open_tab, wait }
-import ../desk { bonds, cell, column, desk_sheet, enter, expected, open_sheet, rows, small_sheet }
+import test_tabs { BrowserTab, css, open_tab, wait }
+import ../desk {
+  bonds, cell, column, desk_sheet, enter, expected, open_page, open_sheet, rows, small_sheet,
+}
 
 with test_tabs
 
@@ -96,9 +98,7 @@ test "in a tab that's left open, every kind of change judges settlement by that 
 
 test "settlement is judged by the browser's own date, and not by Greenwich's" {
   // It's 09:00 on 1 March in Greenwich, and still 28 February in Honolulu.
-  tab = open_blank_tab()
-  tab.set_time_zone("Pacific/Honolulu")
-  tab.visit("/")
+  tab = open_page(time_zone: "Pacific/Honolulu")
   expect ages(tab) == []
   tab.type("Settlement", "2027-02-27")
   expect ages(tab) == twice("1 day")

@@ -1,8 +1,8 @@
 import json
-import test_tabs { BrowserTab, css, open_blank_tab, open_tab, wait }
+import test_tabs { BrowserTab, css, open_tab, wait }
 import ../desk {
-  bonds, cell, column, enter, held, rows, listed, long_sheet, marked_sheet, open_sheet,
-  open_with_touch, paste_at, set_lot, set_smallest_trade, sheet_in_lots, small_sheet, totals,
+  bonds, book, cell, column, enter, held, listed, long_sheet, marked_sheet, open_page, open_sheet,
+  paste_at, rows, set_lot, set_smallest_trade, sheet_in_lots, small_sheet, totals,
 }
 import ../rules/samples { bond_row, holding_row, payment_row }
 import ../rules/sheet { BondRow, Sheet }
@@ -128,8 +128,6 @@ test "every one of 39 trades can be read, on a phone too" {
   }
 }
 
-const book = "Book the trades"
-
 test "booking adds the trades to the holdings, leaves the risk that was shown, and is one Undo" {
   tab = open_sheet(Sheet { ..marked_sheet(), holdings: [holding_row("2029-08-31", "4", "-300k")] })
   expect trades(tab) == ["Sell 880,000", "None", "Sell 610,000"]
@@ -204,9 +202,7 @@ test "marking a bond or booking leaves the example's quotes made up" {
 test "an old sheet skips nothing, and a skipped trade is left out of every figure" {
   saved = json.encode(sheet_in_lots()).replace(`,"smallest_trade":0`, "")
   expect not saved.contains("smallest")
-  tab = open_blank_tab()
-  tab.store(:local, "worksheet", saved)
-  tab.visit("/")
+  tab = open_page(saved: saved)
   expect tab.value("Smallest trade") == "0"
   expect trades(tab) == ["Buy 30,000", "Sell 580,000", "Sell 850,000"]
 
@@ -310,7 +306,7 @@ test "straight after a refusal, Book books nothing until it's clicked again" {
 }
 
 test "a refusal holds up Book from the keyboard and by touch too" {
-  tab = open_with_touch(sheet_in_lots())
+  tab = open_sheet(sheet_in_lots(), has_touch: true)
   is_by_touch = each(false, true)
   tab.type("Smallest trade", "2.5")
   if not is_by_touch { tab.press("tab") }
@@ -336,7 +332,7 @@ test "a refusal that she has mended, or clicked away from, doesn't hold up Book"
 }
 
 test "Book takes a smallest trade that's typed without Enter, even as the list gets shorter" {
-  tab = open_with_touch(sheet_in_lots())
+  tab = open_sheet(sheet_in_lots(), has_touch: true)
   tab.resize(each(700, 1440), 800)
   tab.type("Smallest trade", "50k")
   tab.hover(css(".method"))
