@@ -1,6 +1,6 @@
 import test_tabs { BrowserTab, css, open_tab }
 import ./desk {
-  bonds, cell, column, desk_sheet, enter, expected, open_on_phone, open_page, open_sheet, paste_at,
+  Table, cell, column, desk_sheet, enter, inside, open_on_phone, open_page, open_sheet, paste_at,
   rows,
 }
 import ./rules/samples { bond_row, holding_row }
@@ -10,19 +10,26 @@ with test_tabs
 
 test "a first visit shows the example, with every bond repriced to its quote" {
   tab = open_tab("/")
-  expect column(tab, bonds, 4).size == 13 and column(tab, bonds, 7) == column(tab, bonds, 4)
+  expect column(tab, :bonds, "Price").size == 13
+    and column(tab, :bonds, "Repriced") == column(tab, :bonds, "Price")
+}
+
+test "each table has the headings that the tests know its columns by" {
+  tab = open_sheet(desk_sheet())
+  tab.click(css("#working summary"))
+  for table in Table.all { expect tab.texts(inside(table, "th")) == table.headings() }
 }
 
 test "the example opens on its doubtful quote, and mending that clears the doubt" {
   tab = open_tab("/")
   expect tab.is_visible("Step 7 of 12: the 4.25% 30 Apr 2031")
-  enter(tab, cell(bonds, 7, 4), "101.9")
+  enter(tab, cell(:bonds, 7, "Price"), "101.9")
   expect tab.is_visible("No kink in the forward rates is over 50 bp.")
 }
 
 // All that names a bond outside its own grid, and is in order of maturity.
 fn what_names_bonds(tab: BrowserTab) -> List<Text> {
-  rows(tab, expected) + rows(tab, "#offsets") + tab.texts(css("#probe li, #doubts p, .flag"))
+  rows(tab, :payments) + rows(tab, :offsets) + tab.texts(css("#probe li, #doubts p, .flag"))
 }
 
 test "each figure is put down to the right bond when the rows aren't in the curve's order" {
@@ -35,7 +42,8 @@ test "each figure is put down to the right bond when the rows aren't in the curv
   sheet.bonds = [unticked, BondRow {}] + sheet.bonds.reversed()
   tab = open_sheet(sheet)
   expect what_names_bonds(tab) == in_order
-  expect column(tab, bonds, 8)[2..7] == ["In curve", "In curve", "Doubtful", "In curve", "In curve"]
+  expect column(tab, :bonds, "Status")[2..7]
+    == ["In curve", "In curve", "Doubtful", "In curve", "In curve"]
 }
 
 const unreadable_notice = "The sheet that's saved in this browser couldn't be read, so this is the"
@@ -48,10 +56,11 @@ test "saved text that can't be read gives the example, and a notice until the fi
   tab.reload()
   expect tab.is_visible(unreadable_notice) and tab.stored(:local, "worksheet") == saved
 
-  enter(tab, cell(bonds, 1, 4), "99")
+  enter(tab, cell(:bonds, 1, "Price"), "99")
   expect not tab.is_visible(unreadable_notice)
   tab.reload()
-  expect not tab.is_visible(unreadable_notice) and tab.texts(cell(bonds, 1, 4)) == ["99.0000"]
+  expect not tab.is_visible(unreadable_notice)
+    and tab.texts(cell(:bonds, 1, "Price")) == ["99.0000"]
 }
 
 test "saved text that can't be read outlasts every step that changes nothing" {
@@ -60,8 +69,8 @@ test "saved text that can't be read outlasts every step that changes nothing" {
 
   for step in ["same price", "refused paste", "Sort by maturity", "Today", "Load the example"] {
     match step {
-      "same price" => enter(tab, cell(bonds, 1, 4), "98.910")
-      "refused paste" => paste_at(tab, bonds, 1, 4, "99\nx")
+      "same price" => enter(tab, cell(:bonds, 1, "Price"), "98.910")
+      "refused paste" => paste_at(tab, :bonds, 1, "Price", "99\nx")
       "Load the example" => for label in ["Sheet", step] { tab.click(label) }
       else => tab.click(step)
     }
@@ -80,10 +89,10 @@ test "the page fits a phone, and a price can be changed by touch" {
   tab = open_on_phone()
   expect not tab.overflows_horizontally(css("html"))
 
-  tab.tap(cell(bonds, 1, 4))
+  tab.tap(cell(:bonds, 1, "Price"))
   tab.type(css("#quotes input[aria-label='Price']"), "99")
   tab.press("enter")
-  expect column(tab, bonds, 5)[0] == "0.990000"
+  expect column(tab, :bonds, "Discount")[0] == "0.990000"
 }
 
 test "the wildest quotes that can be typed leave every panel standing" {
@@ -96,10 +105,8 @@ test "the wildest quotes that can be typed leave every panel standing" {
   sheet.bonds = []
   sheet.holdings = [holding_row("2027-01-17", "5", "1000b"), holding_row("2199-12-31", "0", "-1")]
   tab = open_sheet(sheet)
-  paste_at(tab, bonds, 1, 2, pasted)
-  if each(false, true) {
-    tab.click(css("{bonds} tr[aria-rowindex='2'] td:nth-child(9) input"))
-  }
+  paste_at(tab, :bonds, 1, "Maturity", pasted)
+  if each(false, true) { tab.click(cell(:bonds, 1, "Hedge", part: "input")) }
 
   expect tab.count(css(".panel")) == 8 and tab.count(css(".node")) > 0
   expect not tab.screen().contains("NaN") and not tab.screen().contains("Infinity")

@@ -5,9 +5,31 @@ import test_tabs { BrowserTab, css, open_blank_tab, wait }
 import ./rules/samples { bond_row, day, payment_row }
 import ./rules/sheet { Sheet }
 
-pub const bonds = "#quotes"
-pub const expected = "#payments"
-pub const held = "#holdings"
+// The page's tables, by the panels that they're in.
+pub table Table | panel: Str {
+  bonds         | "#quotes"
+  payments      | "#payments"
+  holdings      | "#holdings"
+  offsets       | "#offsets"
+  working       | "#working"
+}
+
+// A test names a column by its heading.
+pub fn Table.headings(self) -> List<Text> {
+  match self {
+    :bonds => [
+      "Use", "Maturity", "Coupon", "Price", "Discount", "Forward", "Repriced", "Status",
+      "Hedge", "Remove",
+    ]
+    :payments => ["Payment", "Date", "Amount", "Worth today", "Driven by", "Remove"]
+    :holdings => ["Maturity", "Coupon", "Face value", "Worth today", "Note", "Remove"]
+    :offsets => [
+      "Bond", "If its price rises 1", "Loss or gain", "If its yield rises 1 bp",
+      "Offset, in face value", "Cash from the trade", "Risk left",
+    ]
+    :working => ["Date", "Pays", "Discount", "Worth today", "Valued by"]
+  }
+}
 
 pub const book = "Book the trades"
 
@@ -89,17 +111,30 @@ pub fn open_sheet(sheet: Sheet, language: Str = "en-US", has_touch: Bool = false
 
 pub fn open_on_phone() -> BrowserTab { open_page(has_touch: true, size: (390, 800)) }
 
-// Rows and columns count from 1, and the header isn't a row.
-pub fn cell(grid: Str, row: Int, column: Int) -> Text {
-  css("{grid} tr[aria-rowindex='{row + 1}'] td:nth-child({column})")
+pub fn inside(table: Table, selector: Str) -> Text { css("{table.panel} {selector}") }
+
+fn under(table: Table, heading: Str) -> Text {
+  position = table.headings().find(heading) else panic("{table.name} has no column {heading}")
+  ":nth-child({position + 1})"
 }
 
-pub fn rows(tab: BrowserTab, table: Str) -> List<Text> {
-  tab.texts(css("{table} tbody tr[aria-rowindex]"))
+// Rows count from 1, and the header isn't a row. `part` is something in the cell.
+pub fn cell(table: Table, row: Int, heading: Str, part: Str = "") -> Text {
+  inside(table, "tr[aria-rowindex='{row + 1}'] td{under(table, heading)} {part}".trim())
 }
 
-pub fn column(tab: BrowserTab, table: Str, number: Int) -> List<Text> {
-  tab.texts(css("{table} tbody tr[aria-rowindex] td:nth-child({number})"))
+pub fn cells(table: Table, heading: Str) -> Text {
+  inside(table, "tbody tr[aria-rowindex] td{under(table, heading)}")
+}
+
+pub fn header(table: Table, heading: Str) -> Text { inside(table, "th{under(table, heading)}") }
+
+pub fn rows(tab: BrowserTab, table: Table) -> List<Text> {
+  tab.texts(inside(table, "tbody tr[aria-rowindex]"))
+}
+
+pub fn column(tab: BrowserTab, table: Table, heading: Str) -> List<Text> {
+  tab.texts(cells(table, heading))
 }
 
 // Presses the keys one by one, wherever the focus is. A tab is Tab, and a new line is Enter.
@@ -135,16 +170,17 @@ pub fn click_slowly(tab: BrowserTab, target: Str) {
   click_at(tab, target, box.width / 2.0, box.height / 2.0)
 }
 
-pub fn paste_at(tab: BrowserTab, grid: Str, row: Int, column: Int, text: Str) {
-  tab.click(cell(grid, row, column))
-  tab.paste(css("{grid} table"), text)
+pub fn paste_at(tab: BrowserTab, table: Table, row: Int, heading: Str, text: Str) {
+  tab.click(cell(table, row, heading))
+  tab.paste(inside(table, "table"), text)
 }
 
-pub fn put(tab: BrowserTab, table: Str, column: Int, text: Str, is_typed: Bool) {
+// Types or pastes into the first row.
+pub fn put(tab: BrowserTab, table: Table, heading: Str, text: Str, is_typed: Bool) {
   if is_typed {
-    enter(tab, cell(table, 1, column), text)
+    enter(tab, cell(table, 1, heading), text)
   } else {
-    paste_at(tab, table, 1, column, text)
+    paste_at(tab, table, 1, heading, text)
   }
 }
 
@@ -158,6 +194,9 @@ pub fn set_smallest_trade(tab: BrowserTab, text: Str) {
   tab.press("enter")
 }
 
+// Each bond's trade, as the table has it.
+pub fn trades(tab: BrowserTab) -> List<Text> { column(tab, :offsets, "Offset, in face value") }
+
 // The count of the trades, and then each of them.
 pub fn listed(tab: BrowserTab) -> List<Text> { tab.texts(css("#trades :is(.count, li)")) }
 
@@ -165,8 +204,8 @@ pub fn listed(tab: BrowserTab) -> List<Text> { tab.texts(css("#trades :is(.count
 pub fn totals(tab: BrowserTab) -> List<Text> { tab.texts(css("#offsets .totals dd")) }
 
 // What's said under a grid.
-pub fn news(tab: BrowserTab, table: Str) -> Text {
-  tab.texts(css("{table} .entry-grid [role=status]")).join(" ")
+pub fn news(tab: BrowserTab, table: Table) -> Text {
+  tab.texts(inside(table, ".entry-grid [role=status]")).join(" ")
 }
 
 pub fn refusal(line: Int, text: Str, label: Str, reason: Str) -> Text {
@@ -178,9 +217,9 @@ pub fn saved_sheet(tab: BrowserTab) -> Sheet {
 }
 
 // A grid draws only the rows that are in view, so these come from what's saved.
-pub fn saved_dates(tab: BrowserTab, table: Str) -> List<Text> {
+pub fn saved_dates(tab: BrowserTab, table: Table) -> List<Text> {
   sheet = saved_sheet(tab)
-  dates = if table == bonds {
+  dates = if table is :bonds {
     sheet.bonds.filter_map(row => row.maturity)
   } else {
     sheet.payments.filter_map(row => row.date)

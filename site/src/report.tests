@@ -1,5 +1,8 @@
 import test_tabs { BrowserTab, css, open_tab }
-import ./desk { bonds, column, desk_sheet, enter, expected, marked_sheet, open_sheet, small_sheet }
+import ./desk {
+  column, desk_sheet, enter, marked_sheet, open_sheet, set_smallest_trade, sheet_in_lots,
+  small_sheet, trades,
+}
 import ./rules/samples { bond_row, holding_row, payment_row }
 import ./rules/sheet { BondRow, KinkLimit, PaymentRow }
 
@@ -42,10 +45,10 @@ test "a value after the last bond is marked in the total and in the CSV" with te
     "Lease,2031-02-15,500000,421726.75,After the last bond",
   ]
 
-  enter(tab, desk.cell(expected, 2, 2), "2029-08-31")
+  enter(tab, desk.cell(:payments, 2, "Date"), "2029-08-31")
   expect not tab.screen().contains("*") and downloaded(tab, "Payment").map(last_cell) == ["", ""]
 
-  enter(tab, desk.cell(expected, 2, 2), "2027-01-14")
+  enter(tab, desk.cell(:payments, 2, "Date"), "2027-01-14")
   expect downloaded(tab, "Payment")[1] == "Lease,2027-01-14,500000,,Before settlement"
 }
 
@@ -89,9 +92,9 @@ test "the CSV and the total agree with the grids on every status and every star"
   )
 
   // Each grid ends with a spare row, which the file hasn't.
-  expect downloaded(tab, "Maturity").map(status_cell) + [""] == column(tab, bonds, 8)
+  expect downloaded(tab, "Maturity").map(status_cell) + [""] == column(tab, :bonds, "Status")
 
-  (values, reasons) = (column(tab, expected, 4), column(tab, expected, 5))
+  (values, reasons) = (column(tab, :payments, "Worth today"), column(tab, :payments, "Driven by"))
   notes = List.filled_by(values.size, row => Text(match values[row].bytes {
     [] => reasons[row]
     ['*', ..] => "After the last bond"
@@ -115,15 +118,15 @@ test "the CSV has the marks, the lot, the page's trades and the risk left" with 
 }
 
 test "the CSV gives 0 for a skipped trade, and the smallest trade after the lot" with test_tabs {
-  tab = open_sheet(desk.sheet_in_lots())
-  desk.set_smallest_trade(tab, "50k")
+  tab = open_sheet(sheet_in_lots())
+  set_smallest_trade(tab, "50k")
   expect downloaded(tab, "Bond").map(line => line.split(',').list()[3..].join(" "))
     == ["0 1.65", "-580000 -0.30", "-850000 -1.18"]
   expect downloaded(tab, "Lot") == ["Smallest trade,50000"]
 }
 
 test "the CSV has a small trade that's needed" with test_tabs {
-  tab = open_sheet(Sheet { ..desk.sheet_in_lots(), smallest_trade: 600_000 })
+  tab = open_sheet(Sheet { ..sheet_in_lots(), smallest_trade: 600_000 })
   expect downloaded(tab, "Bond").map(line => Text(line.split(',').list()[3]))
     == ["0", "-580000", "-850000"]
 }
@@ -144,7 +147,7 @@ test "the CSV has every holding, and its trades allow for those that are counted
     "2029-01-15,,0.25,,Unfinished",
   ]
 
-  on_page = column(tab, "#offsets", 5)
-    .map(trade => trade.replace("Sell ", "-").replace("None", "0").replace(",", ""))
+  on_page =
+    trades(tab).map(trade => trade.replace("Sell ", "-").replace("None", "0").replace(",", ""))
   expect downloaded(tab, "Bond").map(line => Text(line.split(',').list()[3])) == on_page
 }

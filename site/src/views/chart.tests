@@ -1,5 +1,5 @@
 import test_tabs { BrowserTab, css }
-import ../desk { bonds, cell, desk_sheet, empty_sheet, enter, open_sheet }
+import ../desk { cell, desk_sheet, empty_sheet, enter, open_sheet }
 
 with test_tabs
 
@@ -21,7 +21,7 @@ test "the steps are the forward rates, and the dots are the zero rates" {
 test "a change leaves the old steps behind it, and they part at the preceding maturity" {
   tab = open_sheet(desk_sheet())
   expect tab.count(css("path.earlier")) == 0
-  enter(tab, cell(bonds, 4, 4), "100.6")
+  enter(tab, cell(:bonds, 4, "Price"), "100.6")
 
   expect path(tab, "earlier") == desk_steps
   expect path(tab, "forward").starts_with("M0 77.16 H22.17 V80.83 H31.48 V66.53 H51.02 V39.")
@@ -35,7 +35,7 @@ test "a click on a step goes to its bond, whose stretch is shaded" {
   tab.pointer_up()
   expect tab.attribute(css(".selected-band"), "x") == "51.02%"
   expect tab.attribute(css(".selected-band"), "width") == "19.98%"
-  expect tab.attribute(cell(bonds, 4, 4), "aria-selected") == "true"
+  expect tab.attribute(cell(:bonds, 4, "Price"), "aria-selected") == "true"
 }
 
 test "with no bonds, the chart says what to do" {

@@ -1,25 +1,23 @@
 import test_tabs { css, open_tab }
-import ../desk {
-  bonds, cell, column, desk_sheet, enter, expected, key_in, open_sheet, paste_at, rows,
-}
+import ../desk { cell, column, desk_sheet, enter, key_in, open_sheet, paste_at, rows }
 
 with test_tabs
 
 test "a paste and a removal are each undone and redone as one step" {
   tab = open_sheet(desk_sheet())
-  before = rows(tab, bonds)
+  before = rows(tab, :bonds)
   expect tab.is_disabled("Undo") and tab.is_disabled("Redo")
-  paste_at(tab, bonds, 6, 2, "2040-01-15\t4\t92\n2045-01-15\t4\t90")
-  pasted = rows(tab, bonds)
+  paste_at(tab, :bonds, 6, "Maturity", "2040-01-15\t4\t92\n2045-01-15\t4\t90")
+  pasted = rows(tab, :bonds)
   tab.click("Remove the 6% 15 Jan 2028")
 
   tab.click("Undo")
-  expect rows(tab, bonds) == pasted
+  expect rows(tab, :bonds) == pasted
   tab.press("ctrl+z")
-  expect rows(tab, bonds) == before and tab.is_disabled("Undo")
+  expect rows(tab, :bonds) == before and tab.is_disabled("Undo")
   tab.press("ctrl+shift+z")
   tab.reload()
-  expect rows(tab, bonds) == pasted
+  expect rows(tab, :bonds) == pasted
 }
 
 test "undo goes back 200 changes, and no further" {
@@ -30,7 +28,7 @@ test "undo goes back 200 changes, and no further" {
   tab = open_sheet(sheet)
 
   // Enter on the first cell ticks and unticks its bond.
-  tab.click(cell(bonds, 1, 2))
+  tab.click(cell(:bonds, 1, "Maturity"))
   tab.press("left")
   for _ in 0..201 { tab.press("enter") }
   for _ in 0..199 { tab.press("ctrl+z") }
@@ -46,38 +44,38 @@ test "a change that changes nothing isn't a step" {
 
 test "the undo key leaves the sheet alone while a cell is being typed in" {
   tab = open_sheet(desk_sheet())
-  enter(tab, cell(bonds, 1, 4), "97")
+  enter(tab, cell(:bonds, 1, "Price"), "97")
   key_in(tab, "10")
   tab.press("ctrl+z")
-  expect tab.texts(cell(bonds, 1, 4)) == ["97.0000"]
+  expect tab.texts(cell(:bonds, 1, "Price")) == ["97.0000"]
 }
 
 test "a blank sheet, or the example, can be undone" {
   tab = open_sheet(desk_sheet())
-  before = rows(tab, bonds)
+  before = rows(tab, :bonds)
   tab.click("Sheet")
   tab.click("Start a blank sheet")
-  expect rows(tab, bonds) == ["Add a bond"] and rows(tab, expected) == ["Add a payment"]
+  expect rows(tab, :bonds) == ["Add a bond"] and rows(tab, :payments) == ["Add a payment"]
   key_in(tab, "2030-01-15\n")
-  expect rows(tab, bonds)[0] == "15 Jan 2030 Unfinished"
+  expect rows(tab, :bonds)[0] == "15 Jan 2030 Unfinished"
 
   tab.click("Sheet")
   tab.click("Load the example")
   expect tab.is_visible("12 made-up quotes remain") and tab.count(css(".doubt")) == 1
   for _ in 0..3 { tab.click("Undo") }
-  expect rows(tab, bonds) == before and not tab.is_visible("12 made-up quotes remain")
+  expect rows(tab, :bonds) == before and not tab.is_visible("12 made-up quotes remain")
 }
 
 test "two tabs share the sheet, and neither can undo the other's work" {
   first = open_sheet(desk_sheet())
   second = open_tab("/")
-  enter(first, cell(bonds, 1, 4), "97")
-  enter(second, cell(bonds, 2, 4), "101")
+  enter(first, cell(:bonds, 1, "Price"), "97")
+  enter(second, cell(:bonds, 2, "Price"), "101")
 
-  expect column(first, bonds, 4)[..2] == ["97.0000", "101.0000"]
+  expect column(first, :bonds, "Price")[..2] == ["97.0000", "101.0000"]
   expect first.is_disabled("Undo")
   second.click("Undo")
-  expect column(first, bonds, 4)[..2] == ["97.0000", "101.8500"]
+  expect column(first, :bonds, "Price")[..2] == ["97.0000", "101.8500"]
 }
 
 test "the download has the curve, the payments and the offsets, and no formula" {

@@ -1,6 +1,6 @@
-import test_tabs { css }
+import test_tabs
 import ../desk {
-  bonds, cell, date_reason, empty_sheet, expected, news, open_sheet, paste_at, put, refusal,
+  Table, cell, date_reason, empty_sheet, inside, news, open_sheet, paste_at, put, refusal,
   saved_dates,
 }
 import ../rules/samples { day }
@@ -11,11 +11,12 @@ const two_dates = "could be more than one date, so put the year first, such as 2
 
 test "in German, a date is taken if it can mean only one day, and refused if it can mean two" {
   set_time_limit(120s)
-  (table, is_typed) = (each(bonds, expected), each(true, false))
+  (table, heading) = each((Table.bonds, "Maturity"), (Table.payments, "Date"))
+  is_typed = each(true, false)
   tab = open_sheet(empty_sheet(), language: "de")
 
   for text in ["3/7/31", "3/7/2031", "03-07-2031"] {
-    put(tab, table, 2, text, is_typed)
+    put(tab, table, heading, text, is_typed)
     expect news(tab, table).ends_with(two_dates) and tab.is_disabled("Undo")
     tab.press("escape")
   }
@@ -24,7 +25,7 @@ test "in German, a date is taken if it can mean only one day, and refused if it 
     ("15/2/2031", "2031-02-15"), ("7/7/2031", "2031-07-07"), ("2/15/2031", "2031-02-15"),
     ("2031-07-03", "2031-07-03"), ("15.02.2031", "2031-02-15"),
   ] {
-    put(tab, table, 2, text, is_typed)
+    put(tab, table, heading, text, is_typed)
     expect saved_dates(tab, table) == [meant]
   }
 }
@@ -32,19 +33,19 @@ test "in German, a date is taken if it can mean only one day, and refused if it 
 test "an English browser reads 3/7/31 in its own order" {
   (language, meant) = each(("en-US", "2031-03-07"), ("en-GB", "2031-07-03"))
   tab = open_sheet(empty_sheet(), language: language)
-  paste_at(tab, bonds, 1, 2, "3/7/31")
-  expect saved_dates(tab, bonds) == [meant]
+  paste_at(tab, :bonds, 1, "Maturity", "3/7/31")
+  expect saved_dates(tab, :bonds) == [meant]
 }
 
 test "a date with two meanings is told so, and one with none isn't" {
   tab = open_sheet(empty_sheet(), language: each("en-US", "fr"))
-  paste_at(tab, bonds, 1, 2, "2031-02-15\n02.03.2031")
-  expect news(tab, bonds) == refusal(2, "02.03.2031", "Maturity", two_dates)
-  paste_at(tab, bonds, 1, 2, "2031-02-30")
-  expect news(tab, bonds) == refusal(1, "2031-02-30", "Maturity", date_reason)
+  paste_at(tab, :bonds, 1, "Maturity", "2031-02-15\n02.03.2031")
+  expect news(tab, :bonds) == refusal(2, "02.03.2031", "Maturity", two_dates)
+  paste_at(tab, :bonds, 1, "Maturity", "2031-02-30")
+  expect news(tab, :bonds) == refusal(1, "2031-02-30", "Maturity", date_reason)
 
-  put(tab, bonds, 2, "02.03.2031", true)
-  expect news(tab, bonds) == "Maturity: {two_dates}" and tab.is_disabled("Undo")
+  put(tab, :bonds, "Maturity", "02.03.2031", true)
+  expect news(tab, :bonds) == "Maturity: {two_dates}" and tab.is_disabled("Undo")
 }
 
 // Ways to write two numbers and then the year 2032, which has a 29 February.
@@ -67,22 +68,22 @@ test "in a browser that isn't English, each day is taken in any order that can't
   }
 
   tab = open_sheet(empty_sheet(), language: each("de-CH", "ja"))
-  paste_at(tab, expected, 1, 2, pasted.join("\n"))
-  expect saved_dates(tab, expected) == meant
+  paste_at(tab, :payments, 1, "Date", pasted.join("\n"))
+  expect saved_dates(tab, :payments) == meant
 }
 
 test "in a browser that isn't English, no date that can be read both ways is taken" {
   set_time_limit(120s)
   tab = open_sheet(empty_sheet(), language: "fr")
-  tab.click(cell(bonds, 1, 2))
+  tab.click(cell(:bonds, 1, "Maturity"))
 
   for first in 1..=12 {
     for second in 1..=12 {
       if first == second { continue }
       choices = forms(first, second) + ["{first}th {second} 2032", "({first}–{second}–'32)"]
       text = choices[(first + second) % choices.size]
-      tab.paste(css("{bonds} table"), text)
-      expect news(tab, bonds) == refusal(1, text, "Maturity", two_dates)
+      tab.paste(inside(:bonds, "table"), text)
+      expect news(tab, :bonds) == refusal(1, text, "Maturity", two_dates)
     }
   }
 }
@@ -90,28 +91,28 @@ test "in a browser that isn't English, no date that can be read both ways is tak
 test "a reader who writes the year first doesn't have it taken for the day" {
   (language, is_year_first) = each(("ja", true), ("sv", true), ("de", false))
   tab = open_sheet(empty_sheet(), language: language)
-  paste_at(tab, bonds, 1, 2, "29-08-31")
+  paste_at(tab, :bonds, 1, "Maturity", "29-08-31")
   if is_year_first {
-    expect news(tab, bonds) == refusal(1, "29-08-31", "Maturity", two_dates)
+    expect news(tab, :bonds) == refusal(1, "29-08-31", "Maturity", two_dates)
   } else {
-    expect saved_dates(tab, bonds) == ["2031-08-29"]
+    expect saved_dates(tab, :bonds) == ["2031-08-29"]
   }
 }
 
 test "in German, a date that the grid shows can be opened and have just its year changed" {
   tab = open_sheet(empty_sheet(), language: "de")
-  paste_at(tab, bonds, 1, 2, "3 Jul 2031")
+  paste_at(tab, :bonds, 1, "Maturity", "3 Jul 2031")
   tab.press("enter")
-  editor = css("{bonds} input[aria-label='Maturity']")
+  editor = inside(:bonds, "input[aria-label='Maturity']")
   tab.type(editor, tab.value(editor).replace("2031", "2032"))
   tab.press("enter")
-  expect saved_dates(tab, bonds) == ["2032-07-03"]
+  expect saved_dates(tab, :bonds) == ["2032-07-03"]
 }
 
 test "in German, three numbers aren't a date unless they're written as one" {
   tab = open_sheet(empty_sheet(), language: "de")
   for text in ["15:10:30", "15 Feb 10:30", "30/2/2031", "3 2031 7", "15/2/1850", "15.2."] {
-    paste_at(tab, bonds, 1, 2, text)
-    expect news(tab, bonds) == refusal(1, text, "Maturity", date_reason)
+    paste_at(tab, :bonds, 1, "Maturity", text)
+    expect news(tab, :bonds) == refusal(1, text, "Maturity", date_reason)
   }
 }

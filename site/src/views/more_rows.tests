@@ -1,5 +1,5 @@
 import test_tabs { BrowserTab, css, wait }
-import ../desk { bonds, book, expected, held, long_sheet, open_sheet, paste_at, small_sheet }
+import ../desk { Table, book, listed, long_sheet, open_sheet, paste_at, small_sheet, totals }
 
 with test_tabs
 
@@ -12,16 +12,17 @@ test "every table says when it has more rows, and on which side" {
   set_time_limit(120s)
   tab = open_sheet(long_sheet(39))
   tab.click(book)
-  paste_at(tab, bonds, 2, 2, "2050-02-15")
+  paste_at(tab, :bonds, 2, "Maturity", "2050-02-15")
   tab.click(css("#working summary"))
 
-  for (panel, count) in [
-    (bonds, 39),
-    (expected, 38),
-    (held, 39),
-    ("#offsets", 39),
-    ("#working", 47),
+  for (table, count) in [
+    (Table.bonds, 39),
+    (Table.payments, 38),
+    (Table.holdings, 39),
+    (Table.offsets, 39),
+    (Table.working, 47),
   ] {
+    panel = table.panel
     expect sign(tab, panel) == "{count} rows in all. Scroll for more below."
     tab.scroll_by(css("{panel} .data-table"), 0.0, 100.0)
     expect sign(tab, panel) == "{count} rows in all. Scroll for more above and below."
@@ -33,7 +34,7 @@ test "every table says when it has more rows, and on which side" {
 test "the sign comes and goes with the rows" {
   tab = open_sheet(small_sheet())
   expect sign(tab, "main") == ""
-  paste_at(tab, held, 1, 1, "2028-01-15\t6\t1\n".repeat(17))
+  paste_at(tab, :holdings, 1, "Maturity", "2028-01-15\t6\t1\n".repeat(17))
   expect sign(tab, "main").starts_with("17 rows in all.")
   tab.click("Undo")
   expect sign(tab, "main") == ""
@@ -51,11 +52,11 @@ test "the totals are read without scrolling the table, and cover the rows that a
   expect tab.bounding_box(css("#offsets .totals")).y >= table.y + table.height
 
   // Every bond is at 100, with 153 of its coupon's 184 days gone. Each trade's cash is rounded.
-  sold = desk.listed(tab)[1..].sum(trade => {
+  sold = listed(tab)[1..].sum(trade => {
     number_in(trade.words().list()[1]) * if trade.starts_with("Sell") { 1.0 } else { -1.0 }
   })
 
-  expect number_in(desk.totals(tab)[1]).is_near(sold * (1.0 + 0.02 * 153.0 / 184.0), 39.0 * 0.005)
+  expect number_in(totals(tab)[1]).is_near(sold * (1.0 + 0.02 * 153.0 / 184.0), 39.0 * 0.005)
 }
 
 fn number_in(figure: Str) -> F64 {

@@ -1,7 +1,7 @@
 import test_tabs { css }
 import ../desk {
-  bonds, cell, column, desk_sheet, empty_sheet, enter, expected, open_sheet, rows, small_sheet,
-  marked_sheet, set_lot, totals,
+  cell, column, desk_sheet, empty_sheet, enter, long_sheet, marked_sheet, open_sheet, rows, set_lot,
+  small_sheet, totals, trades,
 }
 import ../rules/example { example_sheet }
 import ../rules/samples { day, holding_row, payment_row }
@@ -11,7 +11,7 @@ with test_tabs
 
 test "each quote has the payments' sensitivity to it, and the trade that offsets that" {
   tab = open_sheet(desk_sheet())
-  expect rows(tab, "#offsets") == [
+  expect rows(tab, :offsets) == [
     "0% 15 Jul 2027 +121.63 −0.58 Sell 12,163 +11,919.74 0.00",
     "6% 15 Jan 2028 +10,907.16 −107.28 Sell 1,090,716 +1,110,894.25 0.00",
     "4% 31 Aug 2029 −4,245.82 +104.09 Buy 424,582 −428,952.80 0.00",
@@ -27,20 +27,21 @@ test "each quote has the payments' sensitivity to it, and the trade that offsets
 
 test "the risk, the cash and the risk left are totaled as they're shown" {
   tab = open_sheet(small_sheet())
-  expect column(tab, "#offsets", 4) == ["+1.65", "−57.34", "−209.55"]
-  expect column(tab, "#offsets", 5) == ["Buy 34,373", "Sell 583,008", "Sell 854,796"]
+  expect column(tab, :offsets, "If its yield rises 1 bp") == ["+1.65", "−57.34", "−209.55"]
+  expect trades(tab) == ["Buy 34,373", "Sell 583,008", "Sell 854,796"]
   expect totals(tab) == ["−265.24", "+1,423,703.70", "0.00"]
 
   set_lot(tab, "100,000")
-  expect column(tab, "#offsets", 7) == ["+1.65", "+1.67", "+11.08"]
+  expect column(tab, :offsets, "Risk left") == ["+1.65", "+1.67", "+11.08"]
   expect totals(tab) == ["−265.24", "+1,520,364.93", "+14.40"]
 }
 
 test "a bond that isn't traded has all its risk left, and the hedge bonds have the opposite" {
   tab = open_sheet(marked_sheet())
-  expect column(tab, "#offsets", 7) == ["+43.91", "−57.34", "+13.53"] and totals(tab)[2] == "+0.10"
+  expect column(tab, :offsets, "Risk left") == ["+43.91", "−57.34", "+13.53"]
+    and totals(tab)[2] == "+0.10"
   tab.click("Use the 0% 15 Jul 2027")
-  expect column(tab, "#offsets", 7) == ["−55.71", "+55.21"]
+  expect column(tab, :offsets, "Risk left") == ["−55.71", "+55.21"]
   tab.click("Hedge with the 4% 31 Aug 2029")
   expect totals(tab) == ["−265.26", "0.00", "−265.26"]
 }
@@ -48,34 +49,35 @@ test "a bond that isn't traded has all its risk left, and the hedge bonds have t
 test "the table can follow the payment under the cursor" {
   tab = open_sheet(desk_sheet())
   tab.click("Selected payment")
-  expect column(tab, "#offsets", 5) == ["Buy 30,000", "Sell 1,000,000", "None", "None", "None"]
+  expect trades(tab) == ["Buy 30,000", "Sell 1,000,000", "None", "None", "None"]
 
-  tab.click(cell(expected, 2, 1))
+  tab.click(cell(:payments, 2, "Payment"))
   expect tab.is_visible("For −2,500,000.00 on 30 Jun 2031")
-  expect column(tab, "#offsets", 2) == ["+455.33", "+979.46", "−4,095.96", "−17,896.50", "0.00"]
+  expect column(tab, :offsets, "If its price rises 1")
+    == ["+455.33", "+979.46", "−4,095.96", "−17,896.50", "0.00"]
 
-  tab.click(cell(expected, 4, 1))
+  tab.click(cell(:payments, 4, "Payment"))
   expect tab.is_visible("In the payments grid, choose a payment that has a value.")
 }
 
 test "what's held of a quoted bond comes off that bond's trade, except for a selected payment" {
   tab = open_sheet(Sheet { ..small_sheet(), holdings: [holding_row("2028-01-15", "6", "-500k")] })
-  expect column(tab, "#offsets", 5) == ["Buy 34,373", "Sell 83,008", "Sell 854,796"]
+  expect trades(tab) == ["Buy 34,373", "Sell 83,008", "Sell 854,796"]
   tab.click("Selected payment")
-  expect column(tab, "#offsets", 5) == ["Buy 30,000", "Sell 1,000,000", "None"]
+  expect trades(tab) == ["Buy 30,000", "Sell 1,000,000", "None"]
 }
 
 test "a holding with no quote is offset by the bonds around it, with no payments too" {
   holdings = [holding_row("2028-08-31", "5", "1m")]
   tab = open_sheet(Sheet { ..small_sheet(), payments: [], holdings })
-  expect column(tab, "#offsets", 5) == ["Buy 1,395", "Sell 608,229", "Sell 396,773"]
+  expect trades(tab) == ["Buy 1,395", "Sell 608,229", "Sell 396,773"]
   expect tab.texts(css("#summary dd"))[0] == "0.00"
 }
 
 test "a trade in a doubtful bond is marked" {
   tab = open_sheet(desk_sheet())
-  enter(tab, cell(bonds, 3, 4), "97.5")
-  expect column(tab, "#offsets", 1).filter(name => name.ends_with("Doubtful"))
+  enter(tab, cell(:bonds, 3, "Price"), "97.5")
+  expect column(tab, :offsets, "Bond").filter(name => name.ends_with("Doubtful"))
     == ["4% 31 Aug 2029 Doubtful"]
 }
 
@@ -94,7 +96,7 @@ test "no number is cut off in a narrow window" {
 test "on a wide screen, each total is under its own column" {
   set_time_limit(120s)
   example = Sheet { ..example_sheet(day("2027-03-01")), lot: 100_000, smallest_trade: 250_000 }
-  tab = open_sheet(each(example, desk.long_sheet(39)))
+  tab = open_sheet(each(example, long_sheet(39)))
   for width in [1024, 1215, 1216, 1440, 1920] {
     tab.resize(width, 900)
     for total, label in ["If its yield rises 1 bp", "Cash from the trade", "Risk left"] {
@@ -107,7 +109,7 @@ test "on a wide screen, each total is under its own column" {
 
 test "the largest totals show whole, and apart" {
   payments = List.filled(40, payment_row("", "2040-01-01", "1000b"))
-  tab = open_sheet(Sheet { ..desk.marked_sheet(), payments, lot: 100_000_000 })
+  tab = open_sheet(Sheet { ..marked_sheet(), payments, lot: 100_000_000 })
   tab.click("Hedge with the 4% 31 Aug 2029")
   tab.click("Use the 0% 15 Jul 2027")
   tab.resize(1024, 900)

@@ -1,8 +1,8 @@
 import json
 import test_tabs { BrowserTab, css, open_tab }
 import ../desk {
-  bonds, book, cell, click_at, click_slowly, column, expected, held, key_in, open_on_phone,
-  open_sheet, saved_sheet, sheet_in_lots,
+  Table, book, cell, cells, click_at, click_slowly, column, desk_sheet, header, inside, key_in,
+  long_sheet, open_on_phone, open_sheet, saved_sheet, sheet_in_lots,
 }
 import ../rules/entries { Amount, Coupon }
 import ../rules/samples { bond_row, holding_row, payment_row }
@@ -12,7 +12,7 @@ with test_tabs
 
 test "pressing a cell of a grid that's only partly in view doesn't move the page" {
   tab = open_tab("/")
-  target = cell(expected, 2, 2)
+  target = cell(:payments, 2, "Date")
   tab.hover(target)
   before = tab.bounding_box(target)
   tab.pointer_down()
@@ -42,14 +42,14 @@ test "on a phone, the first tap on a bond's box works it, however far the grid i
 test "with an entry open, a click in another grid edits the row that was pressed" {
   tab = open_tab("/")
   tab.resize(1440, 900)
-  click_slowly(tab, cell(bonds, 7, 4))
+  click_slowly(tab, cell(:bonds, 7, "Price"))
   key_in(tab, "101.97")
   tab.scroll_by(css("html"), 0.0, 400.0)
-  click_slowly(tab, cell(expected, 3, 3))
+  click_slowly(tab, cell(:payments, 3, "Amount"))
   key_in(tab, "7m\n")
 
-  expect tab.texts(cell(bonds, 7, 4)) == ["101.9700"]
-  expect column(tab, expected, 3)[2..4] == ["7,000,000.00", "−3,000,000.00"]
+  expect tab.texts(cell(:bonds, 7, "Price")) == ["101.9700"]
+  expect column(tab, :payments, "Amount")[2..4] == ["7,000,000.00", "−3,000,000.00"]
   expect tab.texts(css(".total")) == ["6,495,288.96"]
 }
 
@@ -63,14 +63,14 @@ test "in a scrolled grid, a click on a row that's partly under the heading edits
   tab = open_sheet(sheet)
   tab.resize(1440, 900)
   tab.scroll_by(css("html"), 0.0, 700.0)
-  tab.scroll_by(css("{expected} .scroller"), 0.0, 100.0)
-  p4 = tab.bounding_box(cell(expected, 4, 3))
-  expect p4.overlaps(tab.bounding_box(css("{expected} th:nth-child(3)")))
+  tab.scroll_by(inside(:payments, ".scroller"), 0.0, 100.0)
+  p4 = tab.bounding_box(cell(:payments, 4, "Amount"))
+  expect p4.overlaps(tab.bounding_box(header(:payments, "Amount")))
 
   // Pointing at the cell itself would first scroll it clear of the heading.
-  panel = tab.bounding_box(css(expected))
+  panel = tab.bounding_box(css(Table.payments.panel))
   (x, y) = (p4.x + p4.width / 2.0 - panel.x, p4.y + p4.height / 2.0 - panel.y)
-  click_at(tab, css(expected), x, y, slip: each(0.0, -1.0, 1.0))
+  click_at(tab, css(Table.payments.panel), x, y, slip: each(0.0, -1.0, 1.0))
   key_in(tab, "7m\n")
 
   sheet.payments[3] = payment_row("P4", "2028-01-15", "7m")
@@ -80,7 +80,7 @@ test "in a scrolled grid, a click on a row that's partly under the heading edits
 test "Book takes a holding that's typed without Enter, and books the trades" {
   tab = open_sheet(sheet_in_lots())
   tab.resize(1440, 900)
-  tab.click(cell(held, 1, 1))
+  tab.click(cell(:holdings, 1, "Maturity"))
   key_in(tab, "2038-01-15\t6\t-580k")
   click_slowly(tab, book)
   expect saved_sheet(tab).holdings.size == 4
@@ -94,20 +94,20 @@ test "at the foot of the page, a tap on Book takes the smallest trade and books 
   tab.press("ctrl+a")
   key_in(tab, "50k")
   tab.tap(book)
-  expect column(tab, held, 3) == ["−580,000.00", "−850,000.00", ""]
+  expect column(tab, :holdings, "Face value") == ["−580,000.00", "−850,000.00", ""]
 }
 
 // Each of these makes the page longer or shorter once it's kept or refused.
-table Entry | target: Text         | typed: Str {
-  mended    | cell(bonds, 3, 4)    | "99"
-  new_row   | cell(expected, 4, 1) | "F"
-  refused   | cell(expected, 1, 2) | "x"
-  setting   | "Smallest trade"     | "1m"
+table Entry | target: Text                  | typed: Str {
+  mended    | cell(:bonds, 3, "Price")      | "99"
+  new_row   | cell(:payments, 4, "Payment") | "F"
+  refused   | cell(:payments, 1, "Date")    | "x"
+  setting   | "Smallest trade"              | "1m"
 }
 
 table Press   | target: Text {
-  amount      | cell(expected, 2, 3)
-  face_value  | cell(held, 2, 3)
+  amount      | cell(:payments, 2, "Amount")
+  face_value  | cell(:holdings, 2, "Face value")
   hedge_box   | "Hedge with the 6% 15 Jan 2028"
   remove      | "Remove holding 2"
   book_button | book
@@ -129,7 +129,7 @@ fn press(tab: BrowserTab, target: Str, is_by_touch: Bool) {
 
 test "whatever entry is open, a click or a tap acts on what was pressed" {
   set_time_limit(120s)
-  var sheet = Sheet { ..desk.desk_sheet(), lot: 10_000 }
+  var sheet = Sheet { ..desk_sheet(), lot: 10_000 }
   sheet.bonds[2] = bond_row("2029-08-31", "4", "97.5")
   sheet.holdings = List.filled_by(3, i => holding_row("2030-05-15", "{i + 1}", "1m"))
 
@@ -157,47 +157,49 @@ test "whatever entry is open, a click or a tap acts on what was pressed" {
 
 test "however a grid is scrolled, a click selects just the cell that's pressed, even if it slips" {
   set_time_limit(120s)
-  (table, scrolled) = (each(bonds, expected, held), each(100.0, 313.0))
+  (table, label) =
+    each((Table.bonds, "Coupon"), (Table.payments, "Amount"), (Table.holdings, "Face value"))
+  scrolled = each(100.0, 313.0)
   holdings = List.filled_by(39, i => holding_row("2030-05-15", "3", "{i + 1}k"))
-  tab = open_sheet(Sheet { ..desk.long_sheet(39), holdings })
-  tab.hover(css(table))
-  tab.scroll_by(css("{table} .scroller"), 0.0, scrolled)
-  (panel, box) = (tab.bounding_box(css(table)), tab.bounding_box(css("{table} .scroller")))
-  heading = tab.bounding_box(css("{table} th:nth-child(3)"))
+  tab = open_sheet(Sheet { ..long_sheet(39), holdings })
+  tab.hover(css(table.panel))
+  tab.scroll_by(inside(table, ".scroller"), 0.0, scrolled)
+  (panel, box) = (tab.bounding_box(css(table.panel)), tab.bounding_box(inside(table, ".scroller")))
+  heading = tab.bounding_box(header(table, label))
   (x, top, bottom) = (heading.x + 30.0, heading.y + heading.height, box.y + box.height)
 
   // Two pixels inside the rows' top edge, their bottom edge, and the line between two of them.
-  line = tab.bounding_box(cell(table, 15, 3)).y
+  line = tab.bounding_box(cell(table, 15, label)).y
   for (y, slip) in [(top + 2.0, 1.0), (bottom - 2.0, -1.0), (line + 2.0, -3.0), (line - 2.0, 3.0)] {
-    under = tab.bounding_boxes(css("{table} td:nth-child(3)"))
-      .filter(other => other.y <= y < other.y + other.height)
-    click_at(tab, css(table), x - panel.x, y - panel.y, slip: slip)
-    expect tab.bounding_boxes(css("{table} td[aria-selected=true]")) == under
+    under =
+      tab.bounding_boxes(cells(table, label)).filter(other => other.y <= y < other.y + other.height)
+    click_at(tab, css(table.panel), x - panel.x, y - panel.y, slip: slip)
+    expect tab.bounding_boxes(inside(table, "td[aria-selected=true]")) == under
   }
 }
 
 test "a drag selects a block, even of two rows from the very edge of one" {
   tab = open_sheet(sheet_in_lots())
-  (from, slip, cells) = each((30.0, 16.0, 2), (16.0, 64.0, 3))
-  click_at(tab, cell(bonds, 1, 4), 40.0, from, slip: slip)
-  expect tab.count(css("{bonds} td[aria-selected=true]")) == cells
+  (from, slip, selected) = each((30.0, 16.0, 2), (16.0, 64.0, 3))
+  click_at(tab, cell(:bonds, 1, "Price"), 40.0, from, slip: slip)
+  expect tab.count(inside(:bonds, "td[aria-selected=true]")) == selected
 }
 
 test "with an entry open, a double click opens the cell that it began on" {
   tab = open_tab("/")
   tab.resize(1440, each(900, 3000))
-  tab.click(cell(bonds, 7, 4))
+  tab.click(cell(:bonds, 7, "Price"))
   key_in(tab, "101.97")
-  tab.double_click(cell(expected, 3, 3))
-  expect tab.value(css("{expected} input")) == "6500000"
+  tab.double_click(cell(:payments, 3, "Amount"))
+  expect tab.value(inside(:payments, "input")) == "6500000"
 }
 
 test "a press on a part of the chart that the entry then moves doesn't move the page" {
   tab = open_tab("/")
-  tab.click(cell(bonds, 7, 4))
+  tab.click(cell(:bonds, 7, "Price"))
   key_in(tab, "101.5")
   (chart, flag) = (tab.bounding_box(css(".chart")), tab.bounding_box(css(".flagged")))
   click_at(tab, css(".chart"), flag.x + 5.0 - chart.x, flag.y + 5.0 - chart.y)
-  expect tab.texts(cell(bonds, 7, 4)) == ["101.5000"]
+  expect tab.texts(cell(:bonds, 7, "Price")) == ["101.5000"]
   expect tab.bounding_box(css(".chart")).y == chart.y
 }

@@ -1,15 +1,13 @@
 import test_tabs { BrowserTab, css, open_tab, wait }
-import ../desk {
-  bonds, cell, column, desk_sheet, enter, expected, open_page, open_sheet, rows, small_sheet,
-}
+import ../desk { cell, column, desk_sheet, enter, open_page, open_sheet, rows, small_sheet }
 
 with test_tabs
 
 test "a later settlement drops the bond that has matured, and rebuilds the rest" {
   tab = open_sheet(desk_sheet())
   tab.type("Settlement", "2027-08-02")
-  expect column(tab, bonds, 5) == ["", "0.991684", "0.915987", "0.823393", "0.644082", ""]
-  expect tab.texts(cell(bonds, 1, 8)) == ["Matured"]
+  expect column(tab, :bonds, "Discount") == ["", "0.991684", "0.915987", "0.823393", "0.644082", ""]
+  expect tab.texts(cell(:bonds, 1, "Status")) == ["Matured"]
 
   // The old curve counted its days from another date, so it isn't drawn behind this one.
   expect tab.count(css("path.earlier")) == 0
@@ -20,10 +18,10 @@ test "a later settlement drops the bond that has matured, and rebuilds the rest"
 
 test "a year that's only half typed changes nothing" {
   tab = open_sheet(desk_sheet())
-  before = rows(tab, bonds)
+  before = rows(tab, :bonds)
   tab.type("Settlement", "0020-01-15")
-  expect rows(tab, bonds) == before and tab.value("Settlement") == "0020-01-15"
-  tab.click(cell(bonds, 1, 2))
+  expect rows(tab, :bonds) == before and tab.value("Settlement") == "0020-01-15"
+  tab.click(cell(:bonds, 1, "Maturity"))
   expect tab.value("Settlement") == "2027-01-15"
 }
 
@@ -32,23 +30,24 @@ test "yearly coupons give another curve, and the choice is kept" {
   tab.click("Conventions")
   tab.type("Coupons are paid", "Once a year")
   tab.reload()
-  expect column(tab, bonds, 5) == ["0.980000", "0.960849", "0.897813", "0.805692", "0.635417", ""]
+  expect column(tab, :bonds, "Discount")
+    == ["0.980000", "0.960849", "0.897813", "0.805692", "0.635417", ""]
 }
 
 test "the month-end rule moves a short month's bond to the 31st" {
   tab = open_sheet(desk_sheet())
-  enter(tab, cell(bonds, 2, 2), "2028-04-30")
-  tab.click(cell(bonds, 2, 2))
+  enter(tab, cell(:bonds, 2, "Maturity"), "2028-04-30")
+  tab.click(cell(:bonds, 2, "Maturity"))
   tab.click("Its 3 payments, date by date")
-  expect column(tab, "#working", 1) == ["30 Apr 2027", "30 Oct 2027", "30 Apr 2028"]
+  expect column(tab, :working, "Date") == ["30 Apr 2027", "30 Oct 2027", "30 Apr 2028"]
   tab.click("Conventions")
   tab.click("Month-end bonds pay at month end")
-  expect column(tab, "#working", 1) == ["30 Apr 2027", "31 Oct 2027", "30 Apr 2028"]
+  expect column(tab, :working, "Date") == ["30 Apr 2027", "31 Oct 2027", "30 Apr 2028"]
 }
 
 test "a kink of 151 bp is doubted by a limit of 100, and not by one of 200" {
   tab = open_sheet(desk_sheet())
-  enter(tab, cell(bonds, 3, 4), "97.5")
+  enter(tab, cell(:bonds, 3, "Price"), "97.5")
   tab.click("Conventions")
   tab.type("Doubt a quote at a kink over", "100 bp")
   expect tab.count(css(".doubt")) == 1
@@ -84,9 +83,9 @@ test "in a tab that's left open, every kind of change judges settlement by that 
   ] {
     wait(24h)
     match step {
-      "price" => enter(tab, cell(bonds, 1, 4), "99")
-      "payment" => enter(tab, cell(expected, 1, 3), "1m")
-      "other tab" => enter(open_tab("/"), cell(bonds, 1, 4), "98")
+      "price" => enter(tab, cell(:bonds, 1, "Price"), "99")
+      "payment" => enter(tab, cell(:payments, 1, "Amount"), "1m")
+      "other tab" => enter(open_tab("/"), cell(:bonds, 1, "Price"), "98")
       "reload" => tab.reload()
       else => tab.click(step)
     }

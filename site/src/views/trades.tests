@@ -1,15 +1,14 @@
 import json
 import test_tabs { BrowserTab, css, open_tab, wait }
 import ../desk {
-  bonds, book, cell, column, enter, held, listed, long_sheet, marked_sheet, open_page, open_sheet,
-  paste_at, rows, set_lot, set_smallest_trade, sheet_in_lots, small_sheet, totals,
+  book, cell, column, desk_sheet, empty_sheet, enter, listed, long_sheet, marked_sheet, open_page,
+  open_sheet, paste_at, rows, saved_sheet, set_lot, set_smallest_trade, sheet_in_lots, small_sheet,
+  totals, trades,
 }
 import ../rules/samples { bond_row, holding_row, payment_row }
 import ../rules/sheet { BondRow, Sheet }
 
 with test_tabs
-
-fn trades(tab: BrowserTab) -> List<Text> { column(tab, "#offsets", 5) }
 
 const lot_refusal =
   "The lot wasn't changed. It must be a whole number from 1 to 100 million, such as 10,000 or 1m."
@@ -77,7 +76,7 @@ test "a marked bond outside the curve is named, and if it's the only one nothing
 
 test "a marked row with no name is known by its place" {
   tab = open_sheet(marked_sheet())
-  enter(tab, cell(bonds, 4, 2), "2035-01-15")
+  enter(tab, cell(:bonds, 4, "Maturity"), "2035-01-15")
   tab.click("Hedge with the unfinished bond")
   expect tab.texts(css(".untraded"))
     == ["Marked, but not traded while outside the curve: the unfinished bond in row 4."]
@@ -87,12 +86,12 @@ test "a mark stays with its row through edits and sorting, and is undone, by mou
   var sheet = marked_sheet()
   sheet.bonds.swap(0, 1)
   tab = open_sheet(sheet)
-  paste_at(tab, bonds, 2, 4, "97\n99")
-  paste_at(tab, bonds, 2, 4, "98\n99-16+")
+  paste_at(tab, :bonds, 2, "Price", "97\n99")
+  paste_at(tab, :bonds, 2, "Price", "98\n99-16+")
   tab.click("Sort by maturity")
   expect trades(tab) == ["Sell 880,000", "None", "Sell 910,000"]
 
-  tab.click(cell(bonds, 2, 8))
+  tab.click(cell(:bonds, 2, "Status"))
   for key in ["right", "enter"] { tab.press(key) }
   expect tab.is_checked("Hedge with the 6% 15 Jan 2028")
   tab.click("Undo")
@@ -106,12 +105,12 @@ test "the trades are listed by themselves, with their count" {
   tab.click("Selected payment")
   tab.click("Hedge with the 4% 31 Aug 2029")
   expect listed(tab) == ["1 trade for the selected payment", "Sell 2,020,000 of the 0% 15 Jul 2027"]
-  expect listed(open_sheet(desk.empty_sheet())) == ["No trades"]
+  expect listed(open_sheet(empty_sheet())) == ["No trades"]
 }
 
 test "a listed trade in a doubtful bond is marked" {
-  tab = open_sheet(desk.desk_sheet())
-  enter(tab, cell(bonds, 3, 4), "97.5")
+  tab = open_sheet(desk_sheet())
+  enter(tab, cell(:bonds, 3, "Price"), "97.5")
   expect listed(tab).map(trade => trade.ends_with("Doubtful")).find(true) == 3
 }
 
@@ -132,20 +131,21 @@ test "booking adds the trades to the holdings, leaves the risk that was shown, a
   tab = open_sheet(Sheet { ..marked_sheet(), holdings: [holding_row("2029-08-31", "4", "-300k")] })
   expect trades(tab) == ["Sell 880,000", "None", "Sell 610,000"]
   expect tab.texts(css("#summary dd")) == ["−6,604.17", "+1,832.00", "+4,780.22", "+8.05"]
-  (before, left) = (rows(tab, held) + listed(tab), column(tab, "#offsets", 7))
+  (before, left) = (rows(tab, :holdings) + listed(tab), column(tab, :offsets, "Risk left"))
 
   tab.click(book)
-  expect rows(tab, held) == [
+  expect rows(tab, :holdings) == [
     "31 Aug 2029 4.000% −910,000.00 −919,367.88",
     "15 Jul 2027 0.000% −880,000.00 −862,400.00",
     "Add a holding",
   ]
   expect tab.texts(css(".held-total")) == ["−1,781,767.88"]
-  expect column(tab, "#offsets", 4) == left and left == ["+43.91", "−57.34", "+13.53"]
+  expect column(tab, :offsets, "If its yield rises 1 bp") == left
+    and left == ["+43.91", "−57.34", "+13.53"]
   expect listed(tab) == ["No trades"] and tab.is_disabled(book)
 
   tab.press("ctrl+z")
-  expect rows(tab, held) + listed(tab) == before and tab.is_disabled("Undo")
+  expect rows(tab, :holdings) + listed(tab) == before and tab.is_disabled("Undo")
 }
 
 test "a selected payment's trades can't be booked" {
@@ -168,8 +168,10 @@ test "if one face value would pass a trillion, no trade is booked, and the page 
     + " face value."
   tab = open_sheet(Sheet { ..small_sheet(), payments: [payment_row("", "2031-02-15", "1000b")] })
   tab.click(book)
-  expect tab.is_visible(why) and rows(tab, held) == ["Add a holding"] and tab.is_disabled("Undo")
-  enter(tab, cell(desk.expected, 1, 3), "1b")
+  expect tab.is_visible(why)
+    and rows(tab, :holdings) == ["Add a holding"]
+    and tab.is_disabled("Undo")
+  enter(tab, cell(:payments, 1, "Amount"), "1b")
   expect not tab.is_visible(why)
 }
 
@@ -188,7 +190,7 @@ test "trades that another tab has just made out of date aren't booked over its w
   newer = Sheet { ..marked_sheet(), holdings: [holding_row("2029-08-31", "4", "-300k")] }
   tab.store(:local, "worksheet", json.encode(newer), is_heard: false)
   tab.click(book)
-  expect desk.saved_sheet(tab) == newer
+  expect saved_sheet(tab) == newer
   expect trades(tab) == ["Sell 880,000", "None", "Sell 610,000"]
 }
 
@@ -196,7 +198,7 @@ test "marking a bond or booking leaves the example's quotes made up" {
   tab = open_tab("/")
   tab.click("Hedge with the 4% 15 Apr 2030")
   tab.click(book)
-  expect rows(tab, held).size == 2 and tab.is_visible("12 made-up quotes remain")
+  expect rows(tab, :holdings).size == 2 and tab.is_visible("12 made-up quotes remain")
 }
 
 test "an old sheet skips nothing, and a skipped trade is left out of every figure" {
@@ -215,8 +217,8 @@ test "an old sheet skips nothing, and a skipped trade is left out of every figur
     "Sell 580,000 of the 6% 15 Jan 2028",
     "Sell 850,000 of the 4% 31 Aug 2029",
   ]
-  expect column(tab, "#offsets", 6)[0] == "0.00"
-  expect column(tab, "#offsets", 7) == ["+1.65", "−0.30", "−1.18"]
+  expect column(tab, :offsets, "Cash from the trade")[0] == "0.00"
+  expect column(tab, :offsets, "Risk left") == ["+1.65", "−0.30", "−1.18"]
   expect totals(tab) == ["−265.24", "+1,449,480.22", "+0.17"]
   expect tab.texts(css("#summary dd")) == ["−6,604.17", "0.00", "+6,614.40", "+10.23"]
 }
@@ -234,7 +236,7 @@ test "a trade that equals the smallest once it's rounded is made, and the settin
 test "a skipped trade isn't booked, and is still there to make" {
   tab = open_sheet(Sheet { ..sheet_in_lots(), smallest_trade: 50_000 })
   tab.click(book)
-  expect desk.saved_sheet(tab).holdings
+  expect saved_sheet(tab).holdings
     == [holding_row("2028-01-15", "6", "-580k"), holding_row("2029-08-31", "4", "-850k")]
   expect tab.texts(css(".held-total")) == ["−1,449,480.22"]
   expect trades(tab) == ["Too small", "None", "None"] and tab.is_disabled(book)
@@ -259,7 +261,7 @@ test "a trade that rounds to nothing isn't counted as skipped" {
   set_smallest_trade(tab, "200,000")
   expect trades(tab) == ["None", "Too small", "Sell 900,000"]
   expect listed(tab)[0] == "1 trade, and 1 skipped as too small"
-  expect column(tab, "#offsets", 7) == ["+1.65", "−8.16", "+11.08"]
+  expect column(tab, :offsets, "Risk left") == ["+1.65", "−8.16", "+11.08"]
 }
 
 test "the example has two small trades, and a blank sheet keeps the smallest trade" {
@@ -268,7 +270,7 @@ test "the example has two small trades, and a blank sheet keeps the smallest tra
   set_lot(tab, "100,000")
   set_smallest_trade(tab, "250,000")
   expect listed(tab)[0] == "10 trades, and 2 skipped as too small" and listed(tab).size == 11
-  expect rows(tab, "#offsets")
+  expect rows(tab, :offsets)
       .filter(row => row.contains("Too small"))
       .map(row => row.words().list()[..4].join(" "))
     == ["0% 15 Jun 2027", "4.375% 31 Oct 2028"]
@@ -298,10 +300,10 @@ test "straight after a refusal, Book books nothing until it's clicked again" {
   if each(false, true) { tab.press("enter") }
   tab.click(book)
   expect tab.is_visible("{why} Nothing was booked.") and tab.value(label) == kept
-  expect rows(tab, held) == ["Add a holding"] and tab.is_disabled("Undo")
+  expect rows(tab, :holdings) == ["Add a holding"] and tab.is_disabled("Undo")
 
   tab.click(book)
-  expect column(tab, held, 3) == ["30,000.00", "−580,000.00", "−850,000.00", ""]
+  expect column(tab, :holdings, "Face value") == ["30,000.00", "−580,000.00", "−850,000.00", ""]
   expect not tab.has_text(css("#trades"), why)
 }
 
@@ -312,7 +314,7 @@ test "a refusal holds up Book from the keyboard and by touch too" {
   if not is_by_touch { tab.press("tab") }
   for booked in [0, 3] {
     if is_by_touch { tab.tap(book) } else { tab.press("enter") }
-    expect desk.saved_sheet(tab).holdings.size == booked
+    expect saved_sheet(tab).holdings.size == booked
     expect tab.has_text(css("#trades"), smallest_trade_refusal) == (booked == 0)
   }
 }
@@ -328,7 +330,7 @@ test "a refusal that she has mended, or clicked away from, doesn't hold up Book"
   }
 
   tab.click(book)
-  expect desk.saved_sheet(tab).holdings.size == 3
+  expect saved_sheet(tab).holdings.size == 3
 }
 
 test "Book takes a smallest trade that's typed without Enter, even as the list gets shorter" {
@@ -345,7 +347,7 @@ test "Book takes a smallest trade that's typed without Enter, even as the list g
     tab.pointer_up()
   }
 
-  expect column(tab, held, 3) == ["−580,000.00", "−850,000.00", ""]
+  expect column(tab, :holdings, "Face value") == ["−580,000.00", "−850,000.00", ""]
 }
 
 const mark = " Small, but needed"
@@ -422,9 +424,10 @@ test "a bond that matures tomorrow at a price of 2 or 3 has no risk, and doesn't
   sheet.bonds[2].is_marked = true
   tab = open_sheet(sheet)
   expect listed(tab) == ["1 trade", "Sell 1,090,000 of the 4% 31 Aug 2029"]
-  expect column(tab, "#offsets", 4)[0] == "0.00" and column(tab, bonds, 8)[0] == "Doubtful"
+  expect column(tab, :offsets, "If its yield rises 1 bp")[0] == "0.00"
+    and column(tab, :bonds, "Status")[0] == "Doubtful"
   if price == "2" {
-    expect column(tab, "#offsets", 4) == ["0.00", "−56.67", "−211.42"]
+    expect column(tab, :offsets, "If its yield rises 1 bp") == ["0.00", "−56.67", "−211.42"]
     expect totals(tab)[0] == "−268.09" and totals(tab)[2] == "−0.87"
   }
 }

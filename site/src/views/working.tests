@@ -1,5 +1,5 @@
 import test_tabs { css, wait }
-import ../desk { bonds, cell, desk_sheet, open_sheet, paste_at, rows }
+import ../desk { cell, desk_sheet, open_sheet, paste_at, rows }
 import ../rules/entries { Coupon }
 import ../rules/markets { owed_by }
 
@@ -7,7 +7,7 @@ with test_tabs
 
 test "a bond's step shows its sum, and coupon dates that keep to the 31st" {
   tab = open_sheet(desk_sheet())
-  tab.click(cell(bonds, 3, 2))
+  tab.click(cell(:bonds, 3, "Maturity"))
   expect tab.texts(css("#working h2")) == ["Step 3 of 5: the 4% 31 Aug 2029"]
   expect tab.has_text(css("#working hgroup"), "It yields 4.195%.")
   expect tab.texts(css(".sum > div")) == [
@@ -20,7 +20,7 @@ test "a bond's step shows its sum, and coupon dates that keep to the 31st" {
   ]
 
   tab.click("Its 6 payments, date by date")
-  expect rows(tab, "#working") == [
+  expect rows(tab, :working) == [
     "28 Feb 2027 2.0000 0.995101 1.9902 Shorter bonds",
     "31 Aug 2027 2.0000 0.974928 1.9499 Shorter bonds",
     "29 Feb 2028 2.0000 0.955330 1.9107 This step",
@@ -32,11 +32,11 @@ test "a bond's step shows its sum, and coupon dates that keep to the 31st" {
 
 test "a bond with no coupon has one payment" {
   tab = open_sheet(desk_sheet())
-  paste_at(tab, bonds, 6, 2, "2030-01-15\t0\t88.2")
+  paste_at(tab, :bonds, 6, "Maturity", "2030-01-15\t0\t88.2")
   expect tab.texts(css(".sum > div"))[2..4]
     == ["0 coupons valued by shorter bonds − 0.0000", "Left for 1 later payment = 88.2000"]
   tab.click("Its 1 payment, date by date")
-  expect rows(tab, "#working") == ["15 Jan 2030 100.0000 0.882000 88.2000 This step"]
+  expect rows(tab, :working) == ["15 Jan 2030 100.0000 0.882000 88.2000 This step"]
 }
 
 test "a step counts and lists just the days on which its bond's holder is paid" {
@@ -46,10 +46,10 @@ test "a step counts and lists just the days on which its bond's holder is paid" 
   paid = owed_by(sheet, sheet.bonds[2]).flows.filter(flow => flow.amount > 0.0)
   early = paid.count(flow => flow.day <= 365)
   tab = open_sheet(sheet)
-  tab.click(cell(bonds, 3, 2))
+  tab.click(cell(:bonds, 3, "Maturity"))
   tab.click("Its {paid.size.with_noun("payment", "payments")}, date by date")
 
-  expect rows(tab, "#working").size == paid.size
+  expect rows(tab, :working).size == paid.size
   labels = tab.texts(css(".sum dt"))
   expect labels[2].starts_with("{early} coupon")
   expect labels[3].starts_with("Left for {paid.size - early} later")
@@ -69,13 +69,13 @@ test "the steps go by maturity, and not by the order of the rows" {
 
 test "a bond that has no step says why" {
   tab = open_sheet(desk_sheet())
-  paste_at(tab, bonds, 6, 2, "2028-01-15\t0\t96")
+  paste_at(tab, :bonds, 6, "Maturity", "2028-01-15\t0\t96")
   expect tab.texts(css(".reason")) == [
     "Only one bond can fix a date, and the 6% 15 Jan 2028 is listed first."
       + " Untick that one to use this one.",
   ]
   tab.click("Use the 6% 15 Jan 2028")
-  expect tab.texts(cell(bonds, 6, 5)) == ["0.960000"]
+  expect tab.texts(cell(:bonds, 6, "Discount")) == ["0.960000"]
 }
 
 test "the replay adds one maturity at a time, and can be stopped" {
