@@ -2,7 +2,7 @@
 // expect of it were worked out apart from this code, by bisection and by moving each price in turn.
 import json
 import test_tabs { BrowserTab, css, open_blank_tab, wait }
-import ./rules/samples { bond_row, day, payment_row }
+import ./rules/samples { bond_row, day, holding_row, payment_row }
 import ./rules/sheet { Sheet }
 
 // The page's tables, by the panels that they're in.
@@ -72,6 +72,14 @@ pub fn sheet_in_lots() -> Sheet { Sheet { ..small_sheet(), lot: 10_000 } }
 pub fn marked_sheet() -> Sheet {
   var sheet = sheet_in_lots()
   for position in [0, 2] { sheet.bonds[position].is_marked = true }
+  sheet
+}
+
+// Three rows in each grid, and then its blank one.
+pub fn three_of_each() -> Sheet {
+  var sheet = desk_sheet()
+  sheet.bonds.truncate(3)
+  sheet.holdings = List.filled(3, holding_row("2028-08-31", "5", "2m"))
   sheet
 }
 
@@ -152,6 +160,12 @@ pub fn key_in(tab: BrowserTab, keys: Str) {
 pub fn enter(tab: BrowserTab, target: Str, text: Str) {
   tab.click(target)
   key_in(tab, "{text}\n")
+}
+
+pub fn retype_by_touch(tab: BrowserTab, target: Str, text: Str) {
+  tab.tap(target)
+  tab.press("ctrl+a")
+  key_in(tab, text)
 }
 
 // Holds the button for a tenth of a second, since an instant click can hide a fault. `x` and `y`
