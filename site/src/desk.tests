@@ -217,6 +217,20 @@ pub fn listed(tab: BrowserTab) -> List<Text> { tab.texts(css("#trades :is(.count
 // The total risk, cash and risk left.
 pub fn totals(tab: BrowserTab) -> List<Text> { tab.texts(css("#offsets .totals dd")) }
 
+// What the slider's move does to the payments, the holdings, the trades and all of them together.
+pub fn slider_gains(tab: BrowserTab) -> List<Text> { tab.texts(css("#summary dd")) }
+
+// Downloads the CSV, and returns the lines under the heading that begins with `first_column`.
+pub fn downloaded(tab: BrowserTab, first_column: Str) -> List<Text> {
+  tab.click("Sheet")
+  tab.click("Download as CSV")
+  file = tab.downloads().last() else panic("there's a file")
+  lines = file.text().replace("\"", "").lines()
+  heading = lines.find_where(line => line.starts_with("{first_column},")) else panic("it's there")
+  below = lines[heading + 1..]
+  below[..below.find("") else below.size].map(line => Text(line))
+}
+
 // What's said under a grid.
 pub fn news(tab: BrowserTab, table: Table) -> Text {
   tab.texts(inside(table, ".entry-grid [role=status]")).join(" ")

@@ -1,7 +1,7 @@
-import test_tabs { BrowserTab, css, open_tab }
+import test_tabs { css, open_tab }
 import ./desk {
-  column, desk_sheet, enter, marked_sheet, open_sheet, set_smallest_trade, sheet_in_lots,
-  small_sheet, trades,
+  column, desk_sheet, downloaded, enter, marked_sheet, open_sheet, set_smallest_trade,
+  sheet_in_lots, small_sheet, trades,
 }
 import ./rules/samples { bond_row, holding_row, payment_row }
 import ./rules/sheet { BondRow, KinkLimit, PaymentRow }
@@ -18,17 +18,6 @@ test "each line has its own bond's figures when the rows aren't in the curve's o
 
   // The five bonds come after the settlement, a blank line and their headings.
   expect reversed[3..8] == in_order[3..8].reversed() and reversed[8..] == in_order[8..]
-}
-
-// Downloads the CSV, and returns the lines under the heading that begins with `first_column`.
-fn downloaded(tab: BrowserTab, first_column: Str) -> List<Text> {
-  tab.click("Sheet")
-  tab.click("Download as CSV")
-  file = tab.downloads().last() else panic("there's a file")
-  lines = file.text().replace("\"", "").lines()
-  heading = lines.find_where(line => line.starts_with("{first_column},")) else panic("it's there")
-  below = lines[heading + 1..]
-  below[..below.find("") else below.size].map(line => Text(line))
 }
 
 fn last_cell(line: Str) -> Text { line.cut_last(',').1 else "" }

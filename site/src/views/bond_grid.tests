@@ -1,5 +1,7 @@
 import test_tabs { css }
-import ../desk { cell, desk_sheet, empty_sheet, enter, key_in, open_sheet, paste_at, rows }
+import ../desk {
+  cell, desk_sheet, empty_sheet, enter, key_in, open_sheet, paste_at, rows, sheet_in_lots,
+}
 
 with test_tabs
 
@@ -92,6 +94,27 @@ test "a double click on a row's button removes just that row" {
   tab = open_sheet(desk_sheet())
   tab.double_click("Remove the 6% 15 Jan 2028")
   expect desk.column(tab, :bonds, "Coupon") == ["0.000%", "4.000%", "4.500%", "3.000%", ""]
+}
+
+test "Enter on a Remove cell removes its bond, and on the blank row's changes nothing" {
+  tab = open_sheet(sheet_in_lots())
+  before = rows(tab, :bonds)
+  tab.click(cell(:bonds, 2, "Status"))
+  for key in ["right", "right", "enter"] { tab.press(key) }
+  after = rows(tab, :bonds)
+  expect desk.column(tab, :bonds, "Coupon") == ["0.000%", "4.000%", ""]
+  expect desk.column(tab, :bonds, "Discount") == ["0.980000", "0.896849", ""]
+
+  tab.press("ctrl+z")
+  expect rows(tab, :bonds) == before
+  tab.press("ctrl+y")
+  expect rows(tab, :bonds) == after
+
+  tab.click(cell(:bonds, 3, "Remove"))
+  tab.press("enter")
+  expect rows(tab, :bonds) == after
+  tab.press("ctrl+z")
+  expect rows(tab, :bonds) == before and tab.is_disabled("Undo")
 }
 
 test "removing or adding a long bond leaves the shorter ones' figures, wherever its row is" {

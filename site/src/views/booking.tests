@@ -3,7 +3,7 @@ import json
 import test_tabs { css, open_tab, wait }
 import ../desk {
   book, cell, column, enter, listed, marked_sheet, open_sheet, rows, saved_sheet, sheet_in_lots,
-  small_sheet, trades,
+  slider_gains, small_sheet, totals, trades,
 }
 import ../rules/samples { bond_row, holding_row, payment_row }
 import ../rules/sheet { BondRow, Sheet }
@@ -13,7 +13,7 @@ with test_tabs
 test "booking adds the trades to the holdings, leaves the risk that was shown, and is one Undo" {
   tab = open_sheet(Sheet { ..marked_sheet(), holdings: [holding_row("2029-08-31", "4", "-300k")] })
   expect trades(tab) == ["Sell 880,000", "None", "Sell 610,000"]
-  expect tab.texts(css("#summary dd")) == ["−6,604.17", "+1,832.00", "+4,780.22", "+8.05"]
+  expect slider_gains(tab) == ["−6,604.17", "+1,832.00", "+4,780.22", "+8.05"]
   (before, left) = (rows(tab, :holdings) + listed(tab), column(tab, :offsets, "Risk left"))
 
   tab.click(book)
@@ -66,6 +66,22 @@ test "a hedge bond that's so mispriced that it hardly moves asks for more than c
   tab.click(book)
   expect tab.has_text(css("#trades"), "Nothing was booked, since a holding of the 0% 1 Feb 2027")
   expect tab.is_disabled("Undo")
+}
+
+test "a hedge bond that doesn't move at all has an endless trade, which can't be booked" {
+  var sheet = sheet_in_lots()
+  sheet.bonds[0] = BondRow { ..bond_row("2027-01-16", "0", "2"), is_marked: true }
+  tab = open_sheet(sheet)
+  expect trades(tab) == ["Sell over a trillion", "None", "None"]
+  expect column(tab, :offsets, "Cash from the trade")[0] == "—"
+  expect column(tab, :offsets, "Risk left")[0] == "—"
+  expect totals(tab) == ["−268.09", "—", "—"]
+
+  tab.click(book)
+  expect tab.is_visible(
+    "Nothing was booked, since a holding of the 0% 16 Jan 2027 would pass a trillion in face value."
+  )
+  expect rows(tab, :holdings) == ["Add a holding"]
 }
 
 test "trades that another tab has just made out of date aren't booked over its work" {

@@ -1,8 +1,9 @@
 import test_tabs { BrowserTab, css }
 import ../desk {
-  amount_reason, cell, enter, key_in, news, open_sheet, paste_at, refusal, rows, small_sheet,
+  amount_reason, cell, downloaded, empty_sheet, enter, key_in, news, open_sheet, paste_at, refusal,
+  rows, small_sheet,
 }
-import ../rules/samples { holding_row }
+import ../rules/samples { bond_row, holding_row }
 import ../rules/sheet { Sheet }
 
 with test_tabs
@@ -45,6 +46,19 @@ test "a holding that has matured or is unfinished says so, and changes no figure
     == ["15 Jan 2027 5.000% 1,000,000.00 Matured", "15 Jan 2029 1,000,000.00 Unfinished"]
   expect total(tab) == ["1,031,824.63"] and tab.texts(css("#offsets, #summary dd")) == before
   expect tab.is_visible("1 holding, leaving out 2 with no value")
+}
+
+test "a holding that the curve can't value says why, in the grid and in the CSV" {
+  var sheet = empty_sheet()
+  sheet.bonds = [bond_row("2028-01-15", "0", "200")]
+  sheet.holdings = [holding_row("2040-01-15", "5", "1m")]
+  tab = open_sheet(sheet)
+
+  for why in ["Too far past the curve", "No curve yet"] {
+    expect rows(tab, :holdings)[0] == "15 Jan 2040 5.000% 1,000,000.00 {why}"
+    expect downloaded(tab, "Holding's maturity") == ["2040-01-15,5,1000000,,{why}"]
+    tab.click("Use the 0% 15 Jan 2028")
+  }
 }
 
 test "a paste of holdings is refused whole, by line, text and column" {

@@ -1,7 +1,7 @@
 import test_tabs { css }
 import ../desk {
-  cell, column, desk_sheet, empty_sheet, enter, long_sheet, marked_sheet, open_sheet, rows, set_lot,
-  small_sheet, totals, trades,
+  cell, column, desk_sheet, downloaded, empty_sheet, enter, listed, long_sheet, marked_sheet,
+  open_sheet, rows, set_lot, sheet_in_lots, slider_gains, small_sheet, totals, trades,
 }
 import ../rules/example { example_sheet }
 import ../rules/samples { day, holding_row, payment_row }
@@ -60,6 +60,18 @@ test "the table can follow the payment under the cursor" {
   expect tab.is_visible("In the payments grid, choose a payment that has a value.")
 }
 
+test "a selected payment changes the table and the list, and not the slider or the CSV" {
+  tab = open_sheet(Sheet { ..sheet_in_lots(), holdings: [holding_row("2029-08-31", "4", "-300k")] })
+  tab.click(cell(:payments, 2, "Payment"))
+  tab.click("Selected payment")
+  expect listed(tab)[1..]
+    == ["Buy 420,000 of the 6% 15 Jan 2028", "Sell 850,000 of the 4% 31 Aug 2029"]
+  expect totals(tab) == ["−168.32", "+430,980.22", "−1.27"]
+  expect slider_gains(tab) == ["−6,604.17", "+1,832.00", "+4,746.42", "−25.75"]
+  expect downloaded(tab, "Bond").map(line => Text(line.split(',').list()[3]))
+    == ["30000", "-580000", "-550000"]
+}
+
 test "what's held of a quoted bond comes off that bond's trade, except for a selected payment" {
   tab = open_sheet(Sheet { ..small_sheet(), holdings: [holding_row("2028-01-15", "6", "-500k")] })
   expect trades(tab) == ["Buy 34,373", "Sell 83,008", "Sell 854,796"]
@@ -71,7 +83,7 @@ test "a holding with no quote is offset by the bonds around it, with no payments
   holdings = [holding_row("2028-08-31", "5", "1m")]
   tab = open_sheet(Sheet { ..small_sheet(), payments: [], holdings })
   expect trades(tab) == ["Buy 1,395", "Sell 608,229", "Sell 396,773"]
-  expect tab.texts(css("#summary dd"))[0] == "0.00"
+  expect slider_gains(tab)[0] == "0.00"
 }
 
 test "a trade in a doubtful bond is marked" {

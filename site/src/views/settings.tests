@@ -1,5 +1,10 @@
 import test_tabs { BrowserTab, css, open_tab, wait }
-import ../desk { cell, column, desk_sheet, enter, open_page, open_sheet, rows, small_sheet }
+import ../desk {
+  cell, column, desk_sheet, enter, open_page, open_sheet, rows, sheet_in_lots, small_sheet, totals,
+  trades,
+}
+import ../rules/samples { holding_row }
+import ../rules/sheet { Sheet }
 
 with test_tabs
 
@@ -32,6 +37,17 @@ test "yearly coupons give another curve, and the choice is kept" {
   tab.reload()
   expect column(tab, :bonds, "Discount")
     == ["0.980000", "0.960849", "0.897813", "0.805692", "0.635417", ""]
+}
+
+test "quarterly coupons reach the holdings and the trades too" {
+  tab = open_sheet(Sheet { ..sheet_in_lots(), holdings: [holding_row("2028-08-31", "5", "1m")] })
+  expect column(tab, :holdings, "Worth today")[0] == "1,031,824.63"
+  tab.click("Conventions")
+  tab.type("Coupons are paid", "Four times a year")
+  expect column(tab, :holdings, "Worth today")[0] == "1,019,353.80"
+  expect column(tab, :bonds, "Discount") == ["0.980000", "0.960001", "0.896292", ""]
+  expect trades(tab) == ["Buy 40,000", "Sell 1,200,000", "Sell 1,250,000"]
+  expect totals(tab) == ["−425.48", "+2,433,334.20", "−1.05"]
 }
 
 test "the month-end rule moves a short month's bond to the 31st" {

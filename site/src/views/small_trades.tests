@@ -3,7 +3,7 @@ import json
 import test_tabs { BrowserTab, css, open_tab }
 import ../desk {
   book, column, listed, open_page, open_sheet, rows, saved_sheet, set_lot, set_smallest_trade,
-  sheet_in_lots, small_sheet, totals, trades,
+  sheet_in_lots, slider_gains, small_sheet, totals, trades,
 }
 import ../rules/samples { holding_row }
 import ../rules/sheet { Sheet }
@@ -29,7 +29,7 @@ test "an old sheet skips nothing, and a skipped trade is left out of every figur
   expect column(tab, :offsets, "Cash from the trade")[0] == "0.00"
   expect column(tab, :offsets, "Risk left") == ["+1.65", "−0.30", "−1.18"]
   expect totals(tab) == ["−265.24", "+1,449,480.22", "+0.17"]
-  expect tab.texts(css("#summary dd")) == ["−6,604.17", "0.00", "+6,614.40", "+10.23"]
+  expect slider_gains(tab) == ["−6,604.17", "0.00", "+6,614.40", "+10.23"]
 }
 
 test "a trade that equals the smallest once it's rounded is made, and the setting is undone" {
@@ -133,7 +133,7 @@ test "a needed trade counts in the table, the totals, the slider and booking" {
   expect needed(tab) == ["Sell 580,000 of the 6% 15 Jan 2028"]
   expect tab.is_visible(limit_note("1.96"))
   expect totals(tab) == ["−265.24", "+1,449,480.22", "+0.17"]
-  expect tab.texts(css("#summary dd"))[2] == "+6,614.40"
+  expect slider_gains(tab)[2] == "+6,614.40"
 
   tab.click(book)
   expect trades(tab) == ["Too small", "None", "None"] and tab.is_disabled(book)

@@ -1,6 +1,6 @@
 import test_tabs { css }
 import ../desk {
-  book, column, open_sheet, rows, saved_sheet, set_lot, set_smallest_trade, sheet_in_lots,
+  book, column, listed, open_sheet, rows, saved_sheet, set_lot, set_smallest_trade, sheet_in_lots,
   small_sheet, trades,
 }
 
@@ -45,6 +45,22 @@ test "a smallest trade that isn't a whole number from 0 to 100 million isn't tak
   set_smallest_trade(tab, each("-1", "2.5", "100,000,001", ""))
   expect tab.is_visible(smallest_trade_refusal)
   expect tab.value("Smallest trade") == "0" and tab.is_disabled("Undo")
+}
+
+test "only the latest refusal shows, and it goes once a size is taken" {
+  tab = open_sheet(sheet_in_lots())
+  alert = css("#trades [role=alert]")
+  tab.type("Lot", "100,00")
+  tab.press("tab")
+  expect tab.texts(alert) == [lot_refusal]
+  set_smallest_trade(tab, "2.5")
+  expect tab.texts(alert) == [smallest_trade_refusal]
+  tab.click(book)
+  expect tab.texts(alert) == ["{smallest_trade_refusal} Nothing was booked."]
+
+  set_smallest_trade(tab, "50k")
+  expect tab.texts(alert) == [] and tab.value("Lot") == "10,000"
+  expect listed(tab)[0] == "2 trades, and 1 skipped as too small"
 }
 
 test "straight after a refusal, Book books nothing until it's clicked again" {
