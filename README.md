@@ -274,7 +274,7 @@ draws, with its stars, badges and warnings.
 The tables are extra/data_table and its grid, and undo, menus, toasts, tooltips and shortcuts are
 Stet's too. The grid has a cell editor of our own, so that Tab and Enter can start a new row and
 Down and Up can end an entry, and a status line of our own, so that a refusal can say more. What's
-pressed is held still by views/scrolling.stet. Each date is handed to the grid to read with its year
+pressed is held still by views/presses.stet. Each date is handed to the grid to read with its year
 in full and, unless the browser is in English, its day and month settled. The line that says a table
 has more rows is ours, since the table's own footer is for pages. The trades are a plain list, so
 that all of them show. Stet has no part for charts, so that's plain SVG. extra/panes was left out,

@@ -18,7 +18,7 @@ html, body { background: var(--paper) }
 /* The frame */
 
 .page {
-  /* So that a press can nudge it (views/scrolling.stet). */
+  /* So that a press can nudge it (views/presses.stet). */
   position: relative;
   max-width: 100rem;
   margin-inline: auto;

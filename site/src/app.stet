@@ -9,9 +9,9 @@ import ./views/holding_grid { HoldingGrid }
 import ./views/offset_table { OffsetPanel }
 import ./views/panel { Panel }
 import ./views/payment_grid { PaymentGrid }
+import ./views/presses
 import ./views/probe { Probe }
 import ./views/replay { ReplayButton }
-import ./views/scrolling
 import ./views/settings { Conventions, Settlement }
 import ./views/summary { Summary }
 import ./views/trades { TradesPanel }
@@ -21,8 +21,8 @@ import ./worksheet
 view Page() {
   <div
     class="page"
-    style.top="{scrolling.nudge}px"
-    on.mount={scrolling.hold_presses_still()}
+    style.top="{presses.nudge}px"
+    on.mount={presses.hold_still()}
     on.keydown={commands.press(event)}
   >
     <header class="masthead">

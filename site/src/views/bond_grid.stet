@@ -1,4 +1,5 @@
 // The grid in which bonds are quoted, with what the curve makes of each beside it.
+import browser
 import fields
 import extra/data_table
 import extra/data_table/cells
@@ -13,7 +14,6 @@ import ../rules/schedule { Day }
 import ../rules/sheet { BondRow, Sheet }
 import ../worksheet
 import ./entry_grid { EntryGrid, Paste, RemoveButton, column, worked_column }
-import ./scrolling
 
 // A row as the grid has it. What's worked out is text, so that it's copied as it's shown.
 data Line {
@@ -112,9 +112,17 @@ pub live selected_row: Int = @cursor.cell?.line else 0
 
 // Moves the cursor to a bond from elsewhere on the page, which stays where it is.
 pub fn select(position: Int) {
-  scrolling.mark()
+  page_top = window.scroll_y
   go_to_price(position)
-  scrolling.return_to_mark()
+  scroll_back(page_top)
+}
+
+// The grid scrolls the page to its cursor, and this undoes that before the browser paints it.
+action scroll_back(page_top: F64) {
+  restart if running
+
+  await next_draw()
+  window.scroll_to(top: page_top)
 }
 
 fn go_to_price(position: Int) {

@@ -1,4 +1,4 @@
-import test_tabs { css, wait }
+import test_tabs { css, open_tab, wait }
 import ../desk { cell, desk_sheet, open_sheet, paste_at, rows }
 import ../rules/entries { Coupon }
 import ../rules/markets { owed_by }
@@ -65,6 +65,15 @@ test "the steps go by maturity, and not by the order of the rows" {
 
   // Its first coupon falls on the day that the shortest bond matures.
   expect tab.texts(css(".sum > div"))[2] == "1 coupon valued by shorter bonds − 2.9400"
+}
+
+test "stepping through the working doesn't move the page to the grid" {
+  tab = open_tab("/")
+  tab.hover(css("#offsets h2"))
+  tab.hover("Longer")
+  before = tab.bounding_box("Longer").y
+  tab.click("Longer")
+  expect tab.bounding_box("Longer").y == before
 }
 
 test "a bond that has no step says why" {

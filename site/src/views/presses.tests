@@ -19,15 +19,6 @@ test "pressing a cell of a grid that's only partly in view doesn't move the page
   expect tab.bounding_box(target) == before
 }
 
-test "stepping through the working doesn't move the page to the grid" {
-  tab = open_tab("/")
-  tab.hover(css("#offsets h2"))
-  tab.hover("Longer")
-  before = tab.bounding_box("Longer").y
-  tab.click("Longer")
-  expect tab.bounding_box("Longer").y == before
-}
-
 test "on a phone, the first tap on a bond's box works it, however far the grid is scrolled" {
   set_time_limit(120s)
   tab = open_on_phone()
@@ -105,7 +96,7 @@ table Entry | target: Text                  | typed: Str {
   setting   | "Smallest trade"              | "1m"
 }
 
-table Press   | target: Text {
+table Target  | target: Text {
   amount      | cell(:payments, 2, "Amount")
   face_value  | cell(:holdings, 2, "Face value")
   hedge_box   | "Hedge with the 6% 15 Jan 2028"
@@ -113,7 +104,7 @@ table Press   | target: Text {
   book_button | book
 }
 
-fn Press.has_acted(self, sheet: Sheet) -> Bool {
+fn Target.has_acted(self, sheet: Sheet) -> Bool {
   match self {
     :amount => sheet.payments[1].amount == Amount.read("7")
     :face_value => sheet.holdings[1].face_value == Amount.read("7")
@@ -123,7 +114,7 @@ fn Press.has_acted(self, sheet: Sheet) -> Bool {
   }
 }
 
-fn press(tab: BrowserTab, target: Str, is_by_touch: Bool) {
+fn click_or_tap(tab: BrowserTab, target: Str, is_by_touch: Bool) {
   if is_by_touch { tab.tap(target) } else { click_slowly(tab, target) }
 }
 
@@ -139,17 +130,17 @@ test "whatever entry is open, a click or a tap acts on what was pressed" {
   tab.resize(width, height)
   entry = Entry.all[each(0..4)]
 
-  for pressed in Press.all {
-    press(tab, entry.target, is_by_touch)
+  for pressed in Target.all {
+    click_or_tap(tab, entry.target, is_by_touch)
     if is_by_touch or entry is :setting { tab.press("ctrl+a") }
     key_in(tab, entry.typed)
-    press(tab, pressed.target, is_by_touch)
+    click_or_tap(tab, pressed.target, is_by_touch)
     if pressed is :amount | :face_value {
       if is_by_touch { tab.press("ctrl+a") }
       key_in(tab, "7\n")
     }
 
-    expect Press.all.filter(other => other.has_acted(saved_sheet(tab))) == [pressed]
+    expect Target.all.filter(other => other.has_acted(saved_sheet(tab))) == [pressed]
     tab.store(:local, "worksheet", json.encode(sheet))
     tab.reload()
   }
