@@ -13,7 +13,8 @@ import ../rules/quotes
 import ../rules/schedule { Day }
 import ../rules/sheet { BondRow, Sheet }
 import ../worksheet
-import ./entry_grid { EntryGrid, Paste, RemoveButton, column, worked_column }
+import ./entry_grid { EntryGrid, RemoveButton, column, worked_column }
+import ./grid_pastes { Paste }
 
 // A row as the grid has it. What's worked out is text, so that it's copied as it's shown.
 data Line {

@@ -4,10 +4,11 @@ import fields
 import icons { Icon }
 import extra/data_table { Column, Width }
 import extra/data_table/cells { Cell }
-import extra/data_table/clipboard_text
 import extra/data_table/grid
-import ./grid_dates { entry_for_grid, paste_for_grid }
-import ./grid_news { grid_news }
+import ./grid_dates { entry_for_grid }
+import ./grid_news { GridNews }
+import ./grid_pastes { Paste, grid_pastes }
+import ./lost_entry { lost_entry }
 import ./more_rows { MoreRows }
 
 // Rows stay in the order that they were typed, so that none moves from under the cursor.
@@ -26,9 +27,6 @@ pub fn worked_column(field: Str, label: Str, width: Width, numeric: Bool = true)
   Column { ..column(field, label, width, numeric: numeric), cell_class: "worked" }
 }
 
-// The grid's owner has to add the rows that a paste lacks, and then hand its text to the cursor.
-pub data Paste { text: Text, missing_rows: Int }
-
 // The columns from `first_entry` to `last_entry` are the ones that are typed in. The table has to
 // end with a blank row.
 pub view EntryGrid<T: fields.Fields + Owned + Copy + Equal>(
@@ -46,40 +44,13 @@ pub view EntryGrid<T: fields.Fields + Owned + Copy + Equal>(
   // Where Down or Up is taking the cursor.
   var landing: Cell? = none
 
-  live news = grid_news(table, cursor)
-
-  // An entry that was refused stays open. If its row is then sorted, removed or changed from
-  // elsewhere, keeping the entry would write the old row over whatever is now in its place.
-  task drop_stale_entry {
-    restart on table.records
-
-    if cursor.editing is some(editing) and not table.records.has(editing.record) {
-      @news.drop_entry()
-    }
-  }
+  live pastes = grid_pastes(table, cursor, on.paste: on.paste(value))
+  live losses = lost_entry(table, cursor)
 
   // She may have begun to type with the button still down, and a drag would throw the entry away.
   fn note_typed(text: Str) {
     cursor.end_drag()
-    @news.note_typed(text)
-  }
-
-  // This hears every paste on its way down the page, so that the grid never gets one as it came.
-  fn take_paste(event: ClipboardEvent, own: HTMLElement) {
-    focused = document.active_element else return
-    if not own.contains(focused) or focused.id == "{cursor.editor_id}" { return }
-    block = cursor.block else return
-    pasted = event.clipboard_data?.get_data("text/plain") else return
-    if pasted.is_empty() { return }
-    event.prevent_default()
-    event.stop_propagation()
-
-    on.paste(Paste {
-      text: paste_for_grid<T>(pasted, table.visible_columns, block),
-      missing_rows: max(0, block.top + clipboard_text.read(pasted).size - cursor.lines.size),
-    })
-
-    @news.explain_paste(pasted)
+    @losses.note_typed(text)
   }
 
   // The entry is kept as Enter keeps it.
@@ -117,10 +88,10 @@ pub view EntryGrid<T: fields.Fields + Owned + Copy + Equal>(
 
   <div
     class="entry-grid"
-    on.mount={window.on_paste(event => take_paste(event, element), capture: true)}
+    on.mount={window.on_paste(event => @pastes.hear(event, element), capture: true)}
     role="presentation"
     on.pointerdown={@is_touch = event.touch}
-    on.click={if @is_touch and cursor.editing is none { @news.begin_entry() }}
+    on.click={if @is_touch and cursor.editing is none { @losses.begin_next_entry() }}
     // The grid ends a drag on pointerup, but a tap begins one after that, with its mousedown. The
     // next touch would carry on that drag, and throw away the entry.
     on.mouseup={cursor.end_drag()}
@@ -137,7 +108,7 @@ pub view EntryGrid<T: fields.Fields + Owned + Copy + Equal>(
         }
       </grid.Grid>
     </MoreRows>
-    <p class="grid-news reworded" role="status">{@news.shown}</p>
+    <GridNews cursor={cursor} paste_refusal={@pastes.refusal} loss={@losses.notice}/>
   </div>
 }
 

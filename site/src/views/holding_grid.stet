@@ -9,7 +9,8 @@ import ../rules/holdings
 import ../rules/schedule { Day }
 import ../rules/sheet { HoldingRow }
 import ../worksheet
-import ./entry_grid { EntryGrid, Paste, RemoveButton, column, worked_column }
+import ./entry_grid { EntryGrid, RemoveButton, column, worked_column }
+import ./grid_pastes { Paste }
 
 data Line {
   position: Size,

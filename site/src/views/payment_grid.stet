@@ -10,7 +10,8 @@ import ../rules/payments
 import ../rules/schedule { Day }
 import ../rules/sheet { PaymentRow }
 import ../worksheet
-import ./entry_grid { EntryGrid, Paste, RemoveButton, column, worked_column }
+import ./entry_grid { EntryGrid, RemoveButton, column, worked_column }
+import ./grid_pastes { Paste }
 
 data Line {
   position: Size,
