@@ -3,11 +3,12 @@ import browser
 import fields
 import icons { Icon }
 import extra/data_table { Column, Width }
-import extra/data_table/cells { Cell }
 import extra/data_table/grid
 import ./grid_dates { entry_for_grid }
+import ./grid_keys { grid_keys }
 import ./grid_news { GridNews }
 import ./grid_pastes { Paste, grid_pastes }
+import ./grid_touch { Tappable }
 import ./lost_entry { lost_entry }
 import ./more_rows { MoreRows }
 
@@ -38,63 +39,21 @@ pub view EntryGrid<T: fields.Fields + Owned + Copy + Equal>(
   on.paste: Paste,
   cell: view(T, Text),
 ) {
-  // A phone has no keys to begin an edit with, so there a tap does it.
-  var is_touch = false
-
-  // Where Down or Up is taking the cursor.
-  var landing: Cell? = none
-
+  live keys = grid_keys(cursor, first_entry, last_entry)
   live pastes = grid_pastes(table, cursor, on.paste: on.paste(value))
   live losses = lost_entry(table, cursor)
 
-  // She may have begun to type with the button still down, and a drag would throw the entry away.
+  // Typing may have begun with the button still down, and a drag would throw the entry away.
   fn note_typed(text: Str) {
     cursor.end_drag()
     @losses.note_typed(text)
   }
 
-  // The entry is kept as Enter keeps it.
-  fn keep_and_move(event: KeyEvent, lines_down: Int) {
-    from = cursor.cell else return
-    cursor.press_in_editor(KeyEvent { key: "Enter", handle: event.handle })
-    if cursor.editing is none {
-      @landing = Cell { ..from, line: max(0, from.line + lines_down) }
-    }
-  }
-
-  // An entry in the blank row adds another, which the handler that kept it can't yet see.
-  task land {
-    run while @landing is not none
-
-    target = @landing else return
-    cursor.go_to(Cell { ..target, line: target.line.clamp(0, cursor.lines.size - 1) })
-    @landing = none
-  }
-
-  // After an entry, Tab off the last typed column, or Enter into the blank row, starts a new line.
-  fn press_in_editor(event: KeyEvent) {
-    if event.key == "ArrowDown" { return keep_and_move(event, 1) }
-    if event.key == "ArrowUp" { return keep_and_move(event, -1) }
-    cursor.press_in_editor(event)
-    at = cursor.cell else return
-    if event.shift or cursor.editing is not none { return }
-    is_on_last_line = at.line + 1 == cursor.lines.size
-    if event.key == "Tab" and at.column > last_entry and not is_on_last_line {
-      cursor.go_to(Cell { line: at.line + 1, column: first_entry })
-    } else if event.key == "Enter" and at.column == last_entry and is_on_last_line {
-      cursor.go_to(Cell { line: at.line, column: first_entry })
-    }
-  }
-
-  <div
+  <Tappable
+    cursor={cursor}
     class="entry-grid"
     on.mount={window.on_paste(event => @pastes.hear(event, element), capture: true)}
-    role="presentation"
-    on.pointerdown={@is_touch = event.touch}
-    on.click={if @is_touch and cursor.editing is none { @losses.begin_next_entry() }}
-    // The grid ends a drag on pointerup, but a tap begins one after that, with its mousedown. The
-    // next touch would carry on that drag, and throw away the entry.
-    on.mouseup={cursor.end_drag()}
+    on.tap={@losses.begin_next_entry()}
   >
     <MoreRows count={table.records.size - 1}>
       <grid.Grid table={table} cursor={cursor} label={label} cell={cell} class="scroller">
@@ -103,13 +62,13 @@ pub view EntryGrid<T: fields.Fields + Owned + Copy + Equal>(
             cursor={cursor}
             editing={editing}
             on.type={note_typed(value)}
-            on.keydown={press_in_editor(event)}
+            on.keydown={@keys.press(event)}
           />
         }
       </grid.Grid>
     </MoreRows>
     <GridNews cursor={cursor} paste_refusal={@pastes.refusal} loss={@losses.notice}/>
-  </div>
+  </Tappable>
 }
 
 // The field shows the text as it's typed, and the cursor has it as it's to be read.

@@ -1,6 +1,7 @@
 import test_tabs
 import ../desk {
-  Table, amount_reason, cell, desk_sheet, news, open_sheet, price_reason, put, saved_sheet,
+  Table, amount_reason, cell, desk_sheet, key_in, news, open_sheet, price_reason, put, saved_sheet,
+  three_of_each,
 }
 import ./column_texts { columns_of }
 
@@ -56,4 +57,15 @@ test "a spreadsheet's long decimals are rounded, typed or pasted, and then judge
 
   put(tab, :payments, "Amount", "0,250m", is_typed)
   expect news(tab, :payments).ends_with(amount_reason)
+}
+
+test "an entry that's begun before the button is up outlasts the mouse moving on" {
+  tab = open_sheet(three_of_each())
+  tab.point_at(cell(:bonds, 1, "Price"), 20.0, 16.0)
+  tab.pointer_down()
+  key_in(tab, "9")
+  tab.point_at(cell(:bonds, 3, "Price"), 20.0, 16.0)
+  tab.pointer_up()
+  key_in(tab, "7\n")
+  expect desk.column(tab, :bonds, "Price")[..3] == ["97.0000", "101.8500", "99.5156"]
 }

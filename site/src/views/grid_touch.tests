@@ -27,14 +27,3 @@ test "a finger that scrolls a grid leaves its entry open" {
   key_in(tab, ".5\n")
   expect column(tab, :bonds, "Price")[..3] == ["97.5000", "101.8500", "99.5156"]
 }
-
-test "an entry that's begun before the button is up outlasts the mouse moving on" {
-  tab = open_sheet(three_of_each())
-  tab.point_at(cell(:bonds, 1, "Price"), 20.0, 16.0)
-  tab.pointer_down()
-  key_in(tab, "9")
-  tab.point_at(cell(:bonds, 3, "Price"), 20.0, 16.0)
-  tab.pointer_up()
-  key_in(tab, "7\n")
-  expect column(tab, :bonds, "Price")[..3] == ["97.0000", "101.8500", "99.5156"]
-}
