@@ -1,22 +1,18 @@
 // The grid in which bonds are quoted, with what the curve makes of each beside it.
 import browser
 import fields
-import extra/data_table
 import extra/data_table/cells
-import extra/data_table/grid
 import ../figures
 import ../remarks
-import ../rules/curve { Curve }
 import ../rules/entries { Coupon, Price }
-import ../rules/kinks { Doubt }
 import ../rules/quotes
 import ../rules/schedule { Day }
-import ../rules/sheet { BondRow, Sheet }
+import ../rules/sheet { BondRow }
 import ../worksheet
-import ./entry_grid { EntryGrid, RemoveButton, column, worked_column }
-import ./grid_pastes { Paste }
+import ./entry_grid { EntryGrid }
+import ./grid_columns { remove_column, tick_column, typed_column, worked_column }
+import ./grid_state { GridLine, grid_state }
 
-// A row as the grid has it. What's worked out is text, so that it's copied as it's shown.
 data Line {
   position: Size,
   is_included: Bool,
@@ -32,6 +28,10 @@ data Line {
 
 Line is fields.Fields
 
+Line is GridLine {
+  fn row_position(self) -> Size { @position }
+}
+
 fn Line.row(self) -> BondRow {
   BondRow {
     is_included: @is_included,
@@ -42,7 +42,8 @@ fn Line.row(self) -> BondRow {
   }
 }
 
-fn line_at(sheet: Sheet, curve: Curve, doubts: [Doubt], position: Size) -> Line {
+fn line_at(position: Size) -> Line {
+  (sheet, curve, doubts) = (worksheet.sheet, worksheet.curve, worksheet.doubts)
   row = sheet.bonds.get(position) else BondRow {}
   (maturity, coupon, price) = (row.maturity, row.coupon, row.price)
   var line = Line {
@@ -75,41 +76,29 @@ table tone(status: Str) -> Literal {
   else           => "muted"
 }
 
-const use_column = 0
-const maturity_column = 1
-const price_column = 3
-const hedge_column = 8
-const remove_column = 9
-
 live columns = [
-  column("is_included", "Use", 48),
-  column("maturity", "Maturity", 112),
-  column("coupon", "Coupon", 72, numeric: true),
-  column("price", "Price", 88, numeric: true),
+  tick_column("is_included", "Use", 48),
+  typed_column("maturity", "Maturity", 112),
+  typed_column("coupon", "Coupon", 72, numeric: true),
+  typed_column("price", "Price", 88, numeric: true),
   worked_column("discount", "Discount", 88),
   worked_column("forward", "Forward", 80),
   worked_column("repriced", "Repriced", 88),
   worked_column("status", "Status", 104, numeric: false),
-  column("is_marked", "Hedge", 60),
-  data_table.actions_column("Remove", width: 48),
+  tick_column("is_marked", "Hedge", 60),
+  remove_column(),
 ]
 
-var spare_rows = 1
-
-live lines = List.filled_by(worksheet.sheet.bonds.size + @spare_rows, position => {
-  line_at(worksheet.sheet, worksheet.curve, worksheet.doubts, position)
-})
-
-live table = data_table.table(@lines, line => "{line.position}", @columns, is_paged: false)
-
-live cursor = grid.cursor(
-  @table,
-  can_edit: (_, field) => field is "maturity" | "coupon" | "price",
-  on.edit: worksheet.put_bonds(value.map(change => (change.after.position, change.after.row()))),
-  on.open: press_control(value),
+live state = grid_state(
+  @columns,
+  worksheet.sheet.bonds.size,
+  line_at,
+  on.edit: worksheet.put_bonds(value.map(line => (line.position, line.row()))),
+  on.tick: toggle(value.0, value.1),
+  on.remove: worksheet.remove_bond(value),
 )
 
-pub live selected_row: Int = @cursor.cell?.line else 0
+pub live selected_row: Int = @state.cursor.cell?.line else 0
 
 // Moves the cursor to a bond from elsewhere on the page, which stays where it is.
 pub fn select(position: Int) {
@@ -128,31 +117,22 @@ action scroll_back(page_top: F64) {
 
 fn go_to_price(position: Int) {
   line = Size.of(position) else return
-  @cursor.go_to(cells.Cell { line, column: price_column })
+  @state.cursor.go_to(cells.Cell { line, column: @state.column_of("price") })
 }
 
 pub fn focus_on(position: Int) {
   go_to_price(position)
-  Window.focus("{@cursor.id}")
+  Window.focus("{@state.cursor.id}")
 }
 
 pub fn focus_on_first_cell() {
-  @cursor.go_to(cells.Cell { line: 0, column: maturity_column })
-  Window.focus("{@cursor.id}")
+  @state.cursor.go_to(cells.Cell { line: 0, column: @state.first_typed })
+  Window.focus("{@state.cursor.id}")
 }
 
-// The checkboxes and the button aren't stops for the Tab key, so Enter on their cells works them.
-fn press_control(line: Line) {
-  column = @cursor.cell?.column else return
-  if column == use_column { worksheet.set_included(line.position, not line.is_included) }
-  if column == hedge_column { worksheet.set_marked(line.position, not line.is_marked) }
-  if column == remove_column { worksheet.remove_bond(line.position) }
-}
-
-fn paste_with_room(paste: Paste) {
-  @spare_rows += paste.missing_rows
-  @cursor.paste(TextEvent { text: paste.text })
-  @spare_rows = 1
+fn toggle(line: Line, field: Str) {
+  if field == "is_included" { worksheet.set_included(line.position, not line.is_included) }
+  if field == "is_marked" { worksheet.set_marked(line.position, not line.is_marked) }
 }
 
 pub view BondGrid() {
@@ -160,20 +140,16 @@ pub view BondGrid() {
   task open_on_sharpest_kink { select(worksheet.doubts.first()?.bond_id else 0) }
 
   <EntryGrid
-    table={@table}
-    cursor={@cursor}
+    state={@state}
     label="Bond quotes"
-    first_entry={maturity_column}
-    last_entry={price_column}
-    on.paste={paste_with_room(value)}
+    prompt="Add a bond"
+    name_of={line => "the {figures.bond_name(line.row())}"}
   >
     view cell(line, field) { <Cell line={line} field={field}/> }
   </EntryGrid>
 }
 
 view Cell(line: Line, field: Str) {
-  is_spare = line.position >= worksheet.sheet.bonds.size
-
   match field {
     "is_included" => if not line.row().is_blank() {
       <Tick
@@ -182,11 +158,7 @@ view Cell(line: Line, field: Str) {
         on.tick={worksheet.set_included(line.position, value)}
       />
     }
-    "maturity" => if line.maturity is some(maturity) {
-      "{figures.date(maturity)}"
-    } else if is_spare {
-      <span class="prompt">"Add a bond"</span>
-    }
+    "maturity" => if line.maturity is some(maturity) { "{figures.date(maturity)}" }
     "coupon" => if line.coupon is some(coupon) { "{figures.rate(F64(coupon.percent) / 100.0)}" }
     "price" => if line.price is some(price) { "{figures.price(F64(price.points))}" }
     "discount" => "{line.discount}"
@@ -202,12 +174,7 @@ view Cell(line: Line, field: Str) {
         on.tick={worksheet.set_marked(line.position, value)}
       />
     }
-    else => if not is_spare {
-      <RemoveButton
-        label="Remove the {figures.bond_name(line.row())}"
-        on.remove={worksheet.remove_bond(line.position)}
-      />
-    }
+    else => {}
   }
 }
 

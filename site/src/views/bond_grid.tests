@@ -1,6 +1,6 @@
 import test_tabs { css }
 import ../desk {
-  cell, desk_sheet, empty_sheet, enter, key_in, open_sheet, paste_at, rows, sheet_in_lots,
+  cell, column, desk_sheet, empty_sheet, enter, key_in, open_sheet, paste_at, rows, sheet_in_lots,
 }
 
 with test_tabs
@@ -29,14 +29,14 @@ test "bonds are typed one after another without the mouse, in any order, and are
     "Add a bond",
   ]
   tab.click("Sort by maturity")
-  expect desk.column(tab, :bonds, "Maturity")
+  expect column(tab, :bonds, "Maturity")
     == ["15 Jul 2027", "15 Jan 2028", "15 Feb 2056", "Add a bond"]
 }
 
 test "Enter goes down the prices, so that a column of them can be retyped" {
   tab = open_sheet(desk_sheet())
   enter(tab, cell(:bonds, 1, "Price"), "98.1\n101.9")
-  expect desk.column(tab, :bonds, "Price")[..3] == ["98.1000", "101.9000", "99.5156"]
+  expect column(tab, :bonds, "Price")[..3] == ["98.1000", "101.9000", "99.5156"]
 }
 
 test "an entry that can't be read is explained, and Escape puts back what was there" {
@@ -61,7 +61,7 @@ test "a paste from a spreadsheet adds the rows that it needs, unless a cell is w
   paste_at(tab, :bonds, 1, "Maturity", "2027-07-15\t0\t98\r\n2028-01-15\t6\toops\r\n")
   expect rows(tab, :bonds) == ["Add a bond"]
   paste_at(tab, :bonds, 1, "Maturity", "2027-07-15\t0\t98\r\n2028-01-15\t6%\t101.85\r\n")
-  expect desk.column(tab, :bonds, "Discount") == ["0.980000", "0.960291", ""]
+  expect column(tab, :bonds, "Discount") == ["0.980000", "0.960291", ""]
 }
 
 test "a bond that's unticked leaves the curve, which then prices it differently" {
@@ -87,13 +87,13 @@ test "a bond that's entered where an unticked one was cleared is in the curve" {
 test "a bond that the curve can't use says why" {
   tab = open_sheet(desk_sheet())
   paste_at(tab, :bonds, 6, "Maturity", "2028-01-15\t0\t96\n2040-01-15\t9\t9.5\n2027-01-15\t2\t100")
-  expect desk.column(tab, :bonds, "Status")[5..8] == ["Same date", "No rate fits", "Matured"]
+  expect column(tab, :bonds, "Status")[5..8] == ["Same date", "No rate fits", "Matured"]
 }
 
 test "a double click on a row's button removes just that row" {
   tab = open_sheet(desk_sheet())
   tab.double_click("Remove the 6% 15 Jan 2028")
-  expect desk.column(tab, :bonds, "Coupon") == ["0.000%", "4.000%", "4.500%", "3.000%", ""]
+  expect column(tab, :bonds, "Coupon") == ["0.000%", "4.000%", "4.500%", "3.000%", ""]
 }
 
 test "Enter on a Remove cell removes its bond, and on the blank row's changes nothing" {
@@ -102,8 +102,8 @@ test "Enter on a Remove cell removes its bond, and on the blank row's changes no
   tab.click(cell(:bonds, 2, "Status"))
   for key in ["right", "right", "enter"] { tab.press(key) }
   after = rows(tab, :bonds)
-  expect desk.column(tab, :bonds, "Coupon") == ["0.000%", "4.000%", ""]
-  expect desk.column(tab, :bonds, "Discount") == ["0.980000", "0.896849", ""]
+  expect column(tab, :bonds, "Coupon") == ["0.000%", "4.000%", ""]
+  expect column(tab, :bonds, "Discount") == ["0.980000", "0.896849", ""]
 
   tab.press("ctrl+z")
   expect rows(tab, :bonds) == before

@@ -2,64 +2,57 @@
 import browser
 import fields
 import icons { Icon }
-import extra/data_table { Column, Width }
 import extra/data_table/grid
 import ./grid_dates { entry_for_grid }
 import ./grid_keys { grid_keys }
 import ./grid_news { GridNews }
-import ./grid_pastes { Paste, grid_pastes }
+import ./grid_pastes { grid_pastes }
+import ./grid_state { GridLine, grid_state }
 import ./grid_touch { Tappable }
 import ./lost_entry { lost_entry }
 import ./more_rows { MoreRows }
 
-// Rows stay in the order that they were typed, so that none moves from under the cursor.
-pub fn column(field: Str, label: Str, width: Width, numeric: Bool = false) -> Column {
-  data_table.column(
-    field,
-    label,
-    sortable: false,
-    width: width,
-    numeric: numeric,
-    cell_class: "typed",
-  )
-}
-
-pub fn worked_column(field: Str, label: Str, width: Width, numeric: Bool = true) -> Column {
-  Column { ..column(field, label, width, numeric: numeric), cell_class: "worked" }
-}
-
-// The columns from `first_entry` to `last_entry` are the ones that are typed in. The table has to
-// end with a blank row.
-pub view EntryGrid<T: fields.Fields + Owned + Copy + Equal>(
-  table: data_table.table<T>,
-  cursor: grid.cursor<T>,
+// `cell` draws every cell but two: the blank row's `prompt`, and each row's Remove button, which
+// calls that row by `name_of`.
+pub view EntryGrid<T: GridLine + fields.Fields + Owned + Copy + Equal>(
+  state: grid_state<T>,
   label: Str,
-  first_entry: Size,
-  last_entry: Size,
-  on.paste: Paste,
+  prompt: Str,
+  name_of: fn(T) -> Text,
   cell: view(T, Text),
 ) {
-  live keys = grid_keys(cursor, first_entry, last_entry)
-  live pastes = grid_pastes(table, cursor, on.paste: on.paste(value))
-  live losses = lost_entry(table, cursor)
+  live keys = grid_keys(state.cursor, state.first_typed, state.last_typed)
+  live pastes = grid_pastes(state.table, state.cursor, on.paste: state.paste_with_room(value))
+  live losses = lost_entry(state.table, state.cursor)
 
   // Typing may have begun with the button still down, and a drag would throw the entry away.
   fn note_typed(text: Str) {
-    cursor.end_drag()
+    state.cursor.end_drag()
     @losses.note_typed(text)
   }
 
   <Tappable
-    cursor={cursor}
+    cursor={state.cursor}
     class="entry-grid"
     on.mount={window.on_paste(event => @pastes.hear(event, element), capture: true)}
     on.tap={@losses.begin_next_entry()}
   >
-    <MoreRows count={table.records.size - 1}>
-      <grid.Grid table={table} cursor={cursor} label={label} cell={cell} class="scroller">
+    <MoreRows count={state.lines.size - 1}>
+      <grid.Grid table={state.table} cursor={state.cursor} label={label} class="scroller">
+        view cell(line, field) {
+          if state.kind_of(field) is :remove {
+            if not state.is_spare(line) {
+              <RemoveButton label="Remove {name_of(line)}" on.remove={state.remove(line)}/>
+            }
+          } else if state.is_spare(line) and state.column_of(field) == state.first_typed {
+            <span class="prompt">{prompt}</span>
+          } else {
+            cell(line, field)
+          }
+        }
         view editor(editing) {
           <Editor
-            cursor={cursor}
+            cursor={state.cursor}
             editing={editing}
             on.type={note_typed(value)}
             on.keydown={@keys.press(event)}
@@ -67,7 +60,7 @@ pub view EntryGrid<T: fields.Fields + Owned + Copy + Equal>(
         }
       </grid.Grid>
     </MoreRows>
-    <GridNews cursor={cursor} paste_refusal={@pastes.refusal} loss={@losses.notice}/>
+    <GridNews cursor={state.cursor} paste_refusal={@pastes.refusal} loss={@losses.notice}/>
   </Tappable>
 }
 
@@ -99,7 +92,7 @@ view Editor<T: fields.Fields + Owned + Copy>(
 }
 
 // The next row slides under the pointer, so the second click of a double click mustn't remove it.
-pub view RemoveButton(label: Str, on.remove) {
+view RemoveButton(label: Str, on.remove) {
   <button
     class="ghost icon small remove"
     tabindex="-1"

@@ -1,7 +1,7 @@
 import test_tabs
 import ../desk {
-  Table, amount_reason, cell, desk_sheet, key_in, news, open_sheet, price_reason, put, saved_sheet,
-  three_of_each,
+  Table, amount_reason, cell, column, desk_sheet, key_in, news, open_sheet, price_reason, put,
+  saved_sheet, three_of_each,
 }
 import ./column_texts { columns_of }
 
@@ -67,5 +67,5 @@ test "an entry that's begun before the button is up outlasts the mouse moving on
   tab.point_at(cell(:bonds, 3, "Price"), 20.0, 16.0)
   tab.pointer_up()
   key_in(tab, "7\n")
-  expect desk.column(tab, :bonds, "Price")[..3] == ["97.0000", "101.8500", "99.5156"]
+  expect column(tab, :bonds, "Price")[..3] == ["97.0000", "101.8500", "99.5156"]
 }

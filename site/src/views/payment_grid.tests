@@ -1,5 +1,5 @@
 import test_tabs { css }
-import ../desk { cell, desk_sheet, empty_sheet, enter, key_in, open_sheet, paste_at, rows }
+import ../desk { cell, column, desk_sheet, empty_sheet, enter, key_in, open_sheet, paste_at, rows }
 
 with test_tabs
 
@@ -14,16 +14,16 @@ test "each payment shows its value and the quote that drives it" {
   expect tab.count(css(".footnote")) == 1
 
   tab.click("Remove payment 3")
-  expect desk.column(tab, :payments, "Payment") == ["Loan", "Buyback", "Add a payment"]
+  expect column(tab, :payments, "Payment") == ["Loan", "Buyback", "Add a payment"]
   expect tab.count(css(".footnote")) == 0
 }
 
 test "a payment's value follows its driver's quote, and not a longer bond's" {
   tab = open_sheet(desk_sheet())
   enter(tab, cell(:bonds, 5, "Price"), "80")
-  expect desk.column(tab, :payments, "Worth today")[..2] == ["989,100.00", "−2,066,562.30"]
+  expect column(tab, :payments, "Worth today")[..2] == ["989,100.00", "−2,066,562.30"]
   enter(tab, cell(:bonds, 2, "Price"), "102.85")
-  expect desk.column(tab, :payments, "Worth today")[0] == "999,100.00"
+  expect column(tab, :payments, "Worth today")[0] == "999,100.00"
 }
 
 test "payments are typed or pasted, with or without a name" {
@@ -60,5 +60,5 @@ test "Enter removes a payment from its button's cell, and from no other" {
   expect rows(tab, :payments).size == 4
   tab.press("right")
   tab.press("enter")
-  expect desk.column(tab, :payments, "Payment") == ["Loan", "Lease", "Add a payment"]
+  expect column(tab, :payments, "Payment") == ["Loan", "Lease", "Add a payment"]
 }
