@@ -12,6 +12,7 @@ import ./rules/payments
 import ./rules/quotes
 import ./rules/risk { Risk }
 import ./rules/sheet { Sheet }
+import ./valuation { Valuation }
 
 type Rows = List<List<Text>>
 
@@ -60,14 +61,8 @@ fn bond_rows(sheet: Sheet, curve: Curve) -> Rows {
 fn payment_rows(sheet: Sheet, curve: Curve) -> Rows {
   var rows: Rows = [["Payment", "Date", "Amount", "Worth today", "Note"]]
   for row in sheet.payments {
-    outlook = payments.outlook_of(row, sheet.settlement, curve)
-    var worth = "", note: Text = remarks.why_no_value(outlook)
-    if outlook is :due(flow) {
-      worth = plain(payments.worth(curve, [flow]), 2)
-      if payments.is_past_the_curve(curve, flow) { note = remarks.after_last_bond }
-    }
-
-    rows.push([row.label, cell(row.date), cell(row.amount), worth, note])
+    valued = valuation.of_payment(payments.outlook_of(row, sheet.settlement, curve), curve)
+    rows.push([row.label, cell(row.date), cell(row.amount), worth_cell(valued), valued.note])
   }
 
   rows
@@ -91,14 +86,15 @@ fn offset_rows(sheet: Sheet, curve: Curve) -> Rows {
 fn holding_rows(sheet: Sheet, curve: Curve) -> Rows {
   var rows: Rows = [["Holding's maturity", "Coupon %", "Face value", "Worth today", "Note"]]
   for row in sheet.holdings {
-    outlook = holdings.outlook_of(row, sheet, curve)
-    worth = if outlook is :counted(held) { plain(holdings.worth(curve, [held]), 2) } else { "" }
-    note = remarks.holding_note(outlook, curve)
-    rows.push([cell(row.maturity), cell(row.coupon), cell(row.face_value), worth, note])
+    valued = valuation.of_holding(holdings.outlook_of(row, sheet, curve), curve)
+    (maturity, coupon) = (cell(row.maturity), cell(row.coupon))
+    rows.push([maturity, coupon, cell(row.face_value), worth_cell(valued), valued.note])
   }
 
   rows
 }
+
+fn worth_cell(valued: Valuation) -> Text { valued.worth.map(worth => plain(worth, 2)) else "" }
 
 fn cell<T: Shown>(value: T?) -> Text {
   if value is some(held) { "{held}" } else { "" }

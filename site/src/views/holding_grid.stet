@@ -1,11 +1,11 @@
 // The grid of the bonds that the desk holds, with the value of each.
 import fields
 import ../figures
-import ../remarks
 import ../rules/entries { Amount, Coupon }
 import ../rules/holdings
 import ../rules/schedule { Day }
 import ../rules/sheet { HoldingRow }
+import ../valuation
 import ../worksheet
 import ./entry_grid { EntryGrid }
 import ./grid_columns { remove_column, typed_column, worked_column }
@@ -16,9 +16,9 @@ data Line {
   maturity: Day?,
   coupon: Coupon?,
   face_value: Amount?,
-  worth: Text = "",
-  note: Text = "",
-  is_past_the_curve: Bool = false,
+  worth: Text,
+  note: Text,
+  is_starred: Bool,
 }
 
 Line is fields.Fields
@@ -34,15 +34,16 @@ fn Line.row(self) -> HoldingRow {
 fn line_at(position: Size) -> Line {
   row = worksheet.sheet.holdings.get(position) else HoldingRow {}
   outlook = holdings.outlook_of(row, worksheet.sheet, worksheet.curve)
-  (maturity, coupon, face_value) = (row.maturity, row.coupon, row.face_value)
-  var line = Line { position, maturity, coupon, face_value }
-  line.note = remarks.holding_note(outlook, worksheet.curve)
-  if outlook is :counted(held) {
-    line.worth = figures.money(holdings.worth(worksheet.curve, [held]))
-    line.is_past_the_curve = held.is_past_the_curve(worksheet.curve)
+  valued = valuation.of_holding(outlook, worksheet.curve)
+  Line {
+    position,
+    maturity: row.maturity,
+    coupon: row.coupon,
+    face_value: row.face_value,
+    worth: valued.worth.map(figures.money) else "",
+    note: valued.note,
+    is_starred: valued.is_starred,
   }
-
-  line
 }
 
 live columns = [
@@ -71,8 +72,8 @@ pub view HoldingGrid() {
   >
     view cell(line, field) { <Cell line={line} field={field}/> }
   </EntryGrid>
-  if @state.lines.any(line => line.is_past_the_curve) {
-    <p class="footnote">{remarks.star_footnote}</p>
+  if @state.lines.any(line => line.is_starred) {
+    <p class="footnote">{valuation.star_footnote}</p>
   }
 }
 
@@ -81,7 +82,7 @@ view Cell(line: Line, field: Str) {
     "maturity" => if line.maturity is some(maturity) { "{figures.date(maturity)}" }
     "coupon" => if line.coupon is some(coupon) { "{figures.rate(F64(coupon.percent) / 100.0)}" }
     "face_value" => if line.face_value is some(amount) { "{figures.money(F64(amount.money))}" }
-    "worth" => "{if line.is_past_the_curve { "*" } else { "" }}{line.worth}"
+    "worth" => "{valuation.with_star(line.worth, line.is_starred)}"
     "note" => <span class="muted">{line.note}</span>
     else => {}
   }

@@ -1,12 +1,12 @@
 // The grid of the desk's expected payments, with the value of each and the quote that drives it.
 import fields
 import ../figures
-import ../remarks
 import ../rules/bond { Flow }
 import ../rules/entries { Amount }
 import ../rules/payments
 import ../rules/schedule { Day }
 import ../rules/sheet { PaymentRow }
+import ../valuation
 import ../worksheet
 import ./entry_grid { EntryGrid }
 import ./grid_columns { remove_column, typed_column, worked_column }
@@ -17,9 +17,9 @@ data Line {
   label: Text,
   date: Day?,
   amount: Amount?,
-  worth: Text = "",
-  driver: Text = "",
-  is_past_the_curve: Bool = false,
+  worth: Text,
+  driver: Text,
+  is_starred: Bool,
 }
 
 Line is fields.Fields
@@ -33,15 +33,20 @@ fn Line.row(self) -> PaymentRow { PaymentRow { label: @label, date: @date, amoun
 fn line_at(position: Size) -> Line {
   row = worksheet.sheet.payments.get(position) else PaymentRow {}
   outlook = payments.outlook_of(row, worksheet.sheet.settlement, worksheet.curve)
-  var line = Line { position, label: row.label, date: row.date, amount: row.amount }
-  line.driver = remarks.why_no_value(outlook)
-  if outlook is :due(flow) {
-    line.worth = figures.money(payments.worth(worksheet.curve, [flow]))
-    line.driver = worksheet.driver_name(flow) else "No quote"
-    line.is_past_the_curve = payments.is_past_the_curve(worksheet.curve, flow)
+  valued = valuation.of_payment(outlook, worksheet.curve)
+  Line {
+    position,
+    label: row.label,
+    date: row.date,
+    amount: row.amount,
+    worth: valued.worth.map(figures.money) else "",
+    driver: if outlook is :due(flow) {
+      worksheet.driver_name(flow) else "No quote"
+    } else {
+      valued.note
+    },
+    is_starred: valued.is_starred,
   }
-
-  line
 }
 
 live columns = [
@@ -78,8 +83,8 @@ pub view PaymentGrid() {
   >
     view cell(line, field) { <Cell line={line} field={field}/> }
   </EntryGrid>
-  if @state.lines.any(line => line.is_past_the_curve) {
-    <p class="footnote">{remarks.star_footnote}</p>
+  if @state.lines.any(line => line.is_starred) {
+    <p class="footnote">{valuation.star_footnote}</p>
   }
 }
 
@@ -88,7 +93,7 @@ view Cell(line: Line, field: Str) {
     "label" => "{line.label}"
     "date" => if line.date is some(date) { "{figures.date(date)}" }
     "amount" => if line.amount is some(amount) { "{figures.money(F64(amount.money))}" }
-    "worth" => "{if line.is_past_the_curve { "*" } else { "" }}{line.worth}"
+    "worth" => "{valuation.with_star(line.worth, line.is_starred)}"
     "driver" => <span class.muted={line.worth.is_empty()}>{line.driver}</span>
     else => {}
   }

@@ -1,12 +1,14 @@
 // What the payments and the holdings are worth, and how they and their offsets fare when yields
 // move.
 import ../figures
-import ../rules/holdings
 import ../rules/offsets { try_yield_shift }
-import ../rules/payments
+import ../valuation { Total }
 import ../worksheet
 import ./panel { Panel }
 import ./settings { SettlementAge }
+
+live payments_total = valuation.total_of_payments(worksheet.flows, worksheet.curve)
+live holdings_total = valuation.total_of_holdings(worksheet.holdings, worksheet.curve)
 
 pub view Summary() {
   valued = worksheet.flows.size
@@ -21,9 +23,9 @@ pub view Summary() {
     if valued == 0 {
       <p class="empty">"Once a payment has a value, the total shows here."</p>
     } else {
-      <Total/>
+      <Worth total={@payments_total} noun="payment" class="total"/>
     }
-    if not worksheet.holdings.is_empty() { <HeldTotal/> }
+    if not worksheet.holdings.is_empty() { <Held/> }
     if worksheet.has_values { <WhatIf/> }
   </Panel>
 }
@@ -32,33 +34,23 @@ fn leaving_out(unvalued: Int) -> Text {
   if unvalued > 0 { ", leaving out {unvalued} with no value" } else { "" }
 }
 
-view Total() {
-  worth = figures.money(payments.worth(worksheet.curve, worksheet.flows))
-  starred = worksheet.flows.count(flow => payments.is_past_the_curve(worksheet.curve, flow))
-
-  <p class="total">"{if starred > 0 { "*" } else { "" }}{worth}"</p>
-  if starred > 0 {
-    <p class="starred">
-      "* Includes {starred.with_noun("payment", "payments")} after the last bond."
-    </p>
-  }
-}
-
-view HeldTotal() {
-  (curve, counted) = (worksheet.curve, worksheet.holdings)
-  left_out = leaving_out(worksheet.sheet.holdings.count(row => not row.is_blank()) - counted.size)
-  worth = figures.money(holdings.worth(curve, counted))
-  starred = counted.count(held => held.is_past_the_curve(curve))
+view Held() {
+  counted = worksheet.holdings.size
+  left_out = leaving_out(worksheet.sheet.holdings.count(row => not row.is_blank()) - counted)
 
   <div class="held">
-    <p class="muted">"{counted.size.with_noun("holding", "holdings")}{left_out}"</p>
-    <p class="held-total">"{if starred > 0 { "*" } else { "" }}{worth}"</p>
-    if starred > 0 {
-      <p class="starred">
-        "* Includes {starred.with_noun("holding", "holdings")} after the last bond."
-      </p>
-    }
+    <p class="muted">"{counted.with_noun("holding", "holdings")}{left_out}"</p>
+    <Worth total={@holdings_total} noun="holding" class="held-total"/>
   </div>
+}
+
+view Worth(total: Total, noun: Str, ...p) {
+  <p ...>{valuation.with_star(figures.money(total.worth), total.starred > 0)}</p>
+  if total.starred > 0 {
+    <p class="starred">
+      "* Includes {total.starred.with_noun(noun, "{noun}s")} after the last bond."
+    </p>
+  }
 }
 
 view WhatIf() {
