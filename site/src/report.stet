@@ -4,26 +4,25 @@ import csv
 import ./figures
 import ./remarks
 import ./rules/curve { Curve }
-import ./rules/hedge { hedge_of }
 import ./rules/holdings
 import ./rules/kinks
-import ./rules/offsets { offsets_for }
+import ./rules/offsets { Offset }
 import ./rules/payments
-import ./rules/quotes
-import ./rules/risk { Risk }
+import ./rules/portfolio { Portfolio }
 import ./rules/sheet { Sheet }
 import ./valuation { Valuation }
 
 type Rows = List<List<Text>>
 
 pub fn as_csv(sheet: Sheet) -> Text {
-  curve = quotes.curve_of(sheet)
+  portfolio = Portfolio(sheet)
+  curve = portfolio.risk.curve
   var out = csv.Writer.for_people(',')
   out.write_row(["Settlement", "{sheet.settlement}"])
   blocks: List<Rows> = [
     bond_rows(sheet, curve),
     payment_rows(sheet, curve),
-    offset_rows(sheet, curve),
+    offset_rows(sheet, portfolio.offsets()),
     [["Lot", "{sheet.lot}"], ["Smallest trade", "{sheet.smallest_trade}"]],
     holding_rows(sheet, curve),
   ]
@@ -68,12 +67,11 @@ fn payment_rows(sheet: Sheet, curve: Curve) -> Rows {
   rows
 }
 
-fn offset_rows(sheet: Sheet, curve: Curve) -> Rows {
+fn offset_rows(sheet: Sheet, offsets: [Offset]) -> Rows {
   var rows: Rows = [
     ["Bond", "If its price rises 1", "If its yield rises 1 bp", "Face value to buy", "Risk left"],
   ]
-  (flows, counted) = (payments.flows_of(sheet, curve), holdings.holdings_of(sheet, curve))
-  for offset in offsets_for(Risk(curve), flows, holdings: counted, hedge: hedge_of(sheet)) {
+  for offset in offsets {
     name = figures.bond_name(sheet.bonds[offset.bond.id])
     (per_point, per_basis_point) = (plain(offset.per_point, 2), plain(offset.per_basis_point, 2))
     (trade, risk_left) = (plain(offset.face_amount, 0), plain(offset.risk_left, 2))

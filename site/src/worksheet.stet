@@ -9,11 +9,8 @@ import ./rules/booking
 import ./rules/curve { Curve }
 import ./rules/entries { Lot, SmallestTrade }
 import ./rules/example
-import ./rules/hedge { hedge_of }
-import ./rules/holdings { holdings_of }
 import ./rules/kinks
-import ./rules/offsets { offsets_for }
-import ./rules/payments
+import ./rules/portfolio { Portfolio }
 import ./rules/quotes
 import ./rules/risk { Risk, main_drivers }
 import ./rules/schedule { Convention, Day }
@@ -30,10 +27,11 @@ live store = storage.slot("worksheet", @first_sheet, on.outside_change: follow_o
 pub live sheet = @store.value
 pub live curve = quotes.curve_of(@sheet)
 pub live risk = Risk(@curve)
-pub live flows = payments.flows_of(@sheet, @curve)
-pub live holdings = holdings_of(@sheet, @curve)
-pub live hedge = hedge_of(@sheet)
-pub live offsets = offsets_for(@risk, @flows, holdings: @holdings, hedge: @hedge)
+live portfolio = Portfolio.on_curve(@sheet, @risk)
+pub live flows = @portfolio.flows
+pub live holdings = @portfolio.holdings
+pub live hedge = @portfolio.hedge
+pub live offsets = @portfolio.offsets()
 pub live has_values = not @flows.is_empty() or not @holdings.is_empty()
 pub live doubts = kinks.doubts_of(@sheet, @curve)
 

@@ -1,20 +1,9 @@
 import ./entries { Lot }
-import ./hedge { hedge_of }
-import ./holdings { holdings_of }
 import ./markets { fair_market, hedged, payments_for, wild_sheet, with_smallest_trade }
-import ./offsets { offsets_for }
-import ./payments { flows_of }
-import ./quotes { curve_of }
-import ./risk { Risk }
+import ./portfolio { Portfolio }
 import ./samples { bond_row, day, holding_row, payment_row }
 import ./schedule { Day }
 import ./sheet { PaymentRow }
-
-fn offsets_of(sheet: Sheet) -> List<Offset> {
-  curve = curve_of(sheet)
-  (flows, holdings) = (flows_of(sheet, curve), holdings_of(sheet, curve))
-  offsets_for(Risk(curve), flows, holdings: holdings, hedge: hedge_of(sheet))
-}
 
 // A payment on the maturity of a bond with no coupon is offset by selling just its amount.
 fn owed(amount: Str, holdings: List<HoldingRow>) -> Sheet {
@@ -23,7 +12,7 @@ fn owed(amount: Str, holdings: List<HoldingRow>) -> Sheet {
   Sheet { settlement: day("2027-01-15"), bonds, payments, holdings }
 }
 
-fn booked(sheet: Sheet) -> List<HoldingRow> { holdings_after(sheet, offsets_of(sheet)) }
+fn booked(sheet: Sheet) -> List<HoldingRow> { holdings_after(sheet, Portfolio(sheet).offsets()) }
 
 fn zero(face_value: Str) -> HoldingRow { holding_row("2027-07-15", "0", face_value) }
 
@@ -42,7 +31,7 @@ test "a face value can reach a trillion, and not pass it" {
 }
 
 fn expect_nothing_more_to_trade(sheet: Sheet) {
-  before = offsets_of(sheet)
+  before = Portfolio(sheet).offsets()
   holdings = holdings_after(sheet, before) catch TooLarge(refusal) {
     // The drawn holdings are small, so it's the trade that's to blame.
     expect not before.any(offset => {
@@ -52,7 +41,7 @@ fn expect_nothing_more_to_trade(sheet: Sheet) {
     return
   }
 
-  after = offsets_of(Sheet { ..sheet, holdings })
+  after = Portfolio(Sheet { ..sheet, holdings }).offsets()
   expect not after.any(offset => offset.is_trade())
   expect after.map(offset => offset.is_skipped) == before.map(offset => offset.is_skipped)
   expect after.map(offset => "{offset.per_basis_point}")
@@ -83,6 +72,7 @@ test "a trade of any odd number of half lots goes toward zero, and isn't traded 
 ) {
   var sheet = Sheet { ..owed("{(2 * lots + 1) * lot * 5}e-1", []), lot }
   sheet.bonds[0] = bond_row("2027-07-15", "0", "{Money.units(price_cents)}")
-  expect offsets_of(sheet)[0].face_amount == F64(-lot * if lots < 0 { lots + 1 } else { lots })
+  expect Portfolio(sheet).offsets()[0].face_amount
+    == F64(-lot * if lots < 0 { lots + 1 } else { lots })
   expect_nothing_more_to_trade(sheet)
 }

@@ -1,9 +1,9 @@
-import ./hedge { hedge_of }
 import ./holdings { holdings_of }
 import ./markets {
   fair_market, hedged, holdings_for, owed_by, paid_by, payments_for, wild_sheet,
   with_smallest_trade,
 }
+import ./portfolio { Portfolio }
 import ./quotes { curve_of }
 import ./samples { quoted, smooth_market }
 import ./sheet { Sheet }
@@ -144,9 +144,9 @@ fn drawn_offsets(seed: u64, has_smallest_trade: Bool = false) -> (Sheet, List<Of
   (sheet, offsets_in(sheet, payments_for(market, seed)))
 }
 
+// With `flows` in place of the sheet's payments.
 fn offsets_in(sheet: Sheet, flows: [Flow]) -> List<Offset> {
-  curve = curve_of(sheet)
-  offsets_for(Risk(curve), flows, holdings: holdings_of(sheet, curve), hedge: hedge_of(sheet))
+  Portfolio { ..Portfolio(sheet), flows }.offsets()
 }
 
 fn hedge_bonds(sheet: Sheet, offsets: [Offset]) -> List<Bond> {
@@ -197,9 +197,7 @@ test "in any wild market too, the risk left is within that of half a lot of ever
 ) {
   var sheet = hedged(wild_sheet(seed), seed)
   if each(false, true) { sheet = with_smallest_trade(sheet, seed) }
-  curve = curve_of(sheet)
-  offsets =
-    offsets_for(Risk(curve), [], holdings: holdings_of(sheet, curve), hedge: hedge_of(sheet))
+  offsets = Portfolio(sheet).offsets()
   moves = hedge_bonds(sheet, offsets)
     .map(bond => (bond.with_yield_moved(0.0001)?.clean_price else F64.nan()) - bond.clean_price)
   if moves.is_empty() { return }
