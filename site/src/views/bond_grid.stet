@@ -89,9 +89,11 @@ live columns = [
   remove_column(),
 ]
 
+live row_count = worksheet.sheet.bonds.size
+
 live state = grid_state(
   @columns,
-  worksheet.sheet.bonds.size,
+  @row_count,
   line_at,
   on.edit: worksheet.put_bonds(value.map(line => (line.position, line.row()))),
   on.tick: toggle(value.0, value.1),

@@ -10,7 +10,8 @@ import ./grid_pastes { Paste }
 pub trait GridLine { row_position(self) -> Size uses nothing }
 
 // `line_at` is also asked for positions past the last row, which are blank. `on.tick` has a line
-// and the field of its box.
+// and the field of its box. Pass `row_count` as a live value of its own, since an argument that
+// reads the whole sheet has every cell drawn again at each change to anything.
 pub helper grid_state<T: GridLine + fields.Fields + Owned + Copy>(
   columns: [GridColumn],
   row_count: Size,

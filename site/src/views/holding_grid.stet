@@ -55,9 +55,11 @@ live columns = [
   remove_column(),
 ]
 
+live row_count = worksheet.sheet.holdings.size
+
 live state = grid_state(
   @columns,
-  worksheet.sheet.holdings.size,
+  @row_count,
   line_at,
   on.edit: worksheet.put_holdings(value.map(line => (line.position, line.row()))),
   on.remove: worksheet.remove_holding(value),

@@ -58,9 +58,11 @@ live columns = [
   remove_column(),
 ]
 
+live row_count = worksheet.sheet.payments.size
+
 live state = grid_state(
   @columns,
-  worksheet.sheet.payments.size,
+  @row_count,
   line_at,
   on.edit: worksheet.put_payments(value.map(line => (line.position, line.row()))),
   on.remove: worksheet.remove_payment(value),
