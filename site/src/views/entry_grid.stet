@@ -31,6 +31,8 @@ pub view EntryGrid<T: GridLine + fields.Fields + Owned + Copy + Equal>(
     @losses.note_typed(text)
   }
 
+  (prompt_field, remove_field) = (state.field_of(:typed), state.field_of(:remove))
+
   <Tappable
     cursor={state.cursor}
     class="entry-grid"
@@ -40,11 +42,11 @@ pub view EntryGrid<T: GridLine + fields.Fields + Owned + Copy + Equal>(
     <MoreRows count={state.lines.size - 1}>
       <grid.Grid table={state.table} cursor={state.cursor} label={label} class="scroller">
         view cell(line, field) {
-          if state.kind_of(field) is :remove {
+          if field == remove_field {
             if not state.is_spare(line) {
               <RemoveButton label="Remove {name_of(line)}" on.remove={state.remove(line)}/>
             }
-          } else if state.is_spare(line) and state.column_of(field) == state.first_typed {
+          } else if field == prompt_field and state.is_spare(line) {
             <span class="prompt">{prompt}</span>
           } else {
             cell(line, field)

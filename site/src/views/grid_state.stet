@@ -31,7 +31,9 @@ pub helper grid_state<T: GridLine + fields.Fields + Owned + Copy>(
 
   pub live cursor = grid.cursor(
     @table,
-    can_edit: (_, field) => kind_of(field) is :typed,
+    can_edit: (_, field) => columns.any(
+      column => column.kind is :typed and column.drawn.field == field
+    ),
     on.edit: on.edit(value.map(change => change.after)),
     on.open: press_control(value),
   )
@@ -46,7 +48,10 @@ pub helper grid_state<T: GridLine + fields.Fields + Owned + Copy>(
     columns.find_where(column => column.drawn.field == field) else panic("{field} is a column")
   }
 
-  pub fn kind_of(field: Str) -> Kind { columns[column_of(field)].kind }
+  // The field of the first column of that kind.
+  pub fn field_of(kind: Kind) -> Text? {
+    columns.first_where(column => column.kind == kind)?.drawn.field
+  }
 
   pub fn is_spare(line: T) -> Bool { line.row_position() >= row_count }
 
