@@ -1,3 +1,4 @@
+import ./curve { Curve }
 import ./holdings { holdings_of }
 import ./markets {
   fair_market, hedged, holdings_for, owed_by, paid_by, payments_for, wild_sheet,
@@ -7,6 +8,8 @@ import ./portfolio { Portfolio }
 import ./quotes { curve_of }
 import ./samples { quoted, smooth_market }
 import ./sheet { Sheet }
+import ./skipping { risk_limit }
+import ./trial { try_yield_shift }
 
 const expected: List<Flow> = [
   Flow { day: 400, amount: -2e6 },

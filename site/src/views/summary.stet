@@ -1,7 +1,7 @@
 // What the payments and the holdings are worth, and how they and their offsets fare when yields
 // move.
 import ../figures
-import ../rules/offsets { try_yield_shift }
+import ../rules/trial { try_yield_shift }
 import ../valuation { Total }
 import ../worksheet
 import ./panel { Panel }

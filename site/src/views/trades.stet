@@ -3,7 +3,7 @@ import widgets/toasts
 import ../figures
 import ../rules/booking { TooLarge }
 import ../rules/entries
-import ../rules/offsets { risk_limit }
+import ../rules/skipping { risk_limit }
 import ../worksheet
 import ./offset_table
 import ./panel { Panel }
