@@ -74,7 +74,7 @@ fn offset_rows(sheet: Sheet, offsets: [Offset]) -> Rows {
   for offset in offsets {
     name = figures.bond_name(sheet.bonds[offset.bond.id])
     (per_point, per_basis_point) = (plain(offset.per_point, 2), plain(offset.per_basis_point, 2))
-    (trade, risk_left) = (plain(offset.face_amount, 0), plain(offset.risk_left, 2))
+    (trade, risk_left) = (plain(offset.face_amount(), 0), plain(offset.risk_left, 2))
     rows.push([name, per_point, per_basis_point, trade, risk_left])
   }
 

@@ -14,7 +14,7 @@ pub fn holdings_after(sheet: Sheet, offsets: [Offset]) -> List<HoldingRow> {
   for offset in offsets {
     if not offset.is_trade() { continue }
     bond_id = offset.bond.id
-    bought = offset.face_amount.to_int(-2 * trillion, 2 * trillion) else fail TooLarge { bond_id }
+    bought = offset.face_amount().to_int(-2 * trillion, 2 * trillion) else fail TooLarge { bond_id }
     if not add_trade(edit rows, sheet.bonds[bond_id], Money.units(bought * 100)) {
       fail TooLarge { bond_id }
     }

@@ -35,7 +35,7 @@ fn expect_nothing_more_to_trade(sheet: Sheet) {
   holdings = holdings_after(sheet, before) catch TooLarge(refusal) {
     // The drawn holdings are small, so it's the trade that's to blame.
     expect not before.any(offset => {
-      offset.bond.id == refusal.bond_id and offset.face_amount.abs() < 0.999e12
+      offset.bond.id == refusal.bond_id and offset.face_amount().abs() < 0.999e12
     })
 
     return
@@ -43,7 +43,8 @@ fn expect_nothing_more_to_trade(sheet: Sheet) {
 
   after = Portfolio(Sheet { ..sheet, holdings }).offsets()
   expect not after.any(offset => offset.is_trade())
-  expect after.map(offset => offset.is_skipped) == before.map(offset => offset.is_skipped)
+  expect after.map(offset => offset.trade is :skipped)
+    == before.map(offset => offset.trade is :skipped)
   expect after.map(offset => "{offset.per_basis_point}")
     == before.map(offset => "{offset.risk_left}")
 }
@@ -72,7 +73,7 @@ test "a trade of any odd number of half lots goes toward zero, and isn't traded 
 ) {
   var sheet = Sheet { ..owed("{(2 * lots + 1) * lot * 5}e-1", []), lot }
   sheet.bonds[0] = bond_row("2027-07-15", "0", "{Money.units(price_cents)}")
-  expect Portfolio(sheet).offsets()[0].face_amount
+  expect Portfolio(sheet).offsets()[0].face_amount()
     == F64(-lot * if lots < 0 { lots + 1 } else { lots })
   expect_nothing_more_to_trade(sheet)
 }

@@ -20,7 +20,7 @@ const expected: List<Flow> = [
 test "money that's coming in is offset by selling the bond that pays it then" {
   curve = Curve([quoted("2027-07-15", 0.0, 98.0), quoted("2028-01-15", 6.0, 101.0)])
   offsets = offsets_for(Risk(curve), [Flow { day: 365, amount: 1030.0 }])
-  expect offsets.map(offset => offset.face_amount) == [30.0, -1000.0]
+  expect offsets.map(offset => offset.face_amount()) == [30.0, -1000.0]
   expect offsets[1].proceeds().is_near(1010.0, 1e-9)
 }
 
@@ -33,7 +33,7 @@ test "with its offsets, the desk hardly feels a move in any one price" {
 
   gain = Curve(bonds).value(expected) - curve.value(expected)
   expect gain.abs() > 1.0
-  expect (gain + offsets[chosen].face_amount * 0.1 / 100.0).abs() < gain.abs() / 100.0
+  expect (gain + offsets[chosen].face_amount() * 0.1 / 100.0).abs() < gain.abs() / 100.0
 }
 
 test "the sensitivities to each yield add up to a shift in all of them" {
@@ -53,12 +53,12 @@ test "in any fair market, the trades cancel a move in any one discount factor" (
   var held = copy flows
   for offset in offsets {
     for flow in owed_by(market.sheet, market.sheet.bonds[offset.bond.id]).flows {
-      held.push(Flow { day: flow.day, amount: flow.amount * offset.face_amount / 100.0 })
+      held.push(Flow { day: flow.day, amount: flow.amount * offset.face_amount() / 100.0 })
     }
   }
 
   // Each trade is rounded to a whole unit of face value, and each price to eight places.
-  slack = 20.0 + 1e-6 * offsets.sum(offset => offset.face_amount.abs())
+  slack = 20.0 + 1e-6 * offsets.sum(offset => offset.face_amount().abs())
   for knot in 1..market.knots.size {
     var up = copy market, down = copy market
     up.knots[knot].log_discount += 1e-5
@@ -80,9 +80,9 @@ test "in any fair market, a trade's figures are those of the bond in its row" (s
     tolerance = 1e-7 * (offset.per_point.abs() + 1.0)
 
     expect offset.per_basis_point.is_near(offset.per_point * price_change, tolerance)
-    expect offset.face_amount.is_near(-100.0 * offset.per_point, 0.5)
+    expect offset.face_amount().is_near(-100.0 * offset.per_point, 0.5)
     expect offset.proceeds()
-      .is_near(-offset.face_amount * (price + owed.accrued) / 100.0, tolerance)
+      .is_near(-offset.face_amount() * (price + owed.accrued) / 100.0, tolerance)
   }
 }
 
@@ -95,7 +95,7 @@ test "in any fair market, a trial is what retyping every price at its new yield 
     yield = offset.bond.yield_to_maturity() else panic("a good bond has a yield")
     price = owed_by(market.sheet, market.sheet.bonds[offset.bond.id]).price_at_yield(yield + shift)
     retyped.push(offset.bond.with_price(price))
-    gain += offset.face_amount * (price - offset.bond.clean_price) / 100.0
+    gain += offset.face_amount() * (price - offset.bond.clean_price) / 100.0
   }
 
   (moved, trial) = (Curve(retyped), try_yield_shift(curve, flows, offsets, shift))
@@ -166,18 +166,16 @@ test "in any fair market, a hedge bond trades the lots nearest to what it has ga
   for offset in offsets {
     peak = offset.bond.maturity_day
     if not hedge_days.has(peak) {
-      expect offset.face_amount == 0.0
+      expect offset.face_amount() == 0.0
       continue
     }
 
     gathered =
       offsets.sum(other => other.per_basis_point * share(hedge_days, peak, other.bond.maturity_day))
     unrounded = -gathered / unit_risk(sheet, offset.bond)
-    expect offset.face_amount.floor_mod(F64(sheet.lot)) == 0.0
-    expect offset.face_amount.is_near(
-      unrounded,
-      F64(sheet.lot) / 2.0 + 1e-7 * (unrounded.abs() + 1e4),
-    )
+    expect offset.face_amount().floor_mod(F64(sheet.lot)) == 0.0
+    expect offset.face_amount()
+      .is_near(unrounded, F64(sheet.lot) / 2.0 + 1e-7 * (unrounded.abs() + 1e4))
   }
 }
 
@@ -186,7 +184,7 @@ test "in any fair market, the risk left is within that of half a lot of every he
 ) {
   (sheet, offsets) = drawn_offsets(seed, has_smallest_trade: each(false, true))
   for offset in offsets {
-    traded = offset.face_amount * unit_risk(sheet, offset.bond)
+    traded = offset.face_amount() * unit_risk(sheet, offset.bond)
     expect offset.risk_left.is_near(offset.per_basis_point + traded, 1e-7 * (traded.abs() + 1.0))
   }
 
@@ -206,8 +204,8 @@ test "in any wild market too, the risk left is within that of half a lot of ever
   if moves.is_empty() { return }
 
   // No amount of a bond whose price doesn't move can cancel another's risk, and its trade says so.
-  if offsets.first_where(offset => not offset.face_amount.is_finite()) is some(endless) {
-    expect endless.face_amount.abs() == F64.infinity()
+  if offsets.first_where(offset => not offset.face_amount().is_finite()) is some(endless) {
+    expect endless.face_amount().abs() == F64.infinity()
     expect endless.bond.with_yield_moved(0.0001)?.clean_price == endless.bond.clean_price
     return
   }
@@ -229,7 +227,7 @@ test "a purchase or a sale is skipped if it's under the smallest trade once it's
 
   hedge = Hedge { lot: 10_000, smallest_trade }
   offset = offsets_for(risk, [Flow { day: 181, amount: -sign * owed }], hedge: hedge)[0]
-  expect (offset.face_amount, offset.is_skipped) == (sign * bought, is_skipped)
+  expect (offset.face_amount(), offset.trade is :skipped) == (sign * bought, is_skipped)
 }
 
 test "in any market, a smallest trade takes out only trades under it, and changes no other" (
@@ -241,13 +239,14 @@ test "in any market, a smallest trade takes out only trades under it, and change
   offsets = offsets_in(choosy, flows)
   for position, plain in offsets_in(sheet, flows) {
     offset = offsets[position]
-    is_small = plain.is_trade() and plain.face_amount.abs() < F64(choosy.smallest_trade)
-    if is_small and not offset.is_needed {
-      expect offset.is_skipped and not offset.is_trade() and offset.proceeds() == 0.0
+    is_small = plain.is_trade() and plain.face_amount().abs() < F64(choosy.smallest_trade)
+    if is_small and offset.trade is not :needed(_) {
+      expect offset.trade is :skipped and not offset.is_trade() and offset.proceeds() == 0.0
       expect "{offset.risk_left}" == "{plain.per_basis_point}"
     } else {
-      expect not offset.is_skipped and offset.is_needed == is_small
-      expect "{offset.face_amount} {offset.risk_left}" == "{plain.face_amount} {plain.risk_left}"
+      expect offset.trade is not :skipped and (offset.trade is :needed(_)) == is_small
+      expect "{offset.face_amount()} {offset.risk_left}"
+        == "{plain.face_amount()} {plain.risk_left}"
     }
   }
 }
@@ -272,7 +271,7 @@ test "in any fair market, the small trade that helps most is made until the limi
 
   positions: List<Int> = List.filled_by(plain.size, position => position)
   var skipped =
-    positions.filter(at => 0.0 < plain[at].face_amount.abs() < F64(sheet.smallest_trade))
+    positions.filter(at => 0.0 < plain[at].face_amount().abs() < F64(sheet.smallest_trade))
   while left_without(plain, skipped).abs() > limit and not skipped.is_empty() {
     choices = skipped.map(made => skipped.filter(other => other != made))
     skipped = copy choices[0]
@@ -281,7 +280,7 @@ test "in any fair market, the small trade that helps most is made until the limi
     }
   }
 
-  expect positions.filter(at => offsets[at].is_skipped) == skipped
+  expect positions.filter(at => offsets[at].trade is :skipped) == skipped
 }
 
 test "of two small trades that help just as much, the shorter bond's is made" {
@@ -292,8 +291,7 @@ test "of two small trades that help just as much, the shorter bond's is made" {
   hedge = Hedge { lot: 10_000, smallest_trade: 50_000 }
   offsets = offsets_for(Risk(Curve(bonds)), flows, hedge: hedge)
   expect offsets[0].lot_risk == offsets[1].lot_risk
-  expect offsets.map(offset => (offset.is_needed, offset.is_skipped))
-    == [(true, false), (false, true)]
+  expect offsets.map(offset => offset.trade) == [:needed(-10_000.0), :skipped]
 }
 
 test "however its only hedge bond is mispriced, money that's coming in is hedged by selling" {
@@ -301,5 +299,5 @@ test "however its only hedge bond is mispriced, money that's coming in is hedged
     (each("2027-01-16", "2027-01-18", "2027-02-01"), each(0.01, 0.5, 2.0, 3.0, 60.0))
   curve = Curve([quoted(maturity, 0.0, price), quoted("2028-01-15", 0.0, 96.0, id: 1)])
   offsets = offsets_for(Risk(curve), [Flow { day: 365, amount: 1e6 }], hedge: Hedge { marked: [0] })
-  expect offsets[0].face_amount < 0.0
+  expect offsets[0].face_amount() < 0.0
 }

@@ -20,7 +20,7 @@ pub fn usual_offsets(risk: Risk, flows: [Flow], holdings: [Holding], hedge: Hedg
       bond: risk.curve.segments[position].bond,
       per_point: stake.per_point_after(0.0),
       per_basis_point: stake.risk_after(0.0),
-      face_amount,
+      trade: if face_amount == 0.0 { :nothing } else { :usual(face_amount) },
       risk_left: stake.risk_after(face_amount),
       lot_risk: if chosen[position] { F64(hedge.lot) / face * stake.price_move } else { 0.0 },
     }

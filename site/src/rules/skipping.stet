@@ -7,16 +7,16 @@ import ./offsets { Offset }
 // Skips every small trade, and then makes them one at a time while that leaves too much. The total
 // is added up afresh each time, so that it's the same to the last bit once the trades are booked.
 pub fn skip_small_trades(usual: [Offset], hedge: Hedge) -> List<Offset> {
-  proved require every offset in usual { not offset.is_skipped and not offset.is_needed }
+  proved require every offset in usual { offset.trade is :nothing | :usual(_) }
 
   claim result.size == usual.size
   claim every position, offset in result {
-    is_kept_or_skipped(usual[position], offset, hedge.smallest_trade)
+    is_allowed_outcome(usual[position], offset, hedge.smallest_trade)
   }
 
   // None is made if skipping them all stays within the limit, or leaves a risk with no figure.
   spec all_skipped = usual.map(offset => skipped_if_under(offset, hedge.smallest_trade))
-  claim if result.any(offset => offset.is_needed) { leaves_too_much(all_skipped) }
+  claim if result.any(offset => offset.trade is :needed(_)) { leaves_too_much(all_skipped) }
 
   positions = List.filled_by(usual.size, position => position)
   var offsets = usual.map(offset => skipped_if_under(offset, hedge.smallest_trade))
@@ -24,27 +24,27 @@ pub fn skip_small_trades(usual: [Offset], hedge: Hedge) -> List<Offset> {
     invariant identical(offsets, all_skipped) or leaves_too_much(all_skipped)
     invariant offsets.size == usual.size
     invariant every position, offset in offsets {
-      is_kept_or_skipped(usual[position], offset, hedge.smallest_trade)
+      is_allowed_outcome(usual[position], offset, hedge.smallest_trade)
     }
 
     total = total_left(offsets)
-    skipped = positions.filter(position => offsets[position].is_skipped)
+    skipped = positions.filter(position => offsets[position].trade is :skipped)
 
     // Of two that tie, this is the first, which is the shorter bond.
     best = skipped.min_by(position => {
-      lots_bought = usual[position].face_amount / F64(hedge.lot)
+      lots_bought = usual[position].face_amount() / F64(hedge.lot)
       (total + lots_bought * usual[position].lot_risk).abs().ordered_bits()
     }) else break
 
-    offsets[best] = Offset { ..usual[best], is_needed: true }
+    offsets[best] = Offset { ..usual[best], trade: :needed(usual[best].face_amount()) }
   }
 
   offsets
 }
 
 fn skipped_if_under(offset: Offset, smallest: SmallestTrade) -> Offset {
-  if not (0.0 < offset.face_amount.abs() < F64(smallest)) { return offset }
-  Offset { ..offset, face_amount: 0.0, risk_left: offset.per_basis_point, is_skipped: true }
+  if not (0.0 < offset.face_amount().abs() < F64(smallest)) { return offset }
+  Offset { ..offset, trade: :skipped, risk_left: offset.per_basis_point }
 }
 
 // The most risk that the trades may leave in all, which is that of half a lot of every hedge bond.
@@ -58,17 +58,16 @@ fn leaves_too_much(offsets: [Offset]) -> Bool {
   total.is_finite() and total.abs() > risk_limit(offsets)
 }
 
-pub spec fn is_kept_or_skipped(before: Offset, after: Offset, smallest: SmallestTrade) -> Bool {
-  if before.is_trade() and before.face_amount.abs() < F64(smallest) {
-    skipped = Offset {
-      ..before,
-      face_amount: 0.0,
-      risk_left: before.per_basis_point,
-      is_skipped: true,
-    }
-
-    identical(after, skipped) or identical(after, Offset { ..before, is_needed: true })
-  } else {
-    identical(after, before) and not after.is_skipped
+// What may become of an offset whose trade was made whatever its size. A small trade is skipped,
+// which leaves its bond's risk as it was, or is needed at that same size. Any other stays as it is.
+pub spec fn is_allowed_outcome(before: Offset, after: Offset, smallest: SmallestTrade) -> Bool {
+  is_small = before.is_trade() and before.face_amount().abs() < F64(smallest)
+  match after.trade {
+    :nothing | :usual(_) => not is_small and identical(after, before)
+    :needed(amount) => is_small
+      and identical(amount, before.face_amount())
+      and identical(after, Offset { ..before, trade: after.trade })
+    :skipped => is_small
+      and identical(after, Offset { ..before, trade: :skipped, risk_left: before.per_basis_point })
   }
 }

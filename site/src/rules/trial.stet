@@ -19,7 +19,7 @@ pub fn try_yield_shift(
   var moved_bonds = List<Bond>(), gain = 0.0
   for offset in offsets {
     moved = try offset.bond.with_yield_moved(shift)
-    gain += offset.face_amount / face * (moved.clean_price - offset.bond.clean_price)
+    gain += offset.face_amount() / face * (moved.clean_price - offset.bond.clean_price)
     moved_bonds.push(moved)
   }
 

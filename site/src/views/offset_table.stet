@@ -33,7 +33,7 @@ fn lines_of(offsets: [Offset]) -> List<Line> {
     per_point: figures.gain(offset.per_point),
     share: if largest > 0.0 { offset.per_point / largest } else { 0.0 },
     per_basis_point: figures.gain(offset.per_basis_point),
-    trade: if offset.is_skipped { "Too small" } else { figures.trade(offset.face_amount) },
+    trade: if offset.trade is :skipped { "Too small" } else { figures.trade(offset.face_amount()) },
     proceeds: figures.gain(offset.proceeds()),
     risk_left: figures.gain(offset.risk_left),
   })

@@ -109,23 +109,23 @@ view TradeList() {
     @to_trade.size.with_noun("trade", "trades")
   }
 
-  skipped = offset_table.shown.count(offset => offset.is_skipped)
+  skipped = offset_table.shown.count(offset => offset.trade is :skipped)
 
   <p class="count" role="status">
     "{count}{if offset_table.is_for_one { " for the selected payment" } else { "" }}"
     if skipped > 0 { ", and {skipped} skipped as too small" }
   </p>
   <ol>
-    for trade in @to_trade key trade.bond.id {
+    for offset in @to_trade key offset.bond.id {
       <li>
-        <strong>{figures.trade(trade.face_amount)}</strong>
-        " of the {worksheet.bond_name(trade.bond.id)}"
-        if trade.is_needed { " " <span class="muted">"Small, but needed"</span> }
-        if worksheet.is_doubted(trade.bond.id) { " " <span class="warning">"Doubtful"</span> }
+        <strong>{figures.trade(offset.face_amount())}</strong>
+        " of the {worksheet.bond_name(offset.bond.id)}"
+        if offset.trade is :needed(_) { " " <span class="muted">"Small, but needed"</span> }
+        if worksheet.is_doubted(offset.bond.id) { " " <span class="warning">"Doubtful"</span> }
       </li>
     }
   </ol>
-  if @to_trade.any(trade => trade.is_needed) {
+  if @to_trade.any(offset => offset.trade is :needed(_)) {
     <p class="footnote">
       "Some small trades are needed to keep the total risk left within"
       " {figures.money(risk_limit(offset_table.shown))}, which is the risk of half a lot of every"
