@@ -3,9 +3,10 @@ import fields
 import viewport
 import extra/data_table
 import ../figures
-import ../rules/offsets { Offset, offsets_for }
+import ../rules/offsets { Offset }
 import ../worksheet
 import ./more_rows { MoreRows }
+import ./offset_scope { Scope }
 import ./panel { Panel }
 import ./payment_grid
 
@@ -39,15 +40,6 @@ fn lines_of(offsets: [Offset]) -> List<Line> {
   })
 }
 
-pub var is_for_one = false
-
-// The offsets of everything, or else of the selected payment alone.
-pub live shown: List<Offset> = match (@is_for_one, payment_grid.selected_flow) {
-  (false, _) => worksheet.offsets
-  (true, some(flow)) => offsets_for(worksheet.risk, [flow], hedge: worksheet.hedge)
-  (true, none) => []
-}
-
 pub view OffsetPanel() {
   <Panel
     id="offsets"
@@ -56,27 +48,31 @@ pub view OffsetPanel() {
   >
     view buttons() {
       <div class="segmented" role="group" aria-label="What to offset">
-        <button aria-pressed={not @is_for_one} on.click={@is_for_one = false}>
-          "Payments and holdings"
-        </button>
-        <button aria-pressed={@is_for_one} on.click={@is_for_one = true}>"Selected payment"</button>
+        <ScopeButton scope={:everything} label="Payments and holdings"/>
+        <ScopeButton scope={:selected_payment} label="Selected payment"/>
       </div>
     }
-    if not @is_for_one {
+    if offset_scope.chosen is :everything {
       if not worksheet.has_values {
         <p class="empty">
           "Once a payment or a holding has a value, its sensitivity to each quote shows here."
         </p>
       } else {
-        <OffsetTable offsets={@shown}/>
+        <OffsetTable offsets={offset_scope.shown}/>
       }
     } else if payment_grid.selected_flow is some(flow) {
       <p class="scope">"For {figures.money(flow.amount)} on {worksheet.date_text(flow.day)}"</p>
-      <OffsetTable offsets={@shown}/>
+      <OffsetTable offsets={offset_scope.shown}/>
     } else {
       <p class="empty">"In the payments grid, choose a payment that has a value."</p>
     }
   </Panel>
+}
+
+view ScopeButton(scope: Scope, label: Str) {
+  <button aria-pressed={offset_scope.chosen == scope} on.click={offset_scope.choose(scope)}>
+    {label}
+  </button>
 }
 
 fn figure_column(field: Str, label: Str, width: data_table.Width) -> data_table.Column {

@@ -5,10 +5,11 @@ import ../rules/booking { TooLarge }
 import ../rules/entries
 import ../rules/skipping { risk_limit }
 import ../worksheet
-import ./offset_table
+import ./offset_scope
 import ./panel { Panel }
 
-live to_trade = offset_table.shown.filter(offset => offset.is_trade())
+live is_for_one = offset_scope.chosen is :selected_payment
+live to_trade = offset_scope.shown.filter(offset => offset.is_trade())
 
 pub view TradesPanel() {
   var refusal = ""
@@ -80,11 +81,7 @@ pub view TradesPanel() {
         size={worksheet.sheet.smallest_trade}
         on.enter={enter_smallest_trade(value)}
       />
-      <button
-        class="primary"
-        disabled={offset_table.is_for_one or @to_trade.is_empty()}
-        on.click={book()}
-      >
+      <button class="primary" disabled={@is_for_one or @to_trade.is_empty()} on.click={book()}>
         "Book the trades"
       </button>
     }
@@ -109,10 +106,10 @@ view TradeList() {
     @to_trade.size.with_noun("trade", "trades")
   }
 
-  skipped = offset_table.shown.count(offset => offset.trade is :skipped)
+  skipped = offset_scope.shown.count(offset => offset.trade is :skipped)
 
   <p class="count" role="status">
-    "{count}{if offset_table.is_for_one { " for the selected payment" } else { "" }}"
+    "{count}{if @is_for_one { " for the selected payment" } else { "" }}"
     if skipped > 0 { ", and {skipped} skipped as too small" }
   </p>
   <ol>
@@ -128,7 +125,7 @@ view TradeList() {
   if @to_trade.any(offset => offset.trade is :needed(_)) {
     <p class="footnote">
       "Some small trades are needed to keep the total risk left within"
-      " {figures.money(risk_limit(offset_table.shown))}, which is the risk of half a lot of every"
+      " {figures.money(risk_limit(offset_scope.shown))}, which is the risk of half a lot of every"
       " hedge bond. A larger lot lets more be skipped."
     </p>
   }
