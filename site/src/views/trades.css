@@ -1,5 +1,3 @@
-.size { display: flex; align-items: center; gap: 0.5rem }
-.size input { width: 7.5rem; color: var(--typed); text-align: end }
 p { margin: 0 }
 .count { font-weight: 600 }
 ol { columns: 23rem; margin: 0; padding: 0; list-style-position: inside }

@@ -2,65 +2,63 @@
 import widgets/toasts
 import ../figures
 import ../rules/booking { TooLarge }
-import ../rules/entries
 import ../rules/skipping { risk_limit }
 import ../worksheet
 import ./offset_scope
 import ./panel { Panel }
+import ./trade_sizes { Setting, SizeField }
 
 live is_for_one = offset_scope.chosen is :selected_payment
 live to_trade = offset_scope.shown.filter(offset => offset.is_trade())
 
-pub view TradesPanel() {
-  var refusal = ""
+// Pressing Book takes the focus from a field, so what was typed there is refused just before the
+// click, and the trades on show aren't those that the trader meant. So `just_refused` lasts until
+// the next click. That makes it `held_up_booking` if it's on Book, and `refused` if it isn't.
+type Refusal =
+  | just_refused(Setting)
+  | held_up_booking(Setting)
+  | refused(Setting)
+  | too_large(bond_id: Int)
 
-  // Pressing Book takes the focus from a field, so what she typed is refused just before the click.
-  var is_just_refused = false
+fn Refusal.message(self) -> Text {
+  match self {
+    :just_refused(setting) | :refused(setting) => setting.why_refused()
+    :held_up_booking(setting) => "{setting.why_refused()} Nothing was booked."
+    :too_large(bond_id) => "Nothing was booked, since a holding of the"
+      + " {worksheet.bond_name(bond_id)} would pass a trillion in face value."
+  }
+}
+
+pub view TradesPanel() {
+  var refusal: Refusal? = none
 
   task drop_stale_refusal {
     restart on worksheet.sheet
 
-    @refusal = ""
-    @is_just_refused = false
+    @refusal = none
   }
 
-  // The window hears a click after Book does, so only the first can be held up.
+  // The window hears a click after Book does.
   task wait_for_next_click {
-    run while @is_just_refused
+    run while @refusal is some(:just_refused(_))
 
     await Window.wait_for(["click"])
-    @is_just_refused = false
+    if @refusal is some(:just_refused(setting)) { @refusal = :refused(setting) }
   }
 
-  fn enter_lot(text: Str) {
-    lot = entries.read_lot(text)
-    @refusal = if lot is none { "The lot wasn't changed. It {entries.lot_misfit}." } else { "" }
-    @is_just_refused = lot is none
-    if lot is some(taken) { worksheet.set_lot(taken) }
-  }
-
-  fn enter_smallest_trade(text: Str) {
-    size = entries.read_smallest_trade(text)
-    @refusal = if size is none {
-      "The smallest trade wasn't changed. It {entries.smallest_trade_misfit}."
-    } else {
-      ""
-    }
-
-    @is_just_refused = size is none
-    if size is some(taken) { worksheet.set_smallest_trade(taken) }
+  fn enter(setting: Setting, text: Str) {
+    @refusal = if setting.enter(text) { none } else { :just_refused(setting) }
   }
 
   fn book() {
-    if @is_just_refused {
-      @refusal += " Nothing was booked."
+    if @refusal is some(:just_refused(setting)) {
+      @refusal = :held_up_booking(setting)
       return
     }
 
     count = @to_trade.size.with_noun("trade", "trades")
     is_booked = worksheet.book_trades() catch TooLarge(trade) {
-      @refusal = "Nothing was booked, since a holding of the {worksheet.bond_name(trade.bond_id)}"
-        + " would pass a trillion in face value."
+      @refusal = :too_large(trade.bond_id)
       return
     }
 
@@ -75,27 +73,19 @@ pub view TradesPanel() {
     hint="Tick Hedge beside the quotes of the bonds to trade. With none ticked, they all are."
   >
     view buttons() {
-      <SizeField label="Lot" size={worksheet.sheet.lot} on.enter={enter_lot(value)}/>
-      <SizeField
-        label="Smallest trade"
-        size={worksheet.sheet.smallest_trade}
-        on.enter={enter_smallest_trade(value)}
-      />
+      for setting in Setting.all {
+        <SizeField setting={setting} on.enter={enter(setting, value)}/>
+      }
       <button class="primary" disabled={@is_for_one or @to_trade.is_empty()} on.click={book()}>
         "Book the trades"
       </button>
     }
-    if not @refusal.is_empty() { <p class="alert warning" role="alert">{@refusal}</p> }
+    if @refusal is some(refusal) {
+      <p class="alert warning" role="alert">{refusal.message()}</p>
+    }
     <Untraded/>
     <TradeList/>
   </Panel>
-}
-
-view SizeField(label: Str, size: Int, on.enter: Text) {
-  <label class="size">
-    {label}
-    <input autocomplete="off" value={size.with_commas()} on.change={on.enter(value)}/>
-  </label>
 }
 
 // This never scrolls, so that no trade is hidden.
