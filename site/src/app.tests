@@ -1,10 +1,10 @@
-import test_tabs { BrowserTab, css, open_tab }
+import test_tabs { BrowserTab, css, open_tab, wait }
 import ./desk {
-  Table, cell, column, desk_sheet, enter, inside, open_on_phone, open_page, open_sheet, paste_at,
-  rows,
+  Table, book, cell, column, desk_sheet, enter, inside, key_in, listed, marked_sheet, open_on_phone,
+  open_page, open_sheet, paste_at, rows, set_lot, totals,
 }
 import ./rules/samples { bond_row, holding_row }
-import ./rules/sheet { BondRow }
+import ./rules/sheet { BondRow, Sheet }
 
 with test_tabs
 
@@ -25,6 +25,38 @@ test "the example opens on its doubtful quote, and mending that clears the doubt
   expect tab.is_visible("Step 7 of 12: the 4.25% 30 Apr 2031")
   enter(tab, cell(:bonds, 7, "Price"), "101.9")
   expect tab.is_visible("No kink in the forward rates is over 50 bp.")
+}
+
+test "README.md's example gives its figures on any day, whatever sheet was there" {
+  set_time_limit(120s)
+  wait(each(0, 3650) * 24h)
+  var earlier = Sheet { ..marked_sheet(), smallest_trade: 600_000 }
+  earlier.convention.frequency = :annual
+  tab = if each(false, true) { open_sheet(earlier) } else { open_tab("/") }
+
+  for label in ["Sheet", "Load the example", "Sheet", "Start a blank sheet"] { tab.click(label) }
+  tab.type("Settlement", "2027-01-15")
+  tab.click(css(".prompt", text: "Add a bond"))
+  key_in(tab, "2027-07-15\t0\t98\n2028-01-15\t6\t101.85\n2029-08-31\t4\t99-16+\n")
+  expect column(tab, :bonds, "Discount") == ["0.980000", "0.960291", "0.896824", ""]
+
+  tab.click(css(".prompt", text: "Add a payment"))
+  key_in(tab, "Loan\t2028-01-15\t1,030,000\nLease\t2031-02-15\t500k\n")
+  expect column(tab, :payments, "Worth today") == ["989,100.00", "*421,726.75", ""]
+  expect tab.texts(css(".total")) == ["*1,410,826.75"]
+
+  set_lot(tab, "10,000")
+  expect listed(tab) == [
+    "3 trades",
+    "Buy 30,000 of the 0% 15 Jul 2027",
+    "Sell 580,000 of the 6% 15 Jan 2028",
+    "Sell 850,000 of the 4% 31 Aug 2029",
+  ]
+  expect totals(tab)[0] == "−265.24" and totals(tab)[2] == "−1.27"
+
+  tab.click(book)
+  expect column(tab, :holdings, "Face value") == ["30,000.00", "−580,000.00", "−850,000.00", ""]
+  expect listed(tab) == ["No trades"]
 }
 
 // All that names a bond outside its own grid, and is in order of maturity.
