@@ -123,7 +123,7 @@ of values, saving, undo, the CSV and all that the page draws.
 The tests draw sheets with up to twelve bonds, every convention, and any holdings, marks, lot and
 smallest trade. Some are priced off a known curve, and are compared with a model that shares no
 arithmetic with the code. Others have any price that can be typed. Page tests read back figures
-that a separate program worked out, and the example above is one of them.
+that a separate program worked out. One of them follows the example above, step by step.
 
 ## Rules
 
